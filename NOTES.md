@@ -1,0 +1,14 @@
+# Notes
+
+## Open questions
+- **What is a stroke?** SPEC.md doesn't say. Here it's a run of moves with the pump on, and any move with the pump off ends it, even one that goes nowhere.
+- **Do the limits bind each motor or the nozzle?** Here they bind the nozzle, along its path, and so no motor goes faster or gains speed faster on a straight. Turning has a limit of its own, so a motor that brakes in a curve can feel both at once.
+
+## Rules that must always hold
+1. Every motor ends up exactly where I sent it.
+2. The nozzle never goes faster, or speeds up or slows down harder, than I allowed, give or take a tick.
+3. No corner is taken faster than its sharpness allows.
+4. If I stop sending moves, at any moment, the gantry comes gently to rest at the end of the last one.
+5. Each stroke gets the icing that its length calls for, to within one pump step.
+6. The nozzle never dawdles: it goes as fast as the rules above allow, for the moves that are queued.
+7. The planner's memory is fixed, however long the job.
