@@ -4,10 +4,14 @@
 
 pub module
 
-// This limit keeps the planner's arithmetic inside 64 bits.
+// These two limits keep the planner's arithmetic inside 64 bits, and a pulse's wait inside 32.
 pub const max_coordinate = 1_000_000_000
+pub const max_rate = 1_000_000_000
 
 pub type Coordinate = Int where -max_coordinate <= it <= max_coordinate
+
+// Steps or ticks per second, or steps per second per second.
+pub type Rate = Int where 1 <= it <= max_rate
 
 // Pump steps for each step of distance. A pulse can step the pump only once, and a diagonal one
 // covers 1.414 steps, which sets the limit.
