@@ -12,14 +12,14 @@ const half_step = whole_step / 2
 pub type PulseCount = Int where 0 <= it <= 2 * max_coordinate
 
 // How far a motor goes on each pulse, in fractions of a step.
-type Share = Int where -whole_step <= it <= whole_step
+pub type Share = Int where -whole_step <= it <= whole_step
 
 // How far a motor is toward its next step. It starts at a half, so that steps round to the nearest.
 type Phase = Int where 0 <= it < whole_step
 
-pub type Line {
-  pub readonly pulses: PulseCount = 0,
-  pub readonly stride: F64 = 1.0,  // The distance that one pulse covers, from 1 to 1.414 steps.
+pub data Line {
+  pulses: PulseCount = 0,
+  stride: F64 = 1.0,  // The distance that one pulse covers, from 1 to 1.414 steps.
   x: Share = 0,
   y: Share = 0,
   pump: Share = 0,

@@ -1,0 +1,95 @@
+import random
+
+type Few = Int where 1 <= it <= 6
+type Square = Int where 1 <= it <= 100
+type Action = push(Few, Few, Square, Square) | rest_at(Few) | run(Few)
+
+fn Lookahead.add(edit self, pulses: Few, gain: Few, cruise: Square, corner: SpeedSquared) {
+  @push(Line {}, Ramp { pulses, gain, cruise }, corner)
+}
+
+fn Lookahead.entries(self) -> List<Int> { List.filled_by(@size, at => @leg(at).ramp.entry) }
+
+test "a lone move starts and ends at rest" {
+  var queue = Lookahead()
+  queue.add(2, 5, 100, 100)
+  expect queue.take_run(9) == Run { shape: :sloped, pulses: 1, from: 0, change: 5 }
+  expect queue.take_run(9) == Run { shape: :sloped, pulses: 1, from: 5, change: -5 }
+  expect queue.size == 0
+}
+
+test "short moves in a row share one ramp, until a corner breaks it" {
+  var queue = Lookahead()
+  for _ in 0..6 { queue.add(2, 5, 100, 100) }
+  expect queue.entries() == [0, 10, 20, 30, 20, 10]
+  queue.add(6, 5, 100, 4)
+  expect queue.entries() == [0, 10, 20, 30, 24, 14, 4]
+}
+
+test "a move that has begun to brake speeds up again when another arrives" {
+  var queue = Lookahead()
+  queue.add(6, 5, 100, 100)
+  _ = queue.take_run(9)
+  expect queue.take_run(1).change == -5
+  queue.add(6, 5, 100, 100)
+  expect queue.take_run(9) == Run { shape: :sloped, pulses: 2, from: 10, change: 5 }
+}
+
+// The plain version has no moves and no sweeps, just the pulses still to come. Each has a gain and
+// a highest speed to end at.
+data Step { gain: Int, ceiling: Int }
+
+// Returns the fastest that the first pulse can end and still meet every later ceiling, and stop.
+fn fastest_next(speed: Int, steps: [Step]) -> Int {
+  var fastest = speed + steps[0].gain, braking = 0
+  for at, step in steps {
+    if at > 0 { braking += step.gain }
+    fastest = min(fastest, step.ceiling + braking)
+  }
+
+  min(fastest, braking)
+}
+
+fn compare_with_plain_version(actions: [Action]) {
+  var queue = Lookahead(), steps = List<Step>(), speed = 0
+  for action in actions {
+    (pulses, gain, cruise, corner) = match action {
+      :push(pulses, gain, cruise, corner) => (pulses, gain, cruise, Int(corner))
+      :rest_at(pulses) => (pulses, 1, 100, 0)
+      :run(room) => {
+        if queue.size > 0 { run_both(edit queue, edit steps, edit speed, room) }
+        continue
+      }
+    }
+
+    while queue.size == capacity { run_both(edit queue, edit steps, edit speed, 1) }
+    queue.add(pulses, gain, cruise, corner)
+    if edit steps.last() is some(last) { last.ceiling = min(last.ceiling, min(corner, cruise)) }
+    steps.grow_by(pulses, Step { gain, ceiling: cruise })
+  }
+
+  while queue.size > 0 { run_both(edit queue, edit steps, edit speed, 6) }
+  expect steps.is_empty() and speed == 0
+}
+
+fn run_both(edit queue: Lookahead, edit steps: List<Step>, edit speed: Int, room: Few) {
+  run = queue.take_run(room)
+  expect run.from == speed
+  for _ in 0..run.pulses {
+    expect run.change.abs() <= steps[0].gain
+    expect speed + run.change == fastest_next(speed, steps)
+    speed += run.change
+    _ = steps.remove(0)
+  }
+}
+
+test "every pulse is as fast as it safely can be" (actions: List<Action>) {
+  compare_with_plain_version(actions)
+}
+
+test "so is every pulse of a full queue that wraps around" (seed: u8) {
+  var rng = random.new(u64(seed))
+  compare_with_plain_version(List.filled_by(3 * capacity, _ => {
+    Action.push(1 + rng.below(2), 1 + rng.below(2), 100, if rng.below(50) == 0 { 3 } else { 100 })
+  }))
+}
