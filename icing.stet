@@ -17,6 +17,15 @@ pub type Rate = Int where 1 <= it <= max_rate
 // covers 1.414 steps, which sets the limit.
 pub type Flow = F64 where 0.0 <= it <= 0.7
 
+pub data Machine {
+  ticks_per_second: Rate,
+  max_speed: Rate,
+  acceleration: Rate,
+
+  // The sudden change of velocity that the motors can take at a corner, in steps per second.
+  corner_kick: Rate,
+} where 2 * max_speed <= ticks_per_second  // A step pin needs a tick high and a tick low.
+
 pub data Point { x: Coordinate, y: Coordinate }
 
 // Wait this many ticks from the pulse before, and then step these motors together. x and y are
