@@ -4,6 +4,15 @@
 
 pub module
 
+import ./core/corner { Course }
+import ./core/line { Line, Motors }
+import ./core/lookahead { Lookahead }
+import ./core/ramp { Ramp }
+import ./core/timer { Timer }
+
+// How many moves a Planner holds, counting the one that's under way.
+pub const queue_capacity = lookahead.capacity
+
 // These two limits keep the planner's arithmetic inside 64 bits, and a pulse's wait inside 32.
 pub const max_coordinate = 1_000_000_000
 pub const max_rate = 1_000_000_000
@@ -28,6 +37,76 @@ pub data Machine {
 
 pub data Point { x: Coordinate, y: Coordinate }
 
+// A straight move from wherever the last one ended. With no flow, it only travels. It goes no
+// faster than `speed` or the machine's max_speed, whichever is lower.
+pub data Move { to: Point, flow: Flow = 0.0, speed: Rate = max_rate }
+
 // Wait this many ticks from the pulse before, and then step these motors together. x and y are
 // each -1, 0 or 1.
 pub data Pulse { wait: u32 = 0, x: i8 = 0, y: i8 = 0, pump: Bool = false }
+
+pub data QueueFull {}
+
+QueueFull is Shown {
+  fn text(self) -> Text { "the planner already holds {queue_capacity} moves" }
+}
+
+pub type Planner {
+  machine: Machine,
+  pub readonly destination: Point,  // Where the last move that was pushed ends.
+  last_course: Course = Course {},
+  is_in_stroke: Bool = false,
+  queue: Lookahead = Lookahead(),
+  motors: Motors = Motors(),
+  timer: Timer,
+}
+
+// Returns a planner for a gantry that's at rest at `start`.
+pub fn Planner.new(machine: Machine, start: Point = Point { x: 0, y: 0 }) -> Planner {
+  Planner { machine, destination: start, timer: Timer(machine.ticks_per_second) }
+}
+
+pub fn Planner.is_full(self) -> Bool { @queue.size == queue_capacity }
+
+// Whether every pulse has been handed out. Once those are sent, the gantry is at rest at
+// `destination`.
+pub fn Planner.is_idle(self) -> Bool { @queue.size == 0 }
+
+// Queues a move, and speeds up the earlier ones that no longer have to stop.
+pub fn Planner.push(edit self, move: Move) fails QueueFull {
+  if @is_full() { fail QueueFull {} }
+  if move.flow == 0.0 { @is_in_stroke = false }
+  if move.to == @destination { return }
+
+  line = Line(@destination, move.to, move.flow, starts_stroke: not @is_in_stroke)
+  course = Course(@destination, move.to, move.flow)
+  ramp = Ramp(line, min(move.speed, @machine.max_speed), @machine.acceleration)
+  @queue.push(line, ramp, corner.speed_limit(@last_course, course, @machine))
+  @destination = move.to
+  @last_course = course
+  @is_in_stroke = move.flow > 0.0
+}
+
+// Writes the next pulses at the start of the buffer, and returns how many. That's 0 only if the
+// planner is idle.
+//
+// It stops at the end of a move, even if there's room for more. Otherwise a large buffer would
+// drain the queue, and brake to a stop, before the caller could top it up.
+pub fn Planner.fill(edit self, edit buffer: [Pulse]) -> Size {
+  require buffer.size > 0
+
+  if @is_idle() { return 0 }
+  leg = @queue.leg(0)
+  if leg.ramp.pulses == leg.line.pulses { @motors.start(leg.line) }
+
+  count = min(buffer.size, leg.ramp.pulses)
+  var timed = 0
+  while timed < count {
+    run = @queue.take_run(count - timed)
+    @timer.time(run, leg.line, leg.ramp, edit buffer[timed..timed + run.pulses])
+    timed += run.pulses
+  }
+
+  @motors.step(leg.line, edit buffer[..count])
+  count
+}

@@ -4,9 +4,8 @@
 // right angle and 2 for a reversal. At speed v, the velocity jumps by v times that.
 //
 // 1. That jump may be no more than the machine's kick. Nor may the jump in the pump's speed.
-// 2. Many slight turns close together are a curve, whose kicks add up. So the jump, spread over the
-//    time that the shorter move takes at that speed, may be no more than the machine's
-//    acceleration.
+// 2. Many slight turns close together are a curve, whose kicks add up. So the jump, spread over
+//    the time that the shorter move takes at that speed, may be no more than the acceleration.
 
 import ../icing { Flow, Machine, Point, max_rate }
 import ./ramp { SpeedSquared }

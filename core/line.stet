@@ -23,9 +23,10 @@ pub data Line {
   x: Share = 0,
   y: Share = 0,
   pump: Share = 0,
+  starts_stroke: Bool = false,
 }
 
-pub fn Line.new(from: Point, to: Point, flow: Flow) -> Line {
+pub fn Line.new(from: Point, to: Point, flow: Flow, starts_stroke: Bool = false) -> Line {
   require from != to
 
   dx = to.x - from.x
@@ -36,7 +37,7 @@ pub fn Line.new(from: Point, to: Point, flow: Flow) -> Line {
   pump = (flow * stride * F64(whole_step)).to_int(0, whole_step)
     else panic("a Flow is under one pump step per pulse")
 
-  Line { pulses, stride, x: share(dx, pulses), y: share(dy, pulses), pump }
+  Line { pulses, stride, x: share(dx, pulses), y: share(dy, pulses), pump, starts_stroke }
 }
 
 // Rounding loses less than one fraction per pulse, which over any move is far under half a step.
@@ -48,14 +49,14 @@ fn share(steps: Int, pulses: PulseCount) -> Share {
 
 pub type Motors { x: Phase = half_step, y: Phase = half_step, pump: Phase = half_step }
 
-// Gets ready for the next line. The pump keeps its fraction, so that rounding doesn't add up over a
-// stroke.
-pub fn Motors.end_line(edit self) {
+pub fn Motors.new() -> Motors { Motors {} }
+
+// Within a stroke the pump keeps its fraction, so that rounding doesn't add up.
+pub fn Motors.start(edit self, line: Line) {
   @x = half_step
   @y = half_step
+  if line.starts_stroke { @pump = half_step }
 }
-
-pub fn Motors.start_stroke(edit self) { @pump = half_step }
 
 // Sets the steps of the line's next pulses, and leaves their waits alone.
 pub fn Motors.step(edit self, line: Line, edit pulses: [Pulse]) {

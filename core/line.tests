@@ -4,8 +4,8 @@ const origin = Point { x: 0, y: 0 }
 
 fn pulses_of(edit motors: Motors, line: Line) -> List<Pulse> {
   var pulses = List.filled(line.pulses, Pulse {})
+  motors.start(line)
   motors.step(line, edit pulses)
-  motors.end_line()
   pulses
 }
 

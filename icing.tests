@@ -1,0 +1,75 @@
+const machine = Machine {
+  ticks_per_second: 1_000_000,
+  max_speed: 2000,
+  acceleration: 50_000,
+  corner_kick: 200,
+}
+
+type Nearby = Int where -60 <= it <= 60
+type Room = Int where 1 <= it <= 20
+
+fn move_to(x: Coordinate, y: Coordinate, flow: Flow = 0.0) -> Move {
+  Move { to: Point { x, y }, flow }
+}
+
+// Runs the moves with the queue kept full.
+fn pulses_of(moves: [Move], room: Size = 256) -> List<Pulse> {
+  var planner = Planner(machine), buffer = List.filled(room, Pulse {}), sent = List<Pulse>()
+  var pushed = 0
+  while pushed < moves.size or not planner.is_idle() {
+    if pushed < moves.size and not planner.is_full() {
+      planner.push(moves[pushed])
+      pushed += 1
+    } else {
+      count = planner.fill(edit buffer)
+      sent.extend(buffer[..count])
+    }
+  }
+
+  sent
+}
+
+fn ticks(moves: [Move]) -> Int { pulses_of(moves).sum(pulse => Int(pulse.wait)) }
+
+fn pump_steps(moves: [Move]) -> Int { pulses_of(moves).count(pulse => pulse.pump) }
+
+test "a move takes its length at its speed, plus the time to get up to that speed" {
+  expect ticks([move_to(1000, 0)]) is 539_999..=540_000
+  expect ticks([Move { ..move_to(1000, 0), speed: 500 }]) is 2_009_999..=2_010_000
+}
+
+test "a line that's cut into many moves is no slower" {
+  expect ticks(List.filled_by(500, at => move_to(2 * (at + 1), 0))) is 539_999..=540_000
+}
+
+test "the motors add up to the last move's end" (points: List<(Nearby, Nearby)>) {
+  pulses = pulses_of(points.map(((x, y)) => move_to(x, y)) + [move_to(7, -9)])
+  expect pulses.sum(pulse => Int(pulse.x)) == 7 and pulses.sum(pulse => Int(pulse.y)) == -9
+}
+
+test "the buffer's size changes nothing" (points: List<(Nearby, Nearby, Flow)>, room: Room) {
+  moves = points.map(((x, y, flow)) => move_to(x, y, flow))
+  expect pulses_of(moves, room) == pulses_of(moves)
+}
+
+test "each stroke's icing is rounded by itself" {
+  expect pump_steps([move_to(4, 0, 0.1), move_to(8, 0, 0.1)]) == 1
+  expect pump_steps([move_to(4, 0, 0.1), move_to(4, 0, 0.1), move_to(8, 0, 0.1)]) == 1
+  expect pump_steps([move_to(4, 0, 0.1), move_to(4, 0), move_to(8, 0, 0.1)]) == 0
+  expect pump_steps([move_to(4, 0, 0.1), move_to(4, 9), move_to(8, 9, 0.1)]) == 0
+}
+
+test "a full queue refuses a move, and has room again once a move is done" {
+  var planner = Planner(machine), buffer = [Pulse {}; 100]
+  for n in 1..=queue_capacity { planner.push(move_to(3 * n, 0)) }
+  expect planner.push(move_to(0, 5)) fails QueueFull {}
+  expect planner.destination == Point { x: 3 * queue_capacity, y: 0 }
+  expect planner.fill(edit buffer) == 3
+  planner.push(move_to(0, 5))
+}
+
+test "a move that goes nowhere makes no pulses" {
+  var planner = Planner(machine, Point { x: 5, y: 5 }), buffer = [Pulse {}; 4]
+  planner.push(move_to(5, 5, 0.5))
+  expect planner.is_idle() and planner.fill(edit buffer) == 0
+}
