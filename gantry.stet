@@ -1,0 +1,107 @@
+// A simulated gantry, which is told what moves were asked for and checks the pulses that it gets.
+//
+// It shares no code with the planner, and sees nothing of the plan. So it can also check pulses
+// that have been through your own controller.
+
+pub module
+
+import ./icing { Machine, Move, Point, Pulse }
+
+pub table Problem | explanation: Str {
+  unordered       | "it got a pulse with no move to make"
+  off_line        | "it strayed a whole step from its line"
+  stopped_short   | "it stopped before the end of its moves"
+  wrong_icing     | "the icing didn't match the distance"
+}
+
+// `pulse` is how many pulses the gantry had got, including the one that showed the problem.
+pub data Fault { problem: Problem, pulse: Int }
+
+Fault is Shown {
+  fn text(self) -> Text {
+    "the gantry failed at pulse {@pulse}: {@problem.explanation}"
+  }
+}
+
+// A move that was ordered, and goes somewhere.
+data Order { from: Point, move: Move, dx: Int, dy: Int, length: F64, starts_stroke: Bool }
+
+fn Order.pulses(self) -> Int { max(@dx.abs(), @dy.abs()) }
+
+// After a Fault, a gantry has lost its place, and you need a new one.
+pub type Gantry {
+  machine: Machine,
+  orders: Deque<Order> = Deque(),
+  last_ordered: Move,
+  pulses_done: Int = 0,   // Of the first order.
+  icing_owed: F64 = 0.0,  // To this stroke, in pump steps.
+
+  pub readonly x: Int,
+  pub readonly y: Int,
+  pub readonly ticks: Int = 0,
+  pub readonly pulses: Int = 0,
+  pub readonly axis_steps: Int = 0,
+  pub readonly pump_steps: Int = 0,
+}
+
+pub fn Gantry.new(machine: Machine, start: Point = Point { x: 0, y: 0 }) -> Gantry {
+  Gantry { machine, last_ordered: Move { to: start }, x: start.x, y: start.y }
+}
+
+// Tells the gantry of a move, which has to be before any of that move's pulses.
+pub fn Gantry.order(edit self, move: Move) {
+  from = @last_ordered.to
+  if move.to == from {
+    if move.flow == 0.0 { @last_ordered = move }
+    return
+  }
+
+  dx = move.to.x - from.x
+  dy = move.to.y - from.y
+  starts_stroke = @last_ordered.flow == 0.0
+  @orders.push_back(Order { from, move, dx, dy, length: F64(dx).hypot(F64(dy)), starts_stroke })
+  @last_ordered = move
+}
+
+pub fn Gantry.run(edit self, pulses: [Pulse]) fails Fault {
+  for pulse in pulses {
+    @pulses += 1
+    @ticks += pulse.wait
+    order = @orders.first() else fail @fault(:unordered)
+    if @pulses_done == 0 and order.starts_stroke { @icing_owed = 0.0 }
+    @pulses_done += 1
+
+    stride = order.length / F64(order.pulses())
+    @step_axes(order, pulse)
+    @step_pump(order.move.flow * stride, pulse)
+    if @pulses_done == order.pulses() {
+      _ = @orders.pop_front()
+      @pulses_done = 0
+    }
+  }
+}
+
+// Tells the gantry that the pulses have run out. More moves may follow.
+pub fn Gantry.rest(edit self) fails Fault {
+  if not @orders.is_empty() { fail @fault(:stopped_short) }
+}
+
+// Each pulse is an equal part of its move. At the last, to be within a step is to be exact.
+fn Gantry.step_axes(edit self, order: Order, pulse: Pulse) fails Fault {
+  @x += pulse.x
+  @y += pulse.y
+  @axis_steps += Int(pulse.x != 0) + Int(pulse.y != 0)
+
+  parts = order.pulses()
+  error_x = (@x - order.from.x) * parts - order.dx * @pulses_done
+  error_y = (@y - order.from.y) * parts - order.dy * @pulses_done
+  if error_x.abs() >= parts or error_y.abs() >= parts { fail @fault(:off_line) }
+}
+
+fn Gantry.step_pump(edit self, called_for: F64, pulse: Pulse) fails Fault {
+  @pump_steps += Int(pulse.pump)
+  @icing_owed += called_for - F64(Int(pulse.pump))
+  if @icing_owed.abs() > 1.0 or (pulse.pump and called_for == 0.0) { fail @fault(:wrong_icing) }
+}
+
+fn Gantry.fault(self, problem: Problem) -> Fault { Fault { problem, pulse: @pulses } }
