@@ -6,12 +6,17 @@
 pub module
 
 import ./icing { Machine, Move, Point, Pulse }
+import ./simulation/speedometer { Speedometer }
 
-pub table Problem | explanation: Str {
-  unordered       | "it got a pulse with no move to make"
-  off_line        | "it strayed a whole step from its line"
-  stopped_short   | "it stopped before the end of its moves"
-  wrong_icing     | "the icing didn't match the distance"
+pub table Problem   | explanation: Str {
+  unordered         | "it got a pulse with no move to make"
+  off_line          | "it strayed a whole step from its line"
+  stopped_short     | "it stopped before the end of its moves"
+  wrong_icing       | "the icing didn't match the distance"
+  too_fast          | "it went over its speed limit"
+  too_abrupt        | "it changed speed too quickly"
+  cornered_too_fast | "it took a corner too fast"
+  not_at_rest       | "it started or stopped with a jolt"
 }
 
 // `pulse` is how many pulses the gantry had got, including the one that showed the problem.
@@ -33,6 +38,8 @@ pub type Gantry {
   machine: Machine,
   orders: Deque<Order> = Deque(),
   last_ordered: Move,
+  last_finished: Order? = none,
+  speedometer: Speedometer,
   pulses_done: Int = 0,   // Of the first order.
   icing_owed: F64 = 0.0,  // To this stroke, in pump steps.
 
@@ -45,7 +52,8 @@ pub type Gantry {
 }
 
 pub fn Gantry.new(machine: Machine, start: Point = Point { x: 0, y: 0 }) -> Gantry {
-  Gantry { machine, last_ordered: Move { to: start }, x: start.x, y: start.y }
+  speedometer = Speedometer(machine)
+  Gantry { machine, last_ordered: Move { to: start }, speedometer, x: start.x, y: start.y }
 }
 
 // Tells the gantry of a move, which has to be before any of that move's pulses.
@@ -68,14 +76,16 @@ pub fn Gantry.run(edit self, pulses: [Pulse]) fails Fault {
     @pulses += 1
     @ticks += pulse.wait
     order = @orders.first() else fail @fault(:unordered)
-    if @pulses_done == 0 and order.starts_stroke { @icing_owed = 0.0 }
+    if @pulses_done == 0 { @begin(order) }
     @pulses_done += 1
 
     stride = order.length / F64(order.pulses())
     @step_axes(order, pulse)
     @step_pump(order.move.flow * stride, pulse)
+    speed_limit = F64(min(order.move.speed, @machine.max_speed))
+    @check(@speedometer.record(pulse.wait, stride, speed_limit))
     if @pulses_done == order.pulses() {
-      _ = @orders.pop_front()
+      @last_finished = @orders.pop_front()
       @pulses_done = 0
     }
   }
@@ -84,6 +94,25 @@ pub fn Gantry.run(edit self, pulses: [Pulse]) fails Fault {
 // Tells the gantry that the pulses have run out. More moves may follow.
 pub fn Gantry.rest(edit self) fails Fault {
   if not @orders.is_empty() { fail @fault(:stopped_short) }
+  @check(@speedometer.limit_latest(0.0))
+}
+
+fn Gantry.begin(edit self, order: Order) fails Fault {
+  if order.starts_stroke { @icing_owed = 0.0 }
+  before = @last_finished else return
+  @check(@speedometer.limit_latest(corner_speed(before, order, @machine)))
+}
+
+// The cornering rule as README.md gives it, worked out from the angle.
+fn corner_speed(before: Order, after: Order, machine: Machine) -> F64 {
+  cross = before.dx * after.dy - before.dy * after.dx
+  dot = before.dx * after.dx + before.dy * after.dy
+  sharpness = 2.0 * (F64(cross).atan2(F64(dot)).abs() / 2.0).sin()
+
+  for_nozzle = F64(machine.corner_kick) / sharpness
+  for_pump = F64(machine.corner_kick) / (after.move.flow - before.move.flow).abs()
+  for_curve = (F64(machine.acceleration) * min(before.length, after.length) / sharpness).sqrt()
+  min(for_curve, min(for_nozzle, for_pump))
 }
 
 // Each pulse is an equal part of its move. At the last, to be within a step is to be exact.
@@ -102,6 +131,10 @@ fn Gantry.step_pump(edit self, called_for: F64, pulse: Pulse) fails Fault {
   @pump_steps += Int(pulse.pump)
   @icing_owed += called_for - F64(Int(pulse.pump))
   if @icing_owed.abs() > 1.0 or (pulse.pump and called_for == 0.0) { fail @fault(:wrong_icing) }
+}
+
+fn Gantry.check(self, problem: Problem?) fails Fault {
+  if problem is some(found) { fail @fault(found) }
 }
 
 fn Gantry.fault(self, problem: Problem) -> Fault { Fault { problem, pulse: @pulses } }

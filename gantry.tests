@@ -50,7 +50,10 @@ test "a lost step is noticed" {
 }
 
 test "a move that ends one step to the side is noticed" {
-  expect problem([move_to(300, 7)], planned([move_to(300, each(6, 8))])) == :off_line
+  // Only the steps are changed, since another line's timing would be a second problem.
+  var pulses = planned([move_to(300, 7)])
+  pulses[299].y = each(-1, 1)
+  expect problem([move_to(300, 7)], pulses) == :off_line
 }
 
 test "too many pulses or too few are noticed" {
@@ -62,4 +65,53 @@ test "too much icing, too little and a drip are noticed" {
   expect problem([move_to(300, 0, 0.2)], planned([move_to(300, 0, 0.207)])) == :wrong_icing
   expect problem([move_to(300, 0, 0.2)], planned([move_to(300, 0, 0.193)])) == :wrong_icing
   expect problem([move_to(300, 0)], planned([move_to(300, 0, 0.002)])) == :wrong_icing
+}
+
+test "half a percent too much speed is noticed" {
+  expect problem(hook, planned(hook, Machine { ..machine, max_speed: 2010 })) == :too_fast
+
+  gentle = [Move { ..move_to(300, 0), speed: 1000 }]
+  expect problem(gentle, planned([Move { ..move_to(300, 0), speed: 1005 }])) == :too_fast
+}
+
+test "a percent too much acceleration is noticed" {
+  hurried = planned(hook, Machine { ..machine, acceleration: 50_500 })
+  expect problem(hook, hurried) == :not_at_rest
+
+  // With the start as it should be, it's the slope that gives it away.
+  expect problem(hook, planned(hook)[..150] + hurried[150..]) == :too_abrupt
+}
+
+test "a stumble at full speed is noticed" {
+  var pulses = planned(hook)
+  pulses[150].wait += 20
+  expect problem(hook, pulses) == :too_abrupt
+}
+
+test "a percent too much speed at a corner is noticed" {
+  hurried = planned(hook, Machine { ..machine, corner_kick: 202 })
+  expect problem(hook, hurried) == :cornered_too_fast
+}
+
+test "jolting the pump is noticed" {
+  straight_on = [move_to(300, 0), move_to(600, 0, 0.5)]
+  hurried = planned(straight_on, Machine { ..machine, corner_kick: 210 })
+  expect problem(straight_on, hurried) == :cornered_too_fast
+}
+
+test "a tight curve that's taken as if it were straight is noticed" {
+  curve = [move_to(200, 0), move_to(203, 0), move_to(403, 15)]
+  var pulses = planned(curve)
+  for at, straight in planned([move_to(403, 0)], Machine { ..machine, max_speed: 1900 }) {
+    pulses[at].wait = straight.wait
+  }
+
+  expect problem(curve, pulses) == :cornered_too_fast
+}
+
+test "starting or stopping at speed is noticed" {
+  pulses = planned([move_to(600, 0)])
+  expect problem([move_to(300, 0)], pulses[..300]) == :not_at_rest
+  expect problem([move_to(599, 0)], pulses[..599]) == :not_at_rest
+  expect problem([move_to(599, 0)], pulses[1..]) == :not_at_rest
 }

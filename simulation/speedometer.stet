@@ -1,0 +1,86 @@
+// Judges the nozzle's speed from nothing but when its pulses come.
+//
+// A pulse is up to a tick from its exact time, so no one gap gives the speed. Each check asks
+// whether any motion within the limits could have made these pulses, and fails only if none could.
+// Speeds here are in steps per tick.
+
+import ../gantry { Problem }
+import ../icing { Machine }
+
+// Runs of this many pulses are measured. Short ones catch a jolt, and long ones a slight excess.
+const spans = [1, 4, 16, 64]
+const history_size = 128
+
+// This allows for the rounding of floats, here and in the planner.
+const slack = 1.0e-6
+
+// A pulse, and what's known about the speed as it was sent.
+data Mark {
+  tick: Int = 0,
+  distance: F64 = 0.0,
+  at_least: F64 = 0.0,
+  at_most: F64 = F64.infinity(),
+  allowed: F64 = F64.infinity(),  // It's finite at a corner, and 0 at a stop.
+}
+
+pub type Speedometer {
+  ticks_per_second: F64,
+  acceleration: F64,
+  marks: [Mark; history_size] = [Mark { allowed: 0.0 }; history_size],
+  count: Size = 0,
+
+  // By how many ticks the pulses are ahead of a nozzle that follows them within the speed limit.
+  lead: F64 = 0.0,
+}
+
+pub fn Speedometer.new(machine: Machine) -> Speedometer {
+  ticks_per_second = F64(machine.ticks_per_second)
+  acceleration = F64(machine.acceleration) / (ticks_per_second * ticks_per_second)
+  Speedometer { ticks_per_second, acceleration }
+}
+
+// Records a pulse that covered `stride` steps, with `speed_limit` in steps per second.
+pub fn Speedometer.record(edit self, wait: u32, stride: F64, speed_limit: F64) -> Problem? {
+  shortest_wait = stride * @ticks_per_second / speed_limit * (1.0 - slack)
+  @lead = max(0.0, @lead + shortest_wait - F64(wait))
+  if @lead > 1.0 { return :too_fast }
+
+  last = @marks[@count % history_size]
+  @count += 1
+  var now = Mark { tick: last.tick + wait, distance: last.distance + stride }
+  for span in spans {
+    if span > @count { break }
+    edit then = @marks[(@count - span) % history_size]
+
+    // The speed at either end of a run is within half the run's greatest change of its mean.
+    ticks = F64(now.tick - then.tick)
+    distance = now.distance - then.distance
+    half_change = @acceleration * (ticks + 1.0) / 2.0
+    at_least = distance / (ticks + 1.0) * (1.0 - slack) - half_change
+    at_most = distance / (ticks - 1.0) * (1.0 + slack) + half_change
+    now.narrow(at_least, at_most)
+    then.narrow(at_least, at_most)
+    if then.problem() is some(problem) { return problem }
+  }
+
+  @marks[@count % history_size] = now
+  now.problem()
+}
+
+// Says that the nozzle had to be down to this many steps per second at the latest pulse.
+pub fn Speedometer.limit_latest(edit self, speed: F64) -> Problem? {
+  edit latest = @marks[@count % history_size]
+  latest.allowed = min(latest.allowed, speed / @ticks_per_second)
+  latest.problem()
+}
+
+fn Mark.narrow(edit self, at_least: F64, at_most: F64) {
+  if at_least > @at_least { @at_least = at_least }
+  if at_most < @at_most { @at_most = at_most }
+}
+
+fn Mark.problem(self) -> Problem? {
+  if @at_least > @at_most { return :too_abrupt }
+  if @at_least <= @allowed { return none }
+  if @allowed == 0.0 { :not_at_rest } else { :cornered_too_fast }
+}
