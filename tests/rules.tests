@@ -1,0 +1,139 @@
+// Runs the planner on the simulated gantry, which fails at the first pulse that breaks a rule.
+
+import random
+import ../gantry { Gantry }
+import ../icing { Flow, Machine, Move, Planner, Point, Pulse, Rate, max_coordinate, max_rate }
+
+type Offset = Int where -80 <= it <= 80
+type Room = Int where 1 <= it <= 100
+type Action = travel(Offset, Offset) | ice(Offset, Offset, Flow, Rate) | send(Room) | run_dry
+
+const bakery = Machine {
+  ticks_per_second: 1_000_000,
+  max_speed: 4000,
+  acceleration: 80_000,
+  corner_kick: 400,
+}
+
+// A planner that's wired to a gantry.
+type Rig { planner: Planner, gantry: Gantry }
+
+fn Rig.new(machine: Machine, start: Point = Point { x: 0, y: 0 }) -> Rig {
+  Rig { planner: Planner(machine, start), gantry: Gantry(machine, start) }
+}
+
+fn Rig.move_by(edit self, dx: Int, dy: Int, flow: Flow = 0.0, speed: Rate = max_rate) {
+  while @planner.is_full() { @send(100) }
+  from = @planner.destination
+  move = Move { to: Point { x: from.x + dx, y: from.y + dy }, flow, speed }
+  @planner.push(move)
+  @gantry.order(move)
+}
+
+fn Rig.send(edit self, room: Room) {
+  var buffer = [Pulse {}; 100]
+  count = @planner.fill(edit buffer[..room])
+  expect buffer[..count].all(pulse => pulse.wait >= 1)
+  @gantry.run(buffer[..count])
+  if @planner.is_idle() { @gantry.rest() }
+}
+
+fn Rig.run_dry(edit self) {
+  while not @planner.is_idle() { @send(100) }
+  expect Point { x: @gantry.x, y: @gantry.y } == @planner.destination
+}
+
+fn Rig.play(edit self, actions: [Action]) {
+  for action in actions {
+    match action {
+      :travel(dx, dy) => @move_by(dx, dy)
+      :ice(dx, dy, flow, speed) => @move_by(dx, dy, flow, speed)
+      :send(room) => @send(room)
+      :run_dry => @run_dry()
+    }
+  }
+
+  @run_dry()
+}
+
+// Picks a number that's as likely to have any count of bits as any other.
+fn any_size(edit rng: random.Rng, most: Rate) -> Rate {
+  1 + rng.below(min(most, 1 << rng.below(31)))
+}
+
+test "the rules hold whenever the moves arrive" (actions: List<Action>) {
+  var rig = Rig(bakery)
+  rig.play(actions)
+}
+
+test "the rules hold on any machine" (machine: Machine, actions: List<Action>) {
+  var rig = Rig(machine)
+  rig.play(actions)
+}
+
+test "the rules hold along a winding stroke, on machines of every scale" (seed: u32) {
+  var rng = random.new(u64(seed))
+  max_speed = any_size(edit rng, max_rate / 2)
+  var rig = Rig(Machine {
+    ticks_per_second: 2 * max_speed * any_size(edit rng, max_rate / (2 * max_speed)),
+    max_speed,
+    acceleration: any_size(edit rng, max_rate),
+    corner_kick: any_size(edit rng, max_rate),
+  })
+
+  var heading = 0.0
+  for _ in 0..150 {
+    heading += (rng.float() - 0.5).powi(3) * 4.0
+    length = 30.0 * rng.float()
+    dx = (length * heading.cos()).to_int() else panic("it's finite")
+    dy = (length * heading.sin()).to_int() else panic("it's finite")
+    rig.move_by(dx, dy, 0.3)
+    if rng.below(3) == 0 { rig.send(1 + rng.below(20)) }
+  }
+
+  rig.run_dry()
+}
+
+test "the gantry stops gently if the moves run out at any pulse" {
+  var rig = Rig(bakery)
+  for n in 0..150 {
+    rig.move_by(3, n / 50, 0.2)
+    for _ in 0..2 {
+      rig.send(1)
+      var abandoned = copy rig
+      abandoned.run_dry()
+    }
+  }
+}
+
+test "the rules hold at the edge of the bed, at the ends of every range" {
+  max_speed = each(1, max_rate / 2)
+  machine = Machine {
+    ticks_per_second: each(2 * max_speed, max_rate),
+    max_speed,
+    acceleration: each(1, max_rate),
+    corner_kick: each(1, max_rate),
+  }
+
+  var rig = Rig(machine, Point { x: max_coordinate, y: -max_coordinate })
+  rig.play([:ice(-1, 1, 0.7, max_rate), :run_dry, :ice(-79, 78, 0.7, max_rate), :travel(80, -79)])
+}
+
+test "a queue full of the longest moves starts correctly" {
+  machine = Machine {
+    ticks_per_second: max_rate,
+    max_speed: max_rate / 2,
+    acceleration: each(1, max_rate),
+    corner_kick: max_rate,
+  }
+
+  var rig = Rig(machine, Point { x: -max_coordinate, y: -max_coordinate })
+  var across = 2 * max_coordinate
+  while not rig.planner.is_full() {
+    rig.move_by(across, across, 0.7)
+    across = -across
+  }
+
+  for _ in 0..50 { rig.send(100) }
+  expect rig.gantry.x == 5000 - max_coordinate
+}
