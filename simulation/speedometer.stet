@@ -26,7 +26,9 @@ data Mark {
 pub type Speedometer {
   ticks_per_second: F64,
   acceleration: F64,
-  marks: [Mark; history_size] = [Mark { allowed: 0.0 }; history_size],
+
+  // This is a List because an array here is copied on every pulse.
+  marks: List<Mark> = List.filled(history_size, Mark { allowed: 0.0 }),
   count: Size = 0,
 
   // By how many ticks the pulses are ahead of a nozzle that follows them within the speed limit.
