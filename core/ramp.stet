@@ -43,6 +43,17 @@ pub fn Ramp.take_run(edit self, exit: SpeedSquared, room: Size) -> Run {
   require @pulses > 0, room > 0
   require @entry <= @cruise, exit <= @cruise, @entry <= exit + @reach()
 
+  claim 1 <= result.pulses <= room and @pulses == old @pulses - result.pulses
+  claim @cruise == old @cruise and @gain == old @gain
+
+  // The run carries on from the speed before it, within the limits, and leaves room to brake.
+  claim result.from == old @entry and @entry == result.from + result.pulses * result.change
+  claim -@gain <= result.change <= @gain
+  claim @entry <= @cruise and @entry <= exit + @reach()
+
+  // It couldn't have ended any faster.
+  claim @entry == min(old @entry + result.pulses * @gain, min(@cruise, exit + @reach()))
+
   whole = @first_run(exit)
   run = Run { ..whole, pulses: min(whole.pulses, room) }
   @pulses -= run.pulses
