@@ -66,11 +66,11 @@ pub fn Planner.new(machine: Machine, start: Point = Point { x: 0, y: 0 }) -> Pla
   Planner { machine, destination: start, timer: Timer(machine.ticks_per_second) }
 }
 
-pub fn Planner.is_full(self) -> Bool { @queue.size == queue_capacity }
+pub fn Planner.is_full(self) -> Bool { @queue.size() == queue_capacity }
 
 // Whether every pulse has been handed out. Once those are sent, the gantry is at rest at
 // `destination`.
-pub fn Planner.is_idle(self) -> Bool { @queue.size == 0 }
+pub fn Planner.is_idle(self) -> Bool { @queue.size() == 0 }
 
 // Queues a move, and speeds up the earlier ones that no longer have to stop.
 pub fn Planner.push(edit self, move: Move) fails QueueFull {

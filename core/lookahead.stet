@@ -14,70 +14,174 @@ pub type MoveCount = Int where 0 <= it <= capacity
 // `limit` is the fastest that the move may start, for its corner and the speeds on either side.
 pub data Leg { line: Line = Line {}, ramp: Ramp = Ramp {}, limit: SpeedSquared = 0 }
 
-pub type Lookahead {
-  legs: [Leg; capacity] = [Leg {}; capacity],
-  front: Slot = 0,
-  pub readonly size: MoveCount = 0,
+// Between calls, the plan is safe and no move could start any faster.
+pub type Lookahead { ring: Ring = Ring {} }
+  claim every at in 0..@ring.size { @ring.is_drivable(at) and @ring.can_brake(at) }
+  claim every at in 1..@ring.size { @ring.is_settled(at) }
+
+pub fn Lookahead.new() -> Lookahead {
+  claim result.size() == 0
+
+  Lookahead {}
 }
 
-pub fn Lookahead.new() -> Lookahead { Lookahead {} }
+pub fn Lookahead.size(self) -> MoveCount { @ring.size }
 
-fn Lookahead.slot(self, position: MoveCount) -> Slot { (@front + position) % capacity }
+// Returns the move that has `at` others ahead of it.
+pub fn Lookahead.leg(self, at: MoveCount) -> read Leg {
+  require at < @size()
 
-// Returns the move that has `position` others ahead of it.
-pub fn Lookahead.leg(self, position: MoveCount) -> read Leg {
-  require position < @size
-
-  @legs[@slot(position)]
+  @ring.leg(at)
 }
 
-// The speed that a move ends at, which is the one that the next starts at.
-fn Lookahead.exit(self, position: MoveCount) -> SpeedSquared {
-  if position + 1 < @size { @leg(position + 1).ramp.entry } else { 0 }
-}
+// The speed after the latest pulse. With no moves, the gantry is at rest.
+pub spec fn Lookahead.speed(self) -> Int { @ring.entry(0) }
 
 // Adds a move, which may be entered no faster than `corner`.
 pub fn Lookahead.push(edit self, line: Line, ramp: Ramp, corner: SpeedSquared) {
-  require @size < capacity, ramp.pulses > 0, ramp.entry == 0
+  require @size() < capacity, ramp.pulses > 0, ramp.entry == 0
+  claim @size() == (old self).size() + 1 and @speed() == (old self).speed()
+  claim @ring.leg(@size() - 1).limit <= corner
+  claim every at in 0..(old self).size() { @ring.keeps_move(old @ring, at) }
 
-  before = if @size == 0 { 0 } else { @leg(@size - 1).ramp.cruise }
-  @legs[@slot(@size)] = Leg { line, ramp, limit: min(corner, min(before, ramp.cruise)) }
-  @size += 1
-  @sweep_forward(@sweep_backward())
+  before = if @ring.size == 0 { 0 } else { @ring.leg(@ring.size - 1).ramp.cruise }
+  limit = min(corner, min(before, ramp.cruise))
+  @ring.legs[@ring.slot(@ring.size)] = Leg { line, ramp, limit }
+  @ring.size += 1
+  first_changed = @ring.sweep_backward()
+  @ring.sweep_forward(first_changed)
+}
+
+// Takes at most `room` pulses off the front move, and drops that move if they're its last.
+pub fn Lookahead.take_run(edit self, room: Size) -> Run {
+  require @size() > 0, room > 0
+  spec ramp = old @ring.leg(0).ramp
+
+  // The speed never jumps, even from one move to the next, or to rest when the moves run out.
+  claim result.from == (old self).speed()
+  claim @speed() == result.from + result.pulses * result.change
+  claim -ramp.gain <= result.change <= ramp.gain
+  claim result.from <= ramp.cruise and @speed() <= ramp.cruise
+
+  claim 1 <= result.pulses <= min(room, ramp.pulses)
+  claim if result.pulses < ramp.pulses {
+    @size() == (old self).size() and @ring.leg(0).ramp.pulses == ramp.pulses - result.pulses
+  } else {
+    @size() == (old self).size() - 1 and (@size() == 0 or @speed() <= (old @ring).leg(1).limit)
+  }
+
+  exit = @ring.entry(1)
+  run = @ring.legs[@ring.front].ramp.take_run(exit, room)
+  if @ring.leg(0).ramp.pulses == 0 {
+    @ring.front = @ring.slot(1)
+    @ring.size -= 1
+  }
+
+  run
+}
+
+type Ring { legs: [Leg; capacity] = [Leg {}; capacity], front: Slot = 0, size: MoveCount = 0 }
+
+fn Ring.slot(self, at: MoveCount) -> Slot { (@front + at) % capacity }
+
+fn Ring.leg(self, at: MoveCount) -> read Leg { @legs[@slot(at)] }
+
+// The speed that a move starts at, and so the one that the move before it ends at.
+fn Ring.entry(self, at: MoveCount) -> SpeedSquared {
+  if at < @size { @leg(at).ramp.entry } else { 0 }
 }
 
 // Raises each entry to the fastest that can still brake for what follows. It stops at a move that
 // gains nothing, since none before it can either, and returns the position after that one.
-fn Lookahead.sweep_backward(edit self) -> MoveCount {
-  for position in reverse 1..@size {
-    leg = @leg(position)
-    fastest = min(leg.limit, @exit(position) + leg.ramp.reach())
-    if fastest == leg.ramp.entry { return position + 1 }
-    @legs[@slot(position)].ramp.entry = fastest
+fn Ring.sweep_backward(edit self) -> MoveCount {
+  proved require @size >= 1
+  proved require every at in 0..@size { @is_drivable(at) and @can_brake(at) }
+  proved require every at in 1..@size - 1 { @is_settled(at) }
+  claim @size == old @size and @front == old @front and 1 <= result <= @size
+  claim every at in 0..@size { @keeps_move(old self, at) and @can_brake(at) }
+  claim every at in 0..result { @entry(at) == (old self).entry(at) }
+  claim every at in result..@size {
+    @entry(at) == @ceiling(at) and @entry(at) >= (old self).entry(at)
+  }
+
+  claim result == 1 or @entry(result - 1) == @ceiling(result - 1)
+
+  for at in reverse 1..@size {
+    invariant @size == old @size and @front == old @front
+    invariant every i in 0..@size { @keeps_move(old self, i) }
+    invariant every i in 0..at { @entry(i) == (old self).entry(i) }
+    invariant every i in at..@size {
+      @entry(i) == @ceiling(i) and @entry(i) >= (old self).entry(i)
+    }
+
+    leg = @leg(at)
+    fastest = min(leg.limit, @entry(at + 1) + leg.ramp.reach())
+    if fastest == leg.ramp.entry { return at + 1 }
+    @legs[@slot(at)].ramp.entry = fastest
   }
 
   1
 }
 
 // Lowers each entry to the fastest that the move before it can get up to.
-fn Lookahead.sweep_forward(edit self, first: MoveCount) {
-  for position in first..@size {
-    before = @leg(position - 1).ramp
-    edit ramp = @legs[@slot(position)].ramp
+fn Ring.sweep_forward(edit self, first: MoveCount) {
+  require first >= 1
+  claim @size == old @size and @front == old @front
+  claim every at in 0..@size { @keeps_move(old self, at) }
+  claim every at in 0..min(first, @size) { @entry(at) == (old self).entry(at) }
+  claim every at in first..@size { @entry(at) == min((old self).entry(at), @attainable(at)) }
+
+  for at in first..@size {
+    invariant @size == old @size and @front == old @front
+    invariant every i in 0..@size { @keeps_move(old self, i) }
+    invariant every i in 0..@size {
+      @entry(i)
+        == if first <= i < at {
+          min((old self).entry(i), @attainable(i))
+        } else {
+          (old self).entry(i)
+        }
+    }
+
+    before = @leg(at - 1).ramp
+    edit ramp = @legs[@slot(at)].ramp
     ramp.entry = min(ramp.entry, before.entry + before.reach())
   }
 }
 
-// Takes at most `room` pulses off the front move, and drops that move if they're its last.
-pub fn Lookahead.take_run(edit self, room: Size) -> Run {
-  require @size > 0, room > 0
+// The claims above are written in terms of these definitions.
 
-  exit = @exit(0)
-  run = @legs[@front].ramp.take_run(exit, room)
-  if @legs[@front].ramp.pulses == 0 {
-    @front = @slot(1)
-    @size -= 1
-  }
+// A move has pulses left, and both its ends are within its own speed and the limit at its corner.
+spec fn Ring.is_drivable(self, at: MoveCount) -> Bool {
+  leg = @leg(at)
+  leg.ramp.pulses > 0
+    and leg.ramp.entry <= leg.ramp.cruise
+    and leg.limit <= leg.ramp.cruise
+    and (at == 0 or (leg.ramp.entry <= leg.limit and leg.limit <= @leg(at - 1).ramp.cruise))
+}
 
-  run
+spec fn Ring.can_brake(self, at: Slot) -> Bool {
+  @entry(at) <= @entry(at + 1) + @leg(at).ramp.reach()
+}
+
+// A move's entry is held down by its limit, by what follows it, or by what comes before it.
+spec fn Ring.is_settled(self, at: Slot) -> Bool { @entry(at) == min(@ceiling(at), @attainable(at)) }
+
+spec fn Ring.ceiling(self, at: Slot) -> Int {
+  min(@leg(at).limit, @entry(at + 1) + @leg(at).ramp.reach())
+}
+
+spec fn Ring.attainable(self, at: Slot) -> Int {
+  if at == 0 { 0 } else { @entry(at - 1) + @leg(at - 1).ramp.reach() }
+}
+
+// Whether a move is as it was, apart from the speed that it starts at.
+spec fn Ring.keeps_move(self, before: Ring, at: MoveCount) -> Bool {
+  now = @leg(at)
+  was = before.leg(at)
+  identical(now.line, was.line)
+    and now.limit == was.limit
+    and now.ramp.pulses == was.ramp.pulses
+    and now.ramp.gain == was.ramp.gain
+    and now.ramp.cruise == was.ramp.cruise
 }

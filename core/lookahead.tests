@@ -8,14 +8,14 @@ fn Lookahead.add(edit self, pulses: Few, gain: Few, cruise: Square, corner: Spee
   @push(Line {}, Ramp { pulses, gain, cruise }, corner)
 }
 
-fn Lookahead.entries(self) -> List<Int> { List.filled_by(@size, at => @leg(at).ramp.entry) }
+fn Lookahead.entries(self) -> List<Int> { List.filled_by(@size(), at => @leg(at).ramp.entry) }
 
 test "a lone move starts and ends at rest" {
   var queue = Lookahead()
   queue.add(2, 5, 100, 100)
   expect queue.take_run(9) == Run { shape: :sloped, pulses: 1, from: 0, change: 5 }
   expect queue.take_run(9) == Run { shape: :sloped, pulses: 1, from: 5, change: -5 }
-  expect queue.size == 0
+  expect queue.size() == 0
 }
 
 test "short moves in a row share one ramp, until a corner breaks it" {
@@ -57,18 +57,18 @@ fn compare_with_plain_version(actions: [Action]) {
       :push(pulses, gain, cruise, corner) => (pulses, gain, cruise, Int(corner))
       :rest_at(pulses) => (pulses, 1, 100, 0)
       :run(room) => {
-        if queue.size > 0 { run_both(edit queue, edit steps, edit speed, room) }
+        if queue.size() > 0 { run_both(edit queue, edit steps, edit speed, room) }
         continue
       }
     }
 
-    while queue.size == capacity { run_both(edit queue, edit steps, edit speed, 1) }
+    while queue.size() == capacity { run_both(edit queue, edit steps, edit speed, 1) }
     queue.add(pulses, gain, cruise, corner)
     if edit steps.last() is some(last) { last.ceiling = min(last.ceiling, min(corner, cruise)) }
     steps.grow_by(pulses, Step { gain, ceiling: cruise })
   }
 
-  while queue.size > 0 { run_both(edit queue, edit steps, edit speed, 6) }
+  while queue.size() > 0 { run_both(edit queue, edit steps, edit speed, 6) }
   expect steps.is_empty() and speed == 0
 }
 
