@@ -5,7 +5,7 @@
 pub module
 
 import ./core/corner { Course }
-import ./core/line { Line, Motors }
+import ./core/line { Line, Pump }
 import ./core/lookahead { Lookahead }
 import ./core/ramp { Ramp }
 import ./core/timer { Timer }
@@ -57,7 +57,7 @@ pub type Planner {
   last_course: Course = Course {},
   is_in_stroke: Bool = false,
   queue: Lookahead = Lookahead(),
-  motors: Motors = Motors(),
+  pump: Pump = Pump {},
   timer: Timer,
 }
 
@@ -97,8 +97,6 @@ pub fn Planner.fill(edit self, edit buffer: [Pulse]) -> Size {
 
   if @is_idle() { return 0 }
   leg = @queue.leg(0)
-  if leg.ramp.pulses == leg.line.pulses { @motors.start(leg.line) }
-
   count = min(buffer.size, leg.ramp.pulses)
   var timed = 0
   while timed < count {
@@ -107,6 +105,6 @@ pub fn Planner.fill(edit self, edit buffer: [Pulse]) -> Size {
     timed += run.pulses
   }
 
-  @motors.step(leg.line, edit buffer[..count])
+  leg.line.step(leg.line.pulses - leg.ramp.pulses, edit @pump, edit buffer[..count])
   count
 }

@@ -2,16 +2,15 @@ type Nearby = Int where -300 <= it <= 300
 
 const origin = Point { x: 0, y: 0 }
 
-fn pulses_of(edit motors: Motors, line: Line) -> List<Pulse> {
+fn pulses_of(edit pump: Pump, line: Line) -> List<Pulse> {
   var pulses = List.filled(line.pulses, Pulse {})
-  motors.start(line)
-  motors.step(line, edit pulses)
+  line.step(0, edit pump, edit pulses)
   pulses
 }
 
 test "a shallow line steps its short axis evenly" {
-  var motors = Motors {}
-  pulses = pulses_of(edit motors, Line(origin, Point { x: -6, y: 2 }, 0.0))
+  var pump = Pump {}
+  pulses = pulses_of(edit pump, Line(origin, Point { x: -6, y: 2 }, 0.0))
   expect pulses.map(pulse => Int(pulse.x)) == [-1, -1, -1, -1, -1, -1]
   expect pulses.map(pulse => Int(pulse.y)) == [0, 1, 0, 0, 1, 0]
   expect pulses.all(pulse => not pulse.pump)
@@ -19,8 +18,8 @@ test "a shallow line steps its short axis evenly" {
 
 test "every motor keeps within half a step of the line" (dx: Nearby, dy: Nearby, flow: Flow) {
   if dx == 0 and dy == 0 { return }
-  var motors = Motors {}, x = 0, y = 0, pumped = 0
-  pulses = pulses_of(edit motors, Line(origin, Point { x: dx, y: dy }, flow))
+  var pump = Pump {}, x = 0, y = 0, pumped = 0
+  pulses = pulses_of(edit pump, Line(origin, Point { x: dx, y: dy }, flow))
   for at, pulse in pulses {
     x += pulse.x
     y += pulse.y
@@ -34,10 +33,10 @@ test "every motor keeps within half a step of the line" (dx: Nearby, dy: Nearby,
 }
 
 test "moves that are each too short for a pump step still add up to their icing" {
-  var motors = Motors {}, pumped = 0
+  var pump = Pump {}, pumped = 0
   line = Line(origin, Point { x: 1, y: 1 }, 0.1)
   for _ in 0..1000 {
-    pumped += pulses_of(edit motors, line).count(pulse => pulse.pump)
+    pumped += pulses_of(edit pump, line).count(pulse => pulse.pump)
   }
 
   expect pumped == 141
