@@ -14,6 +14,8 @@ pub type MoveCount = Int where 0 <= it <= capacity
 // `limit` is the fastest that the move may start, for its corner and the speeds on either side.
 pub data Leg { line: Line = Line {}, ramp: Ramp = Ramp {}, limit: SpeedSquared = 0 }
 
+pub fn Leg.pulses_done(self) -> Int { @line.pulses - @ramp.pulses }
+
 // Between calls, the plan is safe and no move could start any faster.
 pub type Lookahead { ring: Ring = Ring {} }
   claim every at in 0..@ring.size { @ring.is_drivable(at) and @ring.can_brake(at) }
@@ -41,8 +43,9 @@ pub spec fn Lookahead.speed(self) -> Int { @ring.entry(0) }
 pub fn Lookahead.push(edit self, line: Line, ramp: Ramp, corner: SpeedSquared) {
   require @size() < capacity, ramp.pulses > 0, ramp.entry == 0
   claim @size() == (old self).size() + 1 and @speed() == (old self).speed()
-  claim @ring.leg(@size() - 1).limit <= corner
-  claim every at in 0..(old self).size() { @ring.keeps_move(old @ring, at) }
+  claim every at in 0..(old self).size() { @leg(at).is_same_move((old self).leg(at)) }
+  claim @leg(@size() - 1).limit <= corner
+  claim @leg(@size() - 1).is_same_move(Leg { line, ramp, limit: @leg(@size() - 1).limit })
 
   before = if @ring.size == 0 { 0 } else { @ring.leg(@ring.size - 1).ramp.cruise }
   limit = min(corner, min(before, ramp.cruise))
@@ -65,9 +68,14 @@ pub fn Lookahead.take_run(edit self, room: Size) -> Run {
 
   claim 1 <= result.pulses <= min(room, ramp.pulses)
   claim if result.pulses < ramp.pulses {
-    @size() == (old self).size() and @ring.leg(0).ramp.pulses == ramp.pulses - result.pulses
+    @size() == (old self).size()
+      and @leg(0).ramp.pulses == ramp.pulses - result.pulses
+      and identical(@leg(0).line, (old self).leg(0).line)
+      and every at in 1..@size() { identical(@leg(at), (old self).leg(at)) }
   } else {
-    @size() == (old self).size() - 1 and (@size() == 0 or @speed() <= (old @ring).leg(1).limit)
+    @size() == (old self).size() - 1
+      and (@size() == 0 or @speed() <= @leg(0).limit)
+      and every at in 0..@size() { identical(@leg(at), (old self).leg(at + 1)) }
   }
 
   exit = @ring.entry(1)
@@ -98,7 +106,7 @@ fn Ring.sweep_backward(edit self) -> MoveCount {
   proved require every at in 0..@size { @is_drivable(at) and @can_brake(at) }
   proved require every at in 1..@size - 1 { @is_settled(at) }
   claim @size == old @size and @front == old @front and 1 <= result <= @size
-  claim every at in 0..@size { @keeps_move(old self, at) and @can_brake(at) }
+  claim every at in 0..@size { @leg(at).is_same_move((old self).leg(at)) and @can_brake(at) }
   claim every at in 0..result { @entry(at) == (old self).entry(at) }
   claim every at in result..@size {
     @entry(at) == @ceiling(at) and @entry(at) >= (old self).entry(at)
@@ -108,7 +116,7 @@ fn Ring.sweep_backward(edit self) -> MoveCount {
 
   for at in reverse 1..@size {
     invariant @size == old @size and @front == old @front
-    invariant every i in 0..@size { @keeps_move(old self, i) }
+    invariant every i in 0..@size { @leg(i).is_same_move((old self).leg(i)) }
     invariant every i in 0..at { @entry(i) == (old self).entry(i) }
     invariant every i in at..@size {
       @entry(i) == @ceiling(i) and @entry(i) >= (old self).entry(i)
@@ -127,13 +135,13 @@ fn Ring.sweep_backward(edit self) -> MoveCount {
 fn Ring.sweep_forward(edit self, first: MoveCount) {
   require first >= 1
   claim @size == old @size and @front == old @front
-  claim every at in 0..@size { @keeps_move(old self, at) }
+  claim every at in 0..@size { @leg(at).is_same_move((old self).leg(at)) }
   claim every at in 0..min(first, @size) { @entry(at) == (old self).entry(at) }
   claim every at in first..@size { @entry(at) == min((old self).entry(at), @attainable(at)) }
 
   for at in first..@size {
     invariant @size == old @size and @front == old @front
-    invariant every i in 0..@size { @keeps_move(old self, i) }
+    invariant every i in 0..@size { @leg(i).is_same_move((old self).leg(i)) }
     invariant every i in 0..@size {
       @entry(i)
         == if first <= i < at {
@@ -175,13 +183,11 @@ spec fn Ring.attainable(self, at: Slot) -> Int {
   if at == 0 { 0 } else { @entry(at - 1) + @leg(at - 1).ramp.reach() }
 }
 
-// Whether a move is as it was, apart from the speed that it starts at.
-spec fn Ring.keeps_move(self, before: Ring, at: MoveCount) -> Bool {
-  now = @leg(at)
-  was = before.leg(at)
-  identical(now.line, was.line)
-    and now.limit == was.limit
-    and now.ramp.pulses == was.ramp.pulses
-    and now.ramp.gain == was.ramp.gain
-    and now.ramp.cruise == was.ramp.cruise
+// Whether two legs differ only in the speed that they start at.
+pub spec fn Leg.is_same_move(self, other: Leg) -> Bool {
+  identical(@line, other.line)
+    and @limit == other.limit
+    and @ramp.pulses == other.ramp.pulses
+    and @ramp.gain == other.ramp.gain
+    and @ramp.cruise == other.ramp.cruise
 }
