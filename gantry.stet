@@ -107,12 +107,12 @@ fn Gantry.begin(edit self, order: Order) fails Fault {
 fn corner_speed(before: Order, after: Order, machine: Machine) -> F64 {
   cross = before.dx * after.dy - before.dy * after.dx
   dot = before.dx * after.dx + before.dy * after.dy
-  sharpness = 2.0 * (F64(cross).atan2(F64(dot)).abs() / 2.0).sin()
+  turn = 2.0 * (F64(cross).atan2(F64(dot)).abs() / 2.0).sin()
+  sharpness = max(turn, (after.move.flow - before.move.flow).abs())
 
-  for_nozzle = F64(machine.corner_kick) / sharpness
-  for_pump = F64(machine.corner_kick) / (after.move.flow - before.move.flow).abs()
+  for_kick = F64(machine.corner_kick) / sharpness
   for_curve = (F64(machine.acceleration) * min(before.length, after.length) / sharpness).sqrt()
-  min(for_curve, min(for_nozzle, for_pump))
+  min(for_kick, for_curve)
 }
 
 // Each pulse is an equal part of its move. At the last, to be within a step is to be exact.

@@ -30,6 +30,11 @@ test "the pump isn't jolted into starting" {
   expect speed_via_origin(Point { x: -1000, y: 0 }, Point { x: 1000, y: 0 }, 0.25) == 2000
 }
 
+test "nor is it hurried by a flow that rises a little on each of many short moves" {
+  // The pump gains 0.01 v in 1 / v seconds, which reaches the acceleration limit at v = 3,162.
+  expect speed_via_origin(Point { x: -1, y: 0 }, Point { x: 1, y: 0 }, 0.01) == 3162
+}
+
 test "a corner is as fast in one direction as in the other" (from: Point, to: Point) {
   if from == origin or to == origin { return }
   expect speed_via_origin(from, to) == speed_via_origin(to, from)
