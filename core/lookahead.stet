@@ -115,9 +115,9 @@ fn Ring.sweep_backward(edit self) -> MoveCount {
   claim result == 1 or @entry(result - 1) == @ceiling(result - 1)
 
   for at in reverse 1..@size {
-    invariant @size == old @size and @front == old @front
-    invariant every i in 0..@size { @leg(i).is_same_move((old self).leg(i)) }
     invariant every i in 0..at { @entry(i) == (old self).entry(i) }
+
+    // A new move never lowers an entry, so the one that's under way can still brake for it.
     invariant every i in at..@size {
       @entry(i) == @ceiling(i) and @entry(i) >= (old self).entry(i)
     }
@@ -140,8 +140,6 @@ fn Ring.sweep_forward(edit self, first: MoveCount) {
   claim every at in first..@size { @entry(at) == min((old self).entry(at), @attainable(at)) }
 
   for at in first..@size {
-    invariant @size == old @size and @front == old @front
-    invariant every i in 0..@size { @leg(i).is_same_move((old self).leg(i)) }
     invariant every i in 0..@size {
       @entry(i)
         == if first <= i < at {
