@@ -10,7 +10,7 @@ import ./simulation/speedometer { Speedometer }
 
 pub table Problem   | explanation: Str {
   unordered         | "it got a pulse with no move to make"
-  off_line          | "it strayed a whole step from its line"
+  off_line          | "it strayed from its line"
   stopped_short     | "it stopped before the end of its moves"
   wrong_icing       | "the icing didn't match the distance"
   too_fast          | "it went over its speed limit"
@@ -117,6 +117,7 @@ fn corner_speed(before: Order, after: Order, machine: Machine) -> F64 {
 
 // Each pulse is an equal part of its move. At the last, to be within a step is to be exact.
 fn Gantry.step_axes(edit self, order: Order, pulse: Pulse) fails Fault {
+  if not is_toward(pulse.x, order.dx) or not is_toward(pulse.y, order.dy) { fail @fault(:off_line) }
   @x += pulse.x
   @y += pulse.y
   @axis_steps += Int(pulse.x != 0) + Int(pulse.y != 0)
@@ -126,6 +127,8 @@ fn Gantry.step_axes(edit self, order: Order, pulse: Pulse) fails Fault {
   error_y = (@y - order.from.y) * parts - order.dy * @pulses_done
   if error_x.abs() >= parts or error_y.abs() >= parts { fail @fault(:off_line) }
 }
+
+fn is_toward(step: i8, distance: Int) -> Bool { step == 0 or step == distance.sign() }
 
 fn Gantry.step_pump(edit self, called_for: F64, pulse: Pulse) fails Fault {
   @pump_steps += Int(pulse.pump)

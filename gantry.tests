@@ -56,6 +56,13 @@ test "a move that ends one step to the side is noticed" {
   expect problem([move_to(300, 7)], pulses) == :off_line
 }
 
+test "a motor that dithers is noticed, though it stays near the line" {
+  var pulses = planned([move_to(300, 1)])
+  pulses[100].y = 1
+  pulses[101].y = -1
+  expect problem([move_to(300, 1)], pulses) == :off_line
+}
+
 test "too many pulses or too few are noticed" {
   expect problem(hook[..2], planned(hook)) == :unordered
   expect problem(hook, planned(hook[..2])) == :stopped_short
