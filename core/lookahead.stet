@@ -70,6 +70,8 @@ pub fn Lookahead.take_run(edit self, room: Size) -> Run {
   claim if result.pulses < ramp.pulses {
     @size() == (old self).size()
       and @leg(0).ramp.pulses == ramp.pulses - result.pulses
+      and @leg(0).ramp.cruise == ramp.cruise
+      and @leg(0).ramp.gain == ramp.gain
       and identical(@leg(0).line, (old self).leg(0).line)
       and every at in 1..@size() { identical(@leg(at), (old self).leg(at)) }
   } else {
