@@ -3,6 +3,7 @@
 ## Open questions
 - **What is a stroke?** SPEC.md doesn't say. Here it's a run of moves with the pump on, and any move with the pump off ends it, even one that goes nowhere.
 - **Do the limits bind each motor or the nozzle?** Here they bind the nozzle, along its path, and so no motor goes faster or gains speed faster on a straight. Turning has a limit of its own, so a motor that brakes in a curve can feel both at once.
+- **Are a step in x and a step in y the same length?** Here they have to be, and there's no axis that lifts the nozzle.
 
 ## Rules that must always hold
 1. Every motor ends up exactly where I sent it.
@@ -12,3 +13,11 @@
 5. Each stroke gets the icing that its length calls for, to within one pump step.
 6. The nozzle never dawdles: it goes as fast as the rules above allow, for the moves that are queued.
 7. The planner's memory is fixed, however long the job.
+
+## Other rules
+- Motors step together. The axis with further to go steps on every pulse, and the other axis and the pump step on the nearest ones, so their own gaps are uneven by up to a pulse.
+- A move that has begun to brake speeds up again if another arrives in time. Pulses that were handed out never change.
+- The size of the buffer doesn't change the pulses, as long as the moves arrive at the same points.
+- A move to where the nozzle already is makes no pulses and no icing. A full queue still refuses it.
+- Each stroke's icing is rounded to the nearest pump step by itself, so a stroke that calls for under half a step gets none.
+- Text is checked before its first move, and refused whole if a character isn't in the font or the text might leave the range of coordinates.
