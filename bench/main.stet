@@ -6,28 +6,9 @@ import ../demo/bakery { Controller, home, machine, style }
 import ../gantry { Gantry }
 import ../icing { Move }
 import ../lettering
+import ./greetings { made_up_greeting }
 
 const greeting_count = 3000
-
-const wishes: List<Text> = [
-  "Happy Birthday", "Congratulations", "Get Well Soon", "Bon Voyage", "Well Done", "Thank You",
-  "Good Luck", "Welcome Home", "Sorry I'm Late", "Quite a Feat",
-]
-
-const names: List<Text> = [
-  "Ada", "Bjorn", "Mum & Dad", "Zuzu", "Oliver", "Priya", "Xavier", "Mary-Jo", "Nkechi", "Ravi",
-  "Uncle Ed", "Vera", "Yusuf", "Dr. Quirk",
-]
-
-fn made_up_greeting(edit rng: random.Rng) -> Text {
-  ending = match rng.below(3) {
-    0 => "!"
-    1 => " ♥"
-    else => ", {1 + rng.below(99)}?"
-  }
-
-  "{wishes[rng.below(wishes.size)]}\n{names[rng.below(names.size)]}{ending}"
-}
 
 // Returns the ticks that the job takes, so that the compiler can't drop the work.
 fn plan_only(greetings: [Text]) -> Int {
