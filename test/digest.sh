@@ -1,0 +1,13 @@
+#!/bin/sh
+# Checks the pulses that the built planner makes, with each width of vector that this machine has.
+# Tests in Stet don't run the vector instructions. The digest is from before any tuning.
+set -e
+folder=$(mktemp -d)
+trap 'rm -r "$folder"' EXIT
+
+for flag in "" --no-avx512; do
+  stet build bench/digest.stet $flag -o "$folder/digest"
+  "$folder/digest" > "$folder/report"
+  cat "$folder/report"
+  grep -qx '76718051 pulses, with the digest 4c04f5b37aa14243' "$folder/report"
+done

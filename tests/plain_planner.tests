@@ -1,0 +1,148 @@
+// The planner written plainly, to check the fast one against. It sweeps the whole queue after each
+// push and makes one pulse at a time. It shares no code with the real one, but does its float
+// arithmetic in the same order, so the two have to agree on every tick.
+
+import ../icing { Machine, Move, Point, Pulse, max_rate }
+
+const whole_step = 1 << 60
+const whole_tick = 1 << 30
+
+data Course { x: F64 = 1.0, y: F64 = 0.0, length: F64 = 1.0, flow: F64 = 0.0 }
+
+// A motor gains `share` on each pulse, and steps when its phase carries.
+data Motor { share: Int, phase: Int = whole_step / 2 }
+
+fn Motor.step(edit self) -> i8 {
+  sum = @phase + @share
+  @phase = sum.floor_mod(whole_step)
+  i8(sum.floor_div(whole_step))
+}
+
+// What's left of a move. Its speeds are squared.
+data Leg {
+  pulses: Int,
+  stride: F64,
+  x: Motor,
+  y: Motor,
+  pump_share: Int,
+  starts_stroke: Bool,
+  gain: Int,
+  cruise: Int,
+  limit: Int,
+  entry: Int = 0,
+}
+
+pub type PlainPlanner {
+  machine: Machine,
+  pub readonly destination: Point,
+  course: Course = Course {},
+  is_in_stroke: Bool = false,
+  legs: List<Leg> = [],
+  pump: Motor = Motor { share: 0 },
+  fraction: Int = 0,
+}
+
+pub fn PlainPlanner.new(machine: Machine, start: Point) -> PlainPlanner {
+  PlainPlanner { machine, destination: start }
+}
+
+pub fn PlainPlanner.size(self) -> Int { @legs.size }
+
+pub fn PlainPlanner.push(edit self, move: Move) {
+  if move.flow == 0.0 { @is_in_stroke = false }
+  if move.to == @destination { return }
+
+  dx = move.to.x - @destination.x
+  dy = move.to.y - @destination.y
+  pulses = max(dx.abs(), dy.abs())
+  slope = F64(min(dx.abs(), dy.abs())) / F64(pulses)
+  stride = (1.0 + slope * slope).sqrt()
+  length = (F64(dx) * F64(dx) + F64(dy) * F64(dy)).sqrt()
+  course = Course { x: F64(dx) / length, y: F64(dy) / length, length, flow: move.flow }
+  cruise = min(move.speed, @machine.max_speed).pow(2)
+
+  @legs.push(Leg {
+    pulses,
+    stride,
+    x: Motor { share: Int(i128(dx) * whole_step / pulses) },
+    y: Motor { share: Int(i128(dy) * whole_step / pulses) },
+    pump_share: whole(move.flow * stride * F64(whole_step)),
+    starts_stroke: not @is_in_stroke,
+    gain: whole(2.0 * F64(@machine.acceleration) * stride),
+    cruise,
+    limit: min(corner_limit(@course, course, @machine), min(@legs.last()?.cruise else 0, cruise)),
+  })
+
+  @sweep()
+  @destination = move.to
+  @course = course
+  @is_in_stroke = move.flow > 0.0
+}
+
+fn whole(number: F64) -> Int { number.to_int() else panic("it's finite") }
+
+fn corner_limit(before: Course, after: Course, machine: Machine) -> Int {
+  (turn_x, turn_y) = (after.x - before.x, after.y - before.y)
+  sharpness = max((turn_x * turn_x + turn_y * turn_y).sqrt(), (after.flow - before.flow).abs())
+  for_kick = F64(machine.corner_kick) / sharpness
+  for_curve = F64(machine.acceleration) * min(before.length, after.length) / sharpness
+  min(for_kick * for_kick, for_curve).to_int_clamped(0, max_rate * max_rate)
+}
+
+fn PlainPlanner.entry(self, at: Int) -> Int { @legs.get(at)?.entry else 0 }
+
+fn PlainPlanner.sweep(edit self) {
+  for at in reverse 1..@legs.size {
+    leg = @legs[at]
+    @legs[at].entry = min(leg.limit, @entry(at + 1) + leg.pulses * leg.gain)
+  }
+
+  for at in 1..@legs.size {
+    before = @legs[at - 1]
+    @legs[at].entry = min(@entry(at), before.entry + before.pulses * before.gain)
+  }
+}
+
+// Returns the next pulses of the front move.
+pub fn PlainPlanner.fill(edit self, room: Size) -> List<Pulse> {
+  var pulses = List<Pulse>()
+  for _ in 0..min(room, @legs.first()?.pulses else 0) { pulses.push(@next_pulse()) }
+  pulses
+}
+
+fn PlainPlanner.next_pulse(edit self) -> Pulse {
+  exit = @entry(1)
+  edit leg = @legs[0]
+  if leg.starts_stroke { @pump.phase = whole_step / 2 }
+  leg.starts_stroke = false
+  @pump.share = leg.pump_share
+
+  leg.pulses -= 1
+  speed = min(leg.entry + leg.gain, min(leg.cruise, exit + leg.pulses * leg.gain))
+  due = @fraction + whole(pulse_time(leg, speed, @machine.ticks_per_second))
+  @fraction = due % whole_tick
+  leg.entry = speed
+
+  x = leg.x.step()
+  y = leg.y.step()
+  if leg.pulses == 0 { _ = @legs.remove(0) }
+  Pulse { wait: u32(due / whole_tick), x, y, pump: @pump.step() != 0 }
+}
+
+// In fractions of a tick, for a pulse that goes from the leg's entry speed to `to`.
+fn pulse_time(leg: Leg, to: Int, ticks_per_second: Int) -> F64 {
+  from = leg.entry
+  pace = leg.stride * F64(ticks_per_second) * F64(whole_tick)
+  if from == leg.cruise and to == leg.cruise { return pace / F64(from).sqrt() }
+  if (to - from).abs() == leg.gain {
+    return (F64(to).sqrt() - F64(from).sqrt()) * (2.0 * pace / F64(to - from))
+  }
+
+  twice_peak = min(2 * leg.cruise, from + to + leg.gain)
+  peak = (F64(twice_peak) / 2.0).sqrt()
+  (rising, falling) = (twice_peak - 2 * from, twice_peak - 2 * to)
+  level = 2 * leg.gain - rising - falling
+  rise = F64(rising) / (F64(from).sqrt() + peak)
+  fall = F64(falling) / (F64(to).sqrt() + peak)
+  pace * ((rise + F64(level) / (2.0 * peak) + fall) / F64(leg.gain))
+}

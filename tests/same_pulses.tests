@@ -1,0 +1,115 @@
+// Gives the planner and its plain version the same calls, and compares every pulse.
+
+import random
+import ../demo/bakery { home, style }
+import ../icing { Flow, Machine, Move, Planner, Point, Pulse, Rate, max_rate, queue_capacity }
+import ../lettering { Style }
+import ./plain_planner { PlainPlanner }
+
+type Offset = Int where -80 <= it <= 80
+type Room = Int where 1 <= it <= 256
+type Action = move(Offset, Offset, Flow, Rate) | send(Room) | run_dry
+
+// No planner makes this pulse.
+const unwritten = Pulse { wait: 0, x: 7, y: -7, pump: true }
+
+type Pair { fast: Planner, plain: PlainPlanner }
+
+fn Pair.new(machine: Machine, start: Point = home) -> Pair {
+  Pair { fast: Planner(machine, start), plain: PlainPlanner(machine, start) }
+}
+
+fn Pair.push(edit self, move: Move) {
+  while @fast.is_full() { @send(256) }
+  @fast.push(move)
+  @plain.push(move)
+  @compare_queues()
+}
+
+fn Pair.move_by(edit self, dx: Int, dy: Int, flow: Flow, speed: Rate) {
+  from = @fast.destination
+  @push(Move { to: Point { x: from.x + dx, y: from.y + dy }, flow, speed })
+}
+
+fn Pair.send(edit self, room: Room) {
+  var buffer = [unwritten; 256]
+  count = @fast.fill(edit buffer[..room])
+  expect buffer[..count] == @plain.fill(room)
+  expect buffer[count..].all(pulse => pulse == unwritten)
+  @compare_queues()
+}
+
+fn Pair.compare_queues(self) {
+  expect @fast.is_idle() == (@plain.size() == 0)
+  expect @fast.is_full() == (@plain.size() == queue_capacity)
+  expect @fast.destination == @plain.destination
+}
+
+fn Pair.run_dry(edit self) {
+  while not @fast.is_idle() { @send(256) }
+}
+
+// Picks a number that's as likely to have any count of bits as any other.
+fn any_size(edit rng: random.Rng, most: Rate) -> Rate {
+  1 + rng.below(min(most, 1 << rng.below(most.bit_width() + 1)))
+}
+
+fn any_machine(edit rng: random.Rng) -> Machine {
+  max_speed = any_size(edit rng, max_rate / 2)
+  Machine {
+    ticks_per_second: 2 * max_speed * any_size(edit rng, max_rate / (2 * max_speed)),
+    max_speed,
+    acceleration: any_size(edit rng, max_rate),
+    corner_kick: any_size(edit rng, max_rate),
+  }
+}
+
+test "a greeting gets the same pulses" {
+  var pair = Pair(bakery.machine)
+  sized = Style { ..style, height: each(100, 600) }
+  lettering.write("Good Luck\nAda, 8? ♥", home, sized, move => pair.push(move))
+  pair.push(Move { to: home })
+  pair.run_dry()
+}
+
+test "any calls get the same pulses" (machine: Machine, actions: List<Action>) {
+  var pair = Pair(each(machine, bakery.machine))
+  for action in actions {
+    match action {
+      :move(dx, dy, flow, speed) => pair.move_by(dx, dy, flow, speed)
+      :send(room) => pair.send(room)
+      :run_dry => pair.run_dry()
+    }
+  }
+
+  pair.run_dry()
+}
+
+test "a winding stroke gets the same pulses, on machines of every scale" (seed: u32) {
+  var rng = random.new(u64(seed))
+  var pair = Pair(any_machine(edit rng)), heading = 0.0, speed: Rate = max_rate
+  longest = F64(any_size(edit rng, 60) + 2)
+  sends_one_in = any_size(edit rng, 200)
+  for _ in 0..150 {
+    heading += (rng.float() - 0.5).powi(3) * 4.0
+    length = longest * rng.float()
+    dx = (length * heading.cos()).to_int() else panic("it's finite")
+    dy = (length * heading.sin()).to_int() else panic("it's finite")
+    if rng.below(20) == 0 { speed = any_size(edit rng, max_rate) }
+    pair.move_by(dx, dy, if rng.below(20) == 0 { 0.0 } else { 0.3 }, speed)
+    if rng.below(sends_one_in) == 0 { pair.send(any_size(edit rng, 256)) }
+  }
+
+  pair.run_dry()
+}
+
+test "moves across the whole bed start with the same pulses" (
+  machine: Machine,
+  start: Point,
+  moves: List<Move>,
+  room: Room,
+) {
+  var pair = Pair(machine, start)
+  for move in moves.first_items(queue_capacity) { pair.push(move) }
+  for _ in 0..4 { pair.send(room) }
+}
