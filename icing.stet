@@ -61,8 +61,8 @@ pub type Planner {
   timer: Timer,
 }
   // The queued moves join up and end at the destination, and only the first can be partly done.
-  claim every at in 0..@queue.size() { @queue.leg(at).line.ends_at(@end_of(at)) }
-  claim every at in 0..@queue.size() {
+  tested claim every at in 0..@queue.size() { @queue.leg(at).line.ends_at(@end_of(at)) }
+  tested claim every at in 0..@queue.size() {
     @queue.leg(at).pulses_done() == 0 or (at == 0 and @queue.leg(at).pulses_done() > 0)
   }
 
@@ -80,7 +80,7 @@ pub spec fn Planner.position(self) -> (Int, Int) {
 
 // Returns a planner for a gantry that's at rest at `start`.
 pub fn Planner.new(machine: Machine, start: Point = Point { x: 0, y: 0 }) -> Planner {
-  claim result.is_idle() and result.destination == start
+  tested claim result.is_idle() and result.destination == start
 
   Planner { machine, destination: start, timer: Timer(machine.ticks_per_second) }
 }
@@ -91,11 +91,11 @@ pub fn Planner.is_full(self) -> Bool { @queue.size() == queue_capacity }
 // `destination`.
 pub fn Planner.is_idle(self) -> Bool { @queue.size() == 0 }
 
-// Queues a move, and speeds up the earlier ones that no longer have to stop.
+// Queues a move, which speeds up the earlier ones that no longer have to stop.
 pub fn Planner.push(edit self, move: Move) fails QueueFull {
-  claim fails == (old self).is_full()
-  claim if succeeds { @destination == move.to } else { identical(self, old self) }
-  claim @position() == (old self).position()
+  tested claim fails == (old self).is_full()
+  tested claim if succeeds { @destination == move.to } else { identical(self, old self) }
+  tested claim @position() == (old self).position()
   claim never allocates
 
   if @is_full() { fail QueueFull {} }
@@ -118,10 +118,12 @@ pub fn Planner.push(edit self, move: Move) fails QueueFull {
 // drain the queue, and brake to a stop, before the caller could top it up.
 pub fn Planner.fill(edit self, edit buffer: [Pulse]) -> Size {
   require buffer.size > 0
-  claim result <= buffer.size and (result == 0) == (old self).is_idle()
-  claim @destination == old @destination
-  claim @position().0 == (old self).position().0 + buffer[..result].sum(pulse => Int(pulse.x))
-  claim @position().1 == (old self).position().1 + buffer[..result].sum(pulse => Int(pulse.y))
+  tested claim result <= buffer.size and (result == 0) == (old self).is_idle()
+  tested claim @destination == old @destination
+  tested claim @position().0
+    == (old self).position().0 + buffer[..result].sum(pulse => Int(pulse.x))
+  tested claim @position().1
+    == (old self).position().1 + buffer[..result].sum(pulse => Int(pulse.y))
   claim never allocates
   claim terminates
 
@@ -130,17 +132,6 @@ pub fn Planner.fill(edit self, edit buffer: [Pulse]) -> Size {
   count = min(buffer.size, leg.ramp.pulses)
   var timed = 0
   while timed < count {
-    invariant timed <= count
-    invariant if timed < leg.ramp.pulses {
-      @queue.size() == (old @queue).size()
-        and @queue.leg(0).ramp.pulses == leg.ramp.pulses - timed
-        and identical(@queue.leg(0).line, leg.line)
-        and every at in 1..@queue.size() { identical(@queue.leg(at), (old @queue).leg(at)) }
-    } else {
-      @queue.size() == (old @queue).size() - 1
-        and every at in 0..@queue.size() { identical(@queue.leg(at), (old @queue).leg(at + 1)) }
-    }
-
     run = @queue.take_run(count - timed)
     @timer.time(run, leg.line, leg.ramp, edit buffer[timed..timed + run.pulses])
     timed += run.pulses

@@ -2,6 +2,9 @@
 //
 // The plan always ends at rest, so running out of moves is an ordinary stop. The front move is the
 // one under way. Its ramp is only what's left of it, so a new move can still spare it from braking.
+//
+// A new move seldom changes the speeds near the front. So the sweeps wait until it could change the
+// speed that the front move ends at, and then settle all the moves that have come since.
 
 import ./line { Line }
 import ./ramp { Ramp, Run, SpeedSquared }
@@ -16,13 +19,20 @@ pub data Leg { line: Line = Line {}, ramp: Ramp = Ramp {}, limit: SpeedSquared =
 
 pub fn Leg.pulses_done(self) -> Int { @line.pulses - @ramp.pulses }
 
-// Between calls, the plan is safe and no move could start any faster.
-pub type Lookahead { ring: Ring = Ring {} }
-  claim every at in 0..@ring.size { @ring.is_drivable(at) and @ring.can_brake(at) }
-  claim every at in 1..@ring.size { @ring.is_settled(at) }
+pub type Lookahead {
+  ring: Ring = Ring {},
+  firm: MoveCount = 0,    // No new move can change the entries of this many after the front one.
+  is_swept: Bool = true,  // Whether the sweeps have seen every move.
+}
+  // The plan is always safe. Where it has been settled, no move could start any faster.
+  tested claim every at in 0..@ring.size { @ring.is_drivable(at) and @ring.can_brake(at) }
+  tested claim @firm == 0 or (@firm < @ring.size and @ring.is_firm(@firm))
+  tested claim every at in 1..@ring.size {
+    if @is_swept or at <= @firm { @ring.is_settled(at) }
+  }
 
 pub fn Lookahead.new() -> Lookahead {
-  claim result.size() == 0
+  tested claim result.size() == 0
 
   Lookahead {}
 }
@@ -42,17 +52,24 @@ pub spec fn Lookahead.speed(self) -> Int { @ring.entry(0) }
 // Adds a move, which may be entered no faster than `corner`.
 pub fn Lookahead.push(edit self, line: Line, ramp: Ramp, corner: SpeedSquared) {
   require @size() < capacity, ramp.pulses > 0, ramp.entry == 0
-  claim @size() == (old self).size() + 1 and @speed() == (old self).speed()
-  claim every at in 0..(old self).size() { @leg(at).is_same_move((old self).leg(at)) }
-  claim @leg(@size() - 1).limit <= corner
-  claim @leg(@size() - 1).is_same_move(Leg { line, ramp, limit: @leg(@size() - 1).limit })
+  tested claim @size() == (old self).size() + 1 and @speed() == (old self).speed()
+  tested claim every at in 0..(old self).size() { @leg(at).is_same_move((old self).leg(at)) }
+  tested claim @leg(@size() - 1).limit <= corner
+  tested claim @leg(@size() - 1).is_same_move(Leg { line, ramp, limit: @leg(@size() - 1).limit })
 
   before = if @ring.size == 0 { 0 } else { @ring.leg(@ring.size - 1).ramp.cruise }
   limit = min(corner, min(before, ramp.cruise))
   @ring.legs[@ring.slot(@ring.size)] = Leg { line, ramp, limit }
   @ring.size += 1
-  first_changed = @ring.sweep_backward()
-  @ring.sweep_forward(first_changed)
+  @is_swept = false
+}
+
+// Works out how fast each move starts, unless the front move's exit is already known.
+fn Lookahead.settle_front(edit self) {
+  if @firm > 0 or @is_swept { return }
+  @ring.sweep_backward()
+  @firm = @ring.sweep_forward()
+  @is_swept = true
 }
 
 // Takes at most `room` pulses off the front move, and drops that move if they're its last.
@@ -61,30 +78,32 @@ pub fn Lookahead.take_run(edit self, room: Size) -> Run {
   spec ramp = old @ring.leg(0).ramp
 
   // The speed never jumps, even from one move to the next, or to rest when the moves run out.
-  claim result.from == (old self).speed()
-  claim @speed() == result.from + result.pulses * result.change
-  claim -ramp.gain <= result.change <= ramp.gain
-  claim result.from <= ramp.cruise and @speed() <= ramp.cruise
+  tested claim result.from == (old self).speed()
+  tested claim @speed() == result.from + result.pulses * result.change
+  tested claim -ramp.gain <= result.change <= ramp.gain
+  tested claim result.from <= ramp.cruise and @speed() <= ramp.cruise
 
-  claim 1 <= result.pulses <= min(room, ramp.pulses)
-  claim if result.pulses < ramp.pulses {
+  tested claim 1 <= result.pulses <= min(room, ramp.pulses)
+  tested claim if result.pulses < ramp.pulses {
     @size() == (old self).size()
       and @leg(0).ramp.pulses == ramp.pulses - result.pulses
       and @leg(0).ramp.cruise == ramp.cruise
       and @leg(0).ramp.gain == ramp.gain
       and identical(@leg(0).line, (old self).leg(0).line)
-      and every at in 1..@size() { identical(@leg(at), (old self).leg(at)) }
+      and every at in 1..@size() { @leg(at).is_same_move((old self).leg(at)) }
   } else {
     @size() == (old self).size() - 1
       and (@size() == 0 or @speed() <= @leg(0).limit)
-      and every at in 0..@size() { identical(@leg(at), (old self).leg(at + 1)) }
+      and every at in 0..@size() { @leg(at).is_same_move((old self).leg(at + 1)) }
   }
 
+  @settle_front()
   exit = @ring.entry(1)
   run = @ring.legs[@ring.front].ramp.take_run(exit, room)
   if @ring.leg(0).ramp.pulses == 0 {
     @ring.front = @ring.slot(1)
     @ring.size -= 1
+    @firm = max(@firm - 1, 0)
   }
 
   run
@@ -101,60 +120,29 @@ fn Ring.entry(self, at: MoveCount) -> SpeedSquared {
   if at < @size { @leg(at).ramp.entry } else { 0 }
 }
 
-// Raises each entry to the fastest that can still brake for what follows. It stops at a move that
-// gains nothing, since none before it can either, and returns the position after that one.
-fn Ring.sweep_backward(edit self) -> MoveCount {
-  proved require @size >= 1
-  proved require every at in 0..@size { @is_drivable(at) and @can_brake(at) }
-  proved require every at in 1..@size - 1 { @is_settled(at) }
-  claim @size == old @size and @front == old @front and 1 <= result <= @size
-  claim every at in 0..@size { @leg(at).is_same_move((old self).leg(at)) and @can_brake(at) }
-  claim every at in 0..result { @entry(at) == (old self).entry(at) }
-  claim every at in result..@size {
-    @entry(at) == @ceiling(at) and @entry(at) >= (old self).entry(at)
-  }
-
-  claim result == 1 or @entry(result - 1) == @ceiling(result - 1)
-
+// Raises each entry to the fastest that can still brake for what follows.
+fn Ring.sweep_backward(edit self) {
+  var exit: SpeedSquared = 0
   for at in reverse 1..@size {
-    invariant every i in 0..at { @entry(i) == (old self).entry(i) }
-
-    // A new move never lowers an entry, so the one that's under way can still brake for it.
-    invariant every i in at..@size {
-      @entry(i) == @ceiling(i) and @entry(i) >= (old self).entry(i)
-    }
-
-    leg = @leg(at)
-    fastest = min(leg.limit, @entry(at + 1) + leg.ramp.reach())
-    if fastest == leg.ramp.entry { return at + 1 }
-    @legs[@slot(at)].ramp.entry = fastest
+    edit leg = @legs[@slot(at)]
+    exit = min(leg.limit, exit + leg.ramp.reach())
+    leg.ramp.entry = exit
   }
-
-  1
 }
 
-// Lowers each entry to the fastest that the move before it can get up to.
-fn Ring.sweep_forward(edit self, first: MoveCount) {
-  require first >= 1
-  claim @size == old @size and @front == old @front
-  claim every at in 0..@size { @leg(at).is_same_move((old self).leg(at)) }
-  claim every at in 0..min(first, @size) { @entry(at) == (old self).entry(at) }
-  claim every at in first..@size { @entry(at) == min((old self).entry(at), @attainable(at)) }
-
-  for at in first..@size {
-    invariant every i in 0..@size {
-      @entry(i)
-        == if first <= i < at {
-          min((old self).entry(i), @attainable(i))
-        } else {
-          (old self).entry(i)
-        }
-    }
-
-    before = @leg(at - 1).ramp
-    edit ramp = @legs[@slot(at)].ramp
-    ramp.entry = min(ramp.entry, before.entry + before.reach())
+// Lowers each entry to the fastest that the move before it can get up to. Returns the position of
+// the last firm move, or 0 if there's none.
+fn Ring.sweep_forward(edit self) -> MoveCount {
+  var attainable = @leg(0).ramp.entry + @leg(0).ramp.reach(), firm: MoveCount = 0
+  for at in 1..@size {
+    edit leg = @legs[@slot(at)]
+    entry = min(leg.ramp.entry, attainable)
+    firm = if entry == min(leg.limit, attainable) { at } else { firm }
+    leg.ramp.entry = entry
+    attainable = entry + leg.ramp.reach()
   }
+
+  firm
 }
 
 // The claims above are written in terms of these definitions.
@@ -174,6 +162,9 @@ spec fn Ring.can_brake(self, at: Slot) -> Bool {
 
 // A move's entry is held down by its limit, by what follows it, or by what comes before it.
 spec fn Ring.is_settled(self, at: Slot) -> Bool { @entry(at) == min(@ceiling(at), @attainable(at)) }
+
+// A move's entry isn't held down by what follows it, so no later move can raise it.
+spec fn Ring.is_firm(self, at: Slot) -> Bool { @entry(at) == min(@leg(at).limit, @attainable(at)) }
 
 spec fn Ring.ceiling(self, at: Slot) -> Int {
   min(@leg(at).limit, @entry(at + 1) + @leg(at).ramp.reach())

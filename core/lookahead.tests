@@ -8,7 +8,13 @@ fn Lookahead.add(edit self, pulses: Few, gain: Few, cruise: Square, corner: Spee
   @push(Line {}, Ramp { pulses, gain, cruise }, corner)
 }
 
-fn Lookahead.entries(self) -> List<Int> { List.filled_by(@size(), at => @leg(at).ramp.entry) }
+// Returns the speeds that the sweeps would settle on now.
+fn Lookahead.entries(self) -> List<Int> {
+  var ring = copy @ring
+  ring.sweep_backward()
+  _ = ring.sweep_forward()
+  List.filled_by(ring.size, at => ring.entry(at))
+}
 
 test "a lone move starts and ends at rest" {
   var queue = Lookahead()
