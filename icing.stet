@@ -130,6 +130,7 @@ pub fn Planner.fill(edit self, edit buffer: [Pulse]) -> Size {
   if @is_idle() { return 0 }
   leg = @queue.leg(0)
   count = min(buffer.size, leg.ramp.pulses)
+  leg.line.step(leg.pulses_done(), edit @pump, edit buffer[..count])
   var timed = 0
   while timed < count {
     run = @queue.take_run(count - timed)
@@ -137,6 +138,5 @@ pub fn Planner.fill(edit self, edit buffer: [Pulse]) -> Size {
     timed += run.pulses
   }
 
-  leg.line.step(leg.pulses_done(), edit @pump, edit buffer[..count])
   count
 }

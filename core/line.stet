@@ -1,8 +1,9 @@
 // Decides which motors step on each pulse of a straight move.
 //
-// The axis that has further to go steps on every pulse. Each motor gains a fixed fraction of a step
-// per pulse, and steps when that carries, which takes an add, a shift and a mask.
+// The axis that has further to go steps on every pulse. The other, which is the side axis, and the
+// pump each gain a fixed fraction of a step per pulse, and step when that carries.
 
+import cpu/simd512
 import ../icing { Flow, Point, Pulse, max_coordinate }
 
 const fraction_bits = 60
@@ -12,90 +13,172 @@ const half_step = whole_step / 2
 pub type PulseCount = Int where 0 <= it <= 2 * max_coordinate
 
 // How far a motor goes on each pulse, in fractions of a step.
-pub type Share = Int where -whole_step <= it <= whole_step
+pub type Share = Int where 0 <= it <= whole_step
 
 // How far a motor is toward its next step. It starts at a half, so that steps round to the nearest.
 pub type Phase = Int where 0 <= it < whole_step
+
+// Which way a line points, as a sum of these three flags.
+pub type Octant = Int where 0 <= it < 8
+
+const side_falls = 1
+const main_falls = 2
+const main_is_y = 4
 
 pub data Line {
   from: Point = Point { x: 0, y: 0 },
   pulses: PulseCount = 0,
   stride: F64 = 1.0,  // The distance that one pulse covers, from 1 to 1.414 steps.
-  x: Share = 0,
-  y: Share = 0,
+  octant: Octant = 0,
+  side: Share = 0,
   pump: Share = 0,
   starts_stroke: Bool = false,
 }
 
 pub fn Line.new(from: Point, to: Point, flow: Flow, starts_stroke: Bool = false) -> Line {
   require from != to
-  claim result.from == from and result.ends_at(to) and result.pulses > 0
+  tested claim result.from == from and result.ends_at(to) and result.pulses > 0
 
   dx = to.x - from.x
   dy = to.y - from.y
-  pulses = max(dx.abs(), dy.abs())
-  slope = F64(min(dx.abs(), dy.abs())) / F64(pulses)
+  is_steep = dy.abs() > dx.abs()
+  main = if is_steep { dy } else { dx }
+  side = if is_steep { dx } else { dy }
+  octant = main_is_y * Int(is_steep) + main_falls * Int(main < 0) + side_falls * Int(side < 0)
+
+  pulses = main.abs()
+  slope = F64(side.abs()) / F64(pulses)
   stride = (1.0 + slope * slope).sqrt()
   pump = (flow * stride * F64(whole_step)).to_int(0, whole_step)
     else panic("a Flow is under one pump step per pulse")
 
-  Line { from, pulses, stride, x: share(dx, pulses), y: share(dy, pulses), pump, starts_stroke }
+  Line { from, pulses, stride, octant, side: share(side.abs(), pulses), pump, starts_stroke }
 }
 
 // Rounding loses less than one fraction per pulse, which over any move is far under half a step.
-fn share(steps: Int, pulses: PulseCount) -> Share {
-  require pulses > 0, -pulses <= steps <= pulses
-  claim steps_after(pulses, result) == steps
+fn share(steps: PulseCount, pulses: PulseCount) -> Share {
+  require pulses > 0, steps <= pulses
+  tested claim result == steps * whole_step / pulses
 
-  Int(i128(steps) * whole_step / pulses)
+  // These are the two words of steps * whole_step. Dividing an i128 takes several times as long.
+  (high, low) = (u64(steps / 16), u64(steps % 16) * whole_step)
+  Int(high.div_wide(low, u64(pulses)).0)
 }
+
+// A tie is rounded up the axis, so a falling axis needs a little over half a step to move.
+fn Line.first_side_phase(self) -> Phase { half_step - (@octant & side_falls) }
 
 // The pump keeps its fraction from one line of a stroke to the next, so that rounding doesn't add
 // up.
 pub data Pump { phase: Phase = half_step }
 
-// Sets the steps of the pulses that follow the line's first `done`, and leaves their waits alone.
-pub fn Line.step(self, done: PulseCount, edit pump: Pump, edit pulses: [Pulse]) {
-  claim @x_after(done + pulses.size) == @x_after(done) + pulses.sum(pulse => Int(pulse.x))
-  claim @y_after(done + pulses.size) == @y_after(done) + pulses.sum(pulse => Int(pulse.y))
+// Works out a line's steps, four pulses at a time. Each row has four lanes for the side axis, and
+// then four for the pump.
+pub type Stepper { octant: Octant, shares: [Share; 8], phases: [Phase; 8], leaps: [Phase; 8] }
 
-  if done == 0 and @starts_stroke { pump = Pump {} }
-  var x: Phase = phase_after(done, @x), y: Phase = phase_after(done, @y)
-  for at in 0..pulses.size {
-    invariant (steps_after(done, @x) + pulses[..at].sum(pulse => Int(pulse.x))) * whole_step + x
-      == half_step + (done + at) * @x
-    invariant (steps_after(done, @y) + pulses[..at].sum(pulse => Int(pulse.y))) * whole_step + y
-      == half_step + (done + at) * @y
+// Returns a Stepper for the `count` pulses that follow the line's first `done`, and moves the pump
+// past them.
+pub inline fn Line.stepper(self, done: PulseCount, count: PulseCount, edit pump: Pump) -> Stepper {
+  side_phase = phase_after(@first_side_phase(), done, @side)
+  pump_phase = if (done == 0) & @starts_stroke { half_step } else { pump.phase }
+  pump.phase = phase_after(pump_phase, count, @pump)
 
-    edit pulse = pulses[at]
-    pulse.x = advance(edit x, @x)
-    pulse.y = advance(edit y, @y)
-    pulse.pump = advance(edit pump.phase, @pump) != 0
+  var shares = [Share(0); 8], phases = [Phase(0); 8], leaps = [Phase(0); 8]
+  for k in 0..8 {
+    shares[k] = if k < 4 { @side } else { @pump }
   }
+
+  for k in 0..8 {
+    phases[k] = if k < 4 { side_phase } else { pump_phase }
+  }
+
+  for k in 0..8 { phases[k] = phase_after(phases[k], k % 4 + 1, shares[k]) }
+  for k in 0..8 { leaps[k] = phase_after(0, 4, shares[k]) }
+  Stepper { octant: @octant, shares, phases, leaps }
 }
 
-fn phase_after(pulses: PulseCount, each: Share) -> Phase {
-  claim steps_after(pulses, each) * whole_step + result == half_step + pulses * each
+// Writes the next four pulses, with no waits.
+pub inline fn Stepper.step(edit self, edit pulses: [Pulse]) {
+  require pulses.size == 4
 
-  Int((i128(pulses) * each + half_step).floor_mod(whole_step))
+  var carries: u8 = 0
+  for k in 0..8 {
+    carries |= if @phases[k] < @shares[k] { u8(1) << k } else { 0 }
+  }
+
+  for k in 0..8 { @phases[k] = (@phases[k] + @leaps[k]) & (whole_step - 1) }
+  pulses.copy_from(patterns[@octant][carries])
 }
 
-fn advance(edit phase: Phase, by: Share) -> i8 {
-  claim result * whole_step + phase == old phase + by
+// Four pulses for each octant and each set of carries. Copying them takes one store, where setting
+// their fields takes twelve.
+const patterns: [[[Pulse; 4]; 256]; 8] = all_patterns()
 
-  sum = phase + by
-  phase = sum & (whole_step - 1)
-  i8(sum >> fraction_bits)
+fn all_patterns() -> [[[Pulse; 4]; 256]; 8] {
+  var all = [[[Pulse {}; 4]; 256]; 8]
+  for octant in 0..8 {
+    for carries in 0..256 {
+      for k in 0..4 {
+        (side, pump) = ((carries >> k) & 1, (carries >> (4 + k)) & 1)
+        all[octant][carries][k] = steps_of(octant, side == 1, pump == 1)
+      }
+    }
+  }
+
+  all
+}
+
+// Writes the pulses that follow the line's first `done`, with no waits.
+pub simd fn Line.step(self, done: PulseCount, edit pump: Pump, edit pulses: [Pulse]) {
+  tested claim @x_after(done + pulses.size) == @x_after(done) + pulses.sum(pulse => Int(pulse.x))
+  tested claim @y_after(done + pulses.size) == @y_after(done) + pulses.sum(pulse => Int(pulse.y))
+
+  simd512.enable()
+  var stepper = @stepper(done, pulses.size, edit pump), at: Size = 0
+  while at + 4 <= pulses.size {
+    stepper.step(edit pulses[at..at + 4])
+    at += 4
+  }
+
+  var last = [Pulse {}; 4]
+  stepper.step(edit last)
+  for k in 0..pulses.size - at { pulses[at + k] = last[k] }
+}
+
+// A phase is meant to wrap. The last of these pulses carried if the result is less than `each`.
+fn phase_after(phase: Phase, pulses: PulseCount, each: Share) -> Phase {
+  (phase +% pulses *% each) & (whole_step - 1)
+}
+
+// Returns a pulse with no wait.
+fn steps_of(octant: Octant, steps_side: Bool, pump: Bool) -> Pulse {
+  main: i8 = if (octant & main_falls) == 0 { 1 } else { -1 }
+  side: i8 = if not steps_side { 0 } else if (octant & side_falls) == 0 { 1 } else { -1 }
+  if octant < main_is_y {
+    Pulse { x: main, y: side, pump }
+  } else {
+    Pulse { x: side, y: main, pump }
+  }
 }
 
 // The claims above are written in terms of these definitions.
 
-spec fn steps_after(pulses: Int, each: Share) -> Int {
-  (half_step + pulses * each).floor_div(whole_step)
+spec fn Line.main_after(self, pulses: Int) -> Int {
+  if (@octant & main_falls) == 0 { pulses } else { -pulses }
 }
 
-pub spec fn Line.x_after(self, pulses: Int) -> Int { @from.x + steps_after(pulses, @x) }
-pub spec fn Line.y_after(self, pulses: Int) -> Int { @from.y + steps_after(pulses, @y) }
+spec fn Line.side_after(self, pulses: Int) -> Int {
+  steps = (@first_side_phase() + pulses * @side).floor_div(whole_step)
+  if (@octant & side_falls) == 0 { steps } else { -steps }
+}
+
+pub spec fn Line.x_after(self, pulses: Int) -> Int {
+  @from.x + if @octant < main_is_y { @main_after(pulses) } else { @side_after(pulses) }
+}
+
+pub spec fn Line.y_after(self, pulses: Int) -> Int {
+  @from.y + if @octant < main_is_y { @side_after(pulses) } else { @main_after(pulses) }
+}
 
 pub spec fn Line.ends_at(self, end: Point) -> Bool {
   @x_after(@pulses) == end.x and @y_after(@pulses) == end.y
