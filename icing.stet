@@ -4,11 +4,12 @@
 
 pub module
 
+import cpu/simd512
 import ./core/corner { Course }
-import ./core/line { Line, Pump }
+import ./core/line { Line }
 import ./core/lookahead { Lookahead }
 import ./core/ramp { Ramp }
-import ./core/timer { Timer }
+import ./core/writer { Writer }
 
 // How many moves a Planner holds, counting the one that's under way.
 pub const queue_capacity = lookahead.capacity
@@ -57,8 +58,7 @@ pub type Planner {
   last_course: Course = Course {},
   is_in_stroke: Bool = false,
   queue: Lookahead = Lookahead(),
-  pump: Pump = Pump {},
-  timer: Timer,
+  writer: Writer,
 }
   // The queued moves join up and end at the destination, and only the first can be partly done.
   tested claim every at in 0..@queue.size() { @queue.leg(at).line.ends_at(@end_of(at)) }
@@ -82,7 +82,7 @@ pub spec fn Planner.position(self) -> (Int, Int) {
 pub fn Planner.new(machine: Machine, start: Point = Point { x: 0, y: 0 }) -> Planner {
   tested claim result.is_idle() and result.destination == start
 
-  Planner { machine, destination: start, timer: Timer(machine.ticks_per_second) }
+  Planner { machine, destination: start, writer: Writer(machine.ticks_per_second) }
 }
 
 pub fn Planner.is_full(self) -> Bool { @queue.size() == queue_capacity }
@@ -116,7 +116,7 @@ pub fn Planner.push(edit self, move: Move) fails QueueFull {
 //
 // It stops at the end of a move, even if there's room for more. Otherwise a large buffer would
 // drain the queue, and brake to a stop, before the caller could top it up.
-pub fn Planner.fill(edit self, edit buffer: [Pulse]) -> Size {
+pub simd fn Planner.fill(edit self, edit buffer: [Pulse]) -> Size {
   require buffer.size > 0
   tested claim result <= buffer.size and (result == 0) == (old self).is_idle()
   tested claim @destination == old @destination
@@ -127,16 +127,10 @@ pub fn Planner.fill(edit self, edit buffer: [Pulse]) -> Size {
   claim never allocates
   claim terminates
 
+  simd512.enable()
   if @is_idle() { return 0 }
-  leg = @queue.leg(0)
-  count = min(buffer.size, leg.ramp.pulses)
-  leg.line.step(leg.pulses_done(), edit @pump, edit buffer[..count])
-  var timed = 0
-  while timed < count {
-    run = @queue.take_run(count - timed)
-    @timer.time(run, leg.line, leg.ramp, edit buffer[timed..timed + run.pulses])
-    timed += run.pulses
-  }
-
-  count
+  line = @queue.leg(0).line
+  run = @queue.take_run(buffer.size)
+  @writer.write(line, run, edit buffer)
+  run.pulses
 }

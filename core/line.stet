@@ -3,7 +3,6 @@
 // The axis that has further to go steps on every pulse. The other, which is the side axis, and the
 // pump each gain a fixed fraction of a step per pulse, and step when that carries.
 
-import cpu/simd512
 import ../icing { Flow, Point, Pulse, max_coordinate }
 
 const fraction_bits = 60
@@ -126,23 +125,6 @@ fn all_patterns() -> [[[Pulse; 4]; 256]; 8] {
   }
 
   all
-}
-
-// Writes the pulses that follow the line's first `done`, with no waits.
-pub simd fn Line.step(self, done: PulseCount, edit pump: Pump, edit pulses: [Pulse]) {
-  tested claim @x_after(done + pulses.size) == @x_after(done) + pulses.sum(pulse => Int(pulse.x))
-  tested claim @y_after(done + pulses.size) == @y_after(done) + pulses.sum(pulse => Int(pulse.y))
-
-  simd512.enable()
-  var stepper = @stepper(done, pulses.size, edit pump), at: Size = 0
-  while at + 4 <= pulses.size {
-    stepper.step(edit pulses[at..at + 4])
-    at += 4
-  }
-
-  var last = [Pulse {}; 4]
-  stepper.step(edit last)
-  for k in 0..pulses.size - at { pulses[at + k] = last[k] }
 }
 
 // A phase is meant to wrap. The last of these pulses carried if the result is less than `each`.

@@ -3,8 +3,10 @@ type Nearby = Int where -300 <= it <= 300
 const origin = Point { x: 0, y: 0 }
 
 fn pulses_of(edit pump: Pump, line: Line) -> List<Pulse> {
-  var pulses = List.filled(line.pulses, Pulse {})
-  line.step(0, edit pump, edit pulses)
+  var pulses = List.filled(line.pulses.round_up(4), Pulse {})
+  var stepper = line.stepper(0, line.pulses, edit pump)
+  for at in 0..pulses.size by 4 { stepper.step(edit pulses[at..at + 4]) }
+  pulses.truncate(line.pulses)
   pulses
 }
 

@@ -6,6 +6,7 @@
 // A new move seldom changes the speeds near the front. So the sweeps wait until it could change the
 // speed that the front move ends at, and then settle all the moves that have come since.
 
+import hint
 import ./line { Line }
 import ./ramp { Ramp, Run, SpeedSquared }
 
@@ -64,26 +65,16 @@ pub fn Lookahead.push(edit self, line: Line, ramp: Ramp, corner: SpeedSquared) {
   @is_swept = false
 }
 
-// Works out how fast each move starts, unless the front move's exit is already known.
-fn Lookahead.settle_front(edit self) {
-  if @firm > 0 or @is_swept { return }
-  @ring.sweep_backward()
-  @firm = @ring.sweep_forward()
-  @is_swept = true
-}
-
 // Takes at most `room` pulses off the front move, and drops that move if they're its last.
-pub fn Lookahead.take_run(edit self, room: Size) -> Run {
+pub inline fn Lookahead.take_run(edit self, room: Size) -> Run {
   require @size() > 0, room > 0
   spec ramp = old @ring.leg(0).ramp
 
   // The speed never jumps, even from one move to the next, or to rest when the moves run out.
-  tested claim result.from == (old self).speed()
-  tested claim @speed() == result.from + result.pulses * result.change
-  tested claim -ramp.gain <= result.change <= ramp.gain
-  tested claim result.from <= ramp.cruise and @speed() <= ramp.cruise
+  tested claim result.ramp == ramp and result.is_safe()
+  tested claim @speed() == result.speed_after(result.pulses)
 
-  tested claim 1 <= result.pulses <= min(room, ramp.pulses)
+  tested claim result.pulses == min(room, ramp.pulses)
   tested claim if result.pulses < ramp.pulses {
     @size() == (old self).size()
       and @leg(0).ramp.pulses == ramp.pulses - result.pulses
@@ -97,16 +88,24 @@ pub fn Lookahead.take_run(edit self, room: Size) -> Run {
       and every at in 0..@size() { @leg(at).is_same_move((old self).leg(at + 1)) }
   }
 
-  @settle_front()
+  if @firm == 0 and not @is_swept { @sweep() }
   exit = @ring.entry(1)
   run = @ring.legs[@ring.front].ramp.take_run(exit, room)
-  if @ring.leg(0).ramp.pulses == 0 {
+  if run.pulses == run.ramp.pulses {
     @ring.front = @ring.slot(1)
     @ring.size -= 1
     @firm = max(@firm - 1, 0)
   }
 
   run
+}
+
+// Works out how fast each move starts.
+fn Lookahead.sweep(edit self) {
+  hint.no_inline()
+  @ring.sweep_backward()
+  @firm = @ring.sweep_forward()
+  @is_swept = true
 }
 
 type Ring { legs: [Leg; capacity] = [Leg {}; capacity], front: Slot = 0, size: MoveCount = 0 }

@@ -16,11 +16,16 @@ fn Lookahead.entries(self) -> List<Int> {
   List.filled_by(ring.size, at => ring.entry(at))
 }
 
+// Takes a run, and returns its speed at the start and after each pulse.
+fn Lookahead.speeds(edit self, room: Size) -> List<Int> {
+  run = @take_run(room)
+  List.filled_by(run.pulses + 1, pulses => Int(run.speed_after(pulses)))
+}
+
 test "a lone move starts and ends at rest" {
   var queue = Lookahead()
   queue.add(2, 5, 100, 100)
-  expect queue.take_run(9) == Run { shape: :sloped, pulses: 1, from: 0, change: 5 }
-  expect queue.take_run(9) == Run { shape: :sloped, pulses: 1, from: 5, change: -5 }
+  expect queue.speeds(9) == [0, 5, 0]
   expect queue.size() == 0
 }
 
@@ -35,10 +40,9 @@ test "short moves in a row share one ramp, until a corner breaks it" {
 test "a move that has begun to brake speeds up again when another arrives" {
   var queue = Lookahead()
   queue.add(6, 5, 100, 100)
-  _ = queue.take_run(9)
-  expect queue.take_run(1).change == -5
+  expect queue.speeds(4) == [0, 5, 10, 15, 10]
   queue.add(6, 5, 100, 100)
-  expect queue.take_run(9) == Run { shape: :sloped, pulses: 2, from: 10, change: 5 }
+  expect queue.speeds(9) == [10, 15, 20]
 }
 
 // The plain version has no moves and no sweeps, just the pulses still to come. Each has a gain and
@@ -79,12 +83,12 @@ fn compare_with_plain_version(actions: [Action]) {
 }
 
 fn run_both(edit queue: Lookahead, edit steps: List<Step>, edit speed: Int, room: Few) {
-  run = queue.take_run(room)
-  expect run.from == speed
-  for _ in 0..run.pulses {
-    expect run.change.abs() <= steps[0].gain
-    expect speed + run.change == fastest_next(speed, steps)
-    speed += run.change
+  speeds = queue.speeds(room)
+  expect speeds[0] == speed
+  for next in speeds[1..] {
+    expect (next - speed).abs() <= steps[0].gain
+    expect next == fastest_next(speed, steps)
+    speed = next
     _ = steps.remove(0)
   }
 }

@@ -20,12 +20,6 @@ pub data Ramp {
   gain: Gain = 1,
 }
 
-// A rounded pulse is one that has a corner of the trapezoid inside it.
-pub type Shape = sloped | level | rounded
-
-// Pulses in a row that each change the speed by the same amount.
-pub data Run { shape: Shape, pulses: PulseCount, from: SpeedSquared, change: Int }
-
 // Returns a ramp that starts at rest.
 pub fn Ramp.new(line: Line, speed: Rate, acceleration: Rate) -> Ramp {
   // v² = u² + 2as, rounded down so that the limit isn't passed.
@@ -38,47 +32,40 @@ pub fn Ramp.new(line: Line, speed: Rate, acceleration: Rate) -> Ramp {
 // How much squared speed can be gained, or shed, in what's left of the move.
 pub fn Ramp.reach(self) -> Int { @pulses * @gain }
 
-// Takes at most `room` pulses off the front, as fast as they can go and still slow to `exit`.
-pub fn Ramp.take_run(edit self, exit: SpeedSquared, room: Size) -> Run {
+// Pulses from the front of a ramp that ends at `exit`. Each is as fast as it can be.
+pub data Run { ramp: Ramp, exit: SpeedSquared, pulses: PulseCount }
+
+// Takes `room` pulses off the front, or all of them if there are fewer.
+pub inline fn Ramp.take_run(edit self, exit: SpeedSquared, room: Size) -> Run {
   require @pulses > 0, room > 0
-  require @entry <= @cruise, exit <= @cruise, @entry <= exit + @reach()
 
-  claim 1 <= result.pulses <= room and @pulses == old @pulses - result.pulses
-  claim @cruise == old @cruise and @gain == old @gain
+  tested claim result.pulses == min(room, old @pulses) and @pulses == old @pulses - result.pulses
+  tested claim result.ramp == old self and result.exit == exit
+  tested claim @cruise == old @cruise and @gain == old @gain
+  tested claim @entry == result.speed_after(result.pulses)
 
-  // The run carries on from the speed before it, within the limits, and leaves room to brake.
-  claim result.from == old @entry and @entry == result.from + result.pulses * result.change
-  claim -@gain <= result.change <= @gain
-  claim @entry <= @cruise and @entry <= exit + @reach()
-
-  // It couldn't have ended any faster.
-  claim @entry == min(old @entry + result.pulses * @gain, min(@cruise, exit + @reach()))
-
-  whole = @first_run(exit)
-  run = Run { ..whole, pulses: min(whole.pulses, room) }
+  run = Run { ramp: self, exit, pulses: min(room, @pulses) }
   @pulses -= run.pulses
-  @entry += run.pulses * run.change
+  @entry = run.speed_after(run.pulses)
   run
 }
 
-fn Ramp.first_run(self, exit: SpeedSquared) -> Run {
-  from = @entry
+// The lowest of the trapezoid's three lines.
+pub inline fn Run.speed_after(self, pulses: PulseCount) -> SpeedSquared {
+  require pulses <= @ramp.pulses
 
-  // This is how far the speed is below the one at which braking has to start. A level pulse uses up
-  // one gain of it, and a pulse that speeds up uses two.
-  spare = exit + @reach() - from
-  if spare == 0 {
-    return Run { shape: :sloped, pulses: @pulses, from, change: -@gain }
+  rising = @ramp.entry + pulses * @ramp.gain
+  falling = @exit + (@ramp.pulses - pulses) * @ramp.gain
+  min(rising, min(@ramp.cruise, falling))
+}
+
+// Whether every pulse is at the cruising speed.
+pub inline fn Run.is_level(self) -> Bool { min(@ramp.entry, @speed_after(@pulses)) == @ramp.cruise }
+
+// The run carries on from the speed before it, keeps within the limits, and leaves room to brake.
+pub spec fn Run.is_safe(self) -> Bool {
+  @speed_after(0) == @ramp.entry and @speed_after(@ramp.pulses) == @exit and every n in 0..@pulses {
+    (@speed_after(n + 1) - @speed_after(n)).abs() <= @ramp.gain
+      and max(@speed_after(n), @speed_after(n + 1)) <= @ramp.cruise
   }
-
-  if from == @cruise and spare >= @gain {
-    return Run { shape: :level, pulses: spare / @gain, from, change: 0 }
-  }
-
-  climb = min(@cruise - from, spare / 2)
-  if climb >= @gain {
-    return Run { shape: :sloped, pulses: min(climb / @gain, @pulses), from, change: @gain }
-  }
-
-  Run { shape: :rounded, pulses: 1, from, change: min(@cruise - from, spare - @gain) }
 }

@@ -4,7 +4,7 @@ fn speeds(take ramp: Ramp, exit: SpeedSquared, room: Size) -> List<Int> {
   while ramp.pulses > 0 {
     run = ramp.take_run(exit, room)
     expect 1 <= run.pulses <= room
-    for n in 1..=run.pulses { after.push(run.from + n * run.change) }
+    for n in 1..=run.pulses { after.push(run.speed_after(n)) }
   }
 
   after

@@ -1,77 +1,156 @@
-// Turns a run's speeds into waits of whole ticks.
+// Turns a run's speeds into waits of whole ticks, for a block of pulses at a time.
 //
-// A cruising pulse takes an add, a shift and a mask. One on a slope adds a square root and a
-// multiplication. Neither divides.
+// Each pulse is sent on the last tick that isn't after its exact time. The fraction that's left
+// over goes into the next wait, so that rounding never adds up. A cruising pulse takes only adds,
+// shifts and masks. One on a slope adds a square root and a multiplication. Neither divides.
 
-import ../icing { Pulse, Rate }
-import ./line { Line }
-import ./ramp { Ramp, Run }
+import ../icing { Rate, max_coordinate, max_rate }
+import ./line { Line, PulseCount }
+import ./ramp { Run }
+import ./rows { Row, lanes }
 
 const fraction_bits = 30
 const whole_tick = 1 << fraction_bits
 
-// A time in fractions of a tick. The longest pulse, a lone diagonal step from rest to rest at the
-// lowest limits, takes under three seconds.
-type Interval = Int where 0 <= it < 0xffff_ffff * whole_tick
+// Times are in fractions of a tick. The longest pulse, a lone diagonal step from rest to rest at
+// the lowest limits, takes under three seconds.
+const time_limit = 0xffff_ffff * whole_tick
 
-// Each pulse is sent on the last tick that isn't after its exact time. The fraction that's left
-// over goes into the next wait, so that rounding never adds up.
-pub type Timer { ticks_per_second: Rate, fraction: Int = 0 } where 0 <= fraction < whole_tick
+pub type Fraction = Int where 0 <= it < whole_tick
 
-pub fn Timer.new(ticks_per_second: Rate) -> Timer { Timer { ticks_per_second } }
-
-// Sets the waits of a run that was taken from this line's ramp.
-pub fn Timer.time(edit self, run: Run, line: Line, ramp: Ramp, edit pulses: [Pulse]) {
-  require pulses.size == run.pulses
-
-  // A pulse takes this long at one step per second.
-  pace = line.stride * F64(@ticks_per_second) * F64(whole_tick)
-  match run.shape {
-    :level => @time_evenly(pace / F64(run.from).sqrt(), edit pulses)
-    :rounded => @time_evenly(pace * mean_slowness(run, ramp), edit pulses)
-    :sloped => @time_slope(run, 2.0 * pace / F64(run.change), edit pulses)
-  }
+// How long one of the line's pulses takes at one step per second.
+pub fn pace(line: Line, ticks_per_second: Rate) -> F64 {
+  line.stride * F64(ticks_per_second) * F64(whole_tick)
 }
 
-fn Timer.time_evenly(edit self, time: F64, edit pulses: [Pulse]) {
-  each_pulse = interval(time)
-  for edit pulse in pulses { pulse.wait = @wait(each_pulse) }
+pub fn cruise_time(run: Run, pace: F64) -> F64 { pace / F64(run.ramp.cruise).sqrt() }
+
+// Times pulses that all take as long as each other.
+pub type EvenTimer {
+  ticks: u32,
+  part: u32,
+  clock: Row<u32>,  // Its low bits are the fraction that's left over before each pulse.
 }
 
-// At a steady acceleration, the time that passes is in proportion to the change in speed.
-fn Timer.time_slope(edit self, run: Run, time_per_speed: F64, edit pulses: [Pulse]) {
-  var squared: Int = run.from, speed = F64(run.from).sqrt()
-  for edit pulse in pulses {
-    squared += run.change
-    next = F64(squared).sqrt()
-    pulse.wait = @wait(interval((next - speed) * time_per_speed))
-    speed = next
-  }
+// Returns a timer for `count` pulses, and moves the fraction past them.
+pub inline fn EvenTimer.new(time: F64, count: PulseCount, edit fraction: Fraction) -> EvenTimer {
+  interval = time.to_int(0, time_limit - 1) else panic("a pulse takes under three seconds")
+  part = u32(interval & (whole_tick - 1))
+  clock = rows.of(k => u32(fraction) +% u32(k) *% part)
+  fraction = (fraction + count * part) & (whole_tick - 1)
+  EvenTimer { ticks: u32(interval >> fraction_bits), part, clock }
 }
 
-// Returns the seconds per step of a pulse that speeds up, cruises and brakes, or does two of those.
-// Just averaging the speeds at its ends would dawdle, and would never finish a pulse between stops.
-fn mean_slowness(run: Run, ramp: Ramp) -> F64 {
-  to = run.from + run.change
-  twice_peak = min(2 * ramp.cruise, run.from + to + ramp.gain)
+pub inline fn EvenTimer.next(edit self) -> Row<u32> {
+  waits = rows.of(k => @ticks + (((@clock[k] & (whole_tick - 1)) + @part) >> fraction_bits))
+  @clock = rows.of(k => @clock[k] +% lanes *% @part)
+  waits
+}
+
+// How long a trapezoid's pulses take. Its top is the pulses between its two slopes. The first and
+// last of those can have a corner of the trapezoid inside them, and the others cruise.
+pub data Shape {
+  top_start: PulseCount,
+  top_end: PulseCount,
+  first_time: F64,
+  cruise_time: F64,
+  last_time: F64,
+
+  // At a steady acceleration, the time that passes is in proportion to the change in speed.
+  time_per_speed: F64,
+}
+
+// A pulse with a corner in it is timed in parts, which speed up, cruise and brake. Just averaging
+// the speeds at its ends would dawdle, and would never finish a pulse between stops.
+pub inline fn Shape.new(run: Run, pace: F64) -> Shape {
+  ramp = run.ramp
+  twice_peak = min(2 * ramp.cruise, ramp.entry + run.exit + ramp.reach())
+  rises = (twice_peak / 2 - ramp.entry) / ramp.gain
+  falls = (twice_peak / 2 - run.exit) / ramp.gain
+  (from, to) = (ramp.entry + rises * ramp.gain, run.exit + falls * ramp.gain)
+
+  // These are the lengths of the parts, where a whole pulse is twice the gain.
+  (rising, falling) = (twice_peak - 2 * from, twice_peak - 2 * to)
   peak = (F64(twice_peak) / 2.0).sqrt()
-
-  // The three parts' lengths, which add up to twice the gain.
-  rising = twice_peak - 2 * run.from
-  falling = twice_peak - 2 * to
-  level = 2 * ramp.gain - rising - falling
-
-  rise = F64(rising) / (F64(run.from).sqrt() + peak)
+  rise = F64(rising) / (F64(from).sqrt() + peak)
   fall = F64(falling) / (F64(to).sqrt() + peak)
-  (rise + F64(level) / (2.0 * peak) + fall) / F64(ramp.gain)
+
+  // If the top is just one pulse, that's the last, and it has both corners.
+  both = Int(rises + falls + 1 == ramp.pulses)
+  sloping = rising * both + falling
+  first = rise + F64(2 * ramp.gain - rising) / (2.0 * peak)
+  last = rise * F64(both) + F64(2 * ramp.gain - sloping) / (2.0 * peak) + fall
+
+  // Indexing picks a time without a branch, which would be hard to predict.
+  times = [cruise_time(run, pace), pace * (first / F64(ramp.gain)), pace * (last / F64(ramp.gain))]
+  Shape {
+    top_start: rises,
+    top_end: ramp.pulses - falls,
+    first_time: times[Int(rising != 0)],
+    cruise_time: times[0],
+    last_time: times[2 * Int(sloping != 0)],
+    time_per_speed: 2.0 * pace / F64(ramp.gain),
+  }
 }
 
-fn interval(time: F64) -> Interval {
-  time.to_int(0, 0xffff_ffff * whole_tick - 1) else panic("a pulse takes under three seconds")
+// What up to a block of pulses can add to a squared speed.
+type BlockGain = Int where 0 <= it <= lanes * 3 * max_rate
+
+// Times any of a run's pulses.
+pub type SlopeTimer {
+  gains: Row<BlockGain>,
+  speeds: Row<F64>,  // After each pulse of the latest block.
+  clock: Row<Int>,   // When each of those is due. It wraps, as only the differences matter.
 }
 
-fn Timer.wait(edit self, time: Interval) -> u32 {
-  due = @fraction + time
-  @fraction = due & (whole_tick - 1)
-  u32(due >> fraction_bits)
+// Returns a timer for the pulses that follow the run's first `done`.
+pub inline fn SlopeTimer.new(run: Run, done: PulseCount, fraction: Fraction) -> SlopeTimer {
+  SlopeTimer {
+    gains: rows.of(k => BlockGain((k + 1) * run.ramp.gain)),
+    speeds: [F64(run.speed_after(done)).sqrt(); lanes],
+    clock: [Int(fraction); lanes],
+  }
+}
+
+type Gained = Int where 0 <= it <= (2 * max_coordinate + lanes) * 3 * max_rate
+
+pub inline fn SlopeTimer.next(edit self, run: Run, shape: Shape, done: PulseCount) -> Row<u32> {
+  ramp = run.ramp
+
+  // A pulse's number times the gain gives its speed, and also stands for the number.
+  gained = rows.of(k => Gained(done * ramp.gain + @gains[k]))
+  speeds = rows.of(k => {
+    falling = run.exit + ramp.reach() - gained[k]
+    F64(min(ramp.entry + gained[k], min(ramp.cruise, falling))).sqrt()
+  })
+
+  before = rows.follow(@speeds, speeds)
+  (first, last) = ((shape.top_start + 1) * ramp.gain, shape.top_end * ramp.gain)
+  times = rows.of(k => {
+    sloped = (speeds[k] - before[k]).abs() * shape.time_per_speed
+    var top = if gained[k] == first { shape.first_time } else { shape.cruise_time }
+    top = if gained[k] == last { shape.last_time } else { top }
+
+    // A lane past the end of the move has no speed, so it's given a time that's in range.
+    is_sloped = ((gained[k] < first) | (gained[k] > last)) & (gained[k] <= ramp.reach())
+    if is_sloped { sloped } else { top }
+  })
+
+  if not rows.are_between(times, 1.0, F64(time_limit)) {
+    panic("a pulse takes some time, and under three seconds")
+  }
+
+  intervals = rows.truncate(times)
+  totals = rows.running_totals(intervals)
+  clock = rows.of(k => @clock[lanes - 1] +% totals[k])
+  (@speeds, @clock) = (speeds, clock)
+  rows.of(k => {
+    u32.wrap((clock[k] >> fraction_bits) - ((clock[k] -% intervals[k]) >> fraction_bits))
+  })
+}
+
+// Returns what's left over after the run's first `done` pulses, which end in the latest block.
+pub inline fn SlopeTimer.fraction_after(self, done: PulseCount) -> Fraction {
+  clock = @clock
+  clock[(done + lanes - 1) % lanes] & (whole_tick - 1)
 }

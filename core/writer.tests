@@ -1,4 +1,5 @@
 import ../icing { Point, max_rate }
+import ./ramp { Ramp }
 
 type Length = Int where 1 <= it <= 400
 type Speed = Int where 1 <= it <= 3000
@@ -7,11 +8,11 @@ type Acceleration = Int where 1 <= it <= 100_000
 // Returns the tick of each pulse of a move from rest to rest.
 fn ticks(to: Point, speed: Rate, acceleration: Rate, ticks_per_second: Rate) -> List<Int> {
   line = Line(Point { x: 0, y: 0 }, to, 0.0)
-  var ramp = Ramp(line, speed, acceleration), timer = Timer(ticks_per_second)
+  var ramp = Ramp(line, speed, acceleration), writer = Writer(ticks_per_second)
   var buffer = [Pulse {}; 50], now = 0, all = List<Int>()
   while ramp.pulses > 0 {
     run = ramp.take_run(0, buffer.size)
-    timer.time(run, line, ramp, edit buffer[..run.pulses])
+    writer.write(line, run, edit buffer)
     for pulse in buffer[..run.pulses] {
       now += pulse.wait
       all.push(now)
