@@ -5,10 +5,8 @@
 pub module
 
 import cpu/simd512
-import ./core/corner { Course }
-import ./core/line { Line }
+import ./core/inbox { Inbox }
 import ./core/lookahead { Lookahead }
-import ./core/ramp { Ramp }
 import ./core/writer { Writer }
 
 // How many moves a Planner holds, counting the one that's under way.
@@ -55,41 +53,39 @@ QueueFull is Shown {
 pub type Planner {
   machine: Machine,
   pub readonly destination: Point,  // Where the last move that was pushed ends.
-  last_course: Course = Course {},
   is_in_stroke: Bool = false,
+  inbox: Inbox = Inbox(),
   queue: Lookahead = Lookahead(),
-  writer: Writer,
+  writer: Writer = Writer(),
 }
-  // The queued moves join up and end at the destination, and only the first can be partly done.
-  tested claim every at in 0..@queue.size() { @queue.leg(at).line.ends_at(@end_of(at)) }
-  tested claim every at in 0..@queue.size() {
-    @queue.leg(at).pulses_done() == 0 or (at == 0 and @queue.leg(at).pulses_done() > 0)
-  }
+  tested claim @queue.size() + @inbox.size <= queue_capacity
 
-spec fn Planner.end_of(self, at: Size) -> Point {
-  if at + 1 < @queue.size() { @queue.leg(at + 1).line.from } else { @destination }
-}
-
-// Where the pulses that have been handed out lead to. The claims below say that it moves with those
-// pulses and nothing else, and so they end at the destination.
+// Where the pulses that have been handed out lead to, which is the destination less what's left of
+// each move. The claims below say that it moves with those pulses and nothing else, and so they
+// end at the destination.
 pub spec fn Planner.position(self) -> (Int, Int) {
-  if @is_idle() { return (@destination.x, @destination.y) }
-  leg = @queue.leg(0)
-  (leg.line.x_after(leg.pulses_done()), leg.line.y_after(leg.pulses_done()))
+  (
+    @destination.x
+      - @inbox.x_left()
+      - range_list(0, @queue.size()).sum(at => @queue.leg(at).x_left()),
+    @destination.y
+      - @inbox.y_left()
+      - range_list(0, @queue.size()).sum(at => @queue.leg(at).y_left()),
+  )
 }
 
 // Returns a planner for a gantry that's at rest at `start`.
 pub fn Planner.new(machine: Machine, start: Point = Point { x: 0, y: 0 }) -> Planner {
   tested claim result.is_idle() and result.destination == start
 
-  Planner { machine, destination: start, writer: Writer(machine.ticks_per_second) }
+  Planner { machine, destination: start }
 }
 
-pub fn Planner.is_full(self) -> Bool { @queue.size() == queue_capacity }
+pub fn Planner.is_full(self) -> Bool { @queue.size() + @inbox.size == queue_capacity }
 
 // Whether every pulse has been handed out. Once those are sent, the gantry is at rest at
 // `destination`.
-pub fn Planner.is_idle(self) -> Bool { @queue.size() == 0 }
+pub fn Planner.is_idle(self) -> Bool { @queue.size() + @inbox.size == 0 }
 
 // Queues a move, which speeds up the earlier ones that no longer have to stop.
 pub fn Planner.push(edit self, move: Move) fails QueueFull {
@@ -102,12 +98,8 @@ pub fn Planner.push(edit self, move: Move) fails QueueFull {
   if move.flow == 0.0 { @is_in_stroke = false }
   if move.to == @destination { return }
 
-  line = Line(@destination, move.to, move.flow, starts_stroke: not @is_in_stroke)
-  course = Course(@destination, move.to, move.flow)
-  ramp = Ramp(line, min(move.speed, @machine.max_speed), @machine.acceleration)
-  @queue.push(line, ramp, corner.speed_limit(@last_course, course, @machine))
+  @inbox.push(@destination, move, starts_stroke: not @is_in_stroke)
   @destination = move.to
-  @last_course = course
   @is_in_stroke = move.flow > 0.0
 }
 
@@ -129,8 +121,9 @@ pub simd fn Planner.fill(edit self, edit buffer: [Pulse]) -> Size {
 
   simd512.enable()
   if @is_idle() { return 0 }
-  line = @queue.leg(0).line
+  if not @queue.is_front_firm() and @inbox.size > 0 { @inbox.empty_into(edit @queue, @machine) }
+  (line, pace) = (@queue.leg(0).line, @queue.leg(0).pace)
   run = @queue.take_run(buffer.size)
-  @writer.write(line, run, edit buffer)
+  @writer.write(line, pace, run, edit buffer)
   run.pulses
 }

@@ -8,27 +8,35 @@
 // 2. Many slight turns close together are a curve, whose kicks add up. So the jump, spread over
 //    the time that the shorter move takes at that speed, may be no more than the acceleration.
 
-import ../icing { Flow, Machine, Point, max_rate }
-import ./ramp { SpeedSquared }
+import ../icing { Machine, max_rate }
+import ./rows { Row }
 
-pub data Course { x: F64 = 1.0, y: F64 = 0.0, length: F64 = 1.0, flow: Flow = 0.0 }
+// The headings, lengths and flows of eight moves in a row.
+pub data Courses { x: Row<F64>, y: Row<F64>, length: Row<F64>, flow: Row<F64> }
 
-pub fn Course.new(from: Point, to: Point, flow: Flow) -> Course {
-  require from != to
-
-  dx = F64(to.x - from.x)
-  dy = F64(to.y - from.y)
-  length = (dx * dx + dy * dy).sqrt()
-  Course { x: dx / length, y: dy / length, length, flow }
+pub inline fn Courses.new(dx: Row<F64>, dy: Row<F64>, flow: Row<F64>) -> Courses {
+  length = rows.of(k => (dx[k] * dx[k] + dy[k] * dy[k]).sqrt())
+  Courses { x: rows.of(k => dx[k] / length[k]), y: rows.of(k => dy[k] / length[k]), length, flow }
 }
 
-pub fn speed_limit(before: Course, after: Course, machine: Machine) -> SpeedSquared {
-  turn_x = after.x - before.x
-  turn_y = after.y - before.y
-  sharpness = max((turn_x * turn_x + turn_y * turn_y).sqrt(), (after.flow - before.flow).abs())
+// Returns the squared top speed where each move starts. `earlier` ends with the move before them.
+pub inline fn speed_limits(earlier: Courses, after: Courses, machine: Machine) -> Row<Int> {
+  before = Courses {
+    x: rows.follow(earlier.x, after.x),
+    y: rows.follow(earlier.y, after.y),
+    length: rows.follow(earlier.length, after.length),
+    flow: rows.follow(earlier.flow, after.flow),
+  }
 
-  // Dividing by zero gives infinity, which is no limit.
-  for_kick = F64(machine.corner_kick) / sharpness
-  for_curve = F64(machine.acceleration) * min(before.length, after.length) / sharpness
-  min(for_kick * for_kick, for_curve).to_int_clamped(0, max_rate * max_rate)
+  rows.truncate_any(rows.of(k => {
+    turn_x = after.x[k] - before.x[k]
+    turn_y = after.y[k] - before.y[k]
+    flow_change = (after.flow[k] - before.flow[k]).abs()
+    sharpness = max((turn_x * turn_x + turn_y * turn_y).sqrt(), flow_change)
+
+    // Dividing by zero gives infinity, which is no limit.
+    for_kick = F64(machine.corner_kick) / sharpness
+    for_curve = F64(machine.acceleration) * min(before.length[k], after.length[k]) / sharpness
+    min(min(for_kick * for_kick, for_curve), F64(max_rate * max_rate))
+  }))
 }

@@ -1,3 +1,6 @@
+import ../icing { Flow, Point }
+import ./rows { lanes }
+
 const machine = Machine {
   ticks_per_second: 1_000_000,
   max_speed: 10_000,
@@ -7,9 +10,13 @@ const machine = Machine {
 
 const origin = Point { x: 0, y: 0 }
 
+fn course(from: Point, to: Point, flow: Flow) -> Courses {
+  Courses([F64(to.x - from.x); lanes], [F64(to.y - from.y); lanes], [F64(flow); lanes])
+}
+
 // Returns the top speed at the origin, on the way from one point to another.
 fn speed_via_origin(from: Point, to: Point, flow_after: Flow = 0.0) -> Int {
-  speed_limit(Course(from, origin, 0.0), Course(origin, to, flow_after), machine).isqrt()
+  speed_limits(course(from, origin, 0.0), course(origin, to, flow_after), machine)[0].isqrt()
 }
 
 test "the sharper the turn, the slower" {

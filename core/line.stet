@@ -3,10 +3,10 @@
 // The axis that has further to go steps on every pulse. The other, which is the side axis, and the
 // pump each gain a fixed fraction of a step per pulse, and step when that carries.
 
-import ../icing { Flow, Point, Pulse, max_coordinate }
+import ../icing { Pulse, max_coordinate }
 
 const fraction_bits = 60
-const whole_step = 1 << fraction_bits
+pub const whole_step = 1 << fraction_bits
 const half_step = whole_step / 2
 
 pub type PulseCount = Int where 0 <= it <= 2 * max_coordinate
@@ -18,40 +18,47 @@ pub type Share = Int where 0 <= it <= whole_step
 pub type Phase = Int where 0 <= it < whole_step
 
 // Which way a line points, as a sum of these three flags.
-pub type Octant = Int where 0 <= it < 8
+pub type Octant = u8 where it < 8
 
 const side_falls = 1
 const main_falls = 2
 const main_is_y = 4
 
-pub data Line {
-  from: Point = Point { x: 0, y: 0 },
-  pulses: PulseCount = 0,
-  stride: F64 = 1.0,  // The distance that one pulse covers, from 1 to 1.414 steps.
-  octant: Octant = 0,
-  side: Share = 0,
-  pump: Share = 0,
-  starts_stroke: Bool = false,
-}
+// How far a line goes along one axis.
+pub type Offset = i32 where -2 * max_coordinate <= it <= 2 * max_coordinate
 
-pub fn Line.new(from: Point, to: Point, flow: Flow, starts_stroke: Bool = false) -> Line {
-  require from != to
-  tested claim result.from == from and result.ends_at(to) and result.pulses > 0
+// A line in whole steps. Working it out takes no branch, so it can be done in a vector's lanes.
+pub data Span { octant: u32, main: u32, side: u32 }
 
-  dx = to.x - from.x
-  dy = to.y - from.y
+pub inline fn Span.new(dx: Offset, dy: Offset) -> Span {
   is_steep = dy.abs() > dx.abs()
   main = if is_steep { dy } else { dx }
   side = if is_steep { dx } else { dy }
-  octant = main_is_y * Int(is_steep) + main_falls * Int(main < 0) + side_falls * Int(side < 0)
+  octant = flag(is_steep, main_is_y) | flag(main < 0, main_falls) | flag(side < 0, side_falls)
+  Span { octant, main: u32(main.abs()), side: u32(side.abs()) }
+}
 
-  pulses = main.abs()
-  slope = F64(side.abs()) / F64(pulses)
-  stride = (1.0 + slope * slope).sqrt()
-  pump = (flow * stride * F64(whole_step)).to_int(0, whole_step)
-    else panic("a Flow is under one pump step per pulse")
+inline fn flag(is_set: Bool, value: u32) -> u32 {
+  if is_set { value } else { 0 }
+}
 
-  Line { from, pulses, stride, octant, side: share(side.abs(), pulses), pump, starts_stroke }
+// The distance that one pulse covers, from 1 to 1.414 steps.
+pub inline fn Span.stride(self) -> F64 {
+  slope = F64(@side) / F64(@main)
+  (1.0 + slope * slope).sqrt()
+}
+
+pub data Line {
+  pulses: PulseCount = 0,
+  side: Share = 0,
+  pump: Share = 0,
+  octant: Octant = 0,
+  starts_stroke: Bool = false,
+}
+
+pub inline fn Line.new(span: Span, pump: Share, starts_stroke: Bool = false) -> Line {
+  side = share(span.side, span.main)
+  Line { pulses: span.main, side, pump, octant: u8(span.octant), starts_stroke }
 }
 
 // Rounding loses less than one fraction per pulse, which over any move is far under half a step.
@@ -65,7 +72,7 @@ fn share(steps: PulseCount, pulses: PulseCount) -> Share {
 }
 
 // A tie is rounded up the axis, so a falling axis needs a little over half a step to move.
-fn Line.first_side_phase(self) -> Phase { half_step - (@octant & side_falls) }
+fn Line.first_side_phase(self) -> Phase { half_step - Int(@octant & side_falls) }
 
 // The pump keeps its fraction from one line of a stroke to the next, so that rounding doesn't add
 // up.
@@ -115,7 +122,7 @@ const patterns: [[[Pulse; 4]; 256]; 8] = all_patterns()
 
 fn all_patterns() -> [[[Pulse; 4]; 256]; 8] {
   var all = [[[Pulse {}; 4]; 256]; 8]
-  for octant in 0..8 {
+  for octant in u8(0)..8 {
     for carries in 0..256 {
       for k in 0..4 {
         (side, pump) = ((carries >> k) & 1, (carries >> (4 + k)) & 1)
@@ -155,13 +162,9 @@ spec fn Line.side_after(self, pulses: Int) -> Int {
 }
 
 pub spec fn Line.x_after(self, pulses: Int) -> Int {
-  @from.x + if @octant < main_is_y { @main_after(pulses) } else { @side_after(pulses) }
+  if @octant < main_is_y { @main_after(pulses) } else { @side_after(pulses) }
 }
 
 pub spec fn Line.y_after(self, pulses: Int) -> Int {
-  @from.y + if @octant < main_is_y { @side_after(pulses) } else { @main_after(pulses) }
-}
-
-pub spec fn Line.ends_at(self, end: Point) -> Bool {
-  @x_after(@pulses) == end.x and @y_after(@pulses) == end.y
+  if @octant < main_is_y { @side_after(pulses) } else { @main_after(pulses) }
 }

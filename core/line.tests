@@ -1,6 +1,11 @@
+import ../icing { Flow }
+
 type Nearby = Int where -300 <= it <= 300
 
-const origin = Point { x: 0, y: 0 }
+fn line_to(dx: Nearby, dy: Nearby, flow: Flow) -> Line {
+  span = Span(i32(dx), i32(dy))
+  Line(span, (flow * span.stride() * F64(whole_step)).to_int() else panic("it's finite"))
+}
 
 fn pulses_of(edit pump: Pump, line: Line) -> List<Pulse> {
   var pulses = List.filled(line.pulses.round_up(4), Pulse {})
@@ -12,7 +17,7 @@ fn pulses_of(edit pump: Pump, line: Line) -> List<Pulse> {
 
 test "a shallow line steps its short axis evenly" {
   var pump = Pump {}
-  pulses = pulses_of(edit pump, Line(origin, Point { x: -6, y: 2 }, 0.0))
+  pulses = pulses_of(edit pump, line_to(-6, 2, 0.0))
   expect pulses.map(pulse => Int(pulse.x)) == [-1, -1, -1, -1, -1, -1]
   expect pulses.map(pulse => Int(pulse.y)) == [0, 1, 0, 0, 1, 0]
   expect pulses.all(pulse => not pulse.pump)
@@ -21,7 +26,7 @@ test "a shallow line steps its short axis evenly" {
 test "every motor keeps within half a step of the line" (dx: Nearby, dy: Nearby, flow: Flow) {
   if dx == 0 and dy == 0 { return }
   var pump = Pump {}, x = 0, y = 0, pumped = 0
-  pulses = pulses_of(edit pump, Line(origin, Point { x: dx, y: dy }, flow))
+  pulses = pulses_of(edit pump, line_to(dx, dy, flow))
   for at, pulse in pulses {
     x += pulse.x
     y += pulse.y
@@ -36,7 +41,7 @@ test "every motor keeps within half a step of the line" (dx: Nearby, dy: Nearby,
 
 test "moves that are each too short for a pump step still add up to their icing" {
   var pump = Pump {}, pumped = 0
-  line = Line(origin, Point { x: 1, y: 1 }, 0.1)
+  line = line_to(1, 1, 0.1)
   for _ in 0..1000 {
     pumped += pulses_of(edit pump, line).count(pulse => pulse.pump)
   }

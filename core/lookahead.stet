@@ -9,6 +9,7 @@
 import hint
 import ./line { Line }
 import ./ramp { Ramp, Run, SpeedSquared }
+import ./timer { Pace }
 
 pub const capacity = 64
 
@@ -16,9 +17,21 @@ type Slot = Int where 0 <= it < capacity
 pub type MoveCount = Int where 0 <= it <= capacity
 
 // `limit` is the fastest that the move may start, for its corner and the speeds on either side.
-pub data Leg { line: Line = Line {}, ramp: Ramp = Ramp {}, limit: SpeedSquared = 0 }
+pub data Leg {
+  line: Line = Line {},
+  pace: Pace = Pace {},
+  ramp: Ramp = Ramp {},
+  limit: SpeedSquared = 0,
+}
 
-pub fn Leg.pulses_done(self) -> Int { @line.pulses - @ramp.pulses }
+// The steps that are still to be made.
+pub spec fn Leg.x_left(self) -> Int {
+  @line.x_after(@line.pulses) - @line.x_after(@line.pulses - @ramp.pulses)
+}
+
+pub spec fn Leg.y_left(self) -> Int {
+  @line.y_after(@line.pulses) - @line.y_after(@line.pulses - @ramp.pulses)
+}
 
 pub type Lookahead {
   ring: Ring = Ring {},
@@ -40,6 +53,9 @@ pub fn Lookahead.new() -> Lookahead {
 
 pub fn Lookahead.size(self) -> MoveCount { @ring.size }
 
+// Whether the speed that the front move ends at is known, whatever moves come later.
+pub fn Lookahead.is_front_firm(self) -> Bool { @firm > 0 }
+
 // Returns the move that has `at` others ahead of it.
 pub fn Lookahead.leg(self, at: MoveCount) -> read Leg {
   require at < @size()
@@ -51,16 +67,17 @@ pub fn Lookahead.leg(self, at: MoveCount) -> read Leg {
 pub spec fn Lookahead.speed(self) -> Int { @ring.entry(0) }
 
 // Adds a move, which may be entered no faster than `corner`.
-pub fn Lookahead.push(edit self, line: Line, ramp: Ramp, corner: SpeedSquared) {
+pub inline fn Lookahead.push(edit self, line: Line, pace: Pace, ramp: Ramp, corner: SpeedSquared) {
   require @size() < capacity, ramp.pulses > 0, ramp.entry == 0
   tested claim @size() == (old self).size() + 1 and @speed() == (old self).speed()
   tested claim every at in 0..(old self).size() { @leg(at).is_same_move((old self).leg(at)) }
   tested claim @leg(@size() - 1).limit <= corner
-  tested claim @leg(@size() - 1).is_same_move(Leg { line, ramp, limit: @leg(@size() - 1).limit })
+  tested claim @leg(@size() - 1)
+    .is_same_move(Leg { line, pace, ramp, limit: @leg(@size() - 1).limit })
 
   before = if @ring.size == 0 { 0 } else { @ring.leg(@ring.size - 1).ramp.cruise }
   limit = min(corner, min(before, ramp.cruise))
-  @ring.legs[@ring.slot(@ring.size)] = Leg { line, ramp, limit }
+  @ring.legs[@ring.slot(@ring.size)] = Leg { line, pace, ramp, limit }
   @ring.size += 1
   @is_swept = false
 }

@@ -3,8 +3,8 @@
 // Speeds are kept squared. At a steady acceleration the square changes by the same amount on every
 // pulse, so the whole plan is exact integer arithmetic.
 
-import ../icing { Rate, max_rate }
-import ./line { Line, PulseCount }
+import ../icing { max_rate }
+import ./line { PulseCount }
 
 // In (steps per second)².
 pub type SpeedSquared = Int where 0 <= it <= max_rate * max_rate
@@ -18,15 +18,6 @@ pub data Ramp {
   entry: SpeedSquared = 0,  // The speed before the first of those pulses.
   cruise: SpeedSquared = 1,
   gain: Gain = 1,
-}
-
-// Returns a ramp that starts at rest.
-pub fn Ramp.new(line: Line, speed: Rate, acceleration: Rate) -> Ramp {
-  // v² = u² + 2as, rounded down so that the limit isn't passed.
-  gain = (2.0 * F64(acceleration) * line.stride).to_int(1, 3 * max_rate)
-    else panic("a stride is from 1 to 1.414 steps")
-
-  Ramp { pulses: line.pulses, cruise: speed * speed, gain }
 }
 
 // How much squared speed can be gained, or shed, in what's left of the move.

@@ -43,7 +43,13 @@ pub inline fn are_between(row: Row<F64>, low: F64, high: F64) -> Bool {
 pub inline fn truncate(row: Row<F64>) -> Row<Int> {
   of(k => {
     digits = (row[k].bits() <<% 11) | (u64(1) << 63)
-    exponent = Int(row[k].bits() >> 52) - 1023
-    Int.wrap(digits >> ((63 - exponent) & 63))
+    biased_exponent = Int(row[k].bits() >> 52)
+    Int.wrap(digits >> ((1023 + 63 - biased_exponent) & 63))
   })
+}
+
+// Like `truncate`, but for floats from 0 up.
+pub inline fn truncate_any(row: Row<F64>) -> Row<Int> {
+  truncated = truncate(row)
+  of(k => if row[k] < 1.0 { 0 } else { truncated[k] })
 }

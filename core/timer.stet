@@ -5,7 +5,7 @@
 // shifts and masks. One on a slope adds a square root and a multiplication. Neither divides.
 
 import ../icing { Rate, max_coordinate, max_rate }
-import ./line { Line, PulseCount }
+import ./line { PulseCount }
 import ./ramp { Run }
 import ./rows { Row, lanes }
 
@@ -18,12 +18,14 @@ const time_limit = 0xffff_ffff * whole_tick
 
 pub type Fraction = Int where 0 <= it < whole_tick
 
-// How long one of the line's pulses takes at one step per second.
-pub fn pace(line: Line, ticks_per_second: Rate) -> F64 {
-  line.stride * F64(ticks_per_second) * F64(whole_tick)
-}
+// How long one of a move's pulses takes, at one step per second and at its cruising speed.
+pub data Pace { slow: F64 = 1.0, cruise: F64 = 1.0 }
 
-pub fn cruise_time(run: Run, pace: F64) -> F64 { pace / F64(run.ramp.cruise).sqrt() }
+// `stride` is the distance that one pulse covers.
+pub inline fn Pace.new(stride: F64, speed: F64, ticks_per_second: Rate) -> Pace {
+  slow = stride * F64(ticks_per_second) * F64(whole_tick)
+  Pace { slow, cruise: slow / speed }
+}
 
 // Times pulses that all take as long as each other.
 pub type EvenTimer {
@@ -62,7 +64,7 @@ pub data Shape {
 
 // A pulse with a corner in it is timed in parts, which speed up, cruise and brake. Just averaging
 // the speeds at its ends would dawdle, and would never finish a pulse between stops.
-pub inline fn Shape.new(run: Run, pace: F64) -> Shape {
+pub inline fn Shape.new(run: Run, pace: Pace) -> Shape {
   ramp = run.ramp
   twice_peak = min(2 * ramp.cruise, ramp.entry + run.exit + ramp.reach())
   rises = (twice_peak / 2 - ramp.entry) / ramp.gain
@@ -82,14 +84,14 @@ pub inline fn Shape.new(run: Run, pace: F64) -> Shape {
   last = rise * F64(both) + F64(2 * ramp.gain - sloping) / (2.0 * peak) + fall
 
   // Indexing picks a time without a branch, which would be hard to predict.
-  times = [cruise_time(run, pace), pace * (first / F64(ramp.gain)), pace * (last / F64(ramp.gain))]
+  times = [pace.cruise, pace.slow * (first / F64(ramp.gain)), pace.slow * (last / F64(ramp.gain))]
   Shape {
     top_start: rises,
     top_end: ramp.pulses - falls,
     first_time: times[Int(rising != 0)],
-    cruise_time: times[0],
+    cruise_time: pace.cruise,
     last_time: times[2 * Int(sloping != 0)],
-    time_per_speed: 2.0 * pace / F64(ramp.gain),
+    time_per_speed: 2.0 * pace.slow / F64(ramp.gain),
   }
 }
 

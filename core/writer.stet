@@ -1,21 +1,21 @@
 // Writes a run's pulses in blocks of eight, with steps from its line and waits from its speeds.
 
-import ../icing { Pulse, Rate }
+import ../icing { Pulse }
 import ./line { Line, PulseCount, Pump, Stepper }
 import ./ramp { Run }
 import ./rows { Row, lanes }
-import ./timer { EvenTimer, Fraction, Shape, SlopeTimer }
+import ./timer { EvenTimer, Fraction, Pace, Shape, SlopeTimer }
 
 // Any fewer cruising pulses aren't worth leaving the slopes' loop for.
 const shortest_cruise = 2 * lanes
 
 // What's carried over from one run to the next.
-pub type Writer { ticks_per_second: Rate, fraction: Fraction = 0, pump: Pump = Pump {} }
+pub type Writer { fraction: Fraction = 0, pump: Pump = Pump {} }
 
-pub fn Writer.new(ticks_per_second: Rate) -> Writer { Writer { ticks_per_second } }
+pub fn Writer.new() -> Writer { Writer {} }
 
 // Writes the run at the start of the buffer, and leaves the rest of the buffer as it was.
-pub inline fn Writer.write(edit self, line: Line, run: Run, edit buffer: [Pulse]) {
+pub inline fn Writer.write(edit self, line: Line, pace: Pace, run: Run, edit buffer: [Pulse]) {
   require 1 <= run.pulses <= min(run.ramp.pulses, buffer.size)
 
   // The last block may spill past the run. Putting back what it covered is quicker than a loop
@@ -26,7 +26,7 @@ pub inline fn Writer.write(edit self, line: Line, run: Run, edit buffer: [Pulse]
   if can_spill { spare.copy_from(buffer[count..count + lanes]) }
 
   room = if can_spill { buffer.size } else { count }
-  @write_blocks(line, run, edit buffer[..room], edit spare)
+  @write_blocks(line, pace, run, edit buffer[..room], edit spare)
   if can_spill {
     buffer[count..count + lanes].copy_from(spare)
   } else {
@@ -37,14 +37,14 @@ pub inline fn Writer.write(edit self, line: Line, run: Run, edit buffer: [Pulse]
 inline fn Writer.write_blocks(
   edit self,
   line: Line,
+  pace: Pace,
   run: Run,
   edit buffer: [Pulse],
   edit spare: Row<Pulse>,
 ) {
   var stepper = line.stepper(line.pulses - run.ramp.pulses, run.pulses, edit @pump)
-  pace = timer.pace(line, @ticks_per_second)
   if run.is_level() {
-    var even = EvenTimer(timer.cruise_time(run, pace), run.pulses, edit @fraction)
+    var even = EvenTimer(pace.cruise, run.pulses, edit @fraction)
     write_range(0, run.pulses, edit stepper, edit buffer, edit spare, _ => even.next())
     return
   }

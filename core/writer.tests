@@ -1,5 +1,6 @@
-import ../icing { Point, max_rate }
-import ./ramp { Ramp }
+import ../icing { Machine, Move, Point, Rate, max_rate }
+import ./inbox { Inbox }
+import ./lookahead { Lookahead }
 
 type Length = Int where 1 <= it <= 400
 type Speed = Int where 1 <= it <= 3000
@@ -7,12 +8,16 @@ type Acceleration = Int where 1 <= it <= 100_000
 
 // Returns the tick of each pulse of a move from rest to rest.
 fn ticks(to: Point, speed: Rate, acceleration: Rate, ticks_per_second: Rate) -> List<Int> {
-  line = Line(Point { x: 0, y: 0 }, to, 0.0)
-  var ramp = Ramp(line, speed, acceleration), writer = Writer(ticks_per_second)
+  var inbox = Inbox(), queue = Lookahead(), writer = Writer()
+  inbox.push(Point { x: 0, y: 0 }, Move { to }, starts_stroke: false)
+  machine = Machine { ticks_per_second, max_speed: speed, acceleration, corner_kick: 1 }
+  inbox.empty_into(edit queue, machine)
+
+  leg = queue.leg(0)
   var buffer = [Pulse {}; 50], now = 0, all = List<Int>()
-  while ramp.pulses > 0 {
-    run = ramp.take_run(0, buffer.size)
-    writer.write(line, run, edit buffer)
+  while queue.size() > 0 {
+    run = queue.take_run(buffer.size)
+    writer.write(leg.line, leg.pace, run, edit buffer)
     for pulse in buffer[..run.pulses] {
       now += pulse.wait
       all.push(now)
