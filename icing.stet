@@ -95,12 +95,13 @@ pub fn Planner.push(edit self, move: Move) fails QueueFull {
   claim never allocates
 
   if @is_full() { fail QueueFull {} }
-  if move.flow == 0.0 { @is_in_stroke = false }
+  is_iced = move.flow > 0.0
+  @is_in_stroke = @is_in_stroke & is_iced
   if move.to == @destination { return }
 
   @inbox.push(@destination, move, starts_stroke: not @is_in_stroke)
   @destination = move.to
-  @is_in_stroke = move.flow > 0.0
+  @is_in_stroke = is_iced
 }
 
 // Writes the next pulses at the start of the buffer, and returns how many. That's 0 only if the

@@ -3,13 +3,10 @@
 pub module
 
 import ./font/glyphs { Glyph, capital_height, descender_depth, glyphs }
+import ./font/trail { Spot, Trail, slant }
 import ./icing { Coordinate, Flow, Move, Point, Rate, max_coordinate }
 
-const slant = 0.2
 const line_spacing = 23.0  // On the font's grid.
-
-// How many steps a straight move may stray from the curve that it stands for.
-const curve_tolerance = 1.0
 
 // `height` is a capital's, in steps. Travel between strokes is at the machine's top speed.
 pub data Style { height: Coordinate, flow: Flow, speed: Rate } where height > 0
@@ -32,17 +29,19 @@ pub fn write<E>(text: Str, anchor: Point, style: Style, send: fn(Move) fails E)
   scale = F64(style.height) / capital_height
   check_fits(text, anchor, scale)
 
-  var baseline = F64(anchor.y)
+  var baseline = F64(anchor.y), pending = Trail(style)
   for line in text.split('\n') {
     var left = F64(anchor.x) - scale * width(line) / 2.0
     for character in line.chars {
       glyph = glyph_for(character)
-      write_glyph(glyph, Spot { x: left, y: baseline }, scale, style, send)
+      pending.add_glyph(glyph, Spot { x: left, y: baseline }, scale, send)
       left += scale * glyph.advance
     }
 
     baseline -= scale * line_spacing
   }
+
+  pending.send_all(send)
 }
 
 fn glyph_for(character: Char) -> read Glyph fails Unwritable {
@@ -66,51 +65,4 @@ fn check_fits(text: Str, anchor: Point, scale: F64) fails Unwritable {
   furthest_x = F64(anchor.x.abs()) + scale * (widest / 2.0 + slant * capital_height)
   furthest_y = max(F64(anchor.y) + scale * capital_height, scale * depth - F64(anchor.y))
   if max(furthest_x, furthest_y) > F64(max_coordinate) { fail Unwritable.out_of_range }
-}
-
-// A place on the bed, before it's rounded to a step.
-data Spot { x: F64, y: F64 }
-
-fn Spot.toward(self, other: Spot, part: F64) -> Spot {
-  Spot { x: @x + (other.x - @x) * part, y: @y + (other.y - @y) * part }
-}
-
-fn Spot.nearest_step(self) -> Point { Point { x: nearest(@x), y: nearest(@y) } }
-
-fn nearest(steps: F64) -> Coordinate {
-  steps.round().to_int(-max_coordinate, max_coordinate) else panic("the text was checked to fit")
-}
-
-fn write_glyph<E>(glyph: Glyph, origin: Spot, scale: F64, style: Style, send: fn(Move) fails E)
-    fails E {
-  var nozzle = origin, bend: Spot? = none
-  for node in glyph.nodes {
-    spot = Spot { x: origin.x + scale * (node.x + slant * node.y), y: origin.y + scale * node.y }
-    if bend is some(control) {
-      end = if node.role == :bend { control.toward(spot, 0.5) } else { spot }
-      write_curve(nozzle, control, end, style, send)
-      nozzle = end
-    } else if node.role != :bend {
-      send(if node.role == :start { Move { to: spot.nearest_step() } } else { iced(spot, style) })
-      nozzle = spot
-    }
-
-    bend = if node.role == :bend { spot } else { none }
-  }
-}
-
-fn write_curve<E>(from: Spot, control: Spot, to: Spot, style: Style, send: fn(Move) fails E)
-    fails E {
-  // A quadratic curve that's cut into n pieces strays from them by 1/n² of its bulge.
-  middle = from.toward(to, 0.5)
-  bulge = (control.x - middle.x).hypot(control.y - middle.y) / 2.0
-  pieces = 1 + ((bulge / curve_tolerance).sqrt().to_int() else panic("the text was checked to fit"))
-  for piece in 1..=pieces {
-    part = F64(piece) / F64(pieces)
-    send(iced(from.toward(control, part).toward(control.toward(to, part), part), style))
-  }
-}
-
-fn iced(to: Spot, style: Style) -> Move {
-  Move { to: to.nearest_step(), flow: style.flow, speed: style.speed }
 }

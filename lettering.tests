@@ -39,3 +39,89 @@ test "text that can't be written is refused before its first move" {
 test "text at any place and size is either written or refused" (anchor: Point, any_style: Style) {
   write("T♥\njy", anchor, any_style, _ => {}) catch problem { expect problem == :out_of_range }
 }
+
+// The plain version, which works out and sends one point at a time.
+
+data Place { x: F64, y: F64 }
+
+fn Place.toward(self, other: Place, part: F64) -> Place {
+  Place { x: @x + (other.x - @x) * part, y: @y + (other.y - @y) * part }
+}
+
+fn whole(number: F64) -> Int { number.to_int() else panic("it's finite") }
+
+fn Place.nearest_step(self) -> Point { Point { x: whole(@x.round()), y: whole(@y.round()) } }
+
+fn Place.iced(self, in_style: Style) -> Move {
+  Move { to: @nearest_step(), flow: in_style.flow, speed: in_style.speed }
+}
+
+fn plain_moves_of(text: Str, anchor: Point, in_style: Style) -> List<Move> {
+  scale = F64(in_style.height) / capital_height
+  var moves = List<Move>(), baseline = F64(anchor.y)
+  for line in text.split('\n') {
+    var left = F64(anchor.x) - scale * width(line) / 2.0
+    for character in line.chars {
+      glyph = glyph_for(character)
+      add_plain_glyph(edit moves, glyph, Place { x: left, y: baseline }, in_style)
+      left += scale * glyph.advance
+    }
+
+    baseline -= scale * line_spacing
+  }
+
+  moves
+}
+
+fn add_plain_glyph(edit moves: List<Move>, glyph: Glyph, corner: Place, in_style: Style) {
+  scale = F64(in_style.height) / capital_height
+  var nozzle = corner, bend: Place? = none
+  for node in glyph.nodes {
+    place = Place { x: corner.x + scale * (node.x + 0.2 * node.y), y: corner.y + scale * node.y }
+    if bend is some(control) {
+      end = if node.role == :bend { control.toward(place, 0.5) } else { place }
+      middle = nozzle.toward(end, 0.5)
+      pieces = 1 + whole(((control.x - middle.x).hypot(control.y - middle.y) / 2.0).sqrt())
+      for piece in 1..=pieces {
+        part = F64(piece) / F64(pieces)
+        moves.push(
+          nozzle.toward(control, part).toward(control.toward(end, part), part).iced(in_style)
+        )
+      }
+
+      nozzle = end
+    } else if node.role != :bend {
+      moves.push(
+        if node.role == :start { Move { to: place.nearest_step() } } else { place.iced(in_style) }
+      )
+      nozzle = place
+    }
+
+    bend = if node.role == :bend { place } else { none }
+  }
+}
+
+test "the whole font gets the plain version's moves" {
+  text = "ABCDEFGHIJKLMNOPQRSTUVWXYZ\nabcdefghijklmnopqrstuvwxyz\n0123456789 !?.,'-&♥"
+  sized = Style { ..style, height: each(1, 7, 100, 140, 600, 9999) }
+  expect moves_of(text, origin, sized) == plain_moves_of(text, origin, sized)
+}
+
+test "so does text at any place and size that fits" (anchor: Point, any_style: Style, shrink: u8) {
+  sized = Style { ..any_style, height: max(1, any_style.height >> Int(shrink % 30)) }
+  moves = moves_of("J,\nk", anchor, sized) catch :out_of_range { return }
+  expect moves == plain_moves_of("J,\nk", anchor, sized)
+}
+
+data Jammed {}
+
+test "writing stops at the move that the caller refuses" {
+  allowed = each(0, 5, 127, 128, 200)
+  var sent = 0
+  expect write("Congratulations", origin, style, _ => {
+    sent += 1
+    if sent > allowed { fail Jammed {} }
+  }) fails Jammed {}
+
+  expect sent == allowed + 1
+}
