@@ -4,6 +4,7 @@
 // pump each gain a fixed fraction of a step per pulse, and step when that carries.
 
 import ../icing { Pulse, max_coordinate }
+import ./patterns { Octant, main_falls, main_is_y, side_falls }
 
 const fraction_bits = 60
 pub const whole_step = 1 << fraction_bits
@@ -16,13 +17,6 @@ pub type Share = Int where 0 <= it <= whole_step
 
 // How far a motor is toward its next step. It starts at a half, so that steps round to the nearest.
 pub type Phase = Int where 0 <= it < whole_step
-
-// Which way a line points, as a sum of these three flags.
-pub type Octant = u8 where it < 8
-
-const side_falls = 1
-const main_falls = 2
-const main_is_y = 4
 
 // How far a line goes along one axis.
 pub type Offset = i32 where -2 * max_coordinate <= it <= 2 * max_coordinate
@@ -113,41 +107,12 @@ pub inline fn Stepper.step(edit self, edit pulses: [Pulse]) {
   }
 
   for k in 0..8 { @phases[k] = (@phases[k] + @leaps[k]) & (whole_step - 1) }
-  pulses.copy_from(patterns[@octant][carries])
-}
-
-// Four pulses for each octant and each set of carries. Copying them takes one store, where setting
-// their fields takes twelve.
-const patterns: [[[Pulse; 4]; 256]; 8] = all_patterns()
-
-fn all_patterns() -> [[[Pulse; 4]; 256]; 8] {
-  var all = [[[Pulse {}; 4]; 256]; 8]
-  for octant in u8(0)..8 {
-    for carries in 0..256 {
-      for k in 0..4 {
-        (side, pump) = ((carries >> k) & 1, (carries >> (4 + k)) & 1)
-        all[octant][carries][k] = steps_of(octant, side == 1, pump == 1)
-      }
-    }
-  }
-
-  all
+  patterns.copy_four(@octant, carries, edit pulses)
 }
 
 // A phase is meant to wrap. The last of these pulses carried if the result is less than `each`.
 fn phase_after(phase: Phase, pulses: PulseCount, each: Share) -> Phase {
   (phase +% pulses *% each) & (whole_step - 1)
-}
-
-// Returns a pulse with no wait.
-fn steps_of(octant: Octant, steps_side: Bool, pump: Bool) -> Pulse {
-  main: i8 = if (octant & main_falls) == 0 { 1 } else { -1 }
-  side: i8 = if not steps_side { 0 } else if (octant & side_falls) == 0 { 1 } else { -1 }
-  if octant < main_is_y {
-    Pulse { x: main, y: side, pump }
-  } else {
-    Pulse { x: side, y: main, pump }
-  }
 }
 
 // The claims above are written in terms of these definitions.

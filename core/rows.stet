@@ -13,7 +13,7 @@ pub inline fn of<T: Plain + Copy>(item: fn(Lane) -> T) -> Row<T> {
 }
 
 // Returns what comes before each item of `row`, if `earlier` comes just before that row.
-pub inline fn follow(earlier: Row<F64>, row: Row<F64>) -> Row<F64> {
+pub inline fn follow<T: Plain + Copy>(earlier: Row<T>, row: Row<T>) -> Row<T> {
   of(k => if k == 0 { earlier[lanes - 1] } else { row[k - 1] })
 }
 

@@ -102,7 +102,8 @@ type BlockGain = Int where 0 <= it <= lanes * 3 * max_rate
 pub type SlopeTimer {
   gains: Row<BlockGain>,
   speeds: Row<F64>,  // After each pulse of the latest block.
-  clock: Row<Int>,   // When each of those is due. It wraps, as only the differences matter.
+  clock: Row<Int>,  // When each of those is due. It wraps, as only the differences matter.
+  ticks: Row<u32> = [u32(0); lanes],  // The clock without its fractions.
 }
 
 // Returns a timer for the pulses that follow the run's first `done`.
@@ -145,10 +146,10 @@ pub inline fn SlopeTimer.next(edit self, run: Run, shape: Shape, done: PulseCoun
   intervals = rows.truncate(times)
   totals = rows.running_totals(intervals)
   clock = rows.of(k => @clock[lanes - 1] +% totals[k])
-  (@speeds, @clock) = (speeds, clock)
-  rows.of(k => {
-    u32.wrap((clock[k] >> fraction_bits) - ((clock[k] -% intervals[k]) >> fraction_bits))
-  })
+  ticks = rows.of(k => u32.wrap(clock[k] >> fraction_bits))
+  ticks_before = rows.follow(@ticks, ticks)
+  (@speeds, @clock, @ticks) = (speeds, clock, ticks)
+  rows.of(k => ticks[k] -% ticks_before[k])
 }
 
 // Returns what's left over after the run's first `done` pulses, which end in the latest block.
