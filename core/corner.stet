@@ -9,9 +9,12 @@
 //    the time that the shorter move takes at that speed, may be no more than the acceleration.
 
 import ../icing { Machine, max_rate }
-import ./rows { Row }
+import ./rows { Lane, Row, lanes }
 
-// The headings, lengths and flows of eight moves in a row.
+// A move's heading, length and flow.
+pub data Course { x: F64 = 1.0, y: F64 = 0.0, length: F64 = 1.0, flow: F64 = 0.0 }
+
+// The same for eight moves in a row.
 pub data Courses { x: Row<F64>, y: Row<F64>, length: Row<F64>, flow: Row<F64> }
 
 pub inline fn Courses.new(dx: Row<F64>, dy: Row<F64>, flow: Row<F64>) -> Courses {
@@ -19,13 +22,17 @@ pub inline fn Courses.new(dx: Row<F64>, dy: Row<F64>, flow: Row<F64>) -> Courses
   Courses { x: rows.of(k => dx[k] / length[k]), y: rows.of(k => dy[k] / length[k]), length, flow }
 }
 
-// Returns the squared top speed where each move starts. `earlier` ends with the move before them.
-pub inline fn speed_limits(earlier: Courses, after: Courses, machine: Machine) -> Row<Int> {
+pub inline fn Courses.at(self, lane: Lane) -> Course {
+  Course { x: @x[lane], y: @y[lane], length: @length[lane], flow: @flow[lane] }
+}
+
+// Returns the squared top speed where each move starts. `earlier` is the move before them.
+pub inline fn speed_limits(earlier: Course, after: Courses, machine: Machine) -> Row<Int> {
   before = Courses {
-    x: rows.follow(earlier.x, after.x),
-    y: rows.follow(earlier.y, after.y),
-    length: rows.follow(earlier.length, after.length),
-    flow: rows.follow(earlier.flow, after.flow),
+    x: rows.follow([earlier.x; lanes], after.x),
+    y: rows.follow([earlier.y; lanes], after.y),
+    length: rows.follow([earlier.length; lanes], after.length),
+    flow: rows.follow([earlier.flow; lanes], after.flow),
   }
 
   rows.truncate_any(rows.of(k => {

@@ -1,5 +1,4 @@
 import ../icing { Flow, Point }
-import ./rows { lanes }
 
 const machine = Machine {
   ticks_per_second: 1_000_000,
@@ -16,7 +15,7 @@ fn course(from: Point, to: Point, flow: Flow) -> Courses {
 
 // Returns the top speed at the origin, on the way from one point to another.
 fn speed_via_origin(from: Point, to: Point, flow_after: Flow = 0.0) -> Int {
-  speed_limits(course(from, origin, 0.0), course(origin, to, flow_after), machine)[0].isqrt()
+  speed_limits(course(from, origin, 0.0).at(0), course(origin, to, flow_after), machine)[0].isqrt()
 }
 
 test "the sharper the turn, the slower" {

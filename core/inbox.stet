@@ -5,7 +5,7 @@
 
 import cpu/simd512
 import ../icing { Machine, Move, Point }
-import ./corner { Courses }
+import ./corner { Course, Courses }
 import ./line { Line, Offset, Span, whole_step }
 import ./lookahead { Lookahead, MoveCount, capacity }
 import ./ramp { Ramp }
@@ -22,11 +22,7 @@ pub type Inbox {
   speeds: [Speed; capacity] = [Speed(1); capacity],
   starts_stroke: [Bool; capacity] = [false; capacity],
   pub readonly size: MoveCount = 0,
-
-  // The move before these.
-  last_dx: Offset = 1,
-  last_dy: Offset = 0,
-  last_flow: F64 = 0.0,
+  last_course: Course = Course {},  // Of the move before these.
 }
 
 pub fn Inbox.new() -> Inbox { Inbox {} }
@@ -50,14 +46,14 @@ pub simd fn Inbox.empty_into(edit self, edit queue: Lookahead, machine: Machine)
   require @size > 0, queue.size() + @size <= capacity
 
   simd512.enable()
-  var earlier = Courses([F64(@last_dx); lanes], [F64(@last_dy); lanes], [@last_flow; lanes])
   var first: Size = 0
   while first < @size {
+    count = min(lanes, @size - first)
     (dx, dy) = (rows.of(k => @dx[first + k]), rows.of(k => @dy[first + k]))
     flows = rows.of(k => @flows[first + k])
     courses = Courses(rows.of(k => F64(dx[k])), rows.of(k => F64(dy[k])), flows)
-    corners = corner.speed_limits(earlier, courses, machine)
-    earlier = courses
+    corners = corner.speed_limits(@last_course, courses, machine)
+    @last_course = courses.at(count - 1)
 
     octants = rows.of(k => Span(dx[k], dy[k]).octant)
     mains = rows.of(k => Span(dx[k], dy[k]).main)
@@ -71,16 +67,15 @@ pub simd fn Inbox.empty_into(edit self, edit queue: Lookahead, machine: Machine)
     slow = rows.of(k => Pace(strides[k], F64(speeds[k]), machine.ticks_per_second).slow)
     cruise = rows.of(k => Pace(strides[k], F64(speeds[k]), machine.ticks_per_second).cruise)
 
-    for k in 0..min(lanes, @size - first) {
+    for k in 0..count {
       span = Span { octant: octants[k], main: mains[k], side: sides[k] }
       line = Line(span, pumps[k], @starts_stroke[first + k])
-      ramp = Ramp { pulses: line.pulses, cruise: Int(speeds[k]) * speeds[k], gain: gains[k] }
+      ramp = Ramp { pulses: line.pulses, cruise: Int(speeds[k]) * speeds[k], gain: u32(gains[k]) }
       queue.push(line, Pace { slow: slow[k], cruise: cruise[k] }, ramp, corners[k])
     }
 
     first += lanes
   }
 
-  (@last_dx, @last_dy, @last_flow) = (@dx[@size - 1], @dy[@size - 1], @flows[@size - 1])
   @size = 0
 }

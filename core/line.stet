@@ -11,6 +11,7 @@ pub const whole_step = 1 << fraction_bits
 const half_step = whole_step / 2
 
 pub type PulseCount = Int where 0 <= it <= 2 * max_coordinate
+pub type StoredCount = u32 where it <= 2 * max_coordinate
 
 // How far a motor goes on each pulse, in fractions of a step.
 pub type Share = Int where 0 <= it <= whole_step
@@ -43,7 +44,7 @@ pub inline fn Span.stride(self) -> F64 {
 }
 
 pub data Line {
-  pulses: PulseCount = 0,
+  pulses: StoredCount = 0,
   side: Share = 0,
   pump: Share = 0,
   octant: Octant = 0,

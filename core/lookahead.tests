@@ -5,7 +5,7 @@ type Square = Int where 1 <= it <= 100
 type Action = push(Few, Few, Square, Square) | rest_at(Few) | run(Few)
 
 fn Lookahead.add(edit self, pulses: Few, gain: Few, cruise: Square, corner: SpeedSquared) {
-  @push(Line {}, Pace {}, Ramp { pulses, gain, cruise }, corner)
+  @push(Line {}, Pace {}, Ramp { pulses: u32(pulses), gain: u32(gain), cruise }, corner)
 }
 
 // Returns the speeds that the sweeps would settle on now.

@@ -4,17 +4,17 @@
 // pulse, so the whole plan is exact integer arithmetic.
 
 import ../icing { max_rate }
-import ./line { PulseCount }
+import ./line { PulseCount, StoredCount }
 
 // In (steps per second)².
 pub type SpeedSquared = Int where 0 <= it <= max_rate * max_rate
 
 // The most that one pulse may change a SpeedSquared by.
-pub type Gain = Int where 1 <= it <= 3 * max_rate
+pub type Gain = u32 where 1 <= it <= 3 * max_rate
 
 // What's left of a move. The speed to end at isn't kept here, since it rises as more moves arrive.
 pub data Ramp {
-  pulses: PulseCount = 0,
+  pulses: StoredCount = 0,
   entry: SpeedSquared = 0,  // The speed before the first of those pulses.
   cruise: SpeedSquared = 1,
   gain: Gain = 1,
@@ -36,7 +36,7 @@ pub inline fn Ramp.take_run(edit self, exit: SpeedSquared, room: Size) -> Run {
   tested claim @entry == result.speed_after(result.pulses)
 
   run = Run { ramp: self, exit, pulses: min(room, @pulses) }
-  @pulses -= run.pulses
+  @pulses -= u32(run.pulses)
   @entry = run.speed_after(run.pulses)
   run
 }

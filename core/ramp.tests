@@ -26,7 +26,7 @@ test "every small ramp is the lowest of its three lines, however it's cut up" {
               min(cruise, min(entry + (at + 1) * gain, exit + (pulses - at - 1) * gain))
             })
 
-            ramp = Ramp { pulses, entry, cruise, gain }
+            ramp = Ramp { pulses: u32(pulses), entry, cruise, gain: u32(gain) }
             for room in [1, 2, 9] { expect speeds(ramp, exit, room) == lowest }
           }
         }

@@ -80,8 +80,8 @@ pub inline fn Shape.new(run: Run, pace: Pace) -> Shape {
   // If the top is just one pulse, that's the last, and it has both corners.
   both = Int(rises + falls + 1 == ramp.pulses)
   sloping = rising * both + falling
-  first = rise + F64(2 * ramp.gain - rising) / (2.0 * peak)
-  last = rise * F64(both) + F64(2 * ramp.gain - sloping) / (2.0 * peak) + fall
+  first = rise + F64(2 * Int(ramp.gain) - rising) / (2.0 * peak)
+  last = rise * F64(both) + F64(2 * Int(ramp.gain) - sloping) / (2.0 * peak) + fall
 
   // Indexing picks a time without a branch, which would be hard to predict.
   times = [pace.cruise, pace.slow * (first / F64(ramp.gain)), pace.slow * (last / F64(ramp.gain))]
