@@ -58,7 +58,7 @@ pub type Planner {
   queue: Lookahead = Lookahead(),
   writer: Writer = Writer(),
 }
-  tested claim @queue.size() + @inbox.size <= queue_capacity
+  claim @queue.size() + @inbox.size <= queue_capacity
 
 // Where the pulses that have been handed out lead to, which is the destination less what's left of
 // each move. The claims below say that it moves with those pulses and nothing else, and so they
@@ -76,7 +76,7 @@ pub spec fn Planner.position(self) -> (Int, Int) {
 
 // Returns a planner for a gantry that's at rest at `start`.
 pub fn Planner.new(machine: Machine, start: Point = Point { x: 0, y: 0 }) -> Planner {
-  tested claim result.is_idle() and result.destination == start
+  claim result.is_idle() and result.destination == start
 
   Planner { machine, destination: start }
 }
@@ -89,9 +89,9 @@ pub fn Planner.is_idle(self) -> Bool { @queue.size() + @inbox.size == 0 }
 
 // Queues a move, which speeds up the earlier ones that no longer have to stop.
 pub fn Planner.push(edit self, move: Move) fails QueueFull {
-  tested claim fails == (old self).is_full()
-  tested claim if succeeds { @destination == move.to } else { identical(self, old self) }
-  tested claim @position() == (old self).position()
+  claim fails == (old self).is_full()
+  claim if succeeds { @destination == move.to } else { identical(self, old self) }
+  claim @position() == (old self).position()
   claim never allocates
 
   if @is_full() { fail QueueFull {} }
@@ -111,8 +111,8 @@ pub fn Planner.push(edit self, move: Move) fails QueueFull {
 // drain the queue, and brake to a stop, before the caller could top it up.
 pub simd fn Planner.fill(edit self, edit buffer: [Pulse]) -> Size {
   require buffer.size > 0
-  tested claim result <= buffer.size and (result == 0) == (old self).is_idle()
-  tested claim @destination == old @destination
+  claim result <= buffer.size and (result == 0) == (old self).is_idle()
+  claim @destination == old @destination
   tested claim @position().0
     == (old self).position().0 + buffer[..result].sum(pulse => Int(pulse.x))
   tested claim @position().1

@@ -56,10 +56,19 @@ pub inline fn Line.new(span: Span, pump: Share, starts_stroke: Bool = false) -> 
   Line { pulses: span.main, side, pump, octant: u8(span.octant), starts_stroke }
 }
 
+// A line's shares add up to exactly its length on each axis.
+pub proof fn line_ends_at(dx: Offset, dy: Offset, pump: Share, starts_stroke: Bool) {
+  require dx != 0 or dy != 0
+  spec line = Line(Span(dx, dy), pump, starts_stroke)
+
+  claim line.x_after(0) == 0 and line.y_after(0) == 0
+  claim line.x_after(line.pulses) == dx and line.y_after(line.pulses) == dy
+}
+
 // Rounding loses less than one fraction per pulse, which over any move is far under half a step.
 fn share(steps: PulseCount, pulses: PulseCount) -> Share {
   require pulses > 0, steps <= pulses
-  tested claim result == steps * whole_step / pulses
+  claim result == steps * whole_step / pulses
 
   // These are the two words of steps * whole_step. Dividing an i128 takes several times as long.
   (high, low) = (u64(steps / 16), u64(steps % 16) * whole_step)

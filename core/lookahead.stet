@@ -39,14 +39,14 @@ pub type Lookahead {
   is_swept: Bool = true,  // Whether the sweeps have seen every move.
 }
   // The plan is always safe. Where it has been settled, no move could start any faster.
-  tested claim every at in 0..@ring.size { @ring.is_drivable(at) and @ring.can_brake(at) }
-  tested claim @firm == 0 or (@firm < @ring.size and @ring.is_firm(@firm))
-  tested claim every at in 1..@ring.size {
+  claim every at in 0..@ring.size { @ring.is_drivable(at) and @ring.can_brake(at) }
+  claim @firm == 0 or (@firm < @ring.size and @ring.is_firm(@firm))
+  claim every at in 1..@ring.size {
     if @is_swept or at <= @firm { @ring.is_settled(at) }
   }
 
 pub fn Lookahead.new() -> Lookahead {
-  tested claim result.size() == 0
+  claim result.size() == 0
 
   Lookahead {}
 }
@@ -69,10 +69,10 @@ pub spec fn Lookahead.speed(self) -> Int { @ring.entry(0) }
 // Adds a move, which may be entered no faster than `corner`.
 pub inline fn Lookahead.push(edit self, line: Line, pace: Pace, ramp: Ramp, corner: SpeedSquared) {
   require @size() < capacity, ramp.pulses > 0, ramp.entry == 0
-  tested claim @size() == (old self).size() + 1 and @speed() == (old self).speed()
-  tested claim every at in 0..(old self).size() { @leg(at).is_same_move((old self).leg(at)) }
-  tested claim @leg(@size() - 1).limit <= corner
-  tested claim @leg(@size() - 1)
+  claim @size() == (old self).size() + 1 and @speed() == (old self).speed()
+  claim every at in 0..(old self).size() { @leg(at).is_same_move((old self).leg(at)) }
+  claim @leg(@size() - 1).limit <= corner
+  claim @leg(@size() - 1)
     .is_same_move(Leg { line, pace, ramp, limit: @leg(@size() - 1).limit })
 
   before = if @ring.size == 0 { 0 } else { @ring.leg(@ring.size - 1).ramp.cruise }
@@ -88,11 +88,11 @@ pub inline fn Lookahead.take_run(edit self, room: Size) -> Run {
   spec ramp = old @ring.leg(0).ramp
 
   // The speed never jumps, even from one move to the next, or to rest when the moves run out.
-  tested claim result.ramp == ramp and result.is_safe()
-  tested claim @speed() == result.speed_after(result.pulses)
+  claim result.ramp == ramp and result.is_safe()
+  claim @speed() == result.speed_after(result.pulses)
 
-  tested claim result.pulses == min(room, ramp.pulses)
-  tested claim if result.pulses < ramp.pulses {
+  claim result.pulses == min(room, ramp.pulses)
+  claim if result.pulses < ramp.pulses {
     @size() == (old self).size()
       and @leg(0).ramp.pulses == ramp.pulses - result.pulses
       and @leg(0).ramp.cruise == ramp.cruise
@@ -119,6 +119,10 @@ pub inline fn Lookahead.take_run(edit self, room: Size) -> Run {
 
 // Works out how fast each move starts.
 fn Lookahead.sweep(edit self) {
+  proved require @size() >= 1
+  claim @is_swept and @size() == (old self).size() and @speed() == (old self).speed()
+  claim every at in 0..@size() { @leg(at).is_same_move((old self).leg(at)) }
+
   hint.no_inline()
   @ring.sweep_backward()
   @firm = @ring.sweep_forward()
@@ -138,8 +142,23 @@ fn Ring.entry(self, at: MoveCount) -> SpeedSquared {
 
 // Raises each entry to the fastest that can still brake for what follows.
 fn Ring.sweep_backward(edit self) {
+  proved require @size >= 1
+  proved require every at in 0..@size { @is_drivable(at) and @can_brake(at) }
+  claim @size == old @size and @front == old @front and @entry(0) == (old self).entry(0)
+  claim every at in 0..@size { @leg(at).is_same_move((old self).leg(at)) and @can_brake(at) }
+  claim every at in 1..@size { @entry(at) == @ceiling(at) }
+
   var exit: SpeedSquared = 0
   for at in reverse 1..@size {
+    invariant exit == @entry(at)
+    invariant every i in 0..@size { @leg(i).is_same_move((old self).leg(i)) }
+    invariant every i in 0..at { @entry(i) == (old self).entry(i) }
+
+    // A new move never lowers an entry, so the one that's under way can still brake for it.
+    invariant every i in at..@size {
+      @entry(i) == @ceiling(i) and @entry(i) >= (old self).entry(i)
+    }
+
     edit leg = @legs[@slot(at)]
     exit = min(leg.limit, exit + leg.ramp.reach())
     leg.ramp.entry = exit
@@ -149,8 +168,21 @@ fn Ring.sweep_backward(edit self) {
 // Lowers each entry to the fastest that the move before it can get up to. Returns the position of
 // the last firm move, or 0 if there's none.
 fn Ring.sweep_forward(edit self) -> MoveCount {
+  proved require @size >= 1
+  claim @size == old @size and @front == old @front and @entry(0) == (old self).entry(0)
+  claim every at in 0..@size { @leg(at).is_same_move((old self).leg(at)) }
+  claim every at in 1..@size { @entry(at) == min((old self).entry(at), @attainable(at)) }
+  claim result == 0 or (result < @size and @is_firm(result))
+
   var attainable = @leg(0).ramp.entry + @leg(0).ramp.reach(), firm: MoveCount = 0
   for at in 1..@size {
+    invariant attainable == @entry(at - 1) + @leg(at - 1).ramp.reach()
+    invariant firm == 0 or (firm < at and @is_firm(firm))
+    invariant every i in 0..@size { @leg(i).is_same_move((old self).leg(i)) }
+    invariant every i in 0..@size {
+      @entry(i) == if 1 <= i < at { min((old self).entry(i), @attainable(i)) } else { (old self).entry(i) }
+    }
+
     edit leg = @legs[@slot(at)]
     entry = min(leg.ramp.entry, attainable)
     firm = if entry == min(leg.limit, attainable) { at } else { firm }
@@ -193,6 +225,7 @@ spec fn Ring.attainable(self, at: Slot) -> Int {
 // Whether two legs differ only in the speed that they start at.
 pub spec fn Leg.is_same_move(self, other: Leg) -> Bool {
   identical(@line, other.line)
+    and identical(@pace, other.pace)
     and @limit == other.limit
     and @ramp.pulses == other.ramp.pulses
     and @ramp.gain == other.ramp.gain

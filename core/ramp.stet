@@ -30,10 +30,10 @@ pub data Run { ramp: Ramp, exit: SpeedSquared, pulses: PulseCount }
 pub inline fn Ramp.take_run(edit self, exit: SpeedSquared, room: Size) -> Run {
   require @pulses > 0, room > 0
 
-  tested claim result.pulses == min(room, old @pulses) and @pulses == old @pulses - result.pulses
-  tested claim result.ramp == old self and result.exit == exit
-  tested claim @cruise == old @cruise and @gain == old @gain
-  tested claim @entry == result.speed_after(result.pulses)
+  claim result.pulses == min(room, old @pulses) and @pulses == old @pulses - result.pulses
+  claim result.ramp == old self and result.exit == exit
+  claim @cruise == old @cruise and @gain == old @gain
+  claim @entry == result.speed_after(result.pulses)
 
   run = Run { ramp: self, exit, pulses: min(room, @pulses) }
   @pulses -= u32(run.pulses)

@@ -61,6 +61,8 @@ inline fn Writer.write_blocks(
   }
 
   loop {
+    decreases Int(end != run.pulses)
+
     var slopes = SlopeTimer(run, start, @fraction)
     write_range(
       start,
