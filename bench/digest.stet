@@ -34,6 +34,21 @@ fn any_machine(edit rng: random.Rng) -> Machine {
   }
 }
 
+// Reaches squared speeds that are too large for a float to hold exactly.
+fn Digest.send_long_moves(edit self) {
+  fastest = Machine {
+    ticks_per_second: max_rate,
+    max_speed: 150_000_001,
+    acceleration: max_rate,
+    corner_kick: max_rate,
+  }
+
+  var planner = Planner(fastest), buffer = [Pulse {}; 1001]
+  planner.push(Move { to: Point { x: 25_000_003, y: -7_000_001 }, flow: 0.7 })
+  planner.push(Move { to: Point { x: 31_000_000, y: -9_000_000 }, flow: 0.7 })
+  while not planner.is_idle() { @send_some(edit planner, edit buffer) }
+}
+
 fn main() {
   var rng = random.new(2027), digest = Digest {}
   for _ in 0..job_count {
@@ -53,5 +68,6 @@ fn main() {
     while not planner.is_idle() { digest.send_some(edit planner, edit buffer) }
   }
 
+  digest.send_long_moves()
   Console.print("{digest.pulses} pulses, with the digest {digest.hash.hex(16)}")
 }

@@ -59,6 +59,7 @@ pub inline fn Line.new(span: Span, pump: Share, starts_stroke: Bool = false) -> 
 // A line's shares add up to exactly its length on each axis.
 pub proof fn line_ends_at(dx: Offset, dy: Offset, pump: Share, starts_stroke: Bool) {
   require dx != 0 or dy != 0
+
   spec line = Line(Span(dx, dy), pump, starts_stroke)
 
   claim line.x_after(0) == 0 and line.y_after(0) == 0

@@ -72,8 +72,7 @@ pub inline fn Lookahead.push(edit self, line: Line, pace: Pace, ramp: Ramp, corn
   claim @size() == (old self).size() + 1 and @speed() == (old self).speed()
   claim every at in 0..(old self).size() { @leg(at).is_same_move((old self).leg(at)) }
   claim @leg(@size() - 1).limit <= corner
-  claim @leg(@size() - 1)
-    .is_same_move(Leg { line, pace, ramp, limit: @leg(@size() - 1).limit })
+  claim @leg(@size() - 1).is_same_move(Leg { line, pace, ramp, limit: @leg(@size() - 1).limit })
 
   before = if @ring.size == 0 { 0 } else { @ring.leg(@ring.size - 1).ramp.cruise }
   limit = min(corner, min(before, ramp.cruise))
@@ -180,7 +179,8 @@ fn Ring.sweep_forward(edit self) -> MoveCount {
     invariant firm == 0 or (firm < at and @is_firm(firm))
     invariant every i in 0..@size { @leg(i).is_same_move((old self).leg(i)) }
     invariant every i in 0..@size {
-      @entry(i) == if 1 <= i < at { min((old self).entry(i), @attainable(i)) } else { (old self).entry(i) }
+      @entry(i)
+        == if 1 <= i < at { min((old self).entry(i), @attainable(i)) } else { (old self).entry(i) }
     }
 
     edit leg = @legs[@slot(at)]

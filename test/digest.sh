@@ -9,5 +9,5 @@ for flag in "" --no-avx512; do
   stet build bench/digest.stet $flag -o "$folder/digest"
   "$folder/digest" > "$folder/report"
   cat "$folder/report"
-  grep -qx '76718051 pulses, with the digest 4c04f5b37aa14243' "$folder/report"
+  grep -qx '107718051 pulses, with the digest d710c64128e6a3a4' "$folder/report"
 done
