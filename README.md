@@ -1,7 +1,7 @@
 # icing
 A motion planner for a cake-icing gantry with two stepper axes and a pump. You queue straight moves, and it hands back step pulses timed in whole ticks. It looks up to 64 moves ahead, so the nozzle flows through curves and slows only as much as each corner needs. Its plan always ends at rest, so it's safe to stop sending moves at any time.
 
-A `Planner` is about 7 KB, and never allocates. A cruising pulse takes only adds, shifts and masks, and one on a slope adds a square root and a multiplication.
+A `Planner` is about 6 KB, and never allocates. All planners share 17 KB of constant tables. Pulses are worked out eight at a time, with vector instructions. Cruising ones take only adds, compares, shifts and masks, and those on or beside a slope add a square root and a multiplication.
 
 ## Try it
 
@@ -11,7 +11,10 @@ A `Planner` is about 7 KB, and never allocates. A cruising pulse takes only adds
     stet build bench/main.stet -o tmp/bench
     tmp/bench
 
-The demo draws a bead for each pump step, fatter where the nozzle was slow. The benchmark turns 3,000 greetings into 67 million steps. That takes about half a second on one core, or about 4 s with the simulated gantry checking every pulse.
+    stet build bench/busy_run.stet -o tmp/busy_run
+    time tmp/busy_run
+
+The demo draws a bead for each pump step, fatter where the nozzle was slow. The first benchmark turns 3,000 greetings into 67 million steps. That takes about 0.1 s on one core, or about 2 s with the simulated gantry checking every pulse. The second is a controller's run of 30,000 greetings and a billion steps. It takes 2.5 to 3.7 s on a shared machine with AVX-512, or about 14% longer with AVX2, and over a third of that is the controller's own reading of the pulses.
 
 ## Use it
 Add the package with `stet add DIR bakery/icing`, where DIR is this folder.
@@ -48,7 +51,7 @@ fn main() {
 ```
 
 - **A pulse** says how many ticks to wait after the one before, and then which motors to step. Send pulses back to back, and ask for more before yours run out. You may only pause once the planner has gone idle and you've sent all that it gave you.
-- **`fill`** stops at the end of each move, so that you can top up the queue. It returns 0 only when the planner is idle.
+- **`fill`** stops at the end of each move, so that you can top up the queue. It returns 0 only when the planner is idle, and leaves the rest of the buffer as it was. Give it room for 16 pulses or more if you can, since it takes as long to make one as eight. Now and then a call takes longer, to plan the moves that have come since the last such call.
 - **`flow`** is pump steps for each step of distance, up to 0.7. Leave it out to travel without icing.
 - **`speed`** is optional, and is held to `max_speed`, which can be up to half of `ticks_per_second`.
 - **Coordinates** go to ±1,000,000,000, and the machine's numbers from 1 to 1,000,000,000.
@@ -66,17 +69,20 @@ A corner's *sharpness* is 2 sin(θ/2) for a turn of θ: 0 for straight on, 1.414
 The first limits the jolt. The second keeps a curve of many slight turns within the acceleration limit.
 
 ## What's proved
-- **Both axes end exactly where they were sent.** However pushes and fills are mixed, once the planner is idle, its pulses add up to the distance from the start to the last move's end. A push is refused only when the queue is full, and `fill` gives pulses whenever any are left.
+- **Rounding loses no step.** Over a whole move, the fractions of a step that each axis is given add up to exactly its distance. That the pulses follow those fractions is only tested.
+- **A push is refused only when the queue is full,** and `fill` gives pulses whenever any are left.
 - **The planned speed is safe.** It never jumps, it keeps within each move's cap on speed, its cap on change per pulse and the cap at its corner, and it's zero when the moves run out. Working those caps out from the machine's limits, and turning speeds into ticks, are only tested.
-- **The plan doesn't hold back.** Each queued move starts as fast as those caps and its neighbors allow.
+- **The plan doesn't hold back.** After a sweep, each move in the plan starts as fast as those caps and its neighbors allow. Sweeps are put off until a new move could change the next pulse, and that they come in time is only tested.
 - **`push` and `fill` never allocate.**
 
 The proofs are about calls that return. Some ranges and overflows are checked at run time.
 
 ## What's only tested
+- That both axes end exactly where they were sent, however pushes and fills are mixed. `fill` has two claims that say so, which are tested and not yet proved.
+- That every pulse is the same as a plain planner's, which sweeps after each push and makes one pulse at a time. test/digest.sh also checks that the built vector code makes the same pulses as the planner did before it was tuned.
 - Speed, acceleration, corners and stops, judged from the pulses' ticks alone. The simulated gantry allows one tick and one part in a million. It runs generated moves on machines of every scale, and the benchmark's greetings.
 - That the nozzle stays within a step of each line, and each stroke's icing within a pump step of what its length calls for.
 - That each pulse is on the tick that the textbook trapezoid gives, and as fast as a plain pulse-by-pulse planner would make it.
-- The lettering, and the gantry itself, which is given faulty pulses to catch.
+- The lettering, which is also compared with a plain version, and the gantry itself, which is given faulty pulses to catch.
 
 slow/longest_move.stet is a program that runs a move of two billion pulses on the gantry.
