@@ -6,7 +6,6 @@
 // A new move seldom changes the speeds near the front. So the sweeps wait until it could change the
 // speed that the front move ends at, and then settle all the moves that have come since.
 
-import hint
 import ./line { Line }
 import ./ramp { Ramp, Run, SpeedSquared }
 import ./timer { Pace }
@@ -122,7 +121,6 @@ fn Lookahead.sweep(edit self) {
   claim @is_swept and @size() == (old self).size() and @speed() == (old self).speed()
   claim every at in 0..@size() { @leg(at).is_same_move((old self).leg(at)) }
 
-  hint.no_inline()
   @ring.sweep_backward()
   @firm = @ring.sweep_forward()
   @is_swept = true

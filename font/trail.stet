@@ -1,6 +1,5 @@
 // Traces glyphs into straight moves.
 
-import hint
 import cpu/simd512
 import ../core/rows { lanes }
 import ../icing { Flow, Move, Point, Rate, max_rate }
@@ -101,7 +100,6 @@ inline fn nearest(steps: F64) -> i32 { i32(steps.round().to_int_clamped(-(1 << 3
 pub fn Trail.send_all<E>(edit self, send: fn(Move) fails E) fails E {
   claim if succeeds { @size == 0 }
 
-  hint.no_inline()
   (flows, speeds) = ([Flow(0.0), @style.flow], [Rate(max_rate), @style.speed])
   for at in 0..@size {
     kind = Int(@is_iced[at])
