@@ -14,7 +14,7 @@ A `Planner` is about 6 KB, and never allocates. All planners share 17 KB of cons
     stet build bench/busy_run.stet -o tmp/busy_run
     time tmp/busy_run
 
-The demo draws a bead for each pump step, fatter where the nozzle was slow. The first benchmark turns 3,000 greetings into 67 million steps. That takes about 0.1 s on one core, or about 2 s with the simulated gantry checking every pulse. The second is a controller's run of 30,000 greetings and a billion steps. It takes 2.5 to 3.7 s on a shared machine with AVX-512, or about 14% longer with AVX2, and over a third of that is the controller's own reading of the pulses.
+The demo draws a bead for each pump step, fatter where the nozzle was slow. The first benchmark turns 3,000 greetings into 67 million steps. That takes about 0.1 s on one core, or about 2 s with the simulated gantry checking every pulse. The second is a controller's run of 30,000 greetings and a billion steps. It takes 2.2 to 3.7 s on a shared machine with AVX-512, or about 14% longer with AVX2, and over a third of that is the controller's own reading of the pulses.
 
 ## Use it
 Add the package with `stet add DIR bakery/icing`, where DIR is this folder.
