@@ -85,11 +85,28 @@ pub data Pump { phase: Phase = half_step }
 
 // Works out a line's steps, four pulses at a time. Each row has four lanes for the side axis, and
 // then four for the pump.
-pub type Stepper { octant: Octant, shares: [Share; 8], phases: [Phase; 8], leaps: [Phase; 8] }
+pub type Stepper {
+  octant: Octant,
+  shares: [Share; 8],
+  phases: [Phase; 8],
+  leaps: [Phase; 8],
+  pub readonly stretch: ProofOnly<Stretch>,
+  pub readonly made: ProofOnly<Count> = proof_only(Count { pulses: 0 }),
+}
+  claim @octant == @stretch.line.octant
+  claim every k in 0..8 {
+    @shares[k] == @stretch.share(k)
+      and @leaps[k] == (4 * @stretch.share(k)).floor_mod(whole_step)
+      and @phases[k] == @stretch.progress(k, @made.pulses + k % 4 + 1).floor_mod(whole_step)
+  }
 
 // Returns a Stepper for the `count` pulses that follow the line's first `done`, and moves the pump
 // past them.
 pub inline fn Line.stepper(self, done: PulseCount, count: PulseCount, edit pump: Pump) -> Stepper {
+  claim result.stretch == @stretch(done, old pump) and result.made.pulses == 0
+  claim pump.phase == result.stretch.pump_phase_after(count)
+
+  spec stretch = @stretch(done, pump)
   side_phase = phase_after(@first_side_phase(), done, @side)
   pump_phase = if (done == 0) & @starts_stroke { half_step } else { pump.phase }
   pump.phase = phase_after(pump_phase, count, @pump)
@@ -105,12 +122,14 @@ pub inline fn Line.stepper(self, done: PulseCount, count: PulseCount, edit pump:
 
   for k in 0..8 { phases[k] = phase_after(phases[k], k % 4 + 1, shares[k]) }
   for k in 0..8 { leaps[k] = phase_after(0, 4, shares[k]) }
-  Stepper { octant: @octant, shares, phases, leaps }
+  Stepper { octant: @octant, shares, phases, leaps, stretch: proof_only(stretch) }
 }
 
 // Writes the next four pulses, with no waits.
 pub inline fn Stepper.step(edit self, edit pulses: [Pulse]) {
   require pulses.size == 4
+  claim @stretch == old @stretch and @made.pulses == old @made.pulses + 4
+  claim every k in 0..4 { @stretch.has_steps(old @made.pulses + k, pulses[k]) }
 
   var carries: u8 = 0
   for k in 0..8 {
@@ -119,10 +138,13 @@ pub inline fn Stepper.step(edit self, edit pulses: [Pulse]) {
 
   for k in 0..8 { @phases[k] = (@phases[k] + @leaps[k]) & (whole_step - 1) }
   patterns.copy_four(@octant, carries, edit pulses)
+  @made = proof_only(Count { pulses: @made.pulses + 4 })
 }
 
 // A phase is meant to wrap. The last of these pulses carried if the result is less than `each`.
 fn phase_after(phase: Phase, pulses: PulseCount, each: Share) -> Phase {
+  claim result == (phase + pulses * each).floor_mod(whole_step)
+
   (phase +% pulses *% each) & (whole_step - 1)
 }
 
@@ -143,4 +165,42 @@ pub spec fn Line.x_after(self, pulses: Int) -> Int {
 
 pub spec fn Line.y_after(self, pulses: Int) -> Int {
   if @octant < main_is_y { @side_after(pulses) } else { @main_after(pulses) }
+}
+
+pub spec data Count { pulses: Int }
+
+// What follows a line's first `done` pulses, if the pump starts it at `pump_phase`.
+pub spec data Stretch { line: Line, done: Int, pump_phase: Int }
+
+pub spec fn Line.stretch(self, done: Int, pump: Pump) -> Stretch {
+  pump_phase = if done == 0 and @starts_stroke { half_step } else { pump.phase }
+  Stretch { line: self, done, pump_phase }
+}
+
+pub spec fn Stretch.pumped_after(self, pulses: Int) -> Int {
+  (@pump_phase + pulses * @line.pump).floor_div(whole_step)
+}
+
+pub spec fn Stretch.pump_phase_after(self, pulses: Int) -> Int {
+  (@pump_phase + pulses * @line.pump).floor_mod(whole_step)
+}
+
+// Whether this pulse has the right steps to follow `at` others in the stretch.
+pub spec fn Stretch.has_steps(self, at: Int, pulse: Pulse) -> Bool {
+  pulse.x == @line.x_after(@done + at + 1) - @line.x_after(@done + at)
+    and pulse.y == @line.y_after(@done + at + 1) - @line.y_after(@done + at)
+    and Int(pulse.pump) == @pumped_after(at + 1) - @pumped_after(at)
+}
+
+spec fn Stretch.share(self, lane: Int) -> Int {
+  if lane < 4 { @line.side } else { @line.pump }
+}
+
+// How far a lane's motor has gone, in fractions of a step.
+spec fn Stretch.progress(self, lane: Int, pulses: Int) -> Int {
+  if lane < 4 {
+    @line.first_side_phase() + (@done + pulses) * @line.side
+  } else {
+    @pump_phase + pulses * @line.pump
+  }
 }

@@ -14,7 +14,9 @@ pub const main_is_y = 4
 // which of them step the side axis, and bits 4 to 7 the pump.
 pub inline fn copy_four(octant: Octant, carries: u8, edit pulses: [Pulse]) {
   require pulses.size == 4
+  claim every k in 0..4 { pulses[k] == pattern_at(octant, carries, k) }
 
+  prove is_table_right
   start = Int(starts[carries])
   pulses.copy_from(strips[octant][start..start + 4])
 }
@@ -24,6 +26,27 @@ pub inline fn copy_four(octant: Octant, carries: u8, edit pulses: [Pulse]) {
 const strip_size = 256 + 3
 const strips: [[Pulse; strip_size]; 8] = make_strips()
 const starts: [u8; 256] = find_starts()
+
+// The build checks the finished tables, so how they're made needs no proof.
+const is_table_right: Bool = has_every_pattern(strips, starts)
+
+fn has_every_pattern(all: [[Pulse; strip_size]; 8], found: [u8; 256]) -> Bool {
+  claim if result {
+    every octant in u8(0)..8, carries in u8(0)..=255, k in 0..4 {
+      all[octant][Int(found[carries]) + k] == pattern_at(octant, carries, k)
+    }
+  }
+
+  every octant in u8(0)..8, carries in 0..256, k in 0..4 {
+    all[octant][Int(found[carries]) + k] == pattern_at(octant, u8(carries), k)
+  }
+}
+
+pub fn pattern_at(octant: Octant, carries: u8, k: Int) -> Pulse {
+  require 0 <= k < 4
+
+  steps_of(octant, ((carries >> k) & 1) == 1, ((carries >> (4 + k)) & 1) == 1)
+}
 
 // Returns the carries of the pattern at each place in a strip, which is a de Bruijn sequence.
 fn carries_along_strip() -> [u8; strip_size] {
@@ -58,7 +81,7 @@ fn find_starts() -> [u8; 256] {
   found
 }
 
-fn steps_of(octant: Octant, steps_side: Bool, pump: Bool) -> Pulse {
+pub fn steps_of(octant: Octant, steps_side: Bool, pump: Bool) -> Pulse {
   main: i8 = if (octant & main_falls) == 0 { 1 } else { -1 }
   side: i8 = if not steps_side { 0 } else if (octant & side_falls) == 0 { 1 } else { -1 }
   if octant < main_is_y {

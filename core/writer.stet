@@ -1,7 +1,7 @@
 // Writes a run's pulses in blocks of eight, with steps from its line and waits from its speeds.
 
 import ../icing { Pulse }
-import ./line { Line, PulseCount, Pump, Stepper }
+import ./line { Line, PulseCount, Pump, Stepper, Stretch }
 import ./ramp { Run }
 import ./rows { Row, lanes }
 import ./timer { EvenTimer, Fraction, Pace, Shape, SlopeTimer }
@@ -17,6 +17,10 @@ pub fn Writer.new() -> Writer { Writer {} }
 // Writes the run at the start of the buffer, and leaves the rest of the buffer as it was.
 pub inline fn Writer.write(edit self, line: Line, pace: Pace, run: Run, edit buffer: [Pulse]) {
   require 1 <= run.pulses <= min(run.ramp.pulses, buffer.size)
+  spec stretch = (old self).stretch(line, run)
+  claim every at in 0..run.pulses { stretch.has_steps(at, buffer[at]) }
+  claim every at in run.pulses..buffer.size { buffer[at] == (old buffer)[at] }
+  claim @pump.phase == stretch.pump_phase_after(run.pulses)
 
   // The last block may spill past the run. Putting back what it covered is quicker than a loop
   // whose length is hard to predict. If there's no room for that, it goes in the spare block.
@@ -42,6 +46,12 @@ inline fn Writer.write_blocks(
   edit buffer: [Pulse],
   edit spare: Row<Pulse>,
 ) {
+  proved require 1 <= run.pulses <= buffer.size
+  spec stretch = (old self).stretch(line, run)
+  claim every at in 0..run.pulses { stretch.has_steps(at, written(buffer, spare, at)) }
+  claim is_kept_from(run.pulses, buffer, spare, old buffer, old spare)
+  claim @pump.phase == stretch.pump_phase_after(run.pulses)
+
   var stepper = line.stepper(line.pulses - run.ramp.pulses, run.pulses, edit @pump)
   if run.is_level() {
     var even = EvenTimer(pace.cruise, run.pulses, edit @fraction)
@@ -61,6 +71,11 @@ inline fn Writer.write_blocks(
   }
 
   loop {
+    invariant start < end <= run.pulses and start % lanes == 0
+    invariant end == run.pulses or (end == cruise_start and end < cruise_end)
+    invariant stepper.stretch == stretch and stepper.made.pulses == start
+    invariant every at in 0..start { stretch.has_steps(at, written(buffer, spare, at)) }
+    invariant is_kept_from(start, buffer, spare, old buffer, old spare)
     decreases Int(end != run.pulses)
 
     var slopes = SlopeTimer(run, start, @fraction)
@@ -92,14 +107,78 @@ inline fn write_range(
   edit spare: Row<Pulse>,
   waits_at: fn(PulseCount) -> Row<u32>,
 ) {
+  proved require start < end <= buffer.size, start % lanes == 0, stepper.made.pulses == start
+  proved require every at in 0..start { stepper.stretch.has_steps(at, written(buffer, spare, at)) }
+  claim stepper.stretch == old stepper.stretch and stepper.made.pulses == whole_blocks(end)
+  claim every at in 0..end { stepper.stretch.has_steps(at, written(buffer, spare, at)) }
+  claim is_kept_from(end, buffer, spare, old buffer, old spare)
+
   var at: PulseCount = start
   loop {
+    invariant at < end and at % lanes == 0
+    invariant stepper.stretch == old stepper.stretch and stepper.made.pulses == at
+    invariant every i in 0..at { stepper.stretch.has_steps(i, written(buffer, spare, i)) }
+    invariant is_kept_from(at, buffer, spare, old buffer, old spare)
+
     waits = waits_at(at)
-    edit block = if at + lanes <= buffer.size { buffer[at..at + lanes] } else { spare[..] }
-    stepper.step(edit block[..4])
-    stepper.step(edit block[4..lanes])
-    for k in 0..lanes { block[k].wait = waits[k] }
+    write_block(at, waits, edit stepper, edit buffer, edit spare)
     if at + lanes >= end { return }
     at += lanes
   }
+}
+
+inline fn write_block(
+  at: PulseCount,
+  waits: Row<u32>,
+  edit stepper: Stepper,
+  edit buffer: [Pulse],
+  edit spare: Row<Pulse>,
+) {
+  proved require at < buffer.size, at % lanes == 0, stepper.made.pulses == at
+  claim stepper.stretch == old stepper.stretch and stepper.made.pulses == at + lanes
+  claim every i in 0..at {
+    written(buffer, spare, i) == written(old buffer, old spare, i)
+  }
+
+  claim every i in at..at + lanes {
+    stepper.stretch.has_steps(i, written(buffer, spare, i))
+      and written(buffer, spare, i).wait == waits[i - at]
+  }
+
+  claim is_kept_from(at + lanes, buffer, spare, old buffer, old spare)
+
+  edit block = if at + lanes <= buffer.size { buffer[at..at + lanes] } else { spare[..] }
+  stepper.step(edit block[..4])
+  stepper.step(edit block[4..lanes])
+  for k in 0..lanes { block[k].wait = waits[k] }
+}
+
+// The claims above are written in terms of these definitions.
+
+pub spec fn Writer.stretch(self, line: Line, run: Run) -> Stretch {
+  line.stretch(line.pulses - run.ramp.pulses, @pump)
+}
+
+spec fn whole_blocks(pulses: Int) -> Int { (pulses + lanes - 1) / lanes * lanes }
+
+// Where a run's pulse is, which is in the spare block if its own doesn't fit in the buffer.
+spec fn written(buffer: [Pulse], spare: [Pulse], at: Int) -> Pulse {
+  require at >= 0, spare.size == lanes
+
+  if at - at % lanes + lanes <= buffer.size { buffer[at] } else { spare[at % lanes] }
+}
+
+// Whether only the blocks that hold the first `count` pulses have changed.
+spec fn is_kept_from(
+  count: Int,
+  buffer: [Pulse],
+  spare: [Pulse],
+  old_buffer: [Pulse],
+  old_spare: [Pulse],
+) -> Bool {
+  require count >= 0
+
+  buffer.size == old_buffer.size
+    and (whole_blocks(count) > buffer.size or spare == old_spare)
+    and every at in whole_blocks(count)..buffer.size { buffer[at] == old_buffer[at] }
 }
