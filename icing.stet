@@ -6,7 +6,8 @@ pub module
 
 import cpu/simd512
 import ./core/inbox { Inbox }
-import ./core/lookahead { Lookahead }
+import ./core/lookahead { Leg, Lookahead }
+import ./core/segment { Segment }
 import ./core/writer { Writer }
 
 // How many moves a Planner holds, counting the one that's under way.
@@ -57,21 +58,23 @@ pub type Planner {
   inbox: Inbox = Inbox(),
   queue: Lookahead = Lookahead(),
   writer: Writer = Writer(),
+
+  // What's left of each move, whether it's in the queue or still in the inbox.
+  plan: ProofOnly<List<Leg>> = proof_only([]),
 }
-  claim @queue.size() + @inbox.size <= queue_capacity
+  claim @plan.size == @queue.size() + @inbox.size <= queue_capacity
+  claim every at in 0..@queue.size() { @plan[at].is_same_move(@queue.leg(at)) }
+  claim every at in 0..@inbox.size {
+    @plan[@queue.size() + at].is_same_move(@inbox.leg(at, @queue.last_cruise(), @machine))
+  }
 
 // Where the pulses that have been handed out lead to, which is the destination less what's left of
 // each move. The claims below say that it moves with those pulses and nothing else, and so they
 // end at the destination.
 pub spec fn Planner.position(self) -> (Int, Int) {
-  (
-    @destination.x
-      - @inbox.x_left()
-      - range_list(0, @queue.size()).sum(at => @queue.leg(at).x_left()),
-    @destination.y
-      - @inbox.y_left()
-      - range_list(0, @queue.size()).sum(at => @queue.leg(at).y_left()),
-  )
+  claim if @is_idle() { result == (@destination.x, @destination.y) }
+
+  (@destination.x - @plan.sum(leg => leg.x_left()), @destination.y - @plan.sum(leg => leg.y_left()))
 }
 
 // Returns a planner for a gantry that's at rest at `start`.
@@ -100,6 +103,7 @@ pub fn Planner.push(edit self, move: Move) fails QueueFull {
   if move.to == @destination { return }
 
   @inbox.push(@destination, move, starts_stroke: not @is_in_stroke)
+  @plan = proof_only(@plan + [@inbox.leg(@inbox.size - 1, @queue.last_cruise(), @machine)])
   @destination = move.to
   @is_in_stroke = is_iced
 }
@@ -113,10 +117,10 @@ pub simd fn Planner.fill(edit self, edit buffer: [Pulse]) -> Size {
   require buffer.size > 0
   claim result <= buffer.size and (result == 0) == (old self).is_idle()
   claim @destination == old @destination
-  tested claim @position().0
-    == (old self).position().0 + buffer[..result].sum(pulse => Int(pulse.x))
-  tested claim @position().1
-    == (old self).position().1 + buffer[..result].sum(pulse => Int(pulse.y))
+  claim @position().0 == (old self).position().0 + buffer[..result].sum(pulse => Int(pulse.x))
+  claim @position().1 == (old self).position().1 + buffer[..result].sum(pulse => Int(pulse.y))
+  claim every pulse in buffer[..result] { pulse.x.abs() <= 1 and pulse.y.abs() <= 1 }
+  claim buffer[result..] == (old buffer)[result..]
   claim never allocates
   claim terminates
 
@@ -125,6 +129,15 @@ pub simd fn Planner.fill(edit self, edit buffer: [Pulse]) -> Size {
   if not @queue.is_front_firm() and @inbox.size > 0 { @inbox.empty_into(edit @queue, @machine) }
   (line, pace) = (@queue.leg(0).line, @queue.leg(0).pace)
   run = @queue.take_run(buffer.size)
+  spec stretch = @writer.stretch(line, run)
   @writer.write(line, pace, run, edit buffer)
+  proof stretch.steps_add_up(buffer[..run.pulses])
+  @plan = proof_only(
+    if run.pulses == run.ramp.pulses {
+      @plan[1..]
+    } else {
+      @plan.with_item_at(0, @plan[0].after(run.pulses))
+    }
+  )
   run.pulses
 }

@@ -3,7 +3,7 @@
 // The axis that has further to go steps on every pulse. The other, which is the side axis, and the
 // pump each gain a fixed fraction of a step per pulse, and step when that carries.
 
-import ../icing { Pulse, max_coordinate }
+import ../icing { Flow, Pulse, max_coordinate }
 import ./patterns { Octant, main_falls, main_is_y, side_falls }
 
 const fraction_bits = 60
@@ -52,6 +52,9 @@ pub data Line {
 }
 
 pub inline fn Line.new(span: Span, pump: Share, starts_stroke: Bool = false) -> Line {
+  require 0 < span.main <= 2 * max_coordinate, span.side <= span.main, span.octant < 8
+  claim never panics
+
   side = share(span.side, span.main)
   Line { pulses: span.main, side, pump, octant: u8(span.octant), starts_stroke }
 }
@@ -74,6 +77,10 @@ fn share(steps: PulseCount, pulses: PulseCount) -> Share {
   // These are the two words of steps * whole_step. Dividing an i128 takes several times as long.
   (high, low) = (u64(steps / 16), u64(steps % 16) * whole_step)
   Int(high.div_wide(low, u64(pulses)).0)
+}
+
+pub inline fn pump_share(flow: Flow, stride: F64) -> Share {
+  (flow * stride * F64(whole_step)).to_int_clamped(0, whole_step)
 }
 
 // A tie is rounded up the axis, so a falling axis needs a little over half a step to move.
@@ -203,4 +210,13 @@ spec fn Stretch.progress(self, lane: Int, pulses: Int) -> Int {
   } else {
     @pump_phase + pulses * @line.pump
   }
+}
+
+pub proof fn Stretch.steps_add_up(self, pulses: [Pulse]) {
+  require every at, pulse in pulses { @has_steps(at, pulse) }
+  claim pulses.sum(pulse => Int(pulse.x))
+    == @line.x_after(@done + pulses.size) - @line.x_after(@done)
+  claim pulses.sum(pulse => Int(pulse.y))
+    == @line.y_after(@done + pulses.size) - @line.y_after(@done)
+  claim every pulse in pulses { pulse.x.abs() <= 1 and pulse.y.abs() <= 1 }
 }

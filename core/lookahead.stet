@@ -32,6 +32,13 @@ pub spec fn Leg.y_left(self) -> Int {
   @line.y_after(@line.pulses) - @line.y_after(@line.pulses - @ramp.pulses)
 }
 
+// What's left after some more pulses.
+pub spec fn Leg.after(self, pulses: Int) -> Leg {
+  require 0 <= pulses <= @ramp.pulses
+
+  Leg { ..self, ramp: Ramp { ..@ramp, pulses: u32(@ramp.pulses - pulses) } }
+}
+
 pub type Lookahead {
   ring: Ring = Ring {},
   firm: MoveCount = 0,    // No new move can change the entries of this many after the front one.
@@ -65,16 +72,20 @@ pub fn Lookahead.leg(self, at: MoveCount) -> read Leg {
 // The speed after the latest pulse. With no moves, the gantry is at rest.
 pub spec fn Lookahead.speed(self) -> Int { @ring.entry(0) }
 
+// The last move's top speed. After no move, the next starts from rest.
+pub fn Lookahead.last_cruise(self) -> SpeedSquared {
+  if @ring.size == 0 { 0 } else { @ring.leg(@ring.size - 1).ramp.cruise }
+}
+
 // Adds a move, which may be entered no faster than `corner`.
 pub inline fn Lookahead.push(edit self, line: Line, pace: Pace, ramp: Ramp, corner: SpeedSquared) {
   require @size() < capacity, ramp.pulses > 0, ramp.entry == 0
   claim @size() == (old self).size() + 1 and @speed() == (old self).speed()
   claim every at in 0..(old self).size() { @leg(at).is_same_move((old self).leg(at)) }
-  claim @leg(@size() - 1).limit <= corner
+  claim @leg(@size() - 1).limit == min(corner, min((old self).last_cruise(), ramp.cruise))
   claim @leg(@size() - 1).is_same_move(Leg { line, pace, ramp, limit: @leg(@size() - 1).limit })
 
-  before = if @ring.size == 0 { 0 } else { @ring.leg(@ring.size - 1).ramp.cruise }
-  limit = min(corner, min(before, ramp.cruise))
+  limit = min(corner, min(@last_cruise(), ramp.cruise))
   @ring.legs[@ring.slot(@ring.size)] = Leg { line, pace, ramp, limit }
   @ring.size += 1
   @is_swept = false
@@ -92,10 +103,7 @@ pub inline fn Lookahead.take_run(edit self, room: Size) -> Run {
   claim result.pulses == min(room, ramp.pulses)
   claim if result.pulses < ramp.pulses {
     @size() == (old self).size()
-      and @leg(0).ramp.pulses == ramp.pulses - result.pulses
-      and @leg(0).ramp.cruise == ramp.cruise
-      and @leg(0).ramp.gain == ramp.gain
-      and identical(@leg(0).line, (old self).leg(0).line)
+      and @leg(0).is_same_move((old self).leg(0).after(result.pulses))
       and every at in 1..@size() { @leg(at).is_same_move((old self).leg(at)) }
   } else {
     @size() == (old self).size() - 1

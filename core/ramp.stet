@@ -3,7 +3,7 @@
 // Speeds are kept squared. At a steady acceleration the square changes by the same amount on every
 // pulse, so the whole plan is exact integer arithmetic.
 
-import ../icing { max_rate }
+import ../icing { Rate, max_rate }
 import ./line { PulseCount, StoredCount }
 
 // In (steps per second)².
@@ -11,6 +11,11 @@ pub type SpeedSquared = Int where 0 <= it <= max_rate * max_rate
 
 // The most that one pulse may change a SpeedSquared by.
 pub type Gain = u32 where 1 <= it <= 3 * max_rate
+
+// v² = u² + 2as, rounded down so that the limit isn't passed.
+pub inline fn gain_per_pulse(acceleration: Rate, stride: F64) -> Gain {
+  u32((2.0 * F64(acceleration) * stride).to_int_clamped(1, 3 * max_rate))
+}
 
 // What's left of a move. The speed to end at isn't kept here, since it rises as more moves arrive.
 pub data Ramp {

@@ -47,9 +47,3 @@ pub inline fn truncate(row: Row<F64>) -> Row<Int> {
     Int.wrap(digits >> ((1023 + 63 - biased_exponent) & 63))
   })
 }
-
-// Like `truncate`, but for floats from 0 up.
-pub inline fn truncate_any(row: Row<F64>) -> Row<Int> {
-  truncated = truncate(row)
-  of(k => if row[k] < 1.0 { 0 } else { truncated[k] })
-}

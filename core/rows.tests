@@ -4,8 +4,8 @@ test "truncating agrees with to_int" (bits: Row<u64>) {
   for k, whole in truncate(floats) { expect whole == floats[k].to_int() }
 }
 
-expect truncate_any([0.0, -0.0, 1.0e-300, 0.999, 1.0, 1.999, 2.5, 1.0e18])
-  == [0, 0, 0, 0, 1, 1, 2, 1_000_000_000_000_000_000]
+expect truncate([1.0, 1.001, 1.5, 1.999, 2.0, 2.5, 1024.5, 1.0e18])
+  == [1, 1, 1, 1, 2, 2, 1024, 1_000_000_000_000_000_000]
 
 test "a row is out of range if any one item is" {
   var row = [1.0, 1.5, 2.0, 3.0, 5.0, 8.0, 8.5, 8.999]
