@@ -61,12 +61,17 @@ pub type Planner {
 
   // What's left of each move, whether it's in the queue or still in the inbox.
   plan: ProofOnly<List<Leg>> = proof_only([]),
+
+  // The last move that went anywhere, which the next one's corner is measured from.
+  latest: ProofOnly<Segment> = proof_only(segment.before_any()),
 }
   claim @plan.size == @queue.size() + @inbox.size <= queue_capacity
   claim every at in 0..@queue.size() { @plan[at].is_same_move(@queue.leg(at)) }
   claim every at in 0..@inbox.size {
     @plan[@queue.size() + at].is_same_move(@inbox.leg(at, @queue.last_cruise(), @machine))
   }
+  claim identical(@inbox.course_before(@inbox.size), @latest.course())
+  claim @plan.size == 0 or @plan[@plan.size - 1].ramp.cruise == @latest.cruise(@machine)
 
 // Where the pulses that have been handed out lead to, which is the destination less what's left of
 // each move. The claims below say that it moves with those pulses and nothing else, and so they
@@ -95,6 +100,22 @@ pub fn Planner.push(edit self, move: Move) fails QueueFull {
   claim fails == (old self).is_full()
   claim if succeeds { @destination == move.to } else { identical(self, old self) }
   claim @position() == (old self).position()
+
+  // A move that goes somewhere joins the plan, with the caps that it and the machine call for.
+  spec is_queued = not (old self).is_full() and move.to != old @destination
+  spec ahead = old @plan.size
+  claim if is_queued {
+    identical(@latest, Segment(old @destination, move, not (old @is_in_stroke and move.flow > 0.0)))
+      and @plan.size == ahead + 1
+      and identical(@plan[..ahead], old @plan)
+      and @latest.has_caps(@plan[ahead], @machine)
+      and @latest.has_icing(@plan[ahead])
+      and (ahead == 0 or @latest.has_corner(@plan[ahead].limit, old @latest, @machine))
+  } else {
+    identical(@plan, old @plan) and identical(@latest, old @latest)
+  }
+
+  claim @machine == old @machine
   claim never allocates
 
   if @is_full() { fail QueueFull {} }
@@ -103,7 +124,11 @@ pub fn Planner.push(edit self, move: Move) fails QueueFull {
   if move.to == @destination { return }
 
   @inbox.push(@destination, move, starts_stroke: not @is_in_stroke)
-  @plan = proof_only(@plan + [@inbox.leg(@inbox.size - 1, @queue.last_cruise(), @machine)])
+  spec added = @inbox.segment(@inbox.size - 1)
+  spec cruise_before = if @plan.size == 0 { 0 } else { @latest.cruise(@machine) }
+  proof added.leg_is_right(@latest, cruise_before, @machine)
+  @plan = proof_only(@plan + [added.leg(@latest.course(), cruise_before, @machine)])
+  @latest = proof_only(added)
   @destination = move.to
   @is_in_stroke = is_iced
 }
@@ -116,7 +141,8 @@ pub fn Planner.push(edit self, move: Move) fails QueueFull {
 pub simd fn Planner.fill(edit self, edit buffer: [Pulse]) -> Size {
   require buffer.size > 0
   claim result <= buffer.size and (result == 0) == (old self).is_idle()
-  claim @destination == old @destination
+  claim @destination == old @destination and @machine == old @machine
+  claim identical(@latest, old @latest) and @is_in_stroke == old @is_in_stroke
   claim @position().0 == (old self).position().0 + buffer[..result].sum(pulse => Int(pulse.x))
   claim @position().1 == (old self).position().1 + buffer[..result].sum(pulse => Int(pulse.y))
   claim every pulse in buffer[..result] { pulse.x.abs() <= 1 and pulse.y.abs() <= 1 }

@@ -12,6 +12,9 @@ import ../icing { Machine, max_rate }
 import ./ramp { SpeedSquared }
 import ./rows { Lane, Row, lanes }
 
+// A corner that's this slight allows more than any machine's speed, as straight on does.
+pub const slightest = 1.0e-20
+
 // A move's heading, length and flow.
 pub data Course { x: F64 = 1.0, y: F64 = 0.0, length: F64 = 1.0, flow: F64 = 0.0 }
 
@@ -62,9 +65,8 @@ inline fn round_down(limit: F64) -> SpeedSquared { limit.to_int_clamped(0, max_r
 inline fn unrounded_limit(before: Course, after: Course, machine: Machine) -> F64 {
   (turn_x, turn_y) = (after.x - before.x, after.y - before.y)
   sharpness = max((turn_x * turn_x + turn_y * turn_y).sqrt(), (after.flow - before.flow).abs())
-
-  // Dividing by zero gives infinity, which is no limit.
-  for_kick = F64(machine.corner_kick) / sharpness
-  for_curve = F64(machine.acceleration) * min(before.length, after.length) / sharpness
+  divisor = max(sharpness, slightest)
+  for_kick = F64(machine.corner_kick) / divisor
+  for_curve = F64(machine.acceleration) * min(before.length, after.length) / divisor
   min(for_kick * for_kick, for_curve)
 }

@@ -28,7 +28,7 @@ pub type Inbox {
   claim every at in 0..capacity { @dx[at] != 0 or @dy[at] != 0 }
 
 pub fn Inbox.new() -> Inbox {
-  claim result.size == 0
+  claim result.size == 0 and identical(result.course_before(0), segment.before_any().course())
 
   Inbox {}
 }
@@ -97,14 +97,14 @@ pub simd fn Inbox.empty_into(edit self, edit queue: Lookahead, machine: Machine)
         queue.leg(queued + at).is_same_move((old self).leg(at, cruise_before, machine))
       }
 
-      spec segment = (old self).segment(first + k)
+      spec move = (old self).segment(first + k)
       spec before = (old self).course_before(first + k)
       spec last_cruise = queue.last_cruise()
-      spec wanted = segment.leg(before, last_cruise, machine)
+      spec wanted = move.leg(before, last_cruise, machine)
       prove identical(wanted, (old self).leg(first + k, cruise_before, machine))
-      prove identical(courses.at(k), segment.course())
-      prove corners[k] == corner.speed_limit(before, segment.course(), machine)
-      prove identical(strides[k], Span(segment.dx, segment.dy).stride())
+      prove identical(courses.at(k), move.course())
+      prove corners[k] == corner.speed_limit(before, move.course(), machine)
+      prove identical(strides[k], Span(move.dx, move.dy).stride())
 
       span = Span { octant: octants[k], main: mains[k], side: sides[k] }
       queue.push(
@@ -114,7 +114,7 @@ pub simd fn Inbox.empty_into(edit self, edit queue: Lookahead, machine: Machine)
         corners[k],
       )
       prove queue.leg(queued + first + k).is_same_move(wanted) by {
-        unfold segment.leg(before, last_cruise, machine)
+        unfold move.leg(before, last_cruise, machine)
       }
     }
 

@@ -10,7 +10,7 @@ import ./ramp { Run }
 import ./rows { Row, lanes }
 
 const fraction_bits = 30
-const whole_tick = 1 << fraction_bits
+pub const whole_tick = 1 << fraction_bits
 
 // Times are in fractions of a tick. The longest pulse, a lone diagonal step from rest to rest at
 // the lowest limits, takes under three seconds.
