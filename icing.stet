@@ -6,7 +6,9 @@ pub module
 
 import cpu/simd512
 import ./core/inbox { Inbox }
+import ./core/line { whole_step }
 import ./core/lookahead { Leg, Lookahead }
+import ./core/plans
 import ./core/segment { Segment }
 import ./core/writer { Writer }
 
@@ -82,9 +84,24 @@ pub spec fn Planner.position(self) -> (Int, Int) {
   (@destination.x - @plan.sum(leg => leg.x_left()), @destination.y - @plan.sum(leg => leg.y_left()))
 }
 
+// How far the pump is behind what the stroke has called for so far, in fractions of a step.
+spec fn Planner.icing_owed(self) -> Int {
+  claim 2 * result.abs() <= whole_step
+
+  @writer.pump.owed()
+}
+
+// The steps that come next.
+spec fn Planner.stretch(self) -> line.Stretch {
+  require @plan.size > 0
+
+  @plan[0].line.stretch(@plan[0].line.pulses - @plan[0].ramp.pulses, @writer.pump)
+}
+
 // Returns a planner for a gantry that's at rest at `start`.
 pub fn Planner.new(machine: Machine, start: Point = Point { x: 0, y: 0 }) -> Planner {
-  claim result.is_idle() and result.destination == start
+  claim result.is_idle() and result.destination == start and result.machine == machine
+  claim not result.is_in_stroke
 
   Planner { machine, destination: start }
 }
@@ -108,6 +125,7 @@ pub fn Planner.push(edit self, move: Move) fails QueueFull {
     identical(@latest, Segment(old @destination, move, not (old @is_in_stroke and move.flow > 0.0)))
       and @plan.size == ahead + 1
       and identical(@plan[..ahead], old @plan)
+      and @latest.has_line(@plan[ahead])
       and @latest.has_caps(@plan[ahead], @machine)
       and @latest.has_icing(@plan[ahead])
       and (ahead == 0 or @latest.has_corner(@plan[ahead].limit, old @latest, @machine))
@@ -115,7 +133,12 @@ pub fn Planner.push(edit self, move: Move) fails QueueFull {
     identical(@plan, old @plan) and identical(@latest, old @latest)
   }
 
-  claim @machine == old @machine
+  // Any move with the pump off ends a stroke, even one that goes nowhere.
+  claim if succeeds {
+    @is_in_stroke == (move.flow > 0.0 and (is_queued or old @is_in_stroke))
+  }
+
+  claim @machine == old @machine and identical(@writer, old @writer)
   claim never allocates
 
   if @is_full() { fail QueueFull {} }
@@ -147,23 +170,37 @@ pub simd fn Planner.fill(edit self, edit buffer: [Pulse]) -> Size {
   claim @position().1 == (old self).position().1 + buffer[..result].sum(pulse => Int(pulse.y))
   claim every pulse in buffer[..result] { pulse.x.abs() <= 1 and pulse.y.abs() <= 1 }
   claim buffer[result..] == (old buffer)[result..]
+
+  // The pulses are the front move's next ones.
+  claim if result > 0 {
+    result == min(buffer.size, (old @plan)[0].ramp.pulses)
+      and identical(@plan, plans.after(old @plan, result))
+      and every at in 0..result { (old self).stretch().has_steps(at, buffer[at]) }
+  }
+
+  // What these pulses call for is pumped or still owed, and only a new stroke forgets what's owed.
+  claim if result > 0 {
+    buffer[..result].count(pulse => pulse.pump) * whole_step + @icing_owed()
+      == result * (old @plan)[0].line.pump
+        + if (old @plan)[0].is_new_stroke() { 0 } else { (old self).icing_owed() }
+  }
+
+  claim if result > 0 and (old @plan)[0].line.pump == 0 {
+    buffer[..result].all(pulse => not pulse.pump)
+  }
+
+  claim if result == 0 { identical(self, old self) }
   claim never allocates
   claim terminates
 
   simd512.enable()
   if @is_idle() { return 0 }
   if not @queue.is_front_firm() and @inbox.size > 0 { @inbox.empty_into(edit @queue, @machine) }
-  (line, pace) = (@queue.leg(0).line, @queue.leg(0).pace)
+  (steps, pace) = (@queue.leg(0).line, @queue.leg(0).pace)
   run = @queue.take_run(buffer.size)
-  spec stretch = @writer.stretch(line, run)
-  @writer.write(line, pace, run, edit buffer)
+  spec stretch = @writer.stretch(steps, run)
+  @writer.write(steps, pace, run, edit buffer)
   proof stretch.steps_add_up(buffer[..run.pulses])
-  @plan = proof_only(
-    if run.pulses == run.ramp.pulses {
-      @plan[1..]
-    } else {
-      @plan.with_item_at(0, @plan[0].after(run.pulses))
-    }
-  )
+  @plan = proof_only(plans.after(@plan, run.pulses))
   run.pulses
 }

@@ -69,6 +69,45 @@ pub proof fn line_ends_at(dx: Offset, dy: Offset, pump: Share, starts_stroke: Bo
   claim line.x_after(line.pulses) == dx and line.y_after(line.pulses) == dy
 }
 
+// On the way there, each axis is never much over half a step from the straight line.
+pub proof fn line_keeps_close(dx: Offset, dy: Offset, pump: Share, starts_stroke: Bool) {
+  require dx != 0 or dy != 0
+
+  spec line = Line(Span(dx, dy), pump, starts_stroke)
+
+  claim every done in 0..=Int(line.pulses) {
+    is_close(line.x_after(done), dx, done, line.pulses)
+      and is_close(line.y_after(done), dy, done, line.pulses)
+  } by {
+    side_keeps_close(line, Span(dx, dy).side, done)
+  }
+}
+
+proof fn side_keeps_close(line: Line, side: Int, done: Int) {
+  require 0 <= done <= line.pulses, 0 < line.pulses, 0 <= side <= line.pulses
+  require line.side == side * whole_step / line.pulses
+
+  spec distance = if (line.octant & side_falls) == 0 { side } else { -side }
+  claim is_close(line.side_after(done), distance, done, line.pulses)
+
+  spec lost = side * whole_step - line.side * line.pulses
+  spec progress = line.first_side_phase() + done * line.side
+  spec steps = progress.floor_div(whole_step)
+  prove 0 <= lost < line.pulses
+  prove 0 <= lost * done <= 2 * max_coordinate * line.pulses
+  prove (steps * whole_step - done * line.side).abs() <= half_step + 1
+  prove (steps * whole_step * line.pulses - done * line.side * line.pulses).abs()
+    <= (half_step + 1) * line.pulses
+  prove (steps * line.pulses - side * done) * whole_step
+    == steps * whole_step * line.pulses - done * line.side * line.pulses - lost * done
+  prove is_close(steps, side, done, line.pulses)
+}
+
+// Whether `steps` is within 0.51 of `done / pulses` of the distance.
+pub spec fn is_close(steps: Int, distance: Int, done: Int, pulses: Int) -> Bool {
+  100 * (steps * pulses - distance * done).abs() <= 51 * pulses
+}
+
 // Rounding loses less than one fraction per pulse, which over any move is far under half a step.
 fn share(steps: PulseCount, pulses: PulseCount) -> Share {
   require pulses > 0, steps <= pulses
@@ -174,6 +213,9 @@ pub spec fn Line.y_after(self, pulses: Int) -> Int {
   if @octant < main_is_y { @side_after(pulses) } else { @main_after(pulses) }
 }
 
+// In fractions of a step.
+pub spec fn Pump.owed(self) -> Int { @phase - half_step }
+
 pub spec data Count { pulses: Int }
 
 // What follows a line's first `done` pulses, if the pump starts it at `pump_phase`.
@@ -218,5 +260,6 @@ pub proof fn Stretch.steps_add_up(self, pulses: [Pulse]) {
     == @line.x_after(@done + pulses.size) - @line.x_after(@done)
   claim pulses.sum(pulse => Int(pulse.y))
     == @line.y_after(@done + pulses.size) - @line.y_after(@done)
+  claim pulses.count(pulse => pulse.pump) == @pumped_after(pulses.size) - @pumped_after(0)
   claim every pulse in pulses { pulse.x.abs() <= 1 and pulse.y.abs() <= 1 }
 }

@@ -32,6 +32,8 @@ pub spec fn Leg.y_left(self) -> Int {
   @line.y_after(@line.pulses) - @line.y_after(@line.pulses - @ramp.pulses)
 }
 
+pub spec fn Leg.is_new_stroke(self) -> Bool { @line.starts_stroke and @ramp.pulses == @line.pulses }
+
 // What's left after some more pulses.
 pub spec fn Leg.after(self, pulses: Int) -> Leg {
   require 0 <= pulses <= @ramp.pulses

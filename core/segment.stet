@@ -74,12 +74,19 @@ spec fn Segment.pulses(self) -> Int { max(@dx.abs(), @dy.abs()) }
 // The distance that one pulse covers.
 spec fn Segment.stride(self) -> F64 { @length() / F64(@pulses()) }
 
+// Whether the leg is all of this move, and keeps to its straight line.
+pub spec fn Segment.has_line(self, leg: Leg) -> Bool {
+  leg.line.pulses == @pulses() and leg.ramp.pulses == @pulses() and every done in 0..=@pulses() {
+    line.is_close(leg.line.x_after(done), @dx, done, @pulses())
+      and line.is_close(leg.line.y_after(done), @dy, done, @pulses())
+  }
+}
+
 // Whether the leg has this move's speed and the machine's acceleration, and no less.
 pub spec fn Segment.has_caps(self, leg: Leg, machine: Machine) -> Bool {
   speed = min(@speed, machine.max_speed)
   slow = @stride() * F64(machine.ticks_per_second) * F64(whole_tick)
-  leg.ramp.pulses == @pulses()
-    and leg.ramp.cruise == speed * speed
+  leg.ramp.cruise == speed * speed
     and is_rounded_down(F64(leg.ramp.gain), 2.0 * F64(machine.acceleration) * @stride())
     and is_about(leg.pace.slow, slow)
     and is_about(leg.pace.cruise, slow / F64(speed))
@@ -128,7 +135,7 @@ pub proof fn Segment.leg_is_right(self, before: Segment, cruise_before: Int, mac
   require cruise_before >= 0
 
   spec leg = @leg(before.course(), cruise_before, machine)
-  claim @has_caps(leg, machine) and @has_icing(leg)
+  claim @has_line(leg) and @has_caps(leg, machine) and @has_icing(leg)
   claim if cruise_before == before.cruise(machine) { @has_corner(leg.limit, before, machine) }
 
   spec stride = Span(@dx, @dy).stride()
@@ -137,6 +144,7 @@ pub proof fn Segment.leg_is_right(self, before: Segment, cruise_before: Int, mac
   gain_is_right(stride, @stride(), machine.acceleration)
   pace_is_right(stride, @stride(), speed, machine.ticks_per_second)
   pump_share_is_right(stride, @stride(), @flow)
+  line.line_keeps_close(@dx, @dy, line.pump_share(@flow, stride), @starts_stroke)
   @corner_is_right(before, machine)
   unfold @leg(before.course(), cruise_before, machine)
 }

@@ -10,7 +10,7 @@ import ./timer { EvenTimer, Fraction, Pace, Shape, SlopeTimer }
 const shortest_cruise = 2 * lanes
 
 // What's carried over from one run to the next.
-pub type Writer { fraction: Fraction = 0, pump: Pump = Pump {} }
+pub type Writer { fraction: Fraction = 0, pub readonly pump: Pump = Pump {} }
 
 pub fn Writer.new() -> Writer { Writer {} }
 
