@@ -9,6 +9,7 @@ import ./core/inbox { Inbox }
 import ./core/line { whole_step }
 import ./core/lookahead { Leg, Lookahead }
 import ./core/plans
+import ./core/ramp { SpeedSquared }
 import ./core/segment { Segment }
 import ./core/writer { Writer }
 
@@ -68,7 +69,7 @@ pub type Planner {
   latest: ProofOnly<Segment> = proof_only(segment.before_any()),
 }
   claim @plan.size == @queue.size() + @inbox.size <= queue_capacity
-  claim every at in 0..@queue.size() { @plan[at].is_same_move(@queue.leg(at)) }
+  claim @queue.starts(@plan)
   claim every at in 0..@inbox.size {
     @plan[@queue.size() + at].is_same_move(@inbox.leg(at, @queue.last_cruise(), @machine))
   }
@@ -89,6 +90,13 @@ spec fn Planner.icing_owed(self) -> Int {
   claim 2 * result.abs() <= whole_step
 
   @writer.pump.owed()
+}
+
+// The squared speed after the latest pulse.
+spec fn Planner.speed(self) -> SpeedSquared {
+  claim if @is_idle() { result == 0 }
+
+  @queue.speed()
 }
 
 // The steps that come next.
@@ -116,7 +124,7 @@ pub fn Planner.is_idle(self) -> Bool { @queue.size() + @inbox.size == 0 }
 pub fn Planner.push(edit self, move: Move) fails QueueFull {
   claim fails == (old self).is_full()
   claim if succeeds { @destination == move.to } else { identical(self, old self) }
-  claim @position() == (old self).position()
+  claim @position() == (old self).position() and @speed() == (old self).speed()
 
   // A move that goes somewhere joins the plan, with the caps that it and the machine call for.
   spec is_queued = not (old self).is_full() and move.to != old @destination
@@ -178,6 +186,15 @@ pub simd fn Planner.fill(edit self, edit buffer: [Pulse]) -> Size {
       and every at in 0..result { (old self).stretch().has_steps(at, buffer[at]) }
   }
 
+  // They're safe, and as fast as all the moves that have been pushed allow.
+  spec fastest = plans.fastest_run(old @plan, (old self).speed(), old buffer.size)
+  claim if result > 0 {
+    fastest.is_safe() and @speed() == fastest.speed_after(result)
+  }
+
+  // The next move is entered within the limit at its corner.
+  claim if 0 < @plan.size < old @plan.size { @speed() <= @plan[0].limit }
+
   // What these pulses call for is pumped or still owed, and only a new stroke forgets what's owed.
   claim if result > 0 {
     buffer[..result].count(pulse => pulse.pump) * whole_step + @icing_owed()
@@ -196,8 +213,11 @@ pub simd fn Planner.fill(edit self, edit buffer: [Pulse]) -> Size {
   simd512.enable()
   if @is_idle() { return 0 }
   if not @queue.is_front_firm() and @inbox.size > 0 { @inbox.empty_into(edit @queue, @machine) }
+  @queue.settle()
+  proof @queue.exit_is_fastest(@plan)
   (steps, pace) = (@queue.leg(0).line, @queue.leg(0).pace)
   run = @queue.take_run(buffer.size)
+  prove run == fastest
   spec stretch = @writer.stretch(steps, run)
   @writer.write(steps, pace, run, edit buffer)
   proof stretch.steps_add_up(buffer[..run.pulses])

@@ -6,7 +6,10 @@
 // A new move seldom changes the speeds near the front. So the sweeps wait until it could change the
 // speed that the front move ends at, and then settle all the moves that have come since.
 
+part proofs/lookahead
+
 import ./line { Line }
+import ./plans { fastest_entry }
 import ./ramp { Ramp, Run, SpeedSquared }
 import ./timer { Pace }
 
@@ -43,8 +46,8 @@ pub spec fn Leg.after(self, pulses: Int) -> Leg {
 
 pub type Lookahead {
   ring: Ring = Ring {},
-  firm: MoveCount = 0,    // No new move can change the entries of this many after the front one.
-  is_swept: Bool = true,  // Whether the sweeps have seen every move.
+  firm: MoveCount = 0,  // No new move can change the entries of this many after the front one.
+  pub readonly is_swept: Bool = true,  // Whether the sweeps have seen every move.
 }
   // The plan is always safe. Where it has been settled, no move could start any faster.
   claim every at in 0..@ring.size { @ring.is_drivable(at) and @ring.can_brake(at) }
@@ -72,7 +75,15 @@ pub fn Lookahead.leg(self, at: MoveCount) -> read Leg {
 }
 
 // The speed after the latest pulse. With no moves, the gantry is at rest.
-pub spec fn Lookahead.speed(self) -> Int { @ring.entry(0) }
+pub spec fn Lookahead.speed(self) -> SpeedSquared { @ring.entry(0) }
+
+// The speed that the front move is planned to end at.
+pub spec fn Lookahead.exit(self) -> SpeedSquared { @ring.entry(1) }
+
+// Whether the queue holds the first moves of this plan.
+pub spec fn Lookahead.starts(self, plan: [Leg]) -> Bool {
+  @size() <= plan.size and every at in 0..@size() { plan[at].is_same_move(@leg(at)) }
+}
 
 // The last move's top speed. After no move, the next starts from rest.
 pub fn Lookahead.last_cruise(self) -> SpeedSquared {
@@ -93,16 +104,27 @@ pub inline fn Lookahead.push(edit self, line: Line, pace: Pace, ramp: Ramp, corn
   @is_swept = false
 }
 
+// Makes sure that the speed which the front move ends at allows for every move in the queue.
+pub inline fn Lookahead.settle(edit self) {
+  proved require @size() > 0
+  claim @size() == (old self).size() and @speed() == (old self).speed()
+  claim every at in 0..@size() { @leg(at).is_same_move((old self).leg(at)) }
+  claim @is_front_firm() or (@is_swept and not (old self).is_front_firm())
+
+  if @firm == 0 and not @is_swept { @sweep() }
+}
+
 // Takes at most `room` pulses off the front move, and drops that move if they're its last.
 pub inline fn Lookahead.take_run(edit self, room: Size) -> Run {
   require @size() > 0, room > 0
+  proved require @is_front_firm() or @is_swept
   spec ramp = old @ring.leg(0).ramp
 
   // The speed never jumps, even from one move to the next, or to rest when the moves run out.
   claim result.ramp == ramp and result.is_safe()
   claim @speed() == result.speed_after(result.pulses)
 
-  claim result.pulses == min(room, ramp.pulses)
+  claim result.pulses == min(room, ramp.pulses) and result.exit == (old self).exit()
   claim if result.pulses < ramp.pulses {
     @size() == (old self).size()
       and @leg(0).is_same_move((old self).leg(0).after(result.pulses))
@@ -113,7 +135,6 @@ pub inline fn Lookahead.take_run(edit self, room: Size) -> Run {
       and every at in 0..@size() { @leg(at).is_same_move((old self).leg(at + 1)) }
   }
 
-  if @firm == 0 and not @is_swept { @sweep() }
   exit = @ring.entry(1)
   run = @ring.legs[@ring.front].ramp.take_run(exit, room)
   if run.pulses == run.ramp.pulses {

@@ -18,6 +18,7 @@ fn Lookahead.entries(self) -> List<Int> {
 
 // Takes a run, and returns its speed at the start and after each pulse.
 fn Lookahead.speeds(edit self, room: Size) -> List<Int> {
+  @settle()
   run = @take_run(room)
   List.filled_by(run.pulses + 1, pulses => Int(run.speed_after(pulses)))
 }

@@ -2,6 +2,7 @@
 // claims. None of this is built.
 
 import ./lookahead { Leg }
+import ./ramp { Ramp, Run, SpeedSquared }
 
 // What's left of a plan after some pulses of its first move.
 pub spec fn after(plan: [Leg], pulses: Int) -> [Leg] {
@@ -12,4 +13,36 @@ pub spec fn after(plan: [Leg], pulses: Int) -> [Leg] {
   } else {
     plan.with_item_at(0, plan[0].after(pulses))
   }
+}
+
+// The fastest that a move can start, and still meet every later limit and stop at the plan's end.
+pub spec fn fastest_entry(plan: [Leg], at: Int) -> Int {
+  require at >= 0
+  decreases plan.size - at
+  claim result >= 0
+
+  if at >= plan.size { return 0 }
+  min(plan[at].limit, fastest_entry(plan, at + 1) + plan[at].ramp.reach())
+}
+
+// The plan's next pulses at their fastest, from a squared speed of `speed`.
+pub spec fn fastest_run(plan: [Leg], speed: SpeedSquared, room: Size) -> Run {
+  require plan.size > 0
+
+  ramp = Ramp { ..plan[0].ramp, entry: speed }
+  exit = min(fastest_entry(plan, 1), speed + ramp.reach())
+  Run { ramp, exit, pulses: min(room, ramp.pulses) }
+}
+
+// No other choice of speeds starts any move faster, if it keeps each limit and can brake in time.
+pub proof fn nothing_safe_is_faster(plan: [Leg], entries: [Int], at: Int) {
+  require 0 <= at <= plan.size, entries.size == plan.size + 1, entries[plan.size] == 0
+  require every i in at..plan.size {
+    entries[i] <= plan[i].limit and entries[i] <= entries[i + 1] + plan[i].ramp.reach()
+  }
+
+  decreases plan.size - at
+  claim entries[at] <= fastest_entry(plan, at)
+
+  if at < plan.size { nothing_safe_is_faster(plan, entries, at + 1) }
 }

@@ -13,6 +13,7 @@ fn ticks(to: Point, speed: Rate, acceleration: Rate, ticks_per_second: Rate) -> 
   machine = Machine { ticks_per_second, max_speed: speed, acceleration, corner_kick: 1 }
   inbox.empty_into(edit queue, machine)
 
+  queue.settle()
   leg = queue.leg(0)
   var buffer = [Pulse {}; 50], now = 0, all = List<Int>()
   while queue.size() > 0 {
