@@ -70,6 +70,7 @@ pub type Planner {
 }
   claim @plan.size == @queue.size() + @inbox.size <= queue_capacity
   claim @queue.starts(@plan)
+  claim every leg in @plan { plans.is_in_range(leg, @machine) }
   claim every at in 0..@inbox.size {
     @plan[@queue.size() + at].is_same_move(@inbox.leg(at, @queue.last_cruise(), @machine))
   }
@@ -218,6 +219,7 @@ pub simd fn Planner.fill(edit self, edit buffer: [Pulse]) -> Size {
   (steps, pace) = (@queue.leg(0).line, @queue.leg(0).pace)
   run = @queue.take_run(buffer.size)
   prove run == fastest
+  proof plans.speed_is_bounded(@plan, @machine, 1)
   spec stretch = @writer.stretch(steps, run)
   @writer.write(steps, pace, run, edit buffer)
   proof stretch.steps_add_up(buffer[..run.pulses])

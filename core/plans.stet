@@ -1,8 +1,10 @@
 // Describes a plan, which is what's left of each move that has been pushed, for the planner's
 // claims. None of this is built.
 
+import ../icing { Machine, max_coordinate }
 import ./lookahead { Leg }
 import ./ramp { Ramp, Run, SpeedSquared }
+import ./timing
 
 // What's left of a plan after some pulses of its first move.
 pub spec fn after(plan: [Leg], pulses: Int) -> [Leg] {
@@ -45,4 +47,23 @@ pub proof fn nothing_safe_is_faster(plan: [Leg], entries: [Int], at: Int) {
   claim entries[at] <= fastest_entry(plan, at)
 
   if at < plan.size { nothing_safe_is_faster(plan, entries, at + 1) }
+}
+
+// Whether a leg's numbers are in the ranges that any move on this machine has.
+pub spec fn is_in_range(leg: Leg, machine: Machine) -> Bool {
+  leg.ramp.pulses <= leg.line.pulses
+    and 2 * machine.acceleration <= leg.ramp.gain <= 3 * machine.acceleration
+    and timing.is_pace_of(leg.pace, leg.ramp)
+}
+
+// The need to stop at the plan's end keeps speeds low enough for the timers.
+pub proof fn speed_is_bounded(plan: [Leg], machine: Machine, at: Int) {
+  require 0 <= at <= plan.size, every leg in plan { is_in_range(leg, machine) }
+  decreases plan.size - at
+  claim fastest_entry(plan, at) <= (plan.size - at) * 6 * max_coordinate * machine.acceleration
+
+  if at < plan.size {
+    speed_is_bounded(plan, machine, at + 1)
+    prove plan[at].ramp.reach() <= 6 * max_coordinate * machine.acceleration
+  }
 }

@@ -14,7 +14,7 @@ pub type Gain = u32 where 1 <= it <= 3 * max_rate
 
 // v² = u² + 2as, rounded down so that the limit isn't passed.
 pub inline fn gain_per_pulse(acceleration: Rate, stride: F64) -> Gain {
-  u32((2.0 * F64(acceleration) * stride).to_int_clamped(1, 3 * max_rate))
+  u32((F64(2 * acceleration) * stride).to_int_clamped(1, 3 * max_rate))
 }
 
 // What's left of a move. The speed to end at isn't kept here, since it rises as more moves arrive.
@@ -60,8 +60,11 @@ pub inline fn Run.is_level(self) -> Bool { min(@ramp.entry, @speed_after(@pulses
 
 // The run carries on from the speed before it, keeps within the limits, and leaves room to brake.
 pub spec fn Run.is_safe(self) -> Bool {
-  @speed_after(0) == @ramp.entry and @speed_after(@ramp.pulses) == @exit and every n in 0..@pulses {
-    (@speed_after(n + 1) - @speed_after(n)).abs() <= @ramp.gain
-      and max(@speed_after(n), @speed_after(n + 1)) <= @ramp.cruise
-  }
+  @pulses <= @ramp.pulses
+    and @speed_after(0) == @ramp.entry
+    and @speed_after(@ramp.pulses) == @exit
+    and every n in 0..@pulses {
+      (@speed_after(n + 1) - @speed_after(n)).abs() <= @ramp.gain
+        and max(@speed_after(n), @speed_after(n + 1)) <= @ramp.cruise
+    }
 }

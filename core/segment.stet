@@ -7,8 +7,10 @@ import ../icing { Flow, Machine, Move, Point, Rate, max_rate }
 import ./corner { Course }
 import ./line { Line, Offset, Span, whole_step }
 import ./lookahead { Leg }
+import ./plans
 import ./ramp { Ramp, SpeedSquared, gain_per_pulse }
 import ./timer { Pace, whole_tick }
+import ./timing
 
 // A move, measured from where the last one ended.
 pub spec data Segment { dx: Offset, dy: Offset, flow: Flow, speed: Rate, starts_stroke: Bool }
@@ -136,6 +138,7 @@ pub proof fn Segment.leg_is_right(self, before: Segment, cruise_before: Int, mac
 
   spec leg = @leg(before.course(), cruise_before, machine)
   claim @has_line(leg) and @has_caps(leg, machine) and @has_icing(leg)
+  claim plans.is_in_range(leg, machine)
   claim if cruise_before == before.cruise(machine) { @has_corner(leg.limit, before, machine) }
 
   spec stride = Span(@dx, @dy).stride()
@@ -143,6 +146,7 @@ pub proof fn Segment.leg_is_right(self, before: Segment, cruise_before: Int, mac
   @stride_is_right()
   gain_is_right(stride, @stride(), machine.acceleration)
   pace_is_right(stride, @stride(), speed, machine.ticks_per_second)
+  pace_is_in_range(stride, speed, machine.ticks_per_second)
   pump_share_is_right(stride, @stride(), @flow)
   line.line_keeps_close(@dx, @dy, line.pump_share(@flow, stride), @starts_stroke)
   @corner_is_right(before, machine)

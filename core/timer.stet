@@ -4,10 +4,13 @@
 // over goes into the next wait, so that rounding never adds up. A cruising pulse takes only adds,
 // shifts and masks. One on a slope adds a square root and a multiplication. Neither divides.
 
+part proofs/timer
+
 import ../icing { Rate, max_coordinate, max_rate }
 import ./line { PulseCount }
-import ./ramp { Run }
+import ./ramp { Ramp, Run, SpeedSquared }
 import ./rows { Row, lanes }
+import ./timing { pulse_time, slope_time }
 
 const fraction_bits = 30
 pub const whole_tick = 1 << fraction_bits
@@ -65,11 +68,15 @@ pub data Shape {
 // A pulse with a corner in it is timed in parts, which speed up, cruise and brake. Just averaging
 // the speeds at its ends would dawdle, and would never finish a pulse between stops.
 pub inline fn Shape.new(run: Run, pace: Pace) -> Shape {
+  proved require timing.can_time(run, pace)
+  claim result.is_shape_of(run, pace)
+
   ramp = run.ramp
   twice_peak = min(2 * ramp.cruise, ramp.entry + run.exit + ramp.reach())
   rises = (twice_peak / 2 - ramp.entry) / ramp.gain
   falls = (twice_peak / 2 - run.exit) / ramp.gain
   (from, to) = (ramp.entry + rises * ramp.gain, run.exit + falls * ramp.gain)
+  proof top_is_between_slopes(run, twice_peak, rises, falls)
 
   // These are the lengths of the parts, where a whole pulse is twice the gain.
   (rising, falling) = (twice_peak - 2 * from, twice_peak - 2 * to)
@@ -83,9 +90,11 @@ pub inline fn Shape.new(run: Run, pace: Pace) -> Shape {
   first = rise + F64(2 * Int(ramp.gain) - rising) / (2.0 * peak)
   last = rise * F64(both) + F64(2 * Int(ramp.gain) - sloping) / (2.0 * peak) + fall
 
+  proof corner_times(ramp, pace, from, to, twice_peak, both, first, last)
+
   // Indexing picks a time without a branch, which would be hard to predict.
   times = [pace.cruise, pace.slow * (first / F64(ramp.gain)), pace.slow * (last / F64(ramp.gain))]
-  Shape {
+  shape = Shape {
     top_start: rises,
     top_end: ramp.pulses - falls,
     first_time: times[Int(rising != 0)],
@@ -93,6 +102,9 @@ pub inline fn Shape.new(run: Run, pace: Pace) -> Shape {
     last_time: times[2 * Int(sloping != 0)],
     time_per_speed: 2.0 * pace.slow / F64(ramp.gain),
   }
+
+  proof shape_is_right(shape, run, pace, twice_peak, rises, falls)
+  shape
 }
 
 // What up to a block of pulses can add to a squared speed.
@@ -156,4 +168,31 @@ pub inline fn SlopeTimer.next(edit self, run: Run, shape: Shape, done: PulseCoun
 pub inline fn SlopeTimer.fraction_after(self, done: PulseCount) -> Fraction {
   clock = @clock
   clock[(done + lanes - 1) % lanes] & (whole_tick - 1)
+}
+
+// The claims above are written in terms of these definitions.
+
+// Whether the shape gives each pulse the time that the speeds at its two ends call for.
+pub spec fn Shape.is_shape_of(self, run: Run, pace: Pace) -> Bool {
+  identical(@time_per_speed, 2.0 * pace.slow / F64(run.ramp.gain))
+    and every at in 0..run.ramp.pulses {
+      identical(
+        pulse_time(run.speed_after(at), run.speed_after(at + 1), run.ramp, pace),
+        @time(run, pace, at),
+      )
+    }
+}
+
+spec fn Shape.time(self, run: Run, pace: Pace, at: PulseCount) -> F64 {
+  require at < run.ramp.pulses
+
+  if at < @top_start or at >= @top_end {
+    slope_time(run.speed_after(at), run.speed_after(at + 1), run.ramp.gain, pace)
+  } else if at == @top_end - 1 {
+    @last_time
+  } else if at == @top_start {
+    @first_time
+  } else {
+    @cruise_time
+  }
 }

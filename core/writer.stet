@@ -5,6 +5,7 @@ import ./line { Line, PulseCount, Pump, Stepper, Stretch }
 import ./ramp { Run }
 import ./rows { Row, lanes }
 import ./timer { EvenTimer, Fraction, Pace, Shape, SlopeTimer }
+import ./timing
 
 // Any fewer cruising pulses aren't worth leaving the slopes' loop for.
 const shortest_cruise = 2 * lanes
@@ -17,6 +18,7 @@ pub fn Writer.new() -> Writer { Writer {} }
 // Writes the run at the start of the buffer, and leaves the rest of the buffer as it was.
 pub inline fn Writer.write(edit self, line: Line, pace: Pace, run: Run, edit buffer: [Pulse]) {
   require 1 <= run.pulses <= min(run.ramp.pulses, buffer.size)
+  proved require timing.can_time(run, pace)
   spec stretch = (old self).stretch(line, run)
   claim every at in 0..run.pulses { stretch.has_steps(at, buffer[at]) }
   claim every at in run.pulses..buffer.size { buffer[at] == (old buffer)[at] }
@@ -46,7 +48,7 @@ inline fn Writer.write_blocks(
   edit buffer: [Pulse],
   edit spare: Row<Pulse>,
 ) {
-  proved require 1 <= run.pulses <= buffer.size
+  proved require 1 <= run.pulses <= buffer.size, timing.can_time(run, pace)
   spec stretch = (old self).stretch(line, run)
   claim every at in 0..run.pulses { stretch.has_steps(at, written(buffer, spare, at)) }
   claim is_kept_from(run.pulses, buffer, spare, old buffer, old spare)

@@ -31,6 +31,9 @@ proof fn stride_from_slope(main: F64, side: F64, far: F64, near: F64, length: F6
 proof fn gain_is_right(stride: F64, exact: F64, acceleration: Rate) {
   require is_stride(stride, exact)
   claim is_rounded_down(F64(gain_per_pulse(acceleration, stride)), 2.0 * F64(acceleration) * exact)
+  claim 2 * acceleration <= gain_per_pulse(acceleration, stride) <= 3 * acceleration
+
+  prove F64(2 * acceleration) * stride >= F64(2 * acceleration)
 }
 
 proof fn pace_is_right(stride: F64, exact: F64, speed: Rate, ticks_per_second: Rate) {
@@ -39,6 +42,16 @@ proof fn pace_is_right(stride: F64, exact: F64, speed: Rate, ticks_per_second: R
   spec pace = Pace(stride, F64(speed), ticks_per_second)
   spec slow = exact * F64(ticks_per_second) * F64(whole_tick)
   claim is_about(pace.slow, slow) and is_about(pace.cruise, slow / F64(speed))
+}
+
+proof fn pace_is_in_range(stride: F64, speed: Rate, ticks_per_second: Rate) {
+  require 1.0 <= stride <= 1.4143, 2 * speed <= ticks_per_second
+
+  spec pace = Pace(stride, F64(speed), ticks_per_second)
+  claim 2.0e9 <= pace.cruise <= 1.6e18 and 2.0e9 <= pace.slow <= 1.6e18
+  claim (pace.cruise * F64(speed * speed).sqrt() - pace.slow).abs() <= 1.0e-9 * pace.slow
+
+  prove (F64(speed * speed).sqrt() - F64(speed)).abs() <= 1.0e-12 * F64(speed)
 }
 
 proof fn pump_share_is_right(stride: F64, exact: F64, flow: Flow) {

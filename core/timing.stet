@@ -1,0 +1,65 @@
+// Says when each pulse is due, one pulse at a time and from the run's own speeds. The timers are
+// proved to agree with this, and none of it is built.
+
+part proofs/timing
+
+import ./ramp { Ramp, Run, SpeedSquared }
+import ./timer { Pace }
+
+// How long a pulse takes to go from one squared speed to the next, in fractions of a tick.
+pub spec fn pulse_time(from: SpeedSquared, to: SpeedSquared, ramp: Ramp, pace: Pace) -> F64 {
+  opaque
+
+  if from == ramp.cruise and to == ramp.cruise { return pace.cruise }
+  if (to - from).abs() == ramp.gain { return slope_time(from, to, ramp.gain, pace) }
+
+  // It speeds up to a peak, may cruise there, and brakes.
+  twice_peak = min(2 * ramp.cruise, from + to + ramp.gain)
+  peak = (F64(twice_peak) / 2.0).sqrt()
+  (rising, falling) = (twice_peak - 2 * from, twice_peak - 2 * to)
+  rise = F64(rising) / (F64(from).sqrt() + peak)
+  level = F64(2 * ramp.gain - rising - falling) / (2.0 * peak)
+  fall = F64(falling) / (F64(to).sqrt() + peak)
+  pace.slow * ((rise + level + fall) / F64(ramp.gain))
+}
+
+// At a steady acceleration, the time that passes is in proportion to the change in speed.
+pub spec fn slope_time(from: SpeedSquared, to: SpeedSquared, gain: u32, pace: Pace) -> F64 {
+  (F64(to).sqrt() - F64(from).sqrt()).abs() * (2.0 * pace.slow / F64(gain))
+}
+
+// A slope is timed by the difference of two square roots, which rounding would swamp if a squared
+// speed were too many gains. A full queue of the longest moves can't brake from more than this.
+pub const most_gains = 200_000_000_000
+
+// Whether the pace is that of the ramp's top speed, on a machine that's within range.
+pub spec fn is_pace_of(pace: Pace, ramp: Ramp) -> Bool {
+  ramp.gain >= 2
+    and ramp.cruise >= 1
+    and 2.0e9 <= pace.cruise <= 1.6e18
+    and 2.0e9 <= pace.slow <= 1.6e18
+    and (pace.cruise * F64(ramp.cruise).sqrt() - pace.slow).abs() <= 1.0e-9 * pace.slow
+}
+
+pub spec fn can_time(run: Run, pace: Pace) -> Bool {
+  run.is_safe()
+    and run.pulses > 0
+    and is_pace_of(pace, run.ramp)
+    and run.exit + run.ramp.reach() <= most_gains * run.ramp.gain
+}
+
+// Rounding can't make a pulse quicker than its move's top speed by more than a part in a thousand,
+// and no pulse takes over four seconds of the fastest clock.
+pub proof fn time_is_in_range(from: SpeedSquared, to: SpeedSquared, ramp: Ramp, pace: Pace) {
+  require is_pace_of(pace, ramp), (to - from).abs() <= ramp.gain
+  require max(from, to) <= ramp.cruise, max(from, to) <= most_gains * ramp.gain
+  claim 0.999 * pace.cruise <= pulse_time(from, to, ramp, pace) <= 4.0e18
+
+  unfold pulse_time(from, to, ramp, pace)
+  if from == ramp.cruise and to == ramp.cruise { return }
+  if (to - from).abs() == ramp.gain {
+    slope_is_in_range(from, to, ramp, pace)
+  } else {
+    peak_is_in_range(from, to, ramp, pace)
+  }
+}
