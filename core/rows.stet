@@ -19,6 +19,8 @@ pub inline fn follow<T: Plain + Copy>(earlier: Row<T>, row: Row<T>) -> Row<T> {
 
 // The totals wrap.
 pub inline fn running_totals(row: Row<Int>) -> Row<Int> {
+  claim result[0] == row[0] and every k in 1..lanes { result[k] == result[k - 1] +% row[k] }
+
   add_earlier(add_earlier(add_earlier(row, 1), 2), 4)
 }
 
@@ -27,23 +29,15 @@ inline fn add_earlier(row: Row<Int>, distance: Lane) -> Row<Int> {
   of(k => row[k] +% earlier[k])
 }
 
-// Whether `low <= item < high` for every item. Both limits have to be positive, since it's positive
-// floats that are in the same order as their bits.
-pub inline fn are_between(row: Row<F64>, low: F64, high: F64) -> Bool {
-  var outside: u8 = 0
-  for k in 0..lanes {
-    outside |= if row[k].bits() -% low.bits() >= high.bits() - low.bits() { u8(1) << k } else { 0 }
-  }
+// Drops the fraction of a float that's at least 1 and under 2^63. Without AVX-512, `to_int` would
+// go a lane at a time, so this shifts the float's digits by its exponent. The prover knows only the
+// order of a float's bits, so that this equals `to_int` is left to tests.
+pub inline fn whole_part(number: F64) -> Int {
+  claim if F64(1 << 30) <= number <= 4.0e18 { 1 << 30 <= result <= 4_000_000_000_000_000_000 }
 
-  outside == 0
+  digits = (number.bits() <<% 11) | (u64(1) << 63)
+  biased_exponent = Int(number.bits() >> 52)
+  Int.wrap(digits >> ((1023 + 63 - biased_exponent) & 63))
 }
 
-// Drops the fractions of floats that are at least 1 and under 2^63. `to_int` would go a lane at a
-// time, so this shifts each float's digits by its exponent.
-pub inline fn truncate(row: Row<F64>) -> Row<Int> {
-  of(k => {
-    digits = (row[k].bits() <<% 11) | (u64(1) << 63)
-    biased_exponent = Int(row[k].bits() >> 52)
-    Int.wrap(digits >> ((1023 + 63 - biased_exponent) & 63))
-  })
-}
+pub inline fn truncate(row: Row<F64>) -> Row<Int> { of(k => whole_part(row[k])) }

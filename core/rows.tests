@@ -7,11 +7,13 @@ test "truncating agrees with to_int" (bits: Row<u64>) {
 expect truncate([1.0, 1.001, 1.5, 1.999, 2.0, 2.5, 1024.5, 1.0e18])
   == [1, 1, 1, 1, 2, 2, 1024, 1_000_000_000_000_000_000]
 
-test "a row is out of range if any one item is" {
-  var row = [1.0, 1.5, 2.0, 3.0, 5.0, 8.0, 8.5, 8.999]
-  expect are_between(row, 1.0, 9.0)
-  row[each(0..lanes)] = each(0.999, 0.0, -2.0, 9.0, F64.infinity(), F64.nan())
-  expect not are_between(row, 1.0, 9.0)
+test "truncating is right on both sides of every power of two" {
+  for exponent in 1..63 {
+    power = F64(2).powi(exponent).bits()
+    for bits in [power - 1, power, power + 1, power | 0xf_ffff_ffff_ffff] {
+      expect whole_part(F64.from_bits(bits)) == F64.from_bits(bits).to_int()
+    }
+  }
 }
 
 expect running_totals([1, 2, 3, 4, 5, 6, 7, 8]) == [1, 3, 6, 10, 15, 21, 28, 36]

@@ -10,15 +10,12 @@ import ../icing { Rate, max_coordinate, max_rate }
 import ./line { PulseCount }
 import ./ramp { Ramp, Run, SpeedSquared }
 import ./rows { Row, lanes }
-import ./timing { pulse_time, slope_time }
+import ./timing { Timing, pulse_time, slope_time }
 
 const fraction_bits = 30
 pub const whole_tick = 1 << fraction_bits
 
-// Times are in fractions of a tick. The longest pulse, a lone diagonal step from rest to rest at
-// the lowest limits, takes under three seconds.
-const time_limit = 0xffff_ffff * whole_tick
-
+// Times are in fractions of a tick.
 pub type Fraction = Int where 0 <= it < whole_tick
 
 // How long one of a move's pulses takes, at one step per second and at its cruising speed.
@@ -36,10 +33,18 @@ pub type EvenTimer {
   part: u32,
   clock: Row<u32>,  // Its low bits are the fraction that's left over before each pulse.
 }
+  claim @ticks < u32.max_value() and @part < whole_tick
+  claim every k in 0..lanes {
+    @clock[k] % whole_tick == (@clock[0] + k * @part) % whole_tick
+  }
 
 // Returns a timer for `count` pulses, and moves the fraction past them.
 pub inline fn EvenTimer.new(time: F64, count: PulseCount, edit fraction: Fraction) -> EvenTimer {
-  interval = time.to_int(0, time_limit - 1) else panic("a pulse takes under three seconds")
+  proved require 2.0e9 <= time <= 4.0e18
+  claim result.interval() == rows.whole_part(time) and result.fraction_after(0) == old fraction
+  claim fraction == result.fraction_after(count)
+
+  interval = rows.whole_part(time)
   part = u32(interval & (whole_tick - 1))
   clock = rows.of(k => u32(fraction) +% u32(k) *% part)
   fraction = (fraction + count * part) & (whole_tick - 1)
@@ -47,6 +52,13 @@ pub inline fn EvenTimer.new(time: F64, count: PulseCount, edit fraction: Fractio
 }
 
 pub inline fn EvenTimer.next(edit self) -> Row<u32> {
+  claim every k in 0..lanes {
+    result[k] == ((old self).fraction_after(k) + @interval()) / whole_tick
+  }
+
+  claim @interval() == (old self).interval()
+    and @fraction_after(0) == (old self).fraction_after(lanes)
+
   waits = rows.of(k => @ticks + (((@clock[k] & (whole_tick - 1)) + @part) >> fraction_bits))
   @clock = rows.of(k => @clock[k] +% lanes *% @part)
   waits
@@ -114,22 +126,74 @@ type BlockGain = Int where 0 <= it <= lanes * 3 * max_rate
 pub type SlopeTimer {
   gains: Row<BlockGain>,
   speeds: Row<F64>,  // After each pulse of the latest block.
-  clock: Row<Int>,  // When each of those is due. It wraps, as only the differences matter.
-  ticks: Row<u32> = [u32(0); lanes],  // The clock without its fractions.
+  clock: Clock,
 }
 
 // Returns a timer for the pulses that follow the run's first `done`.
 pub inline fn SlopeTimer.new(run: Run, done: PulseCount, fraction: Fraction) -> SlopeTimer {
+  proved require done <= run.ramp.pulses
+  claim result.is_at(run, done) and result.fraction(lanes - 1) == fraction
+
   SlopeTimer {
     gains: rows.of(k => BlockGain((k + 1) * run.ramp.gain)),
     speeds: [F64(run.speed_after(done)).sqrt(); lanes],
-    clock: [Int(fraction); lanes],
+    clock: Clock { due: [Int(fraction); lanes] },
   }
+}
+
+// Returns the next block's waits. Those past the end of the move mean nothing.
+pub inline fn SlopeTimer.next(
+  edit self,
+  run: Run,
+  shape: Shape,
+  done: PulseCount,
+  plain: ProofOnly<Timing>,
+) -> Row<u32> {
+  proved require plain.run == run,
+    timing.can_time(run, plain.pace),
+    shape.is_shape_of(run, plain.pace)
+  proved require done < run.ramp.pulses,
+    @is_at(run, done),
+    @fraction(lanes - 1) == plain.fraction_after(done)
+  claim every k in 0..min(lanes, run.ramp.pulses - done) {
+    result[k] == plain.wait(done + k) and @fraction(k) == plain.fraction_after(done + k + 1)
+  }
+
+  claim if done + lanes <= run.ramp.pulses { @is_at(run, done + lanes) }
+
+  intervals = rows.truncate(@next_times(run, shape, done, proof_only(plain.pace)))
+  prove every k in 0..min(lanes, run.ramp.pulses - done) {
+    intervals[k] == plain.interval(done + k) and 0 <= intervals[k] <= 4_000_000_000_000_000_000
+  } by {
+    plain.is_in_range(done + k)
+  }
+
+  waits = @clock.advance(intervals)
+  prove every k in 0..min(lanes, run.ramp.pulses - done) {
+    @fraction(k) == plain.fraction_after(done + k + 1)
+  }
+
+  waits
 }
 
 type Gained = Int where 0 <= it <= (2 * max_coordinate + lanes) * 3 * max_rate
 
-pub inline fn SlopeTimer.next(edit self, run: Run, shape: Shape, done: PulseCount) -> Row<u32> {
+inline fn SlopeTimer.next_times(
+  edit self,
+  run: Run,
+  shape: Shape,
+  done: PulseCount,
+  pace: ProofOnly<Pace>,
+) -> Row<F64> {
+  proved require identical(shape.time_per_speed, 2.0 * pace.slow / F64(run.ramp.gain))
+  proved require done < run.ramp.pulses, @is_at(run, done)
+  claim every k in 0..min(lanes, run.ramp.pulses - done) {
+    identical(result[k], shape.time(run, pace, done + k))
+  }
+
+  claim if done + lanes <= run.ramp.pulses { @is_at(run, done + lanes) }
+  claim @clock == old @clock
+
   ramp = run.ramp
 
   // A pulse's number times the gain gives its speed, and also stands for the number.
@@ -140,34 +204,75 @@ pub inline fn SlopeTimer.next(edit self, run: Run, shape: Shape, done: PulseCoun
   })
 
   before = rows.follow(@speeds, speeds)
+  @speeds = speeds
   (first, last) = ((shape.top_start + 1) * ramp.gain, shape.top_end * ramp.gain)
-  times = rows.of(k => {
+  prove every k in 0..lanes { gained[k] == (done + k + 1) * ramp.gain }
+  prove every k in 0..min(lanes, ramp.pulses - done) {
+    identical(speeds[k], F64(run.speed_after(done + k + 1)).sqrt())
+  }
+
+  prove every k in 0..min(lanes, ramp.pulses - done) {
+    identical(before[k], F64(run.speed_after(done + k)).sqrt())
+  }
+
+  prove every k in 0..lanes {
+    (gained[k] < first) == (done + k < shape.top_start)
+      and (gained[k] == first) == (done + k == shape.top_start)
+      and (gained[k] > last) == (done + k >= shape.top_end)
+      and (gained[k] == last) == (done + k + 1 == shape.top_end)
+  }
+
+  rows.of(k => {
     sloped = (speeds[k] - before[k]).abs() * shape.time_per_speed
     var top = if gained[k] == first { shape.first_time } else { shape.cruise_time }
     top = if gained[k] == last { shape.last_time } else { top }
-
-    // A lane past the end of the move has no speed, so it's given a time that's in range.
-    is_sloped = ((gained[k] < first) | (gained[k] > last)) & (gained[k] <= ramp.reach())
-    if is_sloped { sloped } else { top }
+    if (gained[k] < first) | (gained[k] > last) { sloped } else { top }
   })
-
-  if not rows.are_between(times, 1.0, F64(time_limit)) {
-    panic("a pulse takes some time, and under three seconds")
-  }
-
-  intervals = rows.truncate(times)
-  totals = rows.running_totals(intervals)
-  clock = rows.of(k => @clock[lanes - 1] +% totals[k])
-  ticks = rows.of(k => u32.wrap(clock[k] >> fraction_bits))
-  ticks_before = rows.follow(@ticks, ticks)
-  (@speeds, @clock, @ticks) = (speeds, clock, ticks)
-  rows.of(k => ticks[k] -% ticks_before[k])
 }
 
 // Returns what's left over after the run's first `done` pulses, which end in the latest block.
 pub inline fn SlopeTimer.fraction_after(self, done: PulseCount) -> Fraction {
-  clock = @clock
-  clock[(done + lanes - 1) % lanes] & (whole_tick - 1)
+  claim result == @fraction((done + lanes - 1) % lanes)
+
+  due = @clock.due
+  due[(done + lanes - 1) % lanes] & (whole_tick - 1)
+}
+
+// When each pulse of the latest block is due. It wraps, as only the differences matter.
+type Clock {
+  due: Row<Int>,
+  ticks: Row<u32> = [u32(0); lanes],  // The same without the fractions.
+}
+  claim @ticks[lanes - 1] == u32.wrap(@due[lanes - 1] >> fraction_bits)
+
+// Returns the waits of the next block, whose pulses take these times.
+inline fn Clock.advance(edit self, intervals: Row<Int>) -> Row<u32> {
+  claim every k in 0..lanes {
+    is_carried(
+      if k == 0 { old @due[lanes - 1] } else { @due[k - 1] },
+      intervals[k],
+      result[k],
+      @due[k],
+    )
+  }
+
+  totals = rows.running_totals(intervals)
+  due = rows.of(k => @due[lanes - 1] +% totals[k])
+  ticks = rows.of(k => u32.wrap(due[k] >> fraction_bits))
+  ticks_before = rows.follow(@ticks, ticks)
+  prove every k in 0..lanes {
+    is_carried(
+      if k == 0 { @due[lanes - 1] } else { due[k - 1] },
+      intervals[k],
+      ticks[k] -% ticks_before[k],
+      due[k],
+    )
+  } by {
+    wrapping_is_harmless(if k == 0 { @due[lanes - 1] } else { due[k - 1] }, intervals[k])
+  }
+
+  (@due, @ticks) = (due, ticks)
+  rows.of(k => ticks[k] -% ticks_before[k])
 }
 
 // The claims above are written in terms of these definitions.
@@ -175,6 +280,8 @@ pub inline fn SlopeTimer.fraction_after(self, done: PulseCount) -> Fraction {
 // Whether the shape gives each pulse the time that the speeds at its two ends call for.
 pub spec fn Shape.is_shape_of(self, run: Run, pace: Pace) -> Bool {
   identical(@time_per_speed, 2.0 * pace.slow / F64(run.ramp.gain))
+    and identical(@cruise_time, pace.cruise)
+    and @top_end <= run.ramp.pulses
     and every at in 0..run.ramp.pulses {
       identical(
         pulse_time(run.speed_after(at), run.speed_after(at + 1), run.ramp, pace),
@@ -195,4 +302,30 @@ spec fn Shape.time(self, run: Run, pace: Pace, at: PulseCount) -> F64 {
   } else {
     @cruise_time
   }
+}
+
+pub spec fn EvenTimer.interval(self) -> Int { @ticks * whole_tick + @part }
+
+pub spec fn EvenTimer.fraction_after(self, pulses: Int) -> Int {
+  (@clock[0] % whole_tick + pulses * @interval()).floor_mod(whole_tick)
+}
+
+// Whether the timer is ready for the pulses that follow the run's first `done`.
+pub spec fn SlopeTimer.is_at(self, run: Run, done: Int) -> Bool {
+  0 <= done <= run.ramp.pulses
+    and identical(@speeds[lanes - 1], F64(run.speed_after(done)).sqrt())
+    and every k in 0..lanes { @gains[k] == (k + 1) * run.ramp.gain }
+}
+
+// What's left over after one pulse of the latest block.
+pub spec fn SlopeTimer.fraction(self, lane: rows.Lane) -> Int {
+  @clock.due[lane].floor_mod(whole_tick)
+}
+
+// Whether the wait has the whole ticks of an interval and the fraction before it, and the clock
+// keeps the rest.
+spec fn is_carried(before: Int, interval: Int, wait: Int, after: Int) -> Bool {
+  due = before.floor_mod(whole_tick) + interval
+  after.floor_mod(whole_tick) == due.floor_mod(whole_tick)
+    and if 0 <= interval <= 4_000_000_000_000_000_000 { wait == due / whole_tick }
 }

@@ -4,7 +4,34 @@
 part proofs/timing
 
 import ./ramp { Ramp, Run, SpeedSquared }
-import ./timer { Pace }
+import ./rows
+import ./timer { Pace, whole_tick }
+
+// A run, and the fraction of a tick that was left over before it.
+pub spec data Timing { run: Run, pace: Pace, fraction: Int }
+
+// The ticks from the pulse before to the one that follows `at` others.
+pub spec fn Timing.wait(self, at: Int) -> Int { (@fraction_after(at) + @interval(at)) / whole_tick }
+
+pub spec fn Timing.fraction_after(self, pulses: Int) -> Int {
+  claim 0 <= result < whole_tick
+
+  if pulses <= 0 { return @fraction.floor_mod(whole_tick) }
+  (@fraction_after(pulses - 1) + @interval(pulses - 1)).floor_mod(whole_tick)
+}
+
+// In whole fractions of a tick.
+pub spec fn Timing.interval(self, at: Int) -> Int {
+  opaque
+
+  if 0 <= at < @run.ramp.pulses { rows.whole_part(@time(at)) } else { 0 }
+}
+
+pub spec fn Timing.time(self, at: Int) -> F64 {
+  require 0 <= at < @run.ramp.pulses
+
+  pulse_time(@run.speed_after(at), @run.speed_after(at + 1), @run.ramp, @pace)
+}
 
 // How long a pulse takes to go from one squared speed to the next, in fractions of a tick.
 pub spec fn pulse_time(from: SpeedSquared, to: SpeedSquared, ramp: Ramp, pace: Pace) -> F64 {
@@ -61,5 +88,33 @@ pub proof fn time_is_in_range(from: SpeedSquared, to: SpeedSquared, ramp: Ramp, 
     slope_is_in_range(from, to, ramp, pace)
   } else {
     peak_is_in_range(from, to, ramp, pace)
+  }
+}
+
+pub proof fn Timing.is_in_range(self, at: Int) {
+  require can_time(@run, @pace), 0 <= at < @run.ramp.pulses
+  claim 0.999 * @pace.cruise <= @time(at) <= 4.0e18
+  claim @interval(at) == rows.whole_part(@time(at))
+  claim whole_tick <= @interval(at) <= 4_000_000_000_000_000_000 and @wait(at) >= 1
+
+  time_is_in_range(@run.speed_after(at), @run.speed_after(at + 1), @run.ramp, @pace)
+  unfold @interval(at)
+}
+
+// Pulses that all take as long as each other can be timed without going through them.
+pub proof fn Timing.adds_evenly(self, start: Int, count: Int, interval: Int) {
+  require start >= 0, count >= 0, every at in start..start + count { @interval(at) == interval }
+  claim @fraction_after(start + count)
+    == (@fraction_after(start) + count * interval).floor_mod(whole_tick)
+
+  if count > 0 { @adds_evenly(start, count - 1, interval) }
+}
+
+pub proof fn Timing.cruises(self, start: Int, end: Int) {
+  require 0 <= start <= end <= @run.ramp.pulses
+  require @run.speed_after(start) == @run.ramp.cruise, @run.speed_after(end) == @run.ramp.cruise
+  claim every at in start..end { identical(@time(at), @pace.cruise) } by {
+    prove @run.speed_after(at) == @run.ramp.cruise and @run.speed_after(at + 1) == @run.ramp.cruise
+    unfold pulse_time(@run.speed_after(at), @run.speed_after(at + 1), @run.ramp, @pace)
   }
 }

@@ -5,13 +5,13 @@ import ./line { Line, PulseCount, Pump, Stepper, Stretch }
 import ./ramp { Run }
 import ./rows { Row, lanes }
 import ./timer { EvenTimer, Fraction, Pace, Shape, SlopeTimer }
-import ./timing
+import ./timing { Timing }
 
 // Any fewer cruising pulses aren't worth leaving the slopes' loop for.
 const shortest_cruise = 2 * lanes
 
 // What's carried over from one run to the next.
-pub type Writer { fraction: Fraction = 0, pub readonly pump: Pump = Pump {} }
+pub type Writer { pub readonly fraction: Fraction = 0, pub readonly pump: Pump = Pump {} }
 
 pub fn Writer.new() -> Writer { Writer {} }
 
@@ -20,7 +20,12 @@ pub inline fn Writer.write(edit self, line: Line, pace: Pace, run: Run, edit buf
   require 1 <= run.pulses <= min(run.ramp.pulses, buffer.size)
   proved require timing.can_time(run, pace)
   spec stretch = (old self).stretch(line, run)
-  claim every at in 0..run.pulses { stretch.has_steps(at, buffer[at]) }
+  spec plain = Timing { run, pace, fraction: old @fraction }
+  claim every at in 0..run.pulses {
+    stretch.has_steps(at, buffer[at]) and buffer[at].wait == plain.wait(at)
+  }
+
+  claim @fraction == plain.fraction_after(run.pulses)
   claim every at in run.pulses..buffer.size { buffer[at] == (old buffer)[at] }
   claim @pump.phase == stretch.pump_phase_after(run.pulses)
 
@@ -50,14 +55,25 @@ inline fn Writer.write_blocks(
 ) {
   proved require 1 <= run.pulses <= buffer.size, timing.can_time(run, pace)
   spec stretch = (old self).stretch(line, run)
-  claim every at in 0..run.pulses { stretch.has_steps(at, written(buffer, spare, at)) }
+  spec plain = Timing { run, pace, fraction: old @fraction }
+  claim is_written(run.pulses, stretch, plain, buffer, spare)
+  claim @fraction == plain.fraction_after(run.pulses)
   claim is_kept_from(run.pulses, buffer, spare, old buffer, old spare)
   claim @pump.phase == stretch.pump_phase_after(run.pulses)
 
   var stepper = line.stepper(line.pulses - run.ramp.pulses, run.pulses, edit @pump)
   if run.is_level() {
-    var even = EvenTimer(pace.cruise, run.pulses, edit @fraction)
-    write_range(0, run.pulses, edit stepper, edit buffer, edit spare, _ => even.next())
+    proof plain.cruises(0, run.pulses)
+    write_even(
+      0,
+      run.pulses,
+      pace.cruise,
+      edit @fraction,
+      edit stepper,
+      edit buffer,
+      edit spare,
+      proof_only(plain),
+    )
     return
   }
 
@@ -76,55 +92,123 @@ inline fn Writer.write_blocks(
     invariant start < end <= run.pulses and start % lanes == 0
     invariant end == run.pulses or (end == cruise_start and end < cruise_end)
     invariant stepper.stretch == stretch and stepper.made.pulses == start
-    invariant every at in 0..start { stretch.has_steps(at, written(buffer, spare, at)) }
+    invariant is_written(start, stretch, plain, buffer, spare)
+      and @fraction == plain.fraction_after(start)
     invariant is_kept_from(start, buffer, spare, old buffer, old spare)
     decreases Int(end != run.pulses)
 
-    var slopes = SlopeTimer(run, start, @fraction)
-    write_range(
+    write_slopes(
       start,
       end,
+      run,
+      shape,
+      edit @fraction,
       edit stepper,
       edit buffer,
       edit spare,
-      at => slopes.next(run, shape, at),
+      proof_only(plain),
     )
-    @fraction = slopes.fraction_after(end)
     if end == run.pulses { return }
 
-    var even = EvenTimer(shape.cruise_time, cruise_end - end, edit @fraction)
-    write_range(end, cruise_end, edit stepper, edit buffer, edit spare, _ => even.next())
+    write_even(
+      end,
+      cruise_end,
+      shape.cruise_time,
+      edit @fraction,
+      edit stepper,
+      edit buffer,
+      edit spare,
+      proof_only(plain),
+    )
     if cruise_end == run.pulses { return }
     (start, end) = (cruise_end, run.pulses)
   }
 }
 
-// Writes at least one block. The loop isn't a `for`, which would be unrolled and have two exits
-// that are hard to predict.
-inline fn write_range(
+// These two write at least one block. Their loops aren't `for`s, which would be unrolled and have
+// two exits that are hard to predict.
+inline fn write_slopes(
   start: PulseCount,
   end: PulseCount,
+  run: Run,
+  shape: Shape,
+  edit fraction: Fraction,
   edit stepper: Stepper,
   edit buffer: [Pulse],
   edit spare: Row<Pulse>,
-  waits_at: fn(PulseCount) -> Row<u32>,
+  plain: ProofOnly<Timing>,
 ) {
-  proved require start < end <= buffer.size, start % lanes == 0, stepper.made.pulses == start
-  proved require every at in 0..start { stepper.stretch.has_steps(at, written(buffer, spare, at)) }
+  proved require start < end <= min(plain.run.ramp.pulses, buffer.size), start % lanes == 0
+  proved require stepper.made.pulses == start, fraction == plain.fraction_after(start)
+  proved require is_written(start, stepper.stretch, plain, buffer, spare)
+  proved require plain.run == run,
+    timing.can_time(run, plain.pace),
+    shape.is_shape_of(run, plain.pace)
   claim stepper.stretch == old stepper.stretch and stepper.made.pulses == whole_blocks(end)
-  claim every at in 0..end { stepper.stretch.has_steps(at, written(buffer, spare, at)) }
+  claim is_written(end, stepper.stretch, plain, buffer, spare)
+    and fraction == plain.fraction_after(end)
   claim is_kept_from(end, buffer, spare, old buffer, old spare)
 
+  var slopes = SlopeTimer(run, start, fraction)
   var at: PulseCount = start
   loop {
-    invariant at < end and at % lanes == 0
+    invariant start <= at < end and at % lanes == 0
     invariant stepper.stretch == old stepper.stretch and stepper.made.pulses == at
-    invariant every i in 0..at { stepper.stretch.has_steps(i, written(buffer, spare, i)) }
+    invariant is_written(at, stepper.stretch, plain, buffer, spare)
     invariant is_kept_from(at, buffer, spare, old buffer, old spare)
+    invariant slopes.is_at(run, at) and slopes.fraction(lanes - 1) == plain.fraction_after(at)
 
-    waits = waits_at(at)
+    waits = slopes.next(run, shape, at, plain)
     write_block(at, waits, edit stepper, edit buffer, edit spare)
-    if at + lanes >= end { return }
+    prove is_written(min(at + lanes, end), stepper.stretch, plain, buffer, spare)
+    if at + lanes >= end { break }
+    at += lanes
+  }
+
+  fraction = slopes.fraction_after(end)
+}
+
+inline fn write_even(
+  start: PulseCount,
+  end: PulseCount,
+  time: F64,
+  edit fraction: Fraction,
+  edit stepper: Stepper,
+  edit buffer: [Pulse],
+  edit spare: Row<Pulse>,
+  plain: ProofOnly<Timing>,
+) {
+  proved require start < end <= min(plain.run.ramp.pulses, buffer.size), start % lanes == 0
+  proved require stepper.made.pulses == start, fraction == plain.fraction_after(start)
+  proved require is_written(start, stepper.stretch, plain, buffer, spare)
+  proved require 2.0e9 <= time <= 4.0e18, every i in start..end { identical(plain.time(i), time) }
+  claim stepper.stretch == old stepper.stretch and stepper.made.pulses == whole_blocks(end)
+  claim is_written(end, stepper.stretch, plain, buffer, spare)
+    and fraction == plain.fraction_after(end)
+  claim is_kept_from(end, buffer, spare, old buffer, old spare)
+
+  var even = EvenTimer(time, end - start, edit fraction)
+  spec interval = even.interval()
+  prove every i in start..end { plain.interval(i) == interval } by { unfold plain.interval(i) }
+  proof plain.adds_evenly(start, end - start, interval)
+  var at: PulseCount = start
+  loop {
+    invariant start <= at < end and at % lanes == 0
+    invariant stepper.stretch == old stepper.stretch and stepper.made.pulses == at
+    invariant is_written(at, stepper.stretch, plain, buffer, spare)
+    invariant is_kept_from(at, buffer, spare, old buffer, old spare)
+    invariant even.interval() == interval and even.fraction_after(0) == plain.fraction_after(at)
+
+    prove every k in 0..=min(lanes, end - at) {
+      even.fraction_after(k) == plain.fraction_after(at + k)
+    } by {
+      plain.adds_evenly(at, k, interval)
+    }
+
+    waits = even.next()
+    write_block(at, waits, edit stepper, edit buffer, edit spare)
+    prove is_written(min(at + lanes, end), stepper.stretch, plain, buffer, spare)
+    if at + lanes >= end { break }
     at += lanes
   }
 }
@@ -168,6 +252,22 @@ spec fn written(buffer: [Pulse], spare: [Pulse], at: Int) -> Pulse {
   require at >= 0, spare.size == lanes
 
   if at - at % lanes + lanes <= buffer.size { buffer[at] } else { spare[at % lanes] }
+}
+
+// Whether the first `count` pulses have the right steps and waits.
+spec fn is_written(
+  count: Int,
+  stretch: Stretch,
+  plain: Timing,
+  buffer: [Pulse],
+  spare: [Pulse],
+) -> Bool {
+  require spare.size == lanes
+
+  every at in 0..count {
+    stretch.has_steps(at, written(buffer, spare, at))
+      and written(buffer, spare, at).wait == plain.wait(at)
+  }
 }
 
 // Whether only the blocks that hold the first `count` pulses have changed.

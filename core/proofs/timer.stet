@@ -208,3 +208,13 @@ proof fn shape_is_right(
     }
   }
 }
+
+proof fn wrapping_is_harmless(before: Int, interval: Int) {
+  spec after = before +% interval
+  spec wait = u32.wrap(after >> fraction_bits) -% u32.wrap(before >> fraction_bits)
+
+  require Int.min_value() <= before <= Int.max_value(),
+    Int.min_value() <= interval <= Int.max_value()
+
+  claim is_carried(before, interval, wait, after)
+}
