@@ -11,6 +11,7 @@ import ./core/lookahead { Leg, Lookahead }
 import ./core/plans
 import ./core/ramp { SpeedSquared }
 import ./core/segment { Segment }
+import ./core/timing { Timing }
 import ./core/writer { Writer }
 
 // How many moves a Planner holds, counting the one that's under way.
@@ -193,6 +194,11 @@ pub simd fn Planner.fill(edit self, edit buffer: [Pulse]) -> Size {
     fastest.is_safe() and @speed() == fastest.speed_after(result)
   }
 
+  // Each wait comes from those speeds. What's left of a tick is carried, so rounding never adds up.
+  spec plain = Timing { run: fastest, pace: (old @plan)[0].pace, fraction: old @writer.fraction }
+  claim if result > 0 { plain.has_waits(buffer[..result], @writer.fraction) }
+  claim every pulse in buffer[..result] { pulse.wait >= 1 }
+
   // The next move is entered within the limit at its corner.
   claim if 0 < @plan.size < old @plan.size { @speed() <= @plan[0].limit }
 
@@ -222,6 +228,7 @@ pub simd fn Planner.fill(edit self, edit buffer: [Pulse]) -> Size {
   proof plans.speed_is_bounded(@plan, @machine, 1)
   spec stretch = @writer.stretch(steps, run)
   @writer.write(steps, pace, run, edit buffer)
+  proof plain.waits_add_up(buffer[..run.pulses])
   proof stretch.steps_add_up(buffer[..run.pulses])
   @plan = proof_only(plans.after(@plan, run.pulses))
   run.pulses

@@ -3,12 +3,25 @@
 
 part proofs/timing
 
+import ../icing { Pulse }
 import ./ramp { Ramp, Run, SpeedSquared }
 import ./rows
 import ./timer { Pace, whole_tick }
 
 // A run, and the fraction of a tick that was left over before it.
 pub spec data Timing { run: Run, pace: Pace, fraction: Int }
+
+// Whether these are the waits of the run's first pulses, which leave `fraction` over. Together they
+// take exactly their time, and none is due much sooner than the move's top speed allows.
+pub spec fn Timing.has_waits(self, pulses: [Pulse], fraction: Int) -> Bool {
+  pulses.size <= @run.ramp.pulses
+    and fraction == @fraction_after(pulses.size)
+    and pulses.sum(pulse => Int(pulse.wait)) * whole_tick + fraction
+      == @fraction + range_list(0, pulses.size).sum(at => @interval(at))
+    and every at, pulse in pulses {
+      pulse.wait == @wait(at) and @time(at) >= 0.999 * @pace.cruise
+    }
+}
 
 // The ticks from the pulse before to the one that follows `at` others.
 pub spec fn Timing.wait(self, at: Int) -> Int { (@fraction_after(at) + @interval(at)) / whole_tick }
@@ -116,5 +129,18 @@ pub proof fn Timing.cruises(self, start: Int, end: Int) {
   claim every at in start..end { identical(@time(at), @pace.cruise) } by {
     prove @run.speed_after(at) == @run.ramp.cruise and @run.speed_after(at + 1) == @run.ramp.cruise
     unfold pulse_time(@run.speed_after(at), @run.speed_after(at + 1), @run.ramp, @pace)
+  }
+}
+
+pub proof fn Timing.waits_add_up(self, pulses: [Pulse]) {
+  require can_time(@run, @pace), pulses.size <= @run.ramp.pulses, 0 <= @fraction < whole_tick
+  require every at, pulse in pulses { pulse.wait == @wait(at) }
+  decreases pulses.size
+  claim @has_waits(pulses, @fraction_after(pulses.size))
+  claim every pulse in pulses { pulse.wait >= 1 }
+
+  if pulses.size > 0 {
+    @waits_add_up(pulses[..pulses.size - 1])
+    @is_in_range(pulses.size - 1)
   }
 }
