@@ -4,6 +4,9 @@
 
 pub module
 
+// A panic in `push` or `fill` would stop a moving gantry dead.
+must not panic
+
 import cpu/simd512
 import ./core/inbox { Inbox }
 import ./core/line { whole_step }
@@ -149,7 +152,9 @@ pub fn Planner.push(edit self, move: Move) fails QueueFull {
   }
 
   claim @machine == old @machine and identical(@writer, old @writer)
+  claim never panics
   claim never allocates
+  claim terminates
 
   if @is_full() { fail QueueFull {} }
   is_iced = move.flow > 0.0
@@ -214,6 +219,7 @@ pub simd fn Planner.fill(edit self, edit buffer: [Pulse]) -> Size {
   }
 
   claim if result == 0 { identical(self, old self) }
+  claim never panics
   claim never allocates
   claim terminates
 

@@ -29,7 +29,7 @@ pub data Ramp {
 pub fn Ramp.reach(self) -> Int { @pulses * @gain }
 
 // Pulses from the front of a ramp that ends at `exit`. Each is as fast as it can be.
-pub data Run { ramp: Ramp, exit: SpeedSquared, pulses: PulseCount }
+pub data Run { ramp: Ramp, exit: SpeedSquared, pulses: PulseCount } where pulses <= ramp.pulses
 
 // Takes `room` pulses off the front, or all of them if there are fewer.
 pub inline fn Ramp.take_run(edit self, exit: SpeedSquared, room: Size) -> Run {
@@ -60,11 +60,8 @@ pub inline fn Run.is_level(self) -> Bool { min(@ramp.entry, @speed_after(@pulses
 
 // The run carries on from the speed before it, keeps within the limits, and leaves room to brake.
 pub spec fn Run.is_safe(self) -> Bool {
-  @pulses <= @ramp.pulses
-    and @speed_after(0) == @ramp.entry
-    and @speed_after(@ramp.pulses) == @exit
-    and every n in 0..@pulses {
-      (@speed_after(n + 1) - @speed_after(n)).abs() <= @ramp.gain
-        and max(@speed_after(n), @speed_after(n + 1)) <= @ramp.cruise
-    }
+  @speed_after(0) == @ramp.entry and @speed_after(@ramp.pulses) == @exit and every n in 0..@pulses {
+    (@speed_after(n + 1) - @speed_after(n)).abs() <= @ramp.gain
+      and max(@speed_after(n), @speed_after(n + 1)) <= @ramp.cruise
+  }
 }

@@ -18,7 +18,7 @@ pub fn Writer.new() -> Writer { Writer {} }
 // Writes the run at the start of the buffer, and leaves the rest of the buffer as it was.
 pub inline fn Writer.write(edit self, line: Line, pace: Pace, run: Run, edit buffer: [Pulse]) {
   require 1 <= run.pulses <= min(run.ramp.pulses, buffer.size)
-  proved require timing.can_time(run, pace)
+  proved require timing.can_time(run, pace), run.ramp.pulses <= line.pulses
   spec stretch = (old self).stretch(line, run)
   spec plain = Timing { run, pace, fraction: old @fraction }
   claim every at in 0..run.pulses {
@@ -53,7 +53,8 @@ inline fn Writer.write_blocks(
   edit buffer: [Pulse],
   edit spare: Row<Pulse>,
 ) {
-  proved require 1 <= run.pulses <= buffer.size, timing.can_time(run, pace)
+  proved require 1 <= run.pulses <= buffer.size
+  proved require timing.can_time(run, pace), run.ramp.pulses <= line.pulses
   spec stretch = (old self).stretch(line, run)
   spec plain = Timing { run, pace, fraction: old @fraction }
   claim is_written(run.pulses, stretch, plain, buffer, spare)
