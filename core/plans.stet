@@ -24,7 +24,7 @@ pub spec fn fastest_entry(plan: [Leg], at: Int) -> Int {
   claim result >= 0
 
   if at >= plan.size { return 0 }
-  min(plan[at].limit, fastest_entry(plan, at + 1) + plan[at].ramp.reach())
+  min(plan[at].limit, fastest_entry(plan, at + 1) + plan[at].ramp.pulses * plan[at].ramp.gain)
 }
 
 // The plan's next pulses at their fastest, from a squared speed of `speed`.
@@ -32,7 +32,7 @@ pub spec fn fastest_run(plan: [Leg], speed: SpeedSquared, room: Size) -> Run {
   require plan.size > 0
 
   ramp = Ramp { ..plan[0].ramp, entry: speed }
-  exit = min(fastest_entry(plan, 1), speed + ramp.reach())
+  exit = min(fastest_entry(plan, 1), speed + ramp.pulses * ramp.gain)
   Run { ramp, exit, pulses: min(room, ramp.pulses) }
 }
 
@@ -40,7 +40,8 @@ pub spec fn fastest_run(plan: [Leg], speed: SpeedSquared, room: Size) -> Run {
 pub proof fn nothing_safe_is_faster(plan: [Leg], entries: [Int], at: Int) {
   require 0 <= at <= plan.size, entries.size == plan.size + 1, entries[plan.size] == 0
   require every i in at..plan.size {
-    entries[i] <= plan[i].limit and entries[i] <= entries[i + 1] + plan[i].ramp.reach()
+    entries[i] <= plan[i].limit
+      and entries[i] <= entries[i + 1] + plan[i].ramp.pulses * plan[i].ramp.gain
   }
 
   decreases plan.size - at
