@@ -40,6 +40,38 @@ test "text at any place and size is either written or refused" (anchor: Point, a
   write("T♥\njy", anchor, any_style, _ => {}) catch problem { expect problem == :out_of_range }
 }
 
+// Returns the furthest anchor in one direction at which the text is still written.
+fn last_anchor(text: Str, sized: Style, x: Int, y: Int) -> Point {
+  var fits = 0, too_far = max_coordinate + 1
+  while too_far - fits > 1 {
+    middle = (fits + too_far) / 2
+    check_fits(
+      text,
+      Point { x: x * middle, y: y * middle },
+      F64(sized.height) / capital_height,
+    ) catch _ {
+      too_far = middle
+      continue
+    }
+
+    fits = middle
+  }
+
+  Point { x: x * fits, y: y * fits }
+}
+
+// A point that slipped off the bed would panic partway through the text.
+test "every glyph can be written as near to each edge as is allowed" {
+  sized = Style { ..style, height: each(1, 97, 100_003) }
+  (x, y) = each((1, 0), (-1, 0), (0, 1), (0, -1))
+  for character, _ in glyphs {
+    text = "{character}\n{character}"
+    anchor = last_anchor(text, sized, x, y)
+    expect max(anchor.x.abs(), anchor.y.abs()) >= max_coordinate - 3 * sized.height
+    expect moves_of(text, anchor, sized).is_empty() == (character == ' ')
+  }
+}
+
 // The plain version, which works out and sends one point at a time.
 
 data Place { x: F64, y: F64 }

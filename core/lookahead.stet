@@ -106,7 +106,7 @@ pub inline fn Lookahead.push(edit self, line: Line, pace: Pace, ramp: Ramp, corn
 
 // Makes sure that the speed which the front move ends at allows for every move in the queue.
 pub inline fn Lookahead.settle(edit self) {
-  proved require @size() > 0
+  require @size() > 0
   claim @size() == (old self).size() and @speed() == (old self).speed()
   claim every at in 0..@size() { @leg(at).is_same_move((old self).leg(at)) }
   claim @is_front_firm() or (@is_swept and not (old self).is_front_firm())

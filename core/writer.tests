@@ -1,6 +1,8 @@
 import ../icing { Machine, Move, Point, Rate, max_rate }
 import ./inbox { Inbox }
+import ./line { Span }
 import ./lookahead { Lookahead }
+import ./ramp { Ramp }
 
 type Length = Int where 1 <= it <= 400
 type Speed = Int where 1 <= it <= 3000
@@ -47,6 +49,56 @@ test "each pulse is on the tick where the textbook trapezoid puts it" (
   for at, tick in ticks(Point { x: length, y: 0 }, speed, acceleration, 1_000_000) {
     exact = 1_000_000.0 * seconds_to(F64(at + 1), F64(length), F64(speed), F64(acceleration))
     expect F64(tick).is_near(exact - 0.5, 0.501)
+  }
+}
+
+// The seconds that it takes to go some way at a steady acceleration, between two squared speeds.
+fn seconds_between(distance: F64, from: F64, to: F64) -> F64 {
+  if distance == 0.0 { 0.0 } else { 2.0 * distance / (from.sqrt() + to.sqrt()) }
+}
+
+// The same trapezoid for a straight run that may start and end on the move.
+fn seconds_along(run: Run, along: F64) -> F64 {
+  (length, gain) = (F64(run.ramp.pulses), F64(run.ramp.gain))
+  (entry, exit) = (F64(run.ramp.entry), F64(run.exit))
+  peak = min(F64(run.ramp.cruise), (entry + exit + length * gain) / 2.0)
+  (rise, fall) = ((peak - entry) / gain, (peak - exit) / gain)
+  if along <= rise { return seconds_between(along, entry, entry + along * gain) }
+
+  top_end = min(along, length - fall)
+  seconds_between(rise, entry, peak)
+    + seconds_between(top_end - rise, peak, peak)
+    + seconds_between(along - top_end, peak, exit + (length - along) * gain)
+}
+
+type Doublings = Int where 0 <= it <= 17
+
+// How long a slope is, in thirds of a pulse.
+type Thirds = Int where 0 <= it <= 900
+
+// Gains go down to about a hundred-billionth of the squared speed, where square roots nearly
+// cancel.
+test "so is each pulse of a run that starts and ends on the move" (
+  length: Length,
+  acceleration: Acceleration,
+  doublings: Doublings,
+  rise: Thirds,
+  fall: Thirds,
+) {
+  speed = 3 << doublings
+  gain = 2 * each(1, acceleration)
+  (cruise, reach) = (speed * speed, length * gain)
+  entry = max(0, cruise - rise * gain / 3)
+  exit = max(0, cruise - fall * gain / 3).clamp(entry - reach, entry + reach)
+  ramp = Ramp { pulses: u32(length), entry, cruise, gain: u32(gain) }
+  run = Run { ramp, exit, pulses: length }
+
+  var writer = Writer(), buffer = List.filled(length, Pulse {}), now = 0
+  straight = Line(Span(i32(length), 0), 0)
+  writer.write(straight, Pace(1.0, F64(speed), 1_000_000), run, edit buffer)
+  for at, pulse in buffer {
+    now += pulse.wait
+    expect F64(now).is_near(1_000_000.0 * seconds_along(run, F64(at + 1)) - 0.5, 0.501)
   }
 }
 
