@@ -66,8 +66,8 @@ pub simd fn Inbox.empty_into(edit self, edit queue: Lookahead, machine: Machine)
   while first < @size {
     invariant first % lanes == 0 and queue.size() == queued + min(first, @size)
     invariant identical(@last_course, (old self).course_before(min(first, @size)))
-    invariant queue.speed() == (old queue).speed()
-    invariant every at in 0..queued { queue.leg(at).is_same_move((old queue).leg(at)) }
+
+    // Each move so far is in the queue, just as Segment.leg describes it.
     invariant every at in 0..min(first, @size) {
       queue.leg(queued + at).is_same_move((old self).leg(at, cruise_before, machine))
     }
@@ -91,7 +91,6 @@ pub simd fn Inbox.empty_into(edit self, edit queue: Lookahead, machine: Machine)
 
     for k in 0..count {
       invariant queue.size() == queued + first + k
-      invariant queue.speed() == (old queue).speed()
       invariant every at in 0..queued { queue.leg(at).is_same_move((old queue).leg(at)) }
       invariant every at in 0..first + k {
         queue.leg(queued + at).is_same_move((old self).leg(at, cruise_before, machine))
@@ -113,9 +112,7 @@ pub simd fn Inbox.empty_into(edit self, edit queue: Lookahead, machine: Machine)
         Ramp { pulses: mains[k], cruise: Int(speeds[k]) * speeds[k], gain: gains[k] },
         corners[k],
       )
-      prove queue.leg(queued + first + k).is_same_move(wanted) by {
-        unfold move.leg(before, last_cruise, machine)
-      }
+      prove queue.leg(queued + first + k).is_same_move(wanted)
     }
 
     first += lanes

@@ -91,16 +91,7 @@ proof fn side_keeps_close(line: Line, side: Int, done: Int) {
   claim is_close(line.side_after(done), distance, done, line.pulses)
 
   spec lost = side * whole_step - line.side * line.pulses
-  spec progress = line.first_side_phase() + done * line.side
-  spec steps = progress.floor_div(whole_step)
-  prove 0 <= lost < line.pulses
   prove 0 <= lost * done <= 2 * max_coordinate * line.pulses
-  prove (steps * whole_step - done * line.side).abs() <= half_step + 1
-  prove (steps * whole_step * line.pulses - done * line.side * line.pulses).abs()
-    <= (half_step + 1) * line.pulses
-  prove (steps * line.pulses - side * done) * whole_step
-    == steps * whole_step * line.pulses - done * line.side * line.pulses - lost * done
-  prove is_close(steps, side, done, line.pulses)
 }
 
 // Whether `steps` is within 0.51 of `done / pulses` of the distance.

@@ -180,7 +180,6 @@ fn Ring.sweep_backward(edit self) {
   for at in reverse 1..@size {
     invariant exit == @entry(at)
     invariant every i in 0..@size { @leg(i).is_same_move((old self).leg(i)) }
-    invariant every i in 0..at { @entry(i) == (old self).entry(i) }
 
     // A new move never lowers an entry, so the one that's under way can still brake for it.
     invariant every i in at..@size {
@@ -206,7 +205,6 @@ fn Ring.sweep_forward(edit self) -> MoveCount {
   for at in 1..@size {
     invariant attainable == @entry(at - 1) + @leg(at - 1).ramp.reach()
     invariant firm == 0 or (firm < at and @is_firm(firm))
-    invariant every i in 0..@size { @leg(i).is_same_move((old self).leg(i)) }
     invariant every i in 0..@size {
       @entry(i)
         == if 1 <= i < at { min((old self).entry(i), @attainable(i)) } else { (old self).entry(i) }

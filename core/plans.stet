@@ -63,8 +63,5 @@ pub proof fn speed_is_bounded(plan: [Leg], machine: Machine, at: Int) {
   decreases plan.size - at
   claim fastest_entry(plan, at) <= (plan.size - at) * 6 * max_coordinate * machine.acceleration
 
-  if at < plan.size {
-    speed_is_bounded(plan, machine, at + 1)
-    prove plan[at].ramp.reach() <= 6 * max_coordinate * machine.acceleration
-  }
+  if at < plan.size { speed_is_bounded(plan, machine, at + 1) }
 }

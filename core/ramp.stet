@@ -71,16 +71,5 @@ pub proof fn Run.nothing_safe_is_faster(self, speeds: [Int]) {
   require speeds.size == @ramp.pulses + 1, speeds[0] == @ramp.entry, speeds[@ramp.pulses] <= @exit
   require every speed in speeds { speed <= @ramp.cruise }
   require every n in 0..@ramp.pulses { (speeds[n + 1] - speeds[n]).abs() <= @ramp.gain }
-  claim every n in 0..speeds.size { speeds[n] <= @speed_after(n) } by {
-    changes_add_up(speeds, @ramp.gain, 0, n)
-    changes_add_up(speeds, @ramp.gain, n, @ramp.pulses)
-  }
-}
-
-proof fn changes_add_up(speeds: [Int], gain: Int, from: Int, to: Int) {
-  require 0 <= from <= to < speeds.size
-  require every n in 0..speeds.size - 1 { (speeds[n + 1] - speeds[n]).abs() <= gain }
-  claim (speeds[to] - speeds[from]).abs() <= (to - from) * gain
-
-  if from < to { changes_add_up(speeds, gain, from, to - 1) }
+  claim every n in 0..speeds.size { speeds[n] <= @speed_after(n) }
 }

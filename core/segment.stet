@@ -150,5 +150,4 @@ pub proof fn Segment.leg_is_right(self, before: Segment, cruise_before: Int, mac
   pump_share_is_right(stride, @stride(), @flow)
   line.line_keeps_close(@dx, @dy, line.pump_share(@flow, stride), @starts_stroke)
   @corner_is_right(before, machine)
-  unfold @leg(before.course(), cruise_before, machine)
 }

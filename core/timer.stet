@@ -169,9 +169,6 @@ pub inline fn SlopeTimer.next(
   }
 
   waits = @clock.advance(intervals)
-  prove every k in 0..min(lanes, run.ramp.pulses - done) {
-    @fraction(k) == plain.fraction_after(done + k + 1)
-  }
 
   waits
 }
@@ -206,7 +203,6 @@ inline fn SlopeTimer.next_times(
   before = rows.follow(@speeds, speeds)
   @speeds = speeds
   (first, last) = ((shape.top_start + 1) * ramp.gain, shape.top_end * ramp.gain)
-  prove every k in 0..lanes { gained[k] == (done + k + 1) * ramp.gain }
   prove every k in 0..min(lanes, ramp.pulses - done) {
     identical(speeds[k], F64(run.speed_after(done + k + 1)).sqrt())
   }

@@ -95,7 +95,6 @@ pub proof fn time_is_in_range(from: SpeedSquared, to: SpeedSquared, ramp: Ramp, 
   require max(from, to) <= ramp.cruise, max(from, to) <= most_gains * ramp.gain
   claim 0.999 * pace.cruise <= pulse_time(from, to, ramp, pace) <= 4.0e18
 
-  unfold pulse_time(from, to, ramp, pace)
   if from == ramp.cruise and to == ramp.cruise { return }
   if (to - from).abs() == ramp.gain {
     slope_is_in_range(from, to, ramp, pace)
@@ -126,10 +125,7 @@ pub proof fn Timing.adds_evenly(self, start: Int, count: Int, interval: Int) {
 pub proof fn Timing.cruises(self, start: Int, end: Int) {
   require 0 <= start <= end <= @run.ramp.pulses
   require @run.speed_after(start) == @run.ramp.cruise, @run.speed_after(end) == @run.ramp.cruise
-  claim every at in start..end { identical(@time(at), @pace.cruise) } by {
-    prove @run.speed_after(at) == @run.ramp.cruise and @run.speed_after(at + 1) == @run.ramp.cruise
-    unfold pulse_time(@run.speed_after(at), @run.speed_after(at + 1), @run.ramp, @pace)
-  }
+  claim every at in start..end { identical(@time(at), @pace.cruise) }
 }
 
 pub proof fn Timing.waits_add_up(self, pulses: [Pulse]) {

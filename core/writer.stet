@@ -90,12 +90,10 @@ inline fn Writer.write_blocks(
   }
 
   loop {
-    invariant start < end <= run.pulses and start % lanes == 0
-    invariant end == run.pulses or (end == cruise_start and end < cruise_end)
-    invariant stepper.stretch == stretch and stepper.made.pulses == start
+    // Each timer starts where the other left off.
     invariant is_written(start, stretch, plain, buffer, spare)
       and @fraction == plain.fraction_after(start)
-    invariant is_kept_from(start, buffer, spare, old buffer, old spare)
+    invariant end == run.pulses or (end == cruise_start and end < cruise_end)
     decreases Int(end != run.pulses)
 
     write_slopes(
@@ -154,14 +152,11 @@ inline fn write_slopes(
   var at: PulseCount = start
   loop {
     invariant start <= at < end and at % lanes == 0
-    invariant stepper.stretch == old stepper.stretch and stepper.made.pulses == at
     invariant is_written(at, stepper.stretch, plain, buffer, spare)
     invariant is_kept_from(at, buffer, spare, old buffer, old spare)
-    invariant slopes.is_at(run, at) and slopes.fraction(lanes - 1) == plain.fraction_after(at)
 
     waits = slopes.next(run, shape, at, plain)
     write_block(at, waits, edit stepper, edit buffer, edit spare)
-    prove is_written(min(at + lanes, end), stepper.stretch, plain, buffer, spare)
     if at + lanes >= end { break }
     at += lanes
   }
@@ -195,15 +190,12 @@ inline fn write_even(
   var at: PulseCount = start
   loop {
     invariant start <= at < end and at % lanes == 0
-    invariant stepper.stretch == old stepper.stretch and stepper.made.pulses == at
     invariant is_written(at, stepper.stretch, plain, buffer, spare)
     invariant is_kept_from(at, buffer, spare, old buffer, old spare)
     invariant even.interval() == interval and even.fraction_after(0) == plain.fraction_after(at)
 
     prove every k in 0..=min(lanes, end - at) {
       even.fraction_after(k) == plain.fraction_after(at + k)
-    } by {
-      plain.adds_evenly(at, k, interval)
     }
 
     waits = even.next()

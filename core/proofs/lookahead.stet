@@ -17,7 +17,6 @@ proof fn Lookahead.entry_is_fastest(self, plan: [Leg], at: Int) {
   claim @ring.entry(at) == min(fastest_entry(plan, at), @ring.attainable(at))
 
   @entry_is_safe(plan, at)
-  prove @ring.is_settled(at) and plan[at].is_same_move(@leg(at))
   if at != @firm and at + 1 < @size() { @entry_is_fastest(plan, at + 1) }
 }
 
@@ -26,8 +25,5 @@ proof fn Lookahead.entry_is_safe(self, plan: [Leg], at: Int) {
   decreases @size() - at
   claim @ring.entry(at) <= fastest_entry(plan, at)
 
-  if at < @size() {
-    @entry_is_safe(plan, at + 1)
-    prove @ring.is_drivable(at) and @ring.can_brake(at) and plan[at].is_same_move(@leg(at))
-  }
+  if at < @size() { @entry_is_safe(plan, at + 1) }
 }

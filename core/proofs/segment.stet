@@ -50,8 +50,6 @@ proof fn pace_is_in_range(stride: F64, speed: Rate, ticks_per_second: Rate) {
   spec pace = Pace(stride, F64(speed), ticks_per_second)
   claim 2.0e9 <= pace.cruise <= 1.6e18 and 2.0e9 <= pace.slow <= 1.6e18
   claim (pace.cruise * F64(speed * speed).sqrt() - pace.slow).abs() <= 1.0e-9 * pace.slow
-
-  prove (F64(speed * speed).sqrt() - F64(speed)).abs() <= 1.0e-12 * F64(speed)
 }
 
 proof fn pump_share_is_right(stride: F64, exact: F64, flow: Flow) {
@@ -112,6 +110,4 @@ proof fn rounds_down(unrounded: F64, limit: SpeedSquared, cruise: Int) {
   require limit == min(unrounded.to_int_clamped(0, max_rate * max_rate), cruise)
   claim F64(limit) <= unrounded
   claim limit == cruise or (F64(limit) + 1.0) * (1.0 + 1.0e-14) >= unrounded
-
-  cases unrounded < 2.0e18
 }

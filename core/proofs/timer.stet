@@ -27,20 +27,6 @@ proof fn top_is_between_slopes(run: Run, twice_peak: Int, rises: Int, falls: Int
   claim if rises + falls + 1 < ramp.pulses { twice_peak == 2 * ramp.cruise }
 }
 
-proof fn speeds_along(run: Run, twice_peak: Int, rises: Int, falls: Int, at: PulseCount) {
-  require is_trapezoid(run, twice_peak, rises, falls), at <= run.ramp.pulses
-
-  spec ramp = run.ramp
-  claim if at <= rises { run.speed_after(at) == ramp.entry + at * ramp.gain }
-  claim if at >= ramp.pulses - falls {
-    run.speed_after(at) == run.exit + (ramp.pulses - at) * ramp.gain
-  }
-
-  claim if rises < at < ramp.pulses - falls { run.speed_after(at) == ramp.cruise }
-
-  top_is_between_slopes(run, twice_peak, rises, falls)
-}
-
 proof fn corner_times(
   ramp: Ramp,
   pace: Pace,
@@ -97,11 +83,6 @@ proof fn part_is_finite(length: Int, speed: SpeedSquared, twice_peak: Int) {
   claim if length == 0 { part == 0.0 } else { part >= 1.0e-10 }
 }
 
-proof fn times_zero(number: F64, zero: Int) {
-  require 0.0 <= number <= 1.0e12, zero == 0
-  claim number * F64(zero) == 0.0
-}
-
 proof fn adds_nothing(zero: F64, number: F64) {
   require zero == 0.0, 1.0e-11 <= number <= 1.0e12
   claim identical(zero + number, number)
@@ -119,11 +100,8 @@ proof fn first_corner(ramp: Ramp, pace: Pace, from: SpeedSquared) {
     if rising == 0 { pace.cruise } else { pace.slow * (first / F64(ramp.gain)) },
   )
 
-  part_is_finite(rising, from, 2 * ramp.cruise)
   part_is_finite(0, ramp.cruise, 2 * ramp.cruise)
   prove identical(first + F64(0) / (F64(ramp.cruise).sqrt() + peak), first)
-  prove min(2 * ramp.cruise, from + ramp.cruise + ramp.gain) == 2 * ramp.cruise
-  unfold pulse_time(from, ramp.cruise, ramp, pace)
 }
 
 proof fn last_corner(ramp: Ramp, pace: Pace, to: SpeedSquared, rise: F64) {
@@ -141,12 +119,7 @@ proof fn last_corner(ramp: Ramp, pace: Pace, to: SpeedSquared, rise: F64) {
 
   part_is_finite(0, ramp.cruise, 2 * ramp.cruise)
   prove 1.0 <= F64(2 * ramp.gain - falling) <= 1.0e10
-  prove 1.0e-11 <= level <= 1.0e12
-  times_zero(rise, 0)
   adds_nothing(rise * F64(0), level)
-  adds_nothing(F64(0) / (F64(ramp.cruise).sqrt() + peak), level)
-  prove min(2 * ramp.cruise, ramp.cruise + to + ramp.gain) == 2 * ramp.cruise
-  unfold pulse_time(ramp.cruise, to, ramp, pace)
 }
 
 proof fn both_corners(ramp: Ramp, pace: Pace, from: SpeedSquared, to: SpeedSquared) {
@@ -164,10 +137,6 @@ proof fn both_corners(ramp: Ramp, pace: Pace, from: SpeedSquared, to: SpeedSquar
     pulse_time(from, to, ramp, pace),
     if rising + falling == 0 { pace.cruise } else { pace.slow * (last / F64(ramp.gain)) },
   )
-
-  prove (to - from).abs() < ramp.gain
-  prove (rising + falling == 0) == (from == ramp.cruise and to == ramp.cruise)
-  unfold pulse_time(from, to, ramp, pace)
 }
 
 proof fn shape_is_right(
@@ -200,12 +169,6 @@ proof fn shape_is_right(
       pulse_time(run.speed_after(at), run.speed_after(at + 1), ramp, pace),
       shape.time(run, pace, at),
     )
-  } by {
-    speeds_along(run, twice_peak, rises, falls, at)
-    speeds_along(run, twice_peak, rises, falls, at + 1)
-    if at < rises or at >= shape.top_end or rises < at < shape.top_end - 1 {
-      unfold pulse_time(run.speed_after(at), run.speed_after(at + 1), ramp, pace)
-    }
   }
 }
 

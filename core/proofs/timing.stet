@@ -11,7 +11,6 @@ proof fn slope_is_in_range(from: SpeedSquared, to: SpeedSquared, ramp: Ramp, pac
   spec top = F64(ramp.cruise).sqrt()
   spec change = (F64(to).sqrt() - F64(from).sqrt()).abs()
   roots_differ(from, to, ramp.gain, ramp.cruise)
-  prove 1.0 <= top <= 1.1e9
   scales(change, gain, top, pace)
 }
 
@@ -27,8 +26,6 @@ proof fn roots_differ(from: SpeedSquared, to: SpeedSquared, gain: u32, cruise: S
   if from < to { squares_differ(from, gain) } else { squares_differ(to, gain) }
   prove (change * sum - F64(gain)).abs() <= 0.00045 * F64(gain)
   root_rises(from, cruise)
-  root_rises(to, cruise)
-  prove 1.4 <= sum <= 2.00001 * F64(cruise).sqrt()
   divides(change, sum, F64(gain), F64(cruise).sqrt())
 }
 
@@ -39,10 +36,6 @@ proof fn squares_differ(low: SpeedSquared, gain: u32) {
   spec b = F64(low + gain).sqrt()
   claim ((b - a).abs() * (b + a) - F64(gain)).abs() <= 0.00045 * F64(gain)
   claim ((a - b).abs() * (a + b) - F64(gain)).abs() <= 0.00045 * F64(gain)
-
-  prove ((b - a).abs() * (b + a) - F64(gain)).abs() <= 2.2e-15 * F64(low + gain)
-  prove ((a - b).abs() * (a + b) - F64(gain)).abs() <= 2.2e-15 * F64(low + gain)
-  prove F64(low + gain) <= 2.01e11 * F64(gain)
 }
 
 proof fn divides(change: F64, sum: F64, gain: F64, top: F64) {
@@ -74,7 +67,6 @@ proof fn scales(change: F64, gain: F64, top: F64, pace: Pace) {
   spec time = change * (2.0 * pace.slow / gain)
   claim 0.999 * pace.cruise <= time <= 4.0e18
 
-  prove 0.0 <= time <= 4.0e18
   prove time * top >= 0.9994 * pace.slow
 }
 
@@ -89,8 +81,6 @@ proof fn peak_is_in_range(from: SpeedSquared, to: SpeedSquared, ramp: Ramp, pace
   spec rising = twice_peak - 2 * from
   spec falling = twice_peak - 2 * to
   spec level = 2 * ramp.gain - rising - falling
-  prove 0 <= rising and 0 <= falling and 0 <= level and 2 <= twice_peak
-  prove 1.0 <= top <= 1.1e9
   root_of_half(twice_peak, from, ramp.cruise)
   root_of_half(twice_peak, to, ramp.cruise)
   parts_add_up(
@@ -107,7 +97,6 @@ proof fn peak_is_in_range(from: SpeedSquared, to: SpeedSquared, ramp: Ramp, pace
     + F64(level) / (2.0 * peak)
     + F64(falling) / (F64(to).sqrt() + peak)
   scales_parts(parts, F64(ramp.gain), top, pace)
-  unfold pulse_time(from, to, ramp, pace)
 }
 
 // `a`, `b` and `c` are each twice the mean speed of one part of a pulse.
@@ -129,7 +118,6 @@ proof fn parts_add_up(
   claim 0.0 <= parts <= 2.1 * F64(gain)
   claim parts * top >= 0.9999 * F64(gain)
 
-  part_is_in_range(F64(rising), a, top)
   part_is_in_range(F64(level), b, top)
   part_is_in_range(F64(falling), c, top)
 }
@@ -149,6 +137,5 @@ proof fn scales_parts(parts: F64, gain: F64, top: F64, pace: Pace) {
   spec time = pace.slow * (parts / gain)
   claim 0.999 * pace.cruise <= time <= 4.0e18
 
-  prove 0.0 <= time <= 4.0e18
   prove time * top >= 0.9994 * pace.slow
 }
