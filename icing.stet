@@ -119,11 +119,19 @@ pub fn Planner.new(machine: Machine, start: Point = Point { x: 0, y: 0 }) -> Pla
   Planner { machine, destination: start }
 }
 
-pub fn Planner.is_full(self) -> Bool { @queue.size() + @inbox.size == queue_capacity }
+pub fn Planner.is_full(self) -> Bool {
+  claim result == (@plan.size == queue_capacity)
+
+  @queue.size() + @inbox.size == queue_capacity
+}
 
 // Whether every pulse has been handed out. Once those are sent, the gantry is at rest at
 // `destination`.
-pub fn Planner.is_idle(self) -> Bool { @queue.size() + @inbox.size == 0 }
+pub fn Planner.is_idle(self) -> Bool {
+  claim result == (@plan.size == 0)
+
+  @queue.size() + @inbox.size == 0
+}
 
 // Queues a move, which speeds up the earlier ones that no longer have to stop.
 pub fn Planner.push(edit self, move: Move) fails QueueFull {
