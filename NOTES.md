@@ -13,6 +13,7 @@
 5. Each stroke gets the icing that its length calls for, to within one pump step.
 6. The nozzle never dawdles: it goes as fast as the rules above allow, for the moves that are queued.
 7. The planner's memory is fixed, however long the job.
+8. The planner never panics on a valid move or buffer, since that would stop a moving gantry dead.
 
 ## Other rules
 - Motors step together. The axis with further to go steps on every pulse, and the other axis and the pump step on the nearest ones, so their own gaps are uneven by up to a pulse.

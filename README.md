@@ -69,20 +69,31 @@ A corner's *sharpness* is 2 sin(θ/2) for a turn of θ: 0 for straight on, 1.414
 The first limits the jolt. The second keeps a curve of many slight turns within the acceleration limit.
 
 ## What's proved
-- **Rounding loses no step.** Over a whole move, the fractions of a step that each axis is given add up to exactly its distance. That the pulses follow those fractions is only tested.
-- **A push is refused only when the queue is full,** and `fill` gives pulses whenever any are left.
-- **The planned speed is safe.** It never jumps, it keeps within each move's cap on speed, its cap on change per pulse and the cap at its corner, and it's zero when the moves run out. Working those caps out from the machine's limits, and turning speeds into ticks, are only tested.
-- **The plan doesn't hold back.** After a sweep, each move in the plan starts as fast as those caps and its neighbors allow. Sweeps are put off until a new move could change the next pulse, and that they come in time is only tested.
-- **`push` and `fill` never allocate.**
+These hold on every machine, however pushes and fills are mixed and whatever the buffer's size. They're the claims on `push` and `fill` in icing.stet.
 
-The proofs are about calls that return. Some ranges and overflows are checked at run time.
+- **Both axes end exactly where they were sent.** On the way, they stay within 0.51 of a step of each move's line. A pulse's x and y are each -1, 0 or 1.
+- **The pump is never more than half a step from what its stroke has called for,** and it doesn't step during travel. What each pulse calls for is its flow times its length, to a part in 10¹² and 10⁻¹⁸ of a step.
+- **A move's caps are the ones you asked for.** Its top speed is exact. Its caps on acceleration and at its corner are the machine's limits and the cornering rule, rounded down to whole squared speeds, to a part in 10¹². Sharpness is taken as floats work it out.
+- **The planned speed is safe.** It never jumps, it keeps within those caps, and it's zero when the moves run out.
+- **The planned speed doesn't hold back.** After each pulse, it's the highest that those caps allow for all the moves that have been pushed.
+- **Each wait comes from those speeds,** by the formula in core/timing.stet. What's left of a tick is carried to the next pulse, so that rounding never adds up. Every wait is at least a tick. Before it's rounded, no pulse's time is over 0.1% shorter than its move's top speed allows.
+- **A push is refused only when the queue is full,** and then changes nothing. `fill` gives pulses whenever any are left, and leaves the rest of the buffer as it was.
+- **`push` and `fill` always finish, and never panic or allocate.**
+
+A caller's mistake still panics, and is checked at run time. That's an empty buffer, or a `Machine`, `Point` or `Move` that's built with a number out of range.
 
 ## What's only tested
-- That both axes end exactly where they were sent, however pushes and fills are mixed. `fill` has two claims that say so, which are tested and not yet proved.
+The proofs stop at two places in turning speeds into ticks:
+- **That the formula for a pulse's time is the right physics.** Each pulse is compared with the textbook trapezoid, for runs that start and end at rest or on the move.
+- **That `rows.whole_part` drops just the fraction** from that time. It works on a float's bits, and only the range of its result is proved. It's compared with `to_int`.
+
+So speed, acceleration, corners and stops are proved of the planned speeds, and tested of the ticks. The simulated gantry judges them from the pulses alone, and allows one tick and one part in a million. It runs generated moves on machines of every scale, and the benchmark's greetings.
+
+These are also only tested:
 - That every pulse is the same as a plain planner's, which sweeps after each push and makes one pulse at a time. test/digest.sh also checks that the built vector code makes the same pulses as the planner did before it was tuned.
-- Speed, acceleration, corners and stops, judged from the pulses' ticks alone. The simulated gantry allows one tick and one part in a million. It runs generated moves on machines of every scale, and the benchmark's greetings.
-- That the nozzle stays within a step of each line, and each stroke's icing within a pump step of what its length calls for.
-- That each pulse is on the tick that the textbook trapezoid gives, and as fast as a plain pulse-by-pulse planner would make it.
-- The lettering, which is also compared with a plain version, and the gantry itself, which is given faulty pulses to catch.
+- The lettering, which is compared with a plain version, and written right up to each edge of the bed.
+- The gantry itself, which is given faulty pulses to catch.
+
+Those two modules aren't proved free of panics. Their ranges and overflows are checked at run time. `stet add` counts their checks along with some of the planner's, which its claims rule out. Of the five calls of `panic` that it reports, four are in the font's parser, which only runs during the build.
 
 slow/longest_move.stet is a program that runs a move of two billion pulses on the gantry.
