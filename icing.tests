@@ -59,6 +59,25 @@ test "each stroke's icing is rounded by itself" {
   expect pump_steps([move_to(4, 0, 0.1), move_to(4, 9), move_to(8, 9, 0.1)]) == 0
 }
 
+test "a step pin gets two ticks, even when a pulse's time rounds to just under that" {
+  // The first two moves leave no fraction of a tick to make up for the third's rounding.
+  flat_out = Machine {
+    ticks_per_second: 40_042,
+    max_speed: 20_021,
+    acceleration: 200_420_220,
+    corner_kick: 1,
+  }
+
+  var planner = Planner(flat_out), buffer = [Pulse {}; 8], waits = List<Int>()
+  for (x, speed) in [(1, 8848), (2, 12_398), (7, 20_021)] {
+    planner.push(Move { ..move_to(x, 0), speed })
+    count = planner.fill(edit buffer)
+    for pulse in buffer[..count] { waits.push(pulse.wait) }
+  }
+
+  expect waits == [6, 5, 5, 2, 2, 2, 4]
+}
+
 test "a full queue refuses a move, and has room again once a move is done" {
   var planner = Planner(machine), buffer = [Pulse {}; 100]
   for n in 1..=queue_capacity { planner.push(move_to(3 * n, 0)) }
