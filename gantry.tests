@@ -24,8 +24,8 @@ fn planned(moves: [Move], by: Machine = machine) -> List<Pulse> {
   pulses
 }
 
-fn problem(moves: [Move], pulses: [Pulse]) -> Problem? {
-  var gantry = Gantry(machine)
+fn problem(moves: [Move], pulses: [Pulse], on: Machine = machine) -> Problem? {
+  var gantry = Gantry(on)
   for move in moves { gantry.order(move) }
   gantry.run(pulses) catch fault { return fault.problem }
   gantry.rest() catch fault { return fault.problem }
@@ -79,6 +79,16 @@ test "half a percent too much speed is noticed" {
 
   gentle = [Move { ..move_to(300, 0), speed: 1000 }]
   expect problem(gentle, planned([Move { ..move_to(300, 0), speed: 1005 }])) == :too_fast
+}
+
+test "a pulse that leaves a step pin only one tick is noticed" {
+  flat_out = Machine { ..machine, ticks_per_second: 2 * machine.max_speed }
+  var pulses = planned([move_to(300, 0)], flat_out)
+  expect problem([move_to(300, 0)], pulses, flat_out) is none
+
+  pulses[150].wait -= 1
+  pulses[151].wait += 1
+  expect problem([move_to(300, 0)], pulses, flat_out) == :too_fast
 }
 
 test "a percent too much acceleration is noticed" {

@@ -210,7 +210,9 @@ pub simd fn Planner.fill(edit self, edit buffer: [Pulse]) -> Size {
   // Each wait comes from those speeds. What's left of a tick is carried, so rounding never adds up.
   spec plain = Timing { run: fastest, pace: (old @plan)[0].pace, fraction: old @writer.fraction }
   claim if result > 0 { plain.has_waits(buffer[..result], @writer.fraction) }
-  claim every pulse in buffer[..result] { pulse.wait >= 1 }
+
+  // However the times round, a step pin gets a tick high and a tick low.
+  claim every pulse in buffer[..result] { pulse.wait >= 2 }
 
   // The next move is entered within the limit at its corner.
   claim if 0 < @plan.size < old @plan.size { @speed() <= @plan[0].limit }

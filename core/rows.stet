@@ -33,7 +33,7 @@ inline fn add_earlier(row: Row<Int>, distance: Lane) -> Row<Int> {
 // go a lane at a time, so this shifts the float's digits by its exponent. The prover knows only the
 // order of a float's bits, so that this equals `to_int` is left to tests.
 pub inline fn whole_part(number: F64) -> Int {
-  claim if F64(1 << 30) <= number <= 4.0e18 { 1 << 30 <= result <= 4_000_000_000_000_000_000 }
+  claim if F64(1 << 31) <= number <= 4.0e18 { 1 << 31 <= result <= 4_000_000_000_000_000_000 }
 
   digits = (number.bits() <<% 11) | (u64(1) << 63)
   biased_exponent = Int(number.bits() >> 52)

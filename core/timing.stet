@@ -107,7 +107,7 @@ pub proof fn Timing.is_in_range(self, at: Int) {
   require can_time(@run, @pace), 0 <= at < @run.ramp.pulses
   claim 0.999 * @pace.cruise <= @time(at) <= 4.0e18
   claim @interval(at) == rows.whole_part(@time(at))
-  claim whole_tick <= @interval(at) <= 4_000_000_000_000_000_000 and @wait(at) >= 1
+  claim 2 * whole_tick <= @interval(at) <= 4_000_000_000_000_000_000 and @wait(at) >= 2
 
   time_is_in_range(@run.speed_after(at), @run.speed_after(at + 1), @run.ramp, @pace)
   unfold @interval(at)
@@ -133,7 +133,7 @@ pub proof fn Timing.waits_add_up(self, pulses: [Pulse]) {
   require every at, pulse in pulses { pulse.wait == @wait(at) }
   decreases pulses.size
   claim @has_waits(pulses, @fraction_after(pulses.size))
-  claim every pulse in pulses { pulse.wait >= 1 }
+  claim every pulse in pulses { pulse.wait >= 2 }
 
   if pulses.size > 0 {
     @waits_add_up(pulses[..pulses.size - 1])

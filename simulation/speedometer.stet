@@ -43,6 +43,9 @@ pub fn Speedometer.new(machine: Machine) -> Speedometer {
 
 // Records a pulse that covered `stride` steps, with `speed_limit` in steps per second.
 pub fn Speedometer.record(edit self, wait: u32, stride: F64, speed_limit: F64) -> Problem? {
+  // A step pin needs a tick high and a tick low, so this limit has no allowance for rounding.
+  if wait < 2 { return :too_fast }
+
   shortest_wait = stride * @ticks_per_second / speed_limit * (1.0 - slack)
   @lead = max(0.0, @lead + shortest_wait - F64(wait))
   if @lead > 1.0 { return :too_fast }

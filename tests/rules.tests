@@ -33,7 +33,6 @@ fn Rig.move_by(edit self, dx: Int, dy: Int, flow: Flow = 0.0, speed: Rate = max_
 fn Rig.send(edit self, room: Room) {
   var buffer = [Pulse {}; 100]
   count = @planner.fill(edit buffer[..room])
-  expect buffer[..count].all(pulse => pulse.wait >= 1)
   @gantry.run(buffer[..count])
   if @planner.is_idle() { @gantry.rest() }
 }
