@@ -14,6 +14,7 @@
 6. The nozzle never dawdles: it goes as fast as the rules above allow, for the moves that are queued.
 7. The planner's memory is fixed, however long the job.
 8. The planner never panics on a valid move or buffer, since that would stop a moving gantry dead.
+9. Pulses are at least two ticks apart, since a step pin needs a tick high and a tick low.
 
 ## Other rules
 - Motors step together. The axis with further to go steps on every pulse, and the other axis and the pump step on the nearest ones, so their own gaps are uneven by up to a pulse.

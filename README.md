@@ -76,7 +76,7 @@ These hold on every machine, however pushes and fills are mixed and whatever the
 - **A move's caps are the ones you asked for.** Its top speed is exact. Its caps on acceleration and at its corner are the machine's limits and the cornering rule, rounded down to whole squared speeds, to a part in 10¹². Sharpness is taken as floats work it out.
 - **The planned speed is safe.** It never jumps, it keeps within those caps, and it's zero when the moves run out.
 - **The planned speed doesn't hold back.** After each pulse, it's the highest that those caps allow for all the moves that have been pushed.
-- **Each wait comes from those speeds,** by the formula in core/timing.stet. What's left of a tick is carried to the next pulse, so that rounding never adds up. Every wait is at least a tick. Before it's rounded, no pulse's time is over 0.1% shorter than its move's top speed allows.
+- **Each wait comes from those speeds,** by the formula in core/timing.stet. What's left of a tick is carried to the next pulse, so that rounding never adds up. Every wait is at least two ticks, so that a step pin gets one high and one low. Before it's rounded, no pulse's time is over 0.1% shorter than its move's top speed allows.
 - **A push is refused only when the queue is full,** and then changes nothing. `fill` gives pulses whenever any are left, and leaves the rest of the buffer as it was.
 - **`push` and `fill` always finish, and never panic or allocate.**
 

@@ -39,5 +39,3 @@ pub inline fn whole_part(number: F64) -> Int {
   biased_exponent = Int(number.bits() >> 52)
   Int.wrap(digits >> ((1023 + 63 - biased_exponent) & 63))
 }
-
-pub inline fn truncate(row: Row<F64>) -> Row<Int> { of(k => whole_part(row[k])) }

@@ -1,10 +1,10 @@
 test "truncating agrees with to_int" (bits: Row<u64>) {
   (lowest, limit) = (F64(1).bits(), F64(2).powi(63).bits())
   floats = of(k => F64.from_bits(lowest + bits[k] % (limit - lowest)))
-  for k, whole in truncate(floats) { expect whole == floats[k].to_int() }
+  for float in floats { expect whole_part(float) == float.to_int() }
 }
 
-expect truncate([1.0, 1.001, 1.5, 1.999, 2.0, 2.5, 1024.5, 1.0e18])
+expect [1.0, 1.001, 1.5, 1.999, 2.0, 2.5, 1024.5, 1.0e18].map(whole_part)
   == [1, 1, 1, 1, 2, 2, 1024, 1_000_000_000_000_000_000]
 
 test "truncating is right on both sides of every power of two" {

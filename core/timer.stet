@@ -27,6 +27,15 @@ pub inline fn Pace.new(stride: F64, speed: F64, ticks_per_second: Rate) -> Pace 
   Pace { slow, cruise: slow / speed }
 }
 
+// A step pin needs a tick high and a tick low. No machine's top speed asks for less, but a time
+// that's right at that limit can round to just under it.
+const shortest_time = F64(2 * whole_tick)
+
+// Turns a pulse's time into whole fractions of a tick.
+pub inline fn interval_of(time: F64) -> Int {
+  rows.whole_part(if time > shortest_time { time } else { shortest_time })
+}
+
 // Times pulses that all take as long as each other.
 pub type EvenTimer {
   ticks: u32,
@@ -41,10 +50,10 @@ pub type EvenTimer {
 // Returns a timer for `count` pulses, and moves the fraction past them.
 pub inline fn EvenTimer.new(time: F64, count: PulseCount, edit fraction: Fraction) -> EvenTimer {
   proved require 2.0e9 <= time <= 4.0e18
-  claim result.interval() == rows.whole_part(time) and result.fraction_after(0) == old fraction
+  claim result.interval() == interval_of(time) and result.fraction_after(0) == old fraction
   claim fraction == result.fraction_after(count)
 
-  interval = rows.whole_part(time)
+  interval = interval_of(time)
   part = u32(interval & (whole_tick - 1))
   clock = rows.of(k => u32(fraction) +% u32(k) *% part)
   fraction = (fraction + count * part) & (whole_tick - 1)
@@ -161,7 +170,8 @@ pub inline fn SlopeTimer.next(
 
   claim if done + lanes <= run.ramp.pulses { @is_at(run, done + lanes) }
 
-  intervals = rows.truncate(@next_times(run, shape, done, proof_only(plain.pace)))
+  times = @next_times(run, shape, done, proof_only(plain.pace))
+  intervals = rows.of(k => interval_of(times[k]))
   prove every k in 0..min(lanes, run.ramp.pulses - done) {
     intervals[k] == plain.interval(done + k) and 0 <= intervals[k] <= 4_000_000_000_000_000_000
   } by {

@@ -5,8 +5,7 @@ part proofs/timing
 
 import ../icing { Pulse }
 import ./ramp { Ramp, Run, SpeedSquared }
-import ./rows
-import ./timer { Pace, whole_tick }
+import ./timer { Pace, interval_of, whole_tick }
 
 // A run, and the fraction of a tick that was left over before it.
 pub spec data Timing { run: Run, pace: Pace, fraction: Int }
@@ -37,7 +36,7 @@ pub spec fn Timing.fraction_after(self, pulses: Int) -> Int {
 pub spec fn Timing.interval(self, at: Int) -> Int {
   opaque
 
-  if 0 <= at < @run.ramp.pulses { rows.whole_part(@time(at)) } else { 0 }
+  if 0 <= at < @run.ramp.pulses { interval_of(@time(at)) } else { 0 }
 }
 
 pub spec fn Timing.time(self, at: Int) -> F64 {
@@ -106,7 +105,7 @@ pub proof fn time_is_in_range(from: SpeedSquared, to: SpeedSquared, ramp: Ramp, 
 pub proof fn Timing.is_in_range(self, at: Int) {
   require can_time(@run, @pace), 0 <= at < @run.ramp.pulses
   claim 0.999 * @pace.cruise <= @time(at) <= 4.0e18
-  claim @interval(at) == rows.whole_part(@time(at))
+  claim @interval(at) == interval_of(@time(at))
   claim 2 * whole_tick <= @interval(at) <= 4_000_000_000_000_000_000 and @wait(at) >= 2
 
   time_is_in_range(@run.speed_after(at), @run.speed_after(at + 1), @run.ramp, @pace)

@@ -119,7 +119,7 @@ fn PlainPlanner.next_pulse(edit self) -> Pulse {
 
   leg.pulses -= 1
   speed = min(leg.entry + leg.gain, min(leg.cruise, exit + leg.pulses * leg.gain))
-  due = @fraction + whole(pulse_time(leg, speed, @machine.ticks_per_second))
+  due = @fraction + max(2 * whole_tick, whole(pulse_time(leg, speed, @machine.ticks_per_second)))
   @fraction = due % whole_tick
   leg.entry = speed
 
