@@ -72,6 +72,15 @@ test "every glyph can be written as near to each edge as is allowed" {
   }
 }
 
+test "a text whose rounding would carry it off the bed is refused" {
+  set_time_limit(120s)
+
+  // Its last line would end a seventh of a step from the edge, if lines were spaced exactly.
+  text = "\n".repeat(14_000_000) + "p"
+  anchor = Point { x: 0, y: 184_000_003 - max_coordinate }
+  expect moves_of(text, anchor, Style { ..style, height: 8 }) fails :out_of_range
+}
+
 // The plain version, which works out and sends one point at a time.
 
 data Place { x: F64, y: F64 }
