@@ -64,5 +64,8 @@ fn check_fits(text: Str, anchor: Point, scale: F64) fails Unwritable {
 
   furthest_x = F64(anchor.x.abs()) + scale * (widest / 2.0 + slant * capital_height)
   furthest_y = max(F64(anchor.y) + scale * capital_height, scale * depth - F64(anchor.y))
-  if max(furthest_x, furthest_y) > F64(max_coordinate) { fail Unwritable.out_of_range }
+
+  // Each character's place is added to the last, and over millions of them the rounding adds up.
+  drift = (F64(text.size) * F64(max_coordinate) * F64.epsilon()).round()
+  if max(furthest_x, furthest_y) + drift > F64(max_coordinate) { fail Unwritable.out_of_range }
 }
