@@ -31,3 +31,15 @@ test "good pulses still pass after a very long job" {
   var meter = after_job(10_000)
   expect meter.speed_up(40_000.0, 1.3, 150) is none
 }
+
+type Billions = Int where 0 <= it <= 50_000
+type Stride = F64 where 1.0 <= it <= 1.414
+
+test "however long the job has been, a thousandth tells good pulses from hurried ones" (
+  billions: Billions,
+  stride: Stride,
+) {
+  var good = after_job(billions), hurried = after_job(billions)
+  expect good.speed_up(40_000.0, stride, 150) is none
+  expect hurried.speed_up(40_040.0, stride, 150) == (:not_at_rest, 1)
+}
