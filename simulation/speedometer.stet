@@ -14,6 +14,9 @@ const history_size = 128
 // This allows for the rounding of floats, here and in the planner.
 const slack = 1.0e-6
 
+// Distances start again from 0 once they pass this, so that floats stay fine enough for one pulse.
+const longest_distance = 1.0e5
+
 // A pulse, and what's known about the speed as it was sent.
 data Mark {
   tick: Int = 0,
@@ -69,7 +72,12 @@ pub fn Speedometer.record(edit self, wait: u32, stride: F64, speed_limit: F64) -
   }
 
   @marks[@count % history_size] = now
+  if now.distance > longest_distance { @measure_from(now.distance) }
   now.problem()
+}
+
+fn Speedometer.measure_from(edit self, distance: F64) {
+  for edit mark in @marks { mark.distance -= distance }
 }
 
 // Says that the nozzle had to be down to this many steps per second at the latest pulse.
