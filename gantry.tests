@@ -99,6 +99,19 @@ test "a percent too much acceleration is noticed" {
   expect problem(hook, planned(hook)[..150] + hurried[150..]) == :too_abrupt
 }
 
+test "twice the acceleration is noticed, even when pulses are only a few ticks apart" {
+  fast = Machine { ..machine, max_speed: 200_000, acceleration: 400_000 }
+  long = [move_to(100_000, 0)]
+  hurried = planned([move_to(68_000, 0)], Machine { ..fast, acceleration: 800_000 })
+
+  // They reach 160,000 steps a second after 32,000 pulses and 16,000. Only the rest of the way up
+  // to top speed, and back down, is hurried.
+  good = planned(long, fast)
+  expect problem(long, good, fast) is none
+  expect problem(long, good[..32_000] + hurried[16_000..52_000] + good[68_000..], fast)
+    == :too_abrupt
+}
+
 test "a stumble at full speed is noticed" {
   var pulses = planned(hook)
   pulses[150].wait += 20
