@@ -11,6 +11,10 @@ import ../icing { Machine }
 const spans = [1, 4, 16, 64]
 const history_size = 128
 
+// When pulses are only a few ticks apart, it takes longer runs than those for an excess to show
+// through the rounding. These are measured end to end, so that each needs only one mark.
+const long_spans = [1 << 8, 1 << 10, 1 << 12, 1 << 14, 1 << 16, 1 << 18, 1 << 20, 1 << 22, 1 << 24]
+
 // This allows for the rounding of floats, here and in the planner.
 const slack = 1.0e-6
 
@@ -32,6 +36,7 @@ pub type Speedometer {
 
   // This is a List because an array here is copied on every pulse.
   marks: List<Mark> = List.filled(history_size, Mark { allowed: 0.0 }),
+  long_marks: List<Mark> = List.filled(long_spans.size, Mark {}),
   count: Size = 0,
 
   // By how many ticks the pulses are ahead of a nozzle that follows them within the speed limit.
@@ -59,16 +64,16 @@ pub fn Speedometer.record(edit self, wait: u32, stride: F64, speed_limit: F64) -
   for span in spans {
     if span > @count { break }
     edit then = @marks[(@count - span) % history_size]
-
-    // The speed at either end of a run is within half the run's greatest change of its mean.
-    ticks = F64(now.tick - then.tick)
-    distance = now.distance - then.distance
-    half_change = @acceleration * (ticks + 1.0) / 2.0
-    at_least = distance / (ticks + 1.0) * (1.0 - slack) - half_change
-    at_most = distance / (ticks - 1.0) * (1.0 + slack) + half_change
-    now.narrow(at_least, at_most)
-    then.narrow(at_least, at_most)
+    measure_run(edit then, edit now, @acceleration)
     if then.problem() is some(problem) { return problem }
+  }
+
+  for at, span in long_spans {
+    if @count % span != 0 { break }
+    edit then = @long_marks[at]
+    measure_run(edit then, edit now, @acceleration)
+    if then.problem() is some(problem) { return problem }
+    then = now
   }
 
   @marks[@count % history_size] = now
@@ -78,6 +83,7 @@ pub fn Speedometer.record(edit self, wait: u32, stride: F64, speed_limit: F64) -
 
 fn Speedometer.measure_from(edit self, distance: F64) {
   for edit mark in @marks { mark.distance -= distance }
+  for edit mark in @long_marks { mark.distance -= distance }
 }
 
 // Says that the nozzle had to be down to this many steps per second at the latest pulse.
@@ -85,6 +91,17 @@ pub fn Speedometer.limit_latest(edit self, speed: F64) -> Problem? {
   edit latest = @marks[@count % history_size]
   latest.allowed = min(latest.allowed, speed / @ticks_per_second)
   latest.problem()
+}
+
+// The speed at either end of a run is within half the run's greatest change of its mean.
+inline fn measure_run(edit first: Mark, edit last: Mark, acceleration: F64) {
+  ticks = F64(last.tick - first.tick)
+  distance = last.distance - first.distance
+  half_change = acceleration * (ticks + 1.0) / 2.0
+  at_least = distance / (ticks + 1.0) * (1.0 - slack) - half_change
+  at_most = distance / (ticks - 1.0) * (1.0 + slack) + half_change
+  first.narrow(at_least, at_most)
+  last.narrow(at_least, at_most)
 }
 
 fn Mark.narrow(edit self, at_least: F64, at_most: F64) {
