@@ -32,7 +32,9 @@ pub inline fn Pace.new(stride: F64, speed: F64, ticks_per_second: Rate) -> Pace 
 const shortest_time = F64(2 * whole_tick)
 
 // Turns a pulse's time into whole fractions of a tick.
-pub inline fn interval_of(time: F64) -> Int {
+inline fn interval_of(time: F64) -> Int {
+  claim if 0.0 <= time <= 4.0e18 { result == timing.in_fractions(time) }
+
   rows.whole_part(if time > shortest_time { time } else { shortest_time })
 }
 
@@ -50,7 +52,7 @@ pub type EvenTimer {
 // Returns a timer for `count` pulses, and moves the fraction past them.
 pub inline fn EvenTimer.new(time: F64, count: PulseCount, edit fraction: Fraction) -> EvenTimer {
   proved require 2.0e9 <= time <= 4.0e18
-  claim result.interval() == interval_of(time) and result.fraction_after(0) == old fraction
+  claim result.interval() == timing.in_fractions(time) and result.fraction_after(0) == old fraction
   claim fraction == result.fraction_after(count)
 
   interval = interval_of(time)

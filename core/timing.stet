@@ -5,7 +5,8 @@ part proofs/timing
 
 import ../icing { Pulse }
 import ./ramp { Ramp, Run, SpeedSquared }
-import ./timer { Pace, interval_of, whole_tick }
+import ./rows
+import ./timer { Pace, whole_tick }
 
 // A run, and the fraction of a tick that was left over before it.
 pub spec data Timing { run: Run, pace: Pace, fraction: Int }
@@ -32,12 +33,14 @@ pub spec fn Timing.fraction_after(self, pulses: Int) -> Int {
   (@fraction_after(pulses - 1) + @interval(pulses - 1)).floor_mod(whole_tick)
 }
 
-// In whole fractions of a tick.
 pub spec fn Timing.interval(self, at: Int) -> Int {
   opaque
 
-  if 0 <= at < @run.ramp.pulses { interval_of(@time(at)) } else { 0 }
+  if 0 <= at < @run.ramp.pulses { in_fractions(@time(at)) } else { 0 }
 }
+
+// A time in whole fractions of a tick, and no less than two ticks.
+pub spec fn in_fractions(time: F64) -> Int { rows.whole_part(max(time, F64(2 * whole_tick))) }
 
 pub spec fn Timing.time(self, at: Int) -> F64 {
   require 0 <= at < @run.ramp.pulses
@@ -105,7 +108,7 @@ pub proof fn time_is_in_range(from: SpeedSquared, to: SpeedSquared, ramp: Ramp, 
 pub proof fn Timing.is_in_range(self, at: Int) {
   require can_time(@run, @pace), 0 <= at < @run.ramp.pulses
   claim 0.999 * @pace.cruise <= @time(at) <= 4.0e18
-  claim @interval(at) == interval_of(@time(at))
+  claim @interval(at) == in_fractions(@time(at))
   claim 2 * whole_tick <= @interval(at) <= 4_000_000_000_000_000_000 and @wait(at) >= 2
 
   time_is_in_range(@run.speed_after(at), @run.speed_after(at + 1), @run.ramp, @pace)
