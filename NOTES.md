@@ -2,8 +2,9 @@
 
 ## Open questions
 - **What is a stroke?** SPEC.md doesn't say. Here it's a run of moves with the pump on, and any move with the pump off ends it, even one that goes nowhere.
-- **Do the limits bind each motor or the nozzle?** Here they bind the nozzle, along its path, and so no motor goes faster or gains speed faster on a straight. Turning has a limit of its own, so a motor that brakes in a curve can feel both at once.
+- **Do the limits bind each motor or the nozzle?** Here they bind the nozzle, along its path, and so no motor goes faster or gains speed faster on a straight. Turning has a limit of its own, so a motor that brakes in a curve can feel both at once, which is up to 1.414 times `acceleration`. Sharing one limit between the two would slow the curves.
 - **Are a step in x and a step in y the same length?** Here they have to be, and there's no axis that lifts the nozzle.
+- **Do very low accelerations matter?** Squared speeds are rounded down to whole numbers, which is safe but slow. In trials, a job took up to 48% longer than it had to with an `acceleration` under 10, 4% under 100, and 0.2% from 10,000 up. Keeping fractions would mend that, but would lower the largest rates that fit in 64 bits.
 
 ## Rules that must always hold
 1. Every motor ends up exactly where I sent it.

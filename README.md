@@ -58,7 +58,7 @@ fn main() {
 
 There are two more modules, and demo/bakery.stet shows all three together.
 - **`lettering.write`** turns text into moves. Its font has A to Z, a to z, the digits and `!?.,'-&♥`.
-- **`gantry.Gantry`** is the simulated gantry. Give it your moves with `order` and your pulses with `run`, and call `rest` when they run out. It fails at the first pulse that shows a broken rule.
+- **`gantry.Gantry`** is the simulated gantry. Give it your moves with `order` and your pulses with `run`, and call `rest` when they run out. It fails once the pulses show a lost step, wrong icing, or too much speed, acceleration or cornering. It doesn't notice a nozzle that's slower than it need be.
 
 ## The cornering rule
 A corner's *sharpness* is 2 sin(θ/2) for a turn of θ: 0 for straight on, 1.414 for a right angle and 2 for a reversal. If the flow changes there by more than that, the sharpness is the change in flow. The speed v at the corner has two limits:
@@ -76,7 +76,7 @@ These hold on every machine, however pushes and fills are mixed and whatever the
 - **A move's caps are the ones you asked for.** Its top speed is exact. Its caps on acceleration and at its corner are the machine's limits and the cornering rule, rounded down to whole squared speeds, to a part in 10¹². Sharpness is taken as floats work it out.
 - **The planned speed is safe.** It never jumps, it keeps within those caps, and it's zero when the moves run out.
 - **The planned speed doesn't hold back.** After each pulse, it's the highest that those caps allow for all the moves that have been pushed.
-- **Each wait comes from those speeds,** by the formula in core/timing.stet. What's left of a tick is carried to the next pulse, so that rounding never adds up. Every wait is at least two ticks, so that a step pin gets one high and one low. Before it's rounded, no pulse's time is over 0.1% shorter than its move's top speed allows.
+- **Each wait comes from those speeds,** by the formula in core/timing.stet. Each time is cut to a billionth of a tick, and what's left of a tick is carried to the next pulse, so that rounding to ticks never adds up. Every wait is at least two ticks, so that a step pin gets one high and one low. Before it's rounded, no pulse's time is over 0.1% shorter than its move's top speed allows.
 - **A push is refused only when the queue is full,** and then changes nothing. `fill` gives pulses whenever any are left, and leaves the rest of the buffer as it was.
 - **`push` and `fill` always finish, and never panic or allocate.**
 
@@ -87,13 +87,13 @@ The proofs stop at two places in turning speeds into ticks:
 - **That the formula for a pulse's time is the right physics.** Each pulse is compared with the textbook trapezoid, for runs that start and end at rest or on the move.
 - **That `rows.whole_part` drops just the fraction** from that time. It works on a float's bits, and only the range of its result is proved. It's compared with `to_int`.
 
-So speed, acceleration, corners and stops are proved of the planned speeds, and tested of the ticks. The simulated gantry judges them from the pulses alone, and allows one tick and one part in a million. It runs generated moves on machines of every scale, and the benchmark's greetings.
+So speed, acceleration, corners and stops are proved of the planned speeds, and tested of the ticks. The simulated gantry judges them from the pulses alone. It measures runs of 1, 4, 16 and so on up to 16 million pulses, and allows each run one tick and one part in a million, so a brief excess of a few ticks can pass. It runs generated moves on machines of every scale, and the benchmark's greetings.
 
 These are also only tested:
 - That every pulse is the same as a plain planner's, which sweeps after each push and makes one pulse at a time. test/digest.sh also checks that the built vector code makes the same pulses as the planner did before it was tuned.
-- The lettering, which is compared with a plain version, and written right up to each edge of the bed.
+- The lettering, which is compared with a plain version, and written right up to each edge of the bed. test/long_texts.stet tries the bottom and right edges with texts of millions of characters.
 - The gantry itself, which is given faulty pulses to catch.
 
-Those two modules aren't proved free of panics. Their ranges and overflows are checked at run time. `stet add` counts their checks along with some of the planner's, which its claims rule out. Of the five calls of `panic` that it reports, four are in the font's parser, which only runs during the build.
+Those two modules aren't proved free of panics. Their ranges and overflows are checked at run time, and a gantry's count of ticks overflows after 292 simulated years of the fastest clock. `stet add` counts their checks along with some of the planner's, which its claims rule out. Of the five calls of `panic` that it reports, four are in the font's parser, which only runs during the build.
 
 slow/longest_move.stet is a program that runs a move of two billion pulses on the gantry.

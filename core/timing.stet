@@ -33,13 +33,14 @@ pub spec fn Timing.fraction_after(self, pulses: Int) -> Int {
   (@fraction_after(pulses - 1) + @interval(pulses - 1)).floor_mod(whole_tick)
 }
 
+// In whole fractions of a tick.
 pub spec fn Timing.interval(self, at: Int) -> Int {
   opaque
 
   if 0 <= at < @run.ramp.pulses { in_fractions(@time(at)) } else { 0 }
 }
 
-// A time in whole fractions of a tick, and no less than two ticks.
+// No pulse takes less than two ticks.
 pub spec fn in_fractions(time: F64) -> Int { rows.whole_part(max(time, F64(2 * whole_tick))) }
 
 pub spec fn Timing.time(self, at: Int) -> F64 {
