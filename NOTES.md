@@ -1,26 +1,30 @@
 # Notes
 
 ## Open questions
-- **What is a stroke?** SPEC.md doesn't say. Here it's a run of moves with the pump on, and any move with the pump off ends it, even one that goes nowhere.
-- **Do the limits bind each motor or the nozzle?** Here they bind the nozzle, along its path, and so no motor goes faster or gains speed faster on a straight. Turning has a limit of its own, so a motor that brakes in a curve can feel both at once, which is up to 1.414 times `acceleration`. Sharing one limit between the two would slow the curves.
-- **Are a step in x and a step in y the same length?** Here they have to be, and there's no axis that lifts the nozzle.
-- **Do very low accelerations matter?** Squared speeds are rounded down to whole numbers, which is safe but slow. In trials, a job took up to 48% longer than it had to with an `acceleration` under 10, 4% under 100, and 0.2% from 10,000 up. Keeping fractions would mend that, but would lower the largest rates that fit in 64 bits.
+- **Is a move that a cancel cuts short "unfinished" while the nozzle brakes along it?** Here it is, and it keeps its place in the queue until its last braking pulse, so that idle still means that none are unfinished. Only the cancel that cut it reports it, and a second one doesn't count it again.
+- **Does a cancel that drops nothing still end the stroke?** Here it does, even with nothing queued, and later moves start from rest as after any other cancel.
 
 ## Rules that must always hold
-1. Every motor ends up exactly where I sent it.
+1. Every motor ends up exactly where I sent it, unless I cancel the move.
 2. The nozzle never goes faster, or speeds up or slows down harder, than I allowed, give or take a tick.
 3. No corner is taken faster than its sharpness allows.
 4. If I stop sending moves, at any moment, the gantry comes gently to rest at the end of the last one.
-5. Each stroke gets the icing that its length calls for, to within one pump step.
-6. The nozzle never dawdles: it goes as fast as the rules above allow, for the moves that are queued.
+5. Each stroke gets the icing that its length calls for, to within one pump step. If a cancel cuts it short, that's the length that was travelled.
+6. The nozzle never dawdles: it goes as fast as the rules above allow, for the moves that are queued, or as far as the stop if I pause or cancel.
 7. The planner's memory is fixed, however long the job.
-8. The planner never panics on a valid move or buffer, since that would stop a moving gantry dead.
+8. The planner never panics on a valid move or buffer, or on a pause, a resume or a cancel, since that would stop a moving gantry dead.
 9. Pulses are at least two ticks apart, since a step pin needs a tick high and a tick low.
+10. However I pause and resume, the motors and the pump make exactly the same steps, pulse for pulse, as if I hadn't. Only the waits differ.
+11. A pause or a cancel stops the nozzle as soon as my limits allow, and no stop or restart breaks them.
+12. After a cancel, the gantry rests exactly where the planner said it would, and later moves end exactly where I send them.
 
 ## Other rules
+- A stroke is a run of moves with the pump on. Any move with the pump off ends it, even one that goes nowhere. A cancel ends it too, and a pause doesn't.
 - Motors step together. The axis with further to go steps on every pulse, and the other axis and the pump step on the nearest ones, so their own gaps are uneven by up to a pulse.
 - A move that has begun to brake speeds up again if another arrives in time. Pulses that were handed out never change.
 - The size of the buffer doesn't change the pulses, as long as the moves arrive at the same points.
-- A move to where the nozzle already is makes no pulses and no icing. A full queue still refuses it.
+- A move to where the nozzle already is makes no pulses and no icing. It's never counted as unfinished or dropped, but a full queue still refuses it.
 - Each stroke's icing is rounded to the nearest pump step by itself, so a stroke that calls for under half a step gets none.
+- A stop partway through a move doesn't change the limit at the corner before it, which still goes by the move's whole length.
+- A pause lasts until a resume or a cancel, even if the moves run out. So a planner can be both idle and held.
 - Text is checked before its first move, and refused whole if a character isn't in the font or the text might leave the range of coordinates.

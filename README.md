@@ -55,6 +55,8 @@ fn main() {
 - **`flow`** is pump steps for each step of distance, up to 0.7. Leave it out to travel without icing.
 - **`speed`** is optional, and is held to `max_speed`, which can be up to half of `ticks_per_second`.
 - **Coordinates** go to ±1,000,000,000, and the machine's numbers from 1 to 1,000,000,000.
+- **The limits bind the nozzle,** along its path, and turning has a limit of its own. So a motor that brakes in a curve can feel up to 1.414 times `acceleration`. A step in x has to be as long as one in y, and nothing lifts the nozzle.
+- **Very low accelerations are slower than they need be,** since squared speeds are rounded down to whole numbers. In trials, a job took up to 48% longer with an `acceleration` under 10, 4% under 100, and 0.2% from 10,000 up.
 
 There are two more modules, and demo/bakery.stet shows all three together.
 - **`lettering.write`** turns text into moves. Its font has A to Z, a to z, the digits and `!?.,'-&♥`.
