@@ -133,6 +133,24 @@ pub fn Planner.is_idle(self) -> Bool {
   @queue.size() + @inbox.size == 0
 }
 
+// How many queued moves still have pulses to hand out.
+pub fn Planner.unfinished_moves(self) -> Size {
+  claim result == @plan.size
+
+  @queue.size() + @inbox.size
+}
+
+// Where the gantry will be once it has been sent all the pulses that were handed out.
+pub fn Planner.point_reached(self) -> Point {
+  claim (result.x, result.y) == @position()
+  claim never panics
+  claim never allocates
+  claim terminates
+
+  (queued, waiting) = (@queue.offset_left(), @inbox.offset())
+  Point { x: @destination.x - queued.0 - waiting.0, y: @destination.y - queued.1 - waiting.1 }
+}
+
 // Queues a move, which speeds up the earlier ones that no longer have to stop.
 pub fn Planner.push(edit self, move: Move) fails QueueFull {
   claim fails == (old self).is_full()

@@ -92,3 +92,20 @@ test "a move that goes nowhere makes no pulses" {
   planner.push(move_to(5, 5, 0.5))
   expect planner.is_idle() and planner.fill(edit buffer) == 0
 }
+
+test "the planner says where its pulses have led, and how many moves are unfinished" {
+  var planner = Planner(machine, Point { x: 5, y: 5 }), buffer = [Pulse {}; 6]
+  planner.push(move_to(-4, 8))
+  planner.push(move_to(-4, 8))
+  expect planner.point_reached() == Point { x: 5, y: 5 } and planner.unfinished_moves() == 1
+
+  expect planner.fill(edit buffer) == 6
+  planner.push(move_to(-4, 6))
+  expect planner.point_reached() == Point { x: -1, y: 7 } and planner.unfinished_moves() == 2
+
+  expect planner.fill(edit buffer) == 3
+  expect planner.point_reached() == Point { x: -4, y: 8 } and planner.unfinished_moves() == 1
+
+  expect planner.fill(edit buffer) == 2
+  expect planner.point_reached() == Point { x: -4, y: 6 } and planner.unfinished_moves() == 0
+}

@@ -47,6 +47,17 @@ pub inline fn Inbox.push(edit self, from: Point, move: Move, starts_stroke: Bool
   @size += 1
 }
 
+// How far the moves go in x and in y.
+pub fn Inbox.offset(self) -> (Int, Int) {
+  var x = 0, y = 0
+  for at in 0..@size {
+    x += @dx[at]
+    y += @dy[at]
+  }
+
+  (x, y)
+}
+
 // Lanes past the last move work on older ones, and their answers are never read.
 pub simd fn Inbox.empty_into(edit self, edit queue: Lookahead, machine: Machine) {
   require @size > 0, queue.size() + @size <= capacity

@@ -116,6 +116,17 @@ pub inline fn pump_share(flow: Flow, stride: F64) -> Share {
 // A tie is rounded up the axis, so a falling axis needs a little over half a step to move.
 fn Line.first_side_phase(self) -> Phase { half_step - Int(@octant & side_falls) }
 
+// How far the line's first `done` pulses go in x and in y.
+pub fn Line.offset_after(self, done: PulseCount) -> (Int, Int) {
+  claim result == (@x_after(done), @y_after(done))
+  claim result.0.abs() <= done and result.1.abs() <= done
+
+  side_steps = Int((i128(done) * @side + @first_side_phase()) / whole_step)
+  main = if (@octant & main_falls) == 0 { done } else { -done }
+  side = if (@octant & side_falls) == 0 { side_steps } else { -side_steps }
+  if @octant < main_is_y { (main, side) } else { (side, main) }
+}
+
 // The pump keeps its fraction from one line of a stroke to the next, so that rounding doesn't add
 // up.
 pub data Pump { phase: Phase = half_step }

@@ -39,6 +39,19 @@ test "every motor keeps within half a step of the line" (dx: Nearby, dy: Nearby,
   expect (x, y) == (dx, dy)
 }
 
+test "a line's offset is the sum of its steps, at every pulse" (dx: Nearby, dy: Nearby) {
+  if dx == 0 and dy == 0 { return }
+  var pump = Pump {}, x = 0, y = 0
+  line = line_to(dx, dy, 0.0)
+  for done, pulse in pulses_of(edit pump, line) {
+    expect line.offset_after(done) == (x, y)
+    x += pulse.x
+    y += pulse.y
+  }
+
+  expect line.offset_after(line.pulses) == (dx, dy)
+}
+
 test "moves that are each too short for a pump step still add up to their icing" {
   var pump = Pump {}, pumped = 0
   line = line_to(1, 1, 0.1)

@@ -80,6 +80,20 @@ pub spec fn Lookahead.speed(self) -> SpeedSquared { @ring.entry(0) }
 // The speed that the front move is planned to end at.
 pub spec fn Lookahead.exit(self) -> SpeedSquared { @ring.entry(1) }
 
+// How far the moves still have to go in x and in y.
+pub fn Lookahead.offset_left(self) -> (Int, Int) {
+  var x = 0, y = 0
+  for at in 0..@size() {
+    leg = @leg(at)
+    from = leg.line.offset_after(leg.line.pulses - leg.ramp.pulses)
+    to = leg.line.offset_after(leg.line.pulses)
+    x += to.0 - from.0
+    y += to.1 - from.1
+  }
+
+  (x, y)
+}
+
 // Whether the queue holds the first moves of this plan.
 pub spec fn Lookahead.starts(self, plan: [Leg]) -> Bool {
   @size() <= plan.size and every at in 0..@size() { plan[at].is_same_move(@leg(at)) }

@@ -35,6 +35,7 @@ data Leg {
 pub type PlainPlanner {
   machine: Machine,
   pub readonly destination: Point,
+  pub readonly reached: Point,
   course: Course = Course {},
   is_in_stroke: Bool = false,
   legs: List<Leg> = [],
@@ -43,7 +44,7 @@ pub type PlainPlanner {
 }
 
 pub fn PlainPlanner.new(machine: Machine, start: Point) -> PlainPlanner {
-  PlainPlanner { machine, destination: start }
+  PlainPlanner { machine, destination: start, reached: start }
 }
 
 pub fn PlainPlanner.size(self) -> Int { @legs.size }
@@ -125,6 +126,7 @@ fn PlainPlanner.next_pulse(edit self) -> Pulse {
 
   x = leg.x.step()
   y = leg.y.step()
+  @reached = Point { x: @reached.x + x, y: @reached.y + y }
   if leg.pulses == 0 { _ = @legs.remove(0) }
   Pulse { wait: u32(due / whole_tick), x, y, pump: @pump.step() != 0 }
 }

@@ -42,7 +42,9 @@ fn Pair.send(edit self, room: Room) {
 fn Pair.compare_queues(self) {
   expect @fast.is_idle() == (@plain.size() == 0)
   expect @fast.is_full() == (@plain.size() == queue_capacity)
+  expect @fast.unfinished_moves() == @plain.size()
   expect @fast.destination == @plain.destination
+  expect @fast.point_reached() == @plain.reached
 }
 
 fn Pair.run_dry(edit self) {
