@@ -4,7 +4,7 @@
 
 pub module
 
-// A panic in `push` or `fill` would stop a moving gantry dead.
+// A panic in the planner would stop a moving gantry dead.
 must not panic
 
 import cpu/simd512
@@ -62,6 +62,7 @@ pub type Planner {
   machine: Machine,
   pub readonly destination: Point,  // Where the last move that was pushed ends.
   is_in_stroke: Bool = false,
+  is_paused: Bool = false,
   inbox: Inbox = Inbox(),
   queue: Lookahead = Lookahead(),
   writer: Writer = Writer(),
@@ -104,6 +105,14 @@ spec fn Planner.speed(self) -> SpeedSquared {
   @queue.speed()
 }
 
+// What's left of the moves as far as the first pulse where the nozzle can be at rest.
+spec fn Planner.until_stop(self) -> [Leg] { plans.until_stop(@plan, @speed()) }
+
+// The job that the next pulses are timed for, which a pause ends at the stop.
+spec fn Planner.job(self) -> [Leg] {
+  if @is_paused { @until_stop() } else { @plan }
+}
+
 // The steps that come next.
 spec fn Planner.stretch(self) -> line.Stretch {
   require @plan.size > 0
@@ -114,7 +123,7 @@ spec fn Planner.stretch(self) -> line.Stretch {
 // Returns a planner for a gantry that's at rest at `start`.
 pub fn Planner.new(machine: Machine, start: Point = Point { x: 0, y: 0 }) -> Planner {
   claim result.is_idle() and result.destination == start and result.machine == machine
-  claim not result.is_in_stroke
+  claim not result.is_in_stroke and not result.is_paused
 
   Planner { machine, destination: start }
 }
@@ -131,6 +140,14 @@ pub fn Planner.is_idle(self) -> Bool {
   claim result == (@plan.size == 0)
 
   @queue.size() + @inbox.size == 0
+}
+
+// Whether the planner is paused, and every braking pulse has been handed out. Once those are sent,
+// the gantry is at rest at `point_reached`.
+pub fn Planner.is_held(self) -> Bool {
+  claim result == (@is_paused and @speed() == 0)
+
+  @is_paused and @queue.is_at_rest()
 }
 
 // How many queued moves still have pulses to hand out.
@@ -178,6 +195,7 @@ pub fn Planner.push(edit self, move: Move) fails QueueFull {
   }
 
   claim @machine == old @machine and identical(@writer, old @writer)
+  claim @is_paused == old @is_paused
   claim never panics
   claim never allocates
   claim terminates
@@ -197,30 +215,52 @@ pub fn Planner.push(edit self, move: Move) fails QueueFull {
   @is_in_stroke = is_iced
 }
 
+// Brakes along the queued path, to the first pulse where the nozzle can be at rest. `fill` gives
+// the pulses up to there and no more, and the queue keeps its moves.
+pub fn Planner.pause(edit self) {
+  claim identical(self, Planner { ..old self, is_paused: true })
+  claim never panics
+  claim never allocates
+  claim terminates
+
+  @is_paused = true
+}
+
+// Ends a pause. The nozzle goes on from its present speed, even if it's still braking.
+pub fn Planner.resume(edit self) {
+  claim identical(self, Planner { ..old self, is_paused: false })
+  claim never panics
+  claim never allocates
+  claim terminates
+
+  @is_paused = false
+}
+
 // Writes the next pulses at the start of the buffer, and returns how many. That's 0 only if the
-// planner is idle.
+// planner is idle or held.
 //
 // It stops at the end of a move, even if there's room for more. Otherwise a large buffer would
 // drain the queue, and brake to a stop, before the caller could top it up.
 pub simd fn Planner.fill(edit self, edit buffer: [Pulse]) -> Size {
   require buffer.size > 0
-  claim result <= buffer.size and (result == 0) == (old self).is_idle()
+  claim result <= buffer.size and (result == 0) == ((old self).is_idle() or (old self).is_held())
   claim @destination == old @destination and @machine == old @machine
   claim identical(@latest, old @latest) and @is_in_stroke == old @is_in_stroke
+  claim @is_paused == old @is_paused
   claim @position().0 == (old self).position().0 + buffer[..result].sum(pulse => Int(pulse.x))
   claim @position().1 == (old self).position().1 + buffer[..result].sum(pulse => Int(pulse.y))
   claim every pulse in buffer[..result] { pulse.x.abs() <= 1 and pulse.y.abs() <= 1 }
   claim buffer[result..] == (old buffer)[result..]
 
-  // The pulses are the front move's next ones.
+  // The pulses are the front move's next ones. A pause only limits how many there are.
   claim if result > 0 {
-    result == min(buffer.size, (old @plan)[0].ramp.pulses)
+    result == min(buffer.size, (old self).job()[0].ramp.pulses)
       and identical(@plan, plans.after(old @plan, result))
       and every at in 0..result { (old self).stretch().has_steps(at, buffer[at]) }
   }
 
-  // They're safe, and as fast as all the moves that have been pushed allow.
-  spec fastest = plans.fastest_run(old @plan, (old self).speed(), old buffer.size)
+  // They're safe, and as fast as all the job's moves allow.
+  spec fastest = plans.fastest_run((old self).job(), (old self).speed(), old buffer.size)
   claim if result > 0 {
     fastest.is_safe() and @speed() == fastest.speed_after(result)
   }
@@ -252,12 +292,18 @@ pub simd fn Planner.fill(edit self, edit buffer: [Pulse]) -> Size {
   claim terminates
 
   simd512.enable()
-  if @is_idle() { return 0 }
+  if @is_idle() or @is_held() { return 0 }
   if not @queue.is_front_firm() and @inbox.size > 0 { @inbox.empty_into(edit @queue, @machine) }
-  @queue.settle()
-  proof @queue.exit_is_fastest(@plan)
-  (steps, pace) = (@queue.leg(0).line, @queue.leg(0).pace)
-  run = @queue.take_run(buffer.size)
+  pace = @queue.leg(0).pace
+  (steps, run) = if @is_paused {
+    @queue.take_braking_run(buffer.size)
+  } else {
+    @queue.settle()
+    proof @queue.exit_is_fastest(@plan)
+    whole = @queue.leg(0).line
+    (whole, @queue.take_run(buffer.size))
+  }
+
   prove run == fastest
   proof plans.speed_is_bounded(@plan, @machine, 1)
   spec stretch = @writer.stretch(steps, run)

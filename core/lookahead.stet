@@ -5,10 +5,13 @@
 //
 // A new move seldom changes the speeds near the front. So the sweeps wait until it could change the
 // speed that the front move ends at, and then settle all the moves that have come since.
+//
+// The first pulse where the nozzle can be at rest is the *stop*. Braking toward it doesn't shift
+// it, and nor does a new move, so a pause has nothing to remember and finds it again for each run.
 
 part proofs/lookahead
 
-import ./line { Line }
+import ./line { Line, PulseCount }
 import ./plans { fastest_entry }
 import ./ramp { Ramp, Run, SpeedSquared }
 import ./timer { Pace }
@@ -24,6 +27,15 @@ pub data Leg {
   pace: Pace = Pace {},
   ramp: Ramp = Ramp {},
   limit: SpeedSquared = 0,
+} where ramp.pulses <= line.pulses
+
+// The same move, if it ended after this many more pulses. It keeps its slope, its flow and its
+// caps.
+pub fn Leg.cut(self, pulses: PulseCount) -> Leg {
+  require pulses <= @ramp.pulses
+
+  line = Line { ..@line, pulses: u32(@line.pulses - @ramp.pulses + pulses) }
+  Leg { ..self, line, ramp: Ramp { ..@ramp, pulses: u32(pulses) } }
 }
 
 // The steps that are still to be made.
@@ -67,6 +79,12 @@ pub fn Lookahead.size(self) -> MoveCount { @ring.size }
 // Whether the speed that the front move ends at is known, whatever moves come later.
 pub fn Lookahead.is_front_firm(self) -> Bool { @firm > 0 }
 
+pub fn Lookahead.is_at_rest(self) -> Bool {
+  claim result == (@speed() == 0)
+
+  @ring.entry(0) == 0
+}
+
 // Returns the move that has `at` others ahead of it.
 pub fn Lookahead.leg(self, at: MoveCount) -> read Leg {
   require at < @size()
@@ -106,7 +124,7 @@ pub fn Lookahead.last_cruise(self) -> SpeedSquared {
 
 // Adds a move, which may be entered no faster than `corner`.
 pub inline fn Lookahead.push(edit self, line: Line, pace: Pace, ramp: Ramp, corner: SpeedSquared) {
-  require @size() < capacity, ramp.pulses > 0, ramp.entry == 0
+  require @size() < capacity, 0 < ramp.pulses <= line.pulses, ramp.entry == 0
   claim @size() == (old self).size() + 1 and @speed() == (old self).speed()
   claim every at in 0..(old self).size() { @leg(at).is_same_move((old self).leg(at)) }
   claim @leg(@size() - 1).limit == min(corner, min((old self).last_cruise(), ramp.cruise))
@@ -152,12 +170,52 @@ pub inline fn Lookahead.take_run(edit self, room: Size) -> Run {
   exit = @ring.entry(1)
   run = @ring.legs[@ring.front].ramp.take_run(exit, room)
   if run.pulses == run.ramp.pulses {
-    @ring.front = @ring.slot(1)
-    @ring.size -= 1
+    @ring.drop_front()
     @firm = max(@firm - 1, 0)
   }
 
   run
+}
+
+// Takes the run that would come next if the moves ended at the stop, but keeps the path beyond it.
+// The line is the one that the run is from, which ends at the stop if it gets that far.
+pub fn Lookahead.take_braking_run(edit self, room: Size) -> (Line, Run) {
+  require not @is_at_rest(), room > 0
+
+  var braking = copy self
+  braking.cut_at_stop()
+  braking.settle()
+  line = braking.leg(0).line
+  run = braking.take_run(room)
+
+  @ring.legs[@ring.front].ramp.pulses -= u32(run.pulses)
+  if @ring.leg(0).ramp.pulses == 0 { @ring.drop_front() }
+
+  // The old speeds may now be out of reach. These are safe, and the sweeps raise them on a resume.
+  for at in 0..@ring.size {
+    @ring.legs[@ring.slot(at)].ramp.entry = braking.ring.entry(at)
+  }
+
+  @firm = 0
+  @is_swept = false
+  (line, run)
+}
+
+// Drops all of the path beyond the stop.
+fn Lookahead.cut_at_stop(edit self) {
+  // The plan could slow down for every corner, so braking as hard as possible does too.
+  var speed: Int = @ring.entry(0), kept: MoveCount = 0
+  while speed > 0 {
+    edit leg = @ring.legs[@ring.slot(kept)]
+    leg = leg.cut(min(leg.ramp.pulses, speed.ceil_div(leg.ramp.gain)))
+    leg.ramp.entry = speed
+    speed -= leg.ramp.reach()
+    kept += 1
+  }
+
+  @ring.size = kept
+  @firm = 0
+  @is_swept = false
 }
 
 // Works out how fast each move starts.
@@ -176,6 +234,13 @@ type Ring { legs: [Leg; capacity] = [Leg {}; capacity], front: Slot = 0, size: M
 fn Ring.slot(self, at: MoveCount) -> Slot { (@front + at) % capacity }
 
 fn Ring.leg(self, at: MoveCount) -> read Leg { @legs[@slot(at)] }
+
+inline fn Ring.drop_front(edit self) {
+  require @size > 0
+
+  @front = @slot(1)
+  @size -= 1
+}
 
 // The speed that a move starts at, and so the one that the move before it ends at.
 fn Ring.entry(self, at: MoveCount) -> SpeedSquared {

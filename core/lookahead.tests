@@ -5,7 +5,8 @@ type Square = Int where 1 <= it <= 100
 type Action = push(Few, Few, Square, Square) | rest_at(Few) | run(Few)
 
 fn Lookahead.add(edit self, pulses: Few, gain: Few, cruise: Square, corner: SpeedSquared) {
-  @push(Line {}, Pace {}, Ramp { pulses: u32(pulses), gain: u32(gain), cruise }, corner)
+  ramp = Ramp { pulses: u32(pulses), gain: u32(gain), cruise }
+  @push(Line { pulses: u32(pulses) }, Pace {}, ramp, corner)
 }
 
 // Returns the speeds that the sweeps would settle on now.

@@ -17,6 +17,16 @@ pub spec fn after(plan: [Leg], pulses: Int) -> [Leg] {
   }
 }
 
+// A plan as far as the first pulse where it can be at rest, from a squared speed of `speed`.
+pub spec fn until_stop(plan: [Leg], speed: Int) -> [Leg] {
+  decreases plan.size
+
+  if speed <= 0 or plan.size == 0 { return [] }
+  ramp = plan[0].ramp
+  if speed <= ramp.reach() { return [plan[0].cut(speed.ceil_div(ramp.gain))] }
+  [plan[0]] + until_stop(plan[1..], speed - ramp.reach())
+}
+
 // The fastest that a move can start, and still meet every later limit and stop at the plan's end.
 pub spec fn fastest_entry(plan: [Leg], at: Int) -> Int {
   require at >= 0

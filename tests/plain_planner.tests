@@ -41,6 +41,7 @@ pub type PlainPlanner {
   legs: List<Leg> = [],
   pump: Motor = Motor { share: 0 },
   fraction: Int = 0,
+  until_held: Int? = none,  // In a pause, how many pulses are still to come.
 }
 
 pub fn PlainPlanner.new(machine: Machine, start: Point) -> PlainPlanner {
@@ -48,6 +49,40 @@ pub fn PlainPlanner.new(machine: Machine, start: Point) -> PlainPlanner {
 }
 
 pub fn PlainPlanner.size(self) -> Int { @legs.size }
+
+pub fn PlainPlanner.is_held(self) -> Bool { @until_held == 0 }
+
+pub fn PlainPlanner.pause(edit self) {
+  if @until_held is none { @until_held = @pulses_to_stop() }
+  @sweep()
+}
+
+pub fn PlainPlanner.resume(edit self) {
+  @until_held = none
+  @sweep()
+}
+
+// Brakes as hard as it may, a pulse at a time.
+fn PlainPlanner.pulses_to_stop(self) -> Int {
+  var speed = @entry(0), pulses = 0
+  for at, leg in @legs {
+    expect at == 0 or speed <= leg.limit
+    for _ in 0..leg.pulses {
+      if speed <= 0 { return pulses }
+      speed -= leg.gain
+      pulses += 1
+    }
+  }
+
+  expect speed <= 0
+  pulses
+}
+
+// How many of a move's pulses are to be made, which is none of those beyond a pause's stop.
+fn PlainPlanner.pulses_due(self, at: Int) -> Int {
+  to_come = @until_held else return @legs[at].pulses
+  (to_come - @legs[..at].sum(leg => leg.pulses)).clamp(0, @legs[at].pulses)
+}
 
 pub fn PlainPlanner.push(edit self, move: Move) {
   if move.flow == 0.0 { @is_in_stroke = false }
@@ -95,7 +130,7 @@ fn PlainPlanner.entry(self, at: Int) -> Int { @legs.get(at)?.entry else 0 }
 fn PlainPlanner.sweep(edit self) {
   for at in reverse 1..@legs.size {
     leg = @legs[at]
-    @legs[at].entry = min(leg.limit, @entry(at + 1) + leg.pulses * leg.gain)
+    @legs[at].entry = min(leg.limit, @entry(at + 1) + @pulses_due(at) * leg.gain)
   }
 
   for at in 1..@legs.size {
@@ -107,19 +142,22 @@ fn PlainPlanner.sweep(edit self) {
 // Returns the next pulses of the front move.
 pub fn PlainPlanner.fill(edit self, room: Size) -> List<Pulse> {
   var pulses = List<Pulse>()
-  for _ in 0..min(room, @legs.first()?.pulses else 0) { pulses.push(@next_pulse()) }
+  if @legs.is_empty() { return pulses }
+  for _ in 0..min(room, @pulses_due(0)) { pulses.push(@next_pulse()) }
   pulses
 }
 
 fn PlainPlanner.next_pulse(edit self) -> Pulse {
   exit = @entry(1)
+  pulses_after = @pulses_due(0) - 1
+  @until_held = @until_held.map(to_come => to_come - 1)
   edit leg = @legs[0]
   if leg.starts_stroke { @pump.phase = whole_step / 2 }
   leg.starts_stroke = false
   @pump.share = leg.pump_share
 
   leg.pulses -= 1
-  speed = min(leg.entry + leg.gain, min(leg.cruise, exit + leg.pulses * leg.gain))
+  speed = min(leg.entry + leg.gain, min(leg.cruise, exit + pulses_after * leg.gain))
   due = @fraction + max(2 * whole_tick, whole(pulse_time(leg, speed, @machine.ticks_per_second)))
   @fraction = due % whole_tick
   leg.entry = speed

@@ -8,7 +8,7 @@ import ./plain_planner { PlainPlanner }
 
 type Offset = Int where -80 <= it <= 80
 type Room = Int where 1 <= it <= 256
-type Action = move(Offset, Offset, Flow, Rate) | send(Room) | run_dry
+type Action = move(Offset, Offset, Flow, Rate) | send(Room) | run_dry | pause | resume
 
 // No planner makes this pulse.
 const unwritten = Pulse { wait: 0, x: 7, y: -7, pump: true }
@@ -20,7 +20,11 @@ fn Pair.new(machine: Machine, start: Point = home) -> Pair {
 }
 
 fn Pair.push(edit self, move: Move) {
-  while @fast.is_full() { @send(256) }
+  while @fast.is_full() {
+    if @fast.is_held() { @resume() }
+    @send(256)
+  }
+
   @fast.push(move)
   @plain.push(move)
   @compare_queues()
@@ -39,7 +43,20 @@ fn Pair.send(edit self, room: Room) {
   @compare_queues()
 }
 
+fn Pair.pause(edit self) {
+  @fast.pause()
+  @plain.pause()
+  @compare_queues()
+}
+
+fn Pair.resume(edit self) {
+  @fast.resume()
+  @plain.resume()
+  @compare_queues()
+}
+
 fn Pair.compare_queues(self) {
+  expect @fast.is_held() == @plain.is_held()
   expect @fast.is_idle() == (@plain.size() == 0)
   expect @fast.is_full() == (@plain.size() == queue_capacity)
   expect @fast.unfinished_moves() == @plain.size()
@@ -48,7 +65,7 @@ fn Pair.compare_queues(self) {
 }
 
 fn Pair.run_dry(edit self) {
-  while not @fast.is_idle() { @send(256) }
+  while not @fast.is_idle() and not @fast.is_held() { @send(256) }
 }
 
 // Picks a number that's as likely to have any count of bits as any other.
@@ -81,13 +98,23 @@ test "any calls get the same pulses" (machine: Machine, actions: List<Action>) {
       :move(dx, dy, flow, speed) => pair.move_by(dx, dy, flow, speed)
       :send(room) => pair.send(room)
       :run_dry => pair.run_dry()
+      :pause => pair.pause()
+      :resume => pair.resume()
     }
   }
 
+  pair.resume()
   pair.run_dry()
 }
 
+// Does what an operator might, and then takes a few pulses.
+fn Pair.interrupt(edit self, edit rng: random.Rng) {
+  if rng.below(2) == 0 { @pause() } else { @resume() }
+  for _ in 0..rng.below(6) { @send(any_size(edit rng, 256)) }
+}
+
 test "a winding stroke gets the same pulses, on machines of every scale" (seed: u32) {
+  is_interrupted = each(false, true)
   var rng = random.new(u64(seed))
   var pair = Pair(any_machine(edit rng)), heading = 0.0, speed: Rate = max_rate
   longest = F64(any_size(edit rng, 60) + 2)
@@ -100,8 +127,10 @@ test "a winding stroke gets the same pulses, on machines of every scale" (seed: 
     if rng.below(20) == 0 { speed = any_size(edit rng, max_rate) }
     pair.move_by(dx, dy, if rng.below(20) == 0 { 0.0 } else { 0.3 }, speed)
     if rng.below(sends_one_in) == 0 { pair.send(any_size(edit rng, 256)) }
+    if is_interrupted and rng.below(8) == 0 { pair.interrupt(edit rng) }
   }
 
+  pair.resume()
   pair.run_dry()
 }
 
@@ -114,4 +143,8 @@ test "moves across the whole bed start with the same pulses" (
   var pair = Pair(machine, start)
   for move in moves.first_items(queue_capacity) { pair.push(move) }
   for _ in 0..4 { pair.send(room) }
+  pair.pause()
+  pair.run_dry()
+  pair.resume()
+  pair.send(room)
 }

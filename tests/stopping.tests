@@ -1,0 +1,165 @@
+// Worked examples of pausing and resuming, and the rule that they never change a step.
+
+import ../icing { Coordinate, Flow, Machine, Move, Planner, Point, Pulse, QueueFull }
+
+const machine = Machine {
+  ticks_per_second: 1_000_000,
+  max_speed: 4000,
+  acceleration: 40_000,
+  corner_kick: 400,
+}
+
+fn travel(x: Coordinate, y: Coordinate) -> Move { Move { to: Point { x, y } } }
+
+fn ice(x: Coordinate, y: Coordinate) -> Move {
+  Move { to: Point { x, y }, flow: 0.25, speed: 1200 }
+}
+
+const long_line = [ice(10_000, 0)]
+const short_hops: List<Move> = List.filled_by(64, at => travel(20 * (at + 1), 0))
+
+// A planner, and all the pulses that it has handed out.
+type Job { planner: Planner = Planner(machine), sent: List<Pulse> = [] }
+
+fn Job.new(moves: [Move]) -> Job {
+  var job = Job {}
+  for move in moves { job.push(move) }
+  job
+}
+
+fn Job.push(edit self, move: Move) { @planner.push(move) }
+
+fn Job.pause(edit self) { @planner.pause() }
+
+fn Job.resume(edit self) { @planner.resume() }
+
+// Takes pulses until it has `most` or they run out, and returns them.
+fn Job.send(edit self, most: Size = 100_000) -> List<Pulse> {
+  var buffer = [Pulse {}; 256], pulses = List<Pulse>()
+  while pulses.size < most {
+    count = @planner.fill(edit buffer[..min(buffer.size, most - pulses.size)])
+    if count == 0 { break }
+    pulses.extend(buffer[..count])
+  }
+
+  @sent.extend(pulses)
+  pulses
+}
+
+fn Job.is_at(self, x: Coordinate, y: Coordinate) -> Bool {
+  @planner.point_reached() == Point { x, y }
+    and (@sent.sum(pulse => Int(pulse.x)), @sent.sum(pulse => Int(pulse.y))) == (x, y)
+}
+
+// Times are good to two ticks.
+fn lasts(pulses: [Pulse], ticks: Int) -> Bool {
+  (pulses.sum(pulse => Int(pulse.wait)) - ticks).abs() <= 2
+}
+
+fn pump_steps(pulses: [Pulse]) -> Int { pulses.count(pulse => pulse.pump) }
+
+test "left alone, the long line takes its usual time" {
+  var job = Job(long_line)
+  expect job.send().size == 10_000 and lasts(job.sent, 8_363_333) and pump_steps(job.sent) == 2500
+}
+
+test "a pause stops partway through a move, and a resume finishes it" {
+  var job = Job(long_line)
+  _ = job.send(1002)
+  job.pause()
+  expect not job.planner.is_held()
+
+  braking = job.send()
+  expect braking.size == 18 and lasts(braking, 30_000)
+  expect job.planner.is_held() and not job.planner.is_idle() and job.is_at(1020, 0)
+  expect job.planner.unfinished_moves() == 1 and pump_steps(job.sent) == 255
+
+  job.resume()
+  expect job.send().size == 8980 and job.is_at(10_000, 0)
+  expect pump_steps(job.sent) == 2500 and lasts(job.sent, 8_393_333)
+}
+
+test "a resume while braking speeds up again without a stop" {
+  var job = Job(long_line)
+  _ = job.send(1002)
+  job.pause()
+  for _ in 0..9 { expect job.send(1).size == 1 and not job.planner.is_held() }
+  job.resume()
+
+  // At 1,200 steps a second, a pulse takes 833.3 ticks.
+  expect job.send(9).all(pulse => pulse.wait > 834)
+  expect job.send(100).all(pulse => pulse.wait is 833..=834)
+  _ = job.send()
+  expect job.is_at(10_000, 0) and lasts(job.sent, 8_365_907)
+}
+
+test "a pause brakes through as many moves as it takes" {
+  var job = Job(short_hops)
+  _ = job.send(510)
+  job.pause()
+  braking = job.send()
+  expect braking.size == 200 and lasts(braking, 100_000)
+  expect job.planner.is_held() and job.is_at(710, 0) and job.planner.unfinished_moves() == 29
+}
+
+test "a pause brakes round a corner" {
+  var job = Job([ice(1000, 0), ice(1000, 1000)])
+  _ = job.send(990)
+  job.pause()
+  expect job.send().size == 11
+  expect job.planner.is_held() and job.is_at(1000, 1) and job.planner.unfinished_moves() == 1
+}
+
+test "a new planner that's paused fills its queue, and later runs as if it hadn't been" {
+  var job = Job([]), unpaused = Job(short_hops)
+  job.pause()
+  for move in short_hops { job.push(move) }
+  expect job.push(travel(0, 0)) fails QueueFull {}
+  expect job.send().is_empty() and job.planner.is_held() and job.is_at(0, 0)
+
+  job.resume()
+  expect job.send() == unpaused.send()
+}
+
+test "a second pause, and moves that come while braking, don't shift the stop" {
+  var job = Job([ice(1020, 0)])
+  _ = job.send(1002)
+  var left_alone = copy job
+  job.pause()
+  _ = job.send(each(0..=18))
+  job.pause()
+  job.push(ice(2000, 0))
+  _ = job.send()
+  _ = left_alone.send()
+  expect job.sent == left_alone.sent and job.planner.is_held()
+}
+
+test "a resume with no pause changes nothing" {
+  var job = Job(short_hops), left_alone = Job(short_hops)
+  _ = job.send(510)
+  job.resume()
+  _ = job.send()
+  expect job.sent == left_alone.send()
+}
+
+type Nearby = Int where -60 <= it <= 60
+type Few = Int where 0 <= it <= 40
+
+fn steps(pulses: [Pulse]) -> List<Pulse> { pulses.map(pulse => Pulse { ..pulse, wait: 0 }) }
+
+test "however a job is paused and resumed, only its waits differ" (
+  points: List<(Nearby, Nearby, Flow)>,
+  turns: List<(Few, Few)>,
+) {
+  moves = points.first_items(64).map(((x, y, flow)) => Move { to: Point { x, y }, flow })
+  var job = Job(moves), left_alone = Job(moves)
+  for (running, paused) in turns {
+    _ = job.send(running)
+    job.pause()
+    _ = job.send(paused)
+    job.resume()
+  }
+
+  _ = job.send()
+  expect steps(job.sent) == steps(left_alone.send())
+}
