@@ -17,6 +17,7 @@ pub table Problem   | explanation: Str {
   too_abrupt        | "it changed speed too quickly"
   cornered_too_fast | "it took a corner too fast"
   not_at_rest       | "it started or stopped with a jolt"
+  moved_while_held  | "it set off again without being resumed"
 }
 
 // `pulse` is how many pulses the gantry had got, including the one that showed the problem.
@@ -33,12 +34,16 @@ data Order { from: Point, move: Move, dx: Int, dy: Int, length: F64, starts_stro
 
 fn Order.pulses(self) -> Int { max(@dx.abs(), @dy.abs()) }
 
+// A gantry is held once it has come to rest in a pause.
+type Mode = running | paused | held
+
 // After a Fault, a gantry has lost its place, and you need a new one.
 pub type Gantry {
   machine: Machine,
   orders: Deque<Order> = Deque(),
   last_ordered: Move,
   last_finished: Order? = none,
+  mode: Mode = :running,
   speedometer: Speedometer,
   pulses_done: Int = 0,   // Of the first order.
   icing_owed: F64 = 0.0,  // To this stroke, in pump steps.
@@ -75,6 +80,7 @@ pub fn Gantry.run(edit self, pulses: [Pulse]) fails Fault {
   for pulse in pulses {
     @pulses += 1
     @ticks += pulse.wait
+    if @mode is :held { fail @fault(:moved_while_held) }
     order = @orders.first() else fail @fault(:unordered)
     if @pulses_done == 0 { @begin(order) }
     @pulses_done += 1
@@ -93,9 +99,18 @@ pub fn Gantry.run(edit self, pulses: [Pulse]) fails Fault {
 
 // Tells the gantry that the pulses have run out. More moves may follow.
 pub fn Gantry.rest(edit self) fails Fault {
-  if not @orders.is_empty() { fail @fault(:stopped_short) }
+  if @mode is :running and not @orders.is_empty() { fail @fault(:stopped_short) }
   @check(@speedometer.limit_latest(0.0))
+  if @mode is :paused { @mode = :held }
 }
+
+// Tells the gantry of a pause, in which the pulses may run out before its moves do.
+pub fn Gantry.pause(edit self) {
+  if @mode is :running { @mode = :paused }
+}
+
+// Tells the gantry that a pause is over.
+pub fn Gantry.resume(edit self) { @mode = :running }
 
 fn Gantry.begin(edit self, order: Order) fails Fault {
   if order.starts_stroke { @icing_owed = 0.0 }

@@ -145,3 +145,42 @@ test "starting or stopping at speed is noticed" {
   expect problem([move_to(599, 0)], pulses[..599]) == :not_at_rest
   expect problem([move_to(599, 0)], pulses[1..]) == :not_at_rest
 }
+
+// Returns a gantry that's been given these pulses of a longer move, and told of a pause.
+fn paused_after(pulses: [Pulse]) -> Gantry {
+  var gantry = Gantry(machine)
+  gantry.order(move_to(600, 0))
+  gantry.pause()
+  gantry.run(pulses)
+  gantry
+}
+
+const half_way = [move_to(300, 0)]
+
+test "a pause allows a stop partway, until it's over" {
+  var gantry = paused_after(planned(half_way))
+  gantry.rest()
+  gantry.resume()
+  gantry.run(planned([move_to(100, 0)]))
+  expect gantry.rest() fails Fault { problem: :stopped_short, pulse: 400 }
+}
+
+test "a jolt in stopping for a pause is noticed" {
+  var gantry = paused_after(planned(half_way)[..299])
+  expect gantry.rest() fails Fault { problem: :not_at_rest, pulse: 299 }
+}
+
+test "a percent too much acceleration after a pause is noticed" {
+  var gantry = paused_after(planned(half_way))
+  gantry.rest()
+  gantry.resume()
+  hurried = planned(half_way, Machine { ..machine, acceleration: 50_500 })
+  expect gantry.run(hurried) fails Fault { problem: :not_at_rest, pulse: 301 }
+}
+
+test "a pulse that comes while it's held is noticed" {
+  var gantry = paused_after(planned(half_way))
+  gantry.rest()
+  if each(false, true) { gantry.pause() }
+  expect gantry.run(planned(half_way)) fails Fault { problem: :moved_while_held, pulse: 301 }
+}

@@ -2,11 +2,20 @@
 
 import random
 import ../gantry { Gantry }
-import ../icing { Flow, Machine, Move, Planner, Point, Pulse, Rate, max_coordinate, max_rate }
+import ../icing {
+  Flow, Machine, Move, Planner, Point, Pulse, Rate, max_coordinate, max_rate, queue_capacity,
+}
 
 type Offset = Int where -80 <= it <= 80
 type Room = Int where 1 <= it <= 100
-type Action = travel(Offset, Offset) | ice(Offset, Offset, Flow, Rate) | send(Room) | run_dry
+
+type Action =
+  | travel(Offset, Offset)
+  | ice(Offset, Offset, Flow, Rate)
+  | send(Room)
+  | run_dry
+  | pause
+  | resume
 
 const bakery = Machine {
   ticks_per_second: 1_000_000,
@@ -23,7 +32,11 @@ fn Rig.new(machine: Machine, start: Point = Point { x: 0, y: 0 }) -> Rig {
 }
 
 fn Rig.move_by(edit self, dx: Int, dy: Int, flow: Flow = 0.0, speed: Rate = max_rate) {
-  while @planner.is_full() { @send(100) }
+  while @planner.is_full() {
+    if @planner.is_held() { @resume() }
+    @send(100)
+  }
+
   from = @planner.destination
   move = Move { to: Point { x: from.x + dx, y: from.y + dy }, flow, speed }
   @planner.push(move)
@@ -34,12 +47,34 @@ fn Rig.send(edit self, room: Room) {
   var buffer = [Pulse {}; 100]
   count = @planner.fill(edit buffer[..room])
   @gantry.run(buffer[..count])
-  if @planner.is_idle() { @gantry.rest() }
+  expect Point { x: @gantry.x, y: @gantry.y } == @planner.point_reached()
+  if @planner.is_idle() or @planner.is_held() { @gantry.rest() }
 }
 
+fn Rig.pause(edit self) {
+  @planner.pause()
+  @gantry.pause()
+}
+
+fn Rig.resume(edit self) {
+  @planner.resume()
+  @gantry.resume()
+}
+
+// Runs as far as any pause allows, and then on to the end.
 fn Rig.run_dry(edit self) {
-  while not @planner.is_idle() { @send(100) }
+  while not @planner.is_idle() {
+    if @planner.is_held() { @resume() }
+    @send(100)
+  }
+
   expect Point { x: @gantry.x, y: @gantry.y } == @planner.destination
+}
+
+// Does what an operator might, and then takes a few pulses.
+fn Rig.interrupt(edit self, edit rng: random.Rng) {
+  if rng.below(2) == 0 { @pause() } else { @resume() }
+  for _ in 0..rng.below(6) { @send(1 + rng.below(20)) }
 }
 
 fn Rig.play(edit self, actions: [Action]) {
@@ -49,6 +84,8 @@ fn Rig.play(edit self, actions: [Action]) {
       :ice(dx, dy, flow, speed) => @move_by(dx, dy, flow, speed)
       :send(room) => @send(room)
       :run_dry => @run_dry()
+      :pause => @pause()
+      :resume => @resume()
     }
   }
 
@@ -71,6 +108,7 @@ test "the rules hold on any machine" (machine: Machine, actions: List<Action>) {
 }
 
 test "the rules hold along a winding stroke, on machines of every scale" (seed: u32) {
+  is_interrupted = each(false, true)
   var rng = random.new(u64(seed))
   max_speed = any_size(edit rng, max_rate / 2)
   var rig = Rig(Machine {
@@ -88,6 +126,7 @@ test "the rules hold along a winding stroke, on machines of every scale" (seed: 
     dy = (length * heading.sin()).to_int() else panic("it's finite")
     rig.move_by(dx, dy, 0.3)
     if rng.below(3) == 0 { rig.send(1 + rng.below(20)) }
+    if is_interrupted and rng.below(8) == 0 { rig.interrupt(edit rng) }
   }
 
   rig.run_dry()
@@ -102,6 +141,17 @@ test "the gantry stops gently if the moves run out at any pulse" {
       var abandoned = copy rig
       abandoned.run_dry()
     }
+  }
+}
+
+test "the gantry stops gently for a pause at any pulse, and goes on from there" {
+  var rig = Rig(bakery)
+  for n in 0..queue_capacity { rig.move_by(3, n / 20, 0.2) }
+  while not rig.planner.is_idle() {
+    var stopped = copy rig
+    stopped.pause()
+    stopped.run_dry()
+    rig.send(1)
   }
 }
 

@@ -1,5 +1,6 @@
 // Worked examples of pausing and resuming, and the rule that they never change a step.
 
+import ../gantry { Fault, Gantry }
 import ../icing { Coordinate, Flow, Machine, Move, Planner, Point, Pulse, QueueFull }
 
 const machine = Machine {
@@ -18,8 +19,12 @@ fn ice(x: Coordinate, y: Coordinate) -> Move {
 const long_line = [ice(10_000, 0)]
 const short_hops: List<Move> = List.filled_by(64, at => travel(20 * (at + 1), 0))
 
-// A planner, and all the pulses that it has handed out.
-type Job { planner: Planner = Planner(machine), sent: List<Pulse> = [] }
+// A planner, and all the pulses that it has handed out. The gantry checks them as they come.
+type Job {
+  planner: Planner = Planner(machine),
+  gantry: Gantry = Gantry(machine),
+  sent: List<Pulse> = [],
+}
 
 fn Job.new(moves: [Move]) -> Job {
   var job = Job {}
@@ -27,11 +32,20 @@ fn Job.new(moves: [Move]) -> Job {
   job
 }
 
-fn Job.push(edit self, move: Move) { @planner.push(move) }
+fn Job.push(edit self, move: Move) {
+  @planner.push(move)
+  @gantry.order(move)
+}
 
-fn Job.pause(edit self) { @planner.pause() }
+fn Job.pause(edit self) {
+  @planner.pause()
+  @gantry.pause()
+}
 
-fn Job.resume(edit self) { @planner.resume() }
+fn Job.resume(edit self) {
+  @planner.resume()
+  @gantry.resume()
+}
 
 // Takes pulses until it has `most` or they run out, and returns them.
 fn Job.send(edit self, most: Size = 100_000) -> List<Pulse> {
@@ -42,13 +56,14 @@ fn Job.send(edit self, most: Size = 100_000) -> List<Pulse> {
     pulses.extend(buffer[..count])
   }
 
+  @gantry.run(pulses)
+  if pulses.size < most { @gantry.rest() }
   @sent.extend(pulses)
   pulses
 }
 
 fn Job.is_at(self, x: Coordinate, y: Coordinate) -> Bool {
-  @planner.point_reached() == Point { x, y }
-    and (@sent.sum(pulse => Int(pulse.x)), @sent.sum(pulse => Int(pulse.y))) == (x, y)
+  @planner.point_reached() == Point { x, y } and (@gantry.x, @gantry.y) == (x, y)
 }
 
 // Times are good to two ticks.
@@ -140,6 +155,20 @@ test "a resume with no pause changes nothing" {
   job.resume()
   _ = job.send()
   expect job.sent == left_alone.send()
+}
+
+test "the gantry fails a pause with no braking" {
+  var job = Job(long_line)
+  _ = job.send(1002)
+  job.pause()
+  expect job.gantry.rest() fails Fault { problem: :not_at_rest, pulse: 1002 }
+}
+
+test "the gantry fails a stop partway that it wasn't told of" {
+  var job = Job(long_line)
+  _ = job.send(1002)
+  job.planner.pause()
+  expect job.send() fails Fault { problem: :stopped_short, pulse: 1020 }
 }
 
 type Nearby = Int where -60 <= it <= 60
