@@ -60,7 +60,7 @@ QueueFull is Shown {
 
 pub type Planner {
   machine: Machine,
-  pub readonly destination: Point,  // Where the last move that was pushed ends.
+  pub readonly destination: Point,  // Where the queued path ends.
   is_in_stroke: Bool = false,
   is_paused: Bool = false,
   inbox: Inbox = Inbox(),
@@ -80,7 +80,7 @@ pub type Planner {
     @plan[@queue.size() + at].is_same_move(@inbox.leg(at, @queue.last_cruise(), @machine))
   }
   claim identical(@inbox.course_before(@inbox.size), @latest.course())
-  claim @plan.size == 0 or @plan[@plan.size - 1].ramp.cruise == @latest.cruise(@machine)
+  claim @ends_in_stop() or @plan[@plan.size - 1].ramp.cruise == @latest.cruise(@machine)
 
 // Where the pulses that have been handed out lead to, which is the destination less what's left of
 // each move. The claims below say that it moves with those pulses and nothing else, and so they
@@ -111,6 +111,11 @@ spec fn Planner.until_stop(self) -> [Leg] { plans.until_stop(@plan, @speed()) }
 // The job that the next pulses are timed for, which a pause ends at the stop.
 spec fn Planner.job(self) -> [Leg] {
   if @is_paused { @until_stop() } else { @plan }
+}
+
+// Whether the next move has to start from rest, as it comes after no other or after a cancel.
+spec fn Planner.ends_in_stop(self) -> Bool {
+  @plan.size == 0 or (@queue.is_cut and @inbox.size == 0)
 }
 
 // The steps that come next.
@@ -184,7 +189,11 @@ pub fn Planner.push(edit self, move: Move) fails QueueFull {
       and @latest.has_line(@plan[ahead])
       and @latest.has_caps(@plan[ahead], @machine)
       and @latest.has_icing(@plan[ahead])
-      and (ahead == 0 or @latest.has_corner(@plan[ahead].limit, old @latest, @machine))
+      and if (old self).ends_in_stop() {
+        @plan[ahead].limit == 0
+      } else {
+        @latest.has_corner(@plan[ahead].limit, old @latest, @machine)
+      }
   } else {
     identical(@plan, old @plan) and identical(@latest, old @latest)
   }
@@ -207,7 +216,7 @@ pub fn Planner.push(edit self, move: Move) fails QueueFull {
 
   @inbox.push(@destination, move, starts_stroke: not @is_in_stroke)
   spec added = @inbox.segment(@inbox.size - 1)
-  spec cruise_before = if @plan.size == 0 { 0 } else { @latest.cruise(@machine) }
+  spec cruise_before = if @ends_in_stop() { 0 } else { @latest.cruise(@machine) }
   proof added.leg_is_right(@latest, cruise_before, @machine)
   @plan = proof_only(@plan + [added.leg(@latest.course(), cruise_before, @machine)])
   @latest = proof_only(added)
@@ -234,6 +243,32 @@ pub fn Planner.resume(edit self) {
   claim terminates
 
   @is_paused = false
+}
+
+// Stops as for a pause, and drops all of the path beyond the stop, which becomes the destination.
+// Returns how many queued moves will now never be finished, counting one that's cut short.
+//
+// It ends any pause. Moves that are pushed afterward start from rest, in a new stroke.
+pub fn Planner.cancel(edit self) -> Size {
+  claim identical(@plan, (old self).until_stop())
+  claim @position() == (old self).position() and @speed() == (old self).speed()
+  claim @ends_in_stop() and not @is_in_stroke and not @is_paused
+  claim @machine == old @machine and identical(@writer, old @writer)
+  claim never panics
+  claim never allocates
+  claim terminates
+
+  // The queue can always stop by itself, so the moves in the inbox are all beyond the stop.
+  here = @point_reached()
+  @plan = proof_only(@until_stop())
+  @latest = proof_only(segment.before_any())
+  dropped = @queue.cut_at_stop() + @inbox.size
+  @inbox = Inbox()
+  (dx, dy) = @queue.offset_left()
+  @destination = Point { x: here.x + dx, y: here.y + dy }
+  @is_in_stroke = false
+  @is_paused = false
+  dropped
 }
 
 // Writes the next pulses at the start of the buffer, and returns how many. That's 0 only if the

@@ -109,3 +109,42 @@ test "the planner says where its pulses have led, and how many moves are unfinis
   expect planner.fill(edit buffer) == 2
   expect planner.point_reached() == Point { x: -4, y: 6 } and planner.unfinished_moves() == 0
 }
+
+test "a cancel frees the queue, and reports each move that it drops only once" {
+  var planner = Planner(machine), buffer = [Pulse {}; 100]
+  expect planner.cancel() == 0
+  for n in 1..=queue_capacity { planner.push(move_to(1000 * n, 0)) }
+  expect planner.fill(edit buffer) == 100
+  expect planner.cancel() == queue_capacity and planner.unfinished_moves() == 1
+  expect planner.destination == Point { x: 140, y: 0 }
+  expect planner.cancel() == 0
+
+  for n in 1..queue_capacity { planner.push(move_to(0, n)) }
+  expect planner.is_full() and planner.cancel() == queue_capacity - 1
+  expect planner.destination == Point { x: 140, y: 0 }
+}
+
+test "a cancel doesn't count a move that ends right at the stop" {
+  var planner = Planner(machine), buffer = [Pulse {}; 100]
+  planner.push(move_to(140, 0))
+  planner.push(move_to(200, 0))
+  expect planner.fill(edit buffer) == 100 and planner.cancel() == 1
+  expect planner.destination == Point { x: 140, y: 0 }
+}
+
+// Does `between` between two moves that each call for 0.4 of a pump step.
+fn pump_steps_around(between: fn(edit Planner)) -> Int {
+  var planner = Planner(machine), buffer = [Pulse {}; 8]
+  planner.push(move_to(4, 0, 0.1))
+  expect planner.fill(edit buffer[..4]) == 4
+  between(edit planner)
+  planner.resume()
+  planner.push(move_to(8, 0, 0.1))
+  expect planner.fill(edit buffer[4..]) == 4
+  buffer.count(pulse => pulse.pump)
+}
+
+test "a cancel ends a stroke, and a pause doesn't" {
+  expect pump_steps_around(planner => planner.pause()) == 1
+  expect pump_steps_around(planner => { _ = planner.cancel() }) == 0
+}

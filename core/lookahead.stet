@@ -60,6 +60,7 @@ pub type Lookahead {
   ring: Ring = Ring {},
   firm: MoveCount = 0,  // No new move can change the entries of this many after the front one.
   pub readonly is_swept: Bool = true,  // Whether the sweeps have seen every move.
+  pub readonly is_cut: Bool = false,  // Whether the last move ends at a stop, whatever follows it.
 }
   // The plan is always safe. Where it has been settled, no move could start any faster.
   claim every at in 0..@ring.size { @ring.is_drivable(at) and @ring.can_brake(at) }
@@ -117,9 +118,9 @@ pub spec fn Lookahead.starts(self, plan: [Leg]) -> Bool {
   @size() <= plan.size and every at in 0..@size() { plan[at].is_same_move(@leg(at)) }
 }
 
-// The last move's top speed. After no move, the next starts from rest.
+// The last move's top speed. After no move or a cut, the next starts from rest.
 pub fn Lookahead.last_cruise(self) -> SpeedSquared {
-  if @ring.size == 0 { 0 } else { @ring.leg(@ring.size - 1).ramp.cruise }
+  if @ring.size == 0 or @is_cut { 0 } else { @ring.leg(@ring.size - 1).ramp.cruise }
 }
 
 // Adds a move, which may be entered no faster than `corner`.
@@ -134,6 +135,7 @@ pub inline fn Lookahead.push(edit self, line: Line, pace: Pace, ramp: Ramp, corn
   @ring.legs[@ring.slot(@ring.size)] = Leg { line, pace, ramp, limit }
   @ring.size += 1
   @is_swept = false
+  @is_cut = false
 }
 
 // Makes sure that the speed which the front move ends at allows for every move in the queue.
@@ -183,7 +185,7 @@ pub fn Lookahead.take_braking_run(edit self, room: Size) -> (Line, Run) {
   require not @is_at_rest(), room > 0
 
   var braking = copy self
-  braking.cut_at_stop()
+  _ = braking.cut_at_stop()
   braking.settle()
   line = braking.leg(0).line
   run = braking.take_run(room)
@@ -201,13 +203,14 @@ pub fn Lookahead.take_braking_run(edit self, room: Size) -> (Line, Run) {
   (line, run)
 }
 
-// Drops all of the path beyond the stop.
-fn Lookahead.cut_at_stop(edit self) {
+// Drops all of the path beyond the stop, and returns how many moves were dropped or cut short.
+pub fn Lookahead.cut_at_stop(edit self) -> MoveCount {
   // The plan could slow down for every corner, so braking as hard as possible does too.
-  var speed: Int = @ring.entry(0), kept: MoveCount = 0
+  var speed: Int = @ring.entry(0), kept: MoveCount = 0, dropped = @ring.size
   while speed > 0 {
     edit leg = @ring.legs[@ring.slot(kept)]
-    leg = leg.cut(min(leg.ramp.pulses, speed.ceil_div(leg.ramp.gain)))
+    needed = speed.ceil_div(leg.ramp.gain)
+    if needed < leg.ramp.pulses { leg = leg.cut(needed) } else { dropped -= 1 }
     leg.ramp.entry = speed
     speed -= leg.ramp.reach()
     kept += 1
@@ -216,6 +219,8 @@ fn Lookahead.cut_at_stop(edit self) {
   @ring.size = kept
   @firm = 0
   @is_swept = false
+  @is_cut = true
+  dropped
 }
 
 // Works out how fast each move starts.

@@ -38,6 +38,7 @@ pub type PlainPlanner {
   pub readonly reached: Point,
   course: Course = Course {},
   is_in_stroke: Bool = false,
+  must_stop: Bool = false,  // Before the next move.
   legs: List<Leg> = [],
   pump: Motor = Motor { share: 0 },
   fraction: Int = 0,
@@ -60,6 +61,21 @@ pub fn PlainPlanner.pause(edit self) {
 pub fn PlainPlanner.resume(edit self) {
   @until_held = none
   @sweep()
+}
+
+pub fn PlainPlanner.cancel(edit self) -> Int {
+  @pause()
+  var ahead = copy self
+  while not ahead.is_held() { _ = ahead.fill(1000) }
+
+  due = List.filled_by(@legs.size, at => @pulses_due(at))
+  for at, pulses in due { @legs[at].pulses = pulses }
+  @legs.retain(leg => leg.pulses > 0)
+  @destination = ahead.reached
+  @is_in_stroke = false
+  @must_stop = true
+  @resume()
+  ahead.size()
 }
 
 // Brakes as hard as it may, a pulse at a time.
@@ -97,6 +113,7 @@ pub fn PlainPlanner.push(edit self, move: Move) {
   course = Course { x: F64(dx) / length, y: F64(dy) / length, length, flow: move.flow }
   cruise = min(move.speed, @machine.max_speed).pow(2)
 
+  cruise_before = if @must_stop { 0 } else { @legs.last()?.cruise else 0 }
   @legs.push(Leg {
     pulses,
     stride,
@@ -106,12 +123,13 @@ pub fn PlainPlanner.push(edit self, move: Move) {
     starts_stroke: not @is_in_stroke,
     gain: whole(2.0 * F64(@machine.acceleration) * stride),
     cruise,
-    limit: min(corner_limit(@course, course, @machine), min(@legs.last()?.cruise else 0, cruise)),
+    limit: min(corner_limit(@course, course, @machine), min(cruise_before, cruise)),
   })
 
   @sweep()
   @destination = move.to
   @course = course
+  @must_stop = false
   @is_in_stroke = move.flow > 0.0
 }
 

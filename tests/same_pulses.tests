@@ -8,7 +8,7 @@ import ./plain_planner { PlainPlanner }
 
 type Offset = Int where -80 <= it <= 80
 type Room = Int where 1 <= it <= 256
-type Action = move(Offset, Offset, Flow, Rate) | send(Room) | run_dry | pause | resume
+type Action = move(Offset, Offset, Flow, Rate) | send(Room) | run_dry | pause | resume | cancel
 
 // No planner makes this pulse.
 const unwritten = Pulse { wait: 0, x: 7, y: -7, pump: true }
@@ -52,6 +52,11 @@ fn Pair.pause(edit self) {
 fn Pair.resume(edit self) {
   @fast.resume()
   @plain.resume()
+  @compare_queues()
+}
+
+fn Pair.cancel(edit self) {
+  expect @fast.cancel() == @plain.cancel()
   @compare_queues()
 }
 
@@ -100,6 +105,7 @@ test "any calls get the same pulses" (machine: Machine, actions: List<Action>) {
       :run_dry => pair.run_dry()
       :pause => pair.pause()
       :resume => pair.resume()
+      :cancel => pair.cancel()
     }
   }
 
@@ -109,7 +115,12 @@ test "any calls get the same pulses" (machine: Machine, actions: List<Action>) {
 
 // Does what an operator might, and then takes a few pulses.
 fn Pair.interrupt(edit self, edit rng: random.Rng) {
-  if rng.below(2) == 0 { @pause() } else { @resume() }
+  match rng.below(5) {
+    0 | 1 => @pause()
+    2 | 3 => @resume()
+    else => @cancel()
+  }
+
   for _ in 0..rng.below(6) { @send(any_size(edit rng, 256)) }
 }
 
@@ -147,4 +158,6 @@ test "moves across the whole bed start with the same pulses" (
   pair.run_dry()
   pair.resume()
   pair.send(room)
+  pair.cancel()
+  pair.run_dry()
 }
