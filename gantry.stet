@@ -18,6 +18,7 @@ pub table Problem   | explanation: Str {
   cornered_too_fast | "it took a corner too fast"
   not_at_rest       | "it started or stopped with a jolt"
   moved_while_held  | "it set off again without being resumed"
+  wrong_stop        | "it couldn't stop where a cancel said it would"
 }
 
 // `pulse` is how many pulses the gantry had got, including the one that showed the problem.
@@ -30,9 +31,20 @@ Fault is Shown {
 }
 
 // A move that was ordered, and goes somewhere.
-data Order { from: Point, move: Move, dx: Int, dy: Int, length: F64, starts_stroke: Bool }
+data Order {
+  from: Point,
+  move: Move,
+  dx: Int,
+  dy: Int,
+  length: F64,
+  starts_stroke: Bool,
+  pulses_dropped: Int = 0,  // From its end, by a cancel.
+  stop: Point? = none,      // Where a cancel said that it ends, at rest.
+}
 
 fn Order.pulses(self) -> Int { max(@dx.abs(), @dy.abs()) }
+
+fn Order.pulses_kept(self) -> Int { @pulses() - @pulses_dropped }
 
 // A gantry is held once it has come to rest in a pause.
 type Mode = running | paused | held
@@ -90,7 +102,8 @@ pub fn Gantry.run(edit self, pulses: [Pulse]) fails Fault {
     @step_pump(order.move.flow * stride, pulse)
     speed_limit = F64(min(order.move.speed, @machine.max_speed))
     @check(@speedometer.record(pulse.wait, stride, speed_limit))
-    if @pulses_done == order.pulses() {
+    if @pulses_done == order.pulses_kept() {
+      if order.stop is some(stop) { @check_stop(stop) }
       @last_finished = @orders.pop_front()
       @pulses_done = 0
     }
@@ -111,6 +124,38 @@ pub fn Gantry.pause(edit self) {
 
 // Tells the gantry that a pause is over.
 pub fn Gantry.resume(edit self) { @mode = :running }
+
+// Tells the gantry of a cancel, with the planner's new destination and the count of moves that it
+// reported. A path can pass a point twice, so it takes both to place the stop. Tell it before you
+// order any later move. It needn't have run all the pulses that were handed out.
+pub fn Gantry.cancel(edit self, stop: Point, dropped: Size) fails Fault {
+  if dropped > @orders.size { fail @fault(:wrong_stop) }
+  for _ in 1..dropped { @orders.pop_back() }
+  if dropped > 0 { @cut_last_order(stop) }
+
+  if edit @orders.last() is some(last) { last.stop = stop } else { @check_stop(stop) }
+  @last_ordered = Move { to: stop }
+  @mode = :running
+}
+
+// Ends the last order at the stop, or drops it if that leaves it no pulses to come.
+fn Gantry.cut_last_order(edit self, stop: Point) fails Fault {
+  order = @orders.pop_back() else panic("the caller counted the orders")
+  done = if @orders.is_empty() { @pulses_done } else { 0 }
+  kept = max((stop.x - order.from.x).abs(), (stop.y - order.from.y).abs())
+  if kept < done or kept >= order.pulses_kept() { fail @fault(:wrong_stop) }
+
+  if kept > done {
+    @orders.push_back(Order { ..order, pulses_dropped: order.pulses() - kept })
+  } else if @orders.is_empty() {
+    @pulses_done = 0
+  }
+}
+
+fn Gantry.check_stop(edit self, stop: Point) fails Fault {
+  if (@x, @y) != (stop.x, stop.y) { fail @fault(:wrong_stop) }
+  @check(@speedometer.limit_latest(0.0))
+}
 
 fn Gantry.begin(edit self, order: Order) fails Fault {
   if order.starts_stroke { @icing_owed = 0.0 }

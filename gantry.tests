@@ -184,3 +184,68 @@ test "a pulse that comes while it's held is noticed" {
   if each(false, true) { gantry.pause() }
   expect gantry.run(planned(half_way)) fails Fault { problem: :moved_while_held, pulse: 301 }
 }
+
+// Orders the moves, and cancels after the first 200 of the pulses. Then it orders `later`.
+fn problem_with_cancel(
+  moves: [Move],
+  stop: Point,
+  dropped: Size,
+  later: [Move],
+  pulses: [Pulse],
+) -> Problem? {
+  var gantry = Gantry(machine)
+  for move in moves { gantry.order(move) }
+  {
+    gantry.run(pulses[..200])
+    gantry.cancel(stop, dropped)
+    for move in later { gantry.order(move) }
+    gantry.run(pulses[200..])
+    gantry.rest()
+  } catch fault {
+    return fault.problem
+  }
+
+  none
+}
+
+const there_and_back = [move_to(600, 0), move_to(0, 0)]
+
+test "a cancel's stop has to be just where it was said to be" {
+  pulses = planned(half_way)
+  expect problem_with_cancel(there_and_back, Point { x: 300, y: 0 }, 2, [], pulses) is none
+  expect problem_with_cancel(there_and_back, Point { x: 301, y: 0 }, 2, [], pulses)
+    == :stopped_short
+  expect problem_with_cancel(there_and_back, Point { x: 299, y: 0 }, 2, [], pulses) == :not_at_rest
+
+  (x, y) = each((300, 1), (199, 0), (600, 0), (-300, 0))
+  expect problem_with_cancel(there_and_back, Point { x, y }, 2, [], pulses) == :wrong_stop
+}
+
+test "a cancel's count of moves has to be right" {
+  (stop, pulses) = (Point { x: 300, y: 0 }, planned(half_way))
+  expect problem_with_cancel(there_and_back, stop, each(0, 1), [], pulses) == :stopped_short
+  expect problem_with_cancel(there_and_back, stop, 3, [], pulses) == :wrong_stop
+}
+
+test "going straight through a cancel's stop is noticed" {
+  later = [move_to(600, 0)]
+  stopping = planned(half_way) + planned(half_way)
+  stop = Point { x: 300, y: 0 }
+  (moves, dropped) = each((there_and_back[..], 2), (half_way[..], 0))
+  expect problem_with_cancel(moves, stop, dropped, later, stopping) is none
+  expect problem_with_cancel(moves, stop, dropped, later, planned(later)) == :not_at_rest
+}
+
+test "a cancel with no braking is noticed" {
+  stop = Point { x: 200, y: 0 }
+  expect problem_with_cancel(there_and_back, stop, 2, [], planned(half_way)[..200]) == :not_at_rest
+}
+
+test "a cancel ends a pause, so a later stop partway is noticed" {
+  var gantry = paused_after(planned(half_way))
+  gantry.rest()
+  gantry.cancel(Point { x: 300, y: 0 }, 1)
+  gantry.order(move_to(900, 0))
+  gantry.run(planned(half_way))
+  expect gantry.rest() fails Fault { problem: :stopped_short, pulse: 600 }
+}

@@ -16,6 +16,7 @@ type Action =
   | run_dry
   | pause
   | resume
+  | cancel
 
 const bakery = Machine {
   ticks_per_second: 1_000_000,
@@ -61,6 +62,11 @@ fn Rig.resume(edit self) {
   @gantry.resume()
 }
 
+fn Rig.cancel(edit self) {
+  dropped = @planner.cancel()
+  @gantry.cancel(@planner.destination, dropped)
+}
+
 // Runs as far as any pause allows, and then on to the end.
 fn Rig.run_dry(edit self) {
   while not @planner.is_idle() {
@@ -73,7 +79,12 @@ fn Rig.run_dry(edit self) {
 
 // Does what an operator might, and then takes a few pulses.
 fn Rig.interrupt(edit self, edit rng: random.Rng) {
-  if rng.below(2) == 0 { @pause() } else { @resume() }
+  match rng.below(5) {
+    0 | 1 => @pause()
+    2 | 3 => @resume()
+    else => @cancel()
+  }
+
   for _ in 0..rng.below(6) { @send(1 + rng.below(20)) }
 }
 
@@ -86,6 +97,7 @@ fn Rig.play(edit self, actions: [Action]) {
       :run_dry => @run_dry()
       :pause => @pause()
       :resume => @resume()
+      :cancel => @cancel()
     }
   }
 
@@ -144,12 +156,14 @@ test "the gantry stops gently if the moves run out at any pulse" {
   }
 }
 
-test "the gantry stops gently for a pause at any pulse, and goes on from there" {
+test "the gantry stops gently for a pause or a cancel at any pulse, and goes on from there" {
+  is_cancelled = each(false, true)
   var rig = Rig(bakery)
   for n in 0..queue_capacity { rig.move_by(3, n / 20, 0.2) }
   while not rig.planner.is_idle() {
     var stopped = copy rig
-    stopped.pause()
+    if is_cancelled { stopped.cancel() } else { stopped.pause() }
+    stopped.move_by(3, 0, 0.2)
     stopped.run_dry()
     rig.send(1)
   }
@@ -168,7 +182,7 @@ test "the rules hold at the edge of the bed, at the ends of every range" {
   rig.play([:ice(-1, 1, 0.7, max_rate), :run_dry, :ice(-79, 78, 0.7, max_rate), :travel(80, -79)])
 }
 
-test "a queue full of the longest moves starts correctly" {
+test "a queue full of the longest moves starts correctly, and can be cancelled" {
   machine = Machine {
     ticks_per_second: max_rate,
     max_speed: max_rate / 2,
@@ -185,4 +199,9 @@ test "a queue full of the longest moves starts correctly" {
 
   for _ in 0..50 { rig.send(100) }
   expect rig.gantry.x == 5000 - max_coordinate
+
+  // It has done nothing but speed up, so it takes as long to stop.
+  rig.cancel()
+  rig.run_dry()
+  expect rig.gantry.x == 10_000 - max_coordinate
 }

@@ -1,4 +1,4 @@
-// Worked examples of pausing and resuming, and the rule that they never change a step.
+// Worked examples of pausing, resuming and cancelling, and the rules that tie them together.
 
 import ../gantry { Fault, Gantry }
 import ../icing { Coordinate, Flow, Machine, Move, Planner, Point, Pulse, QueueFull }
@@ -45,6 +45,12 @@ fn Job.pause(edit self) {
 fn Job.resume(edit self) {
   @planner.resume()
   @gantry.resume()
+}
+
+fn Job.cancel(edit self) -> Size {
+  dropped = @planner.cancel()
+  @gantry.cancel(@planner.destination, dropped)
+  dropped
 }
 
 // Takes pulses until it has `most` or they run out, and returns them.
@@ -108,13 +114,16 @@ test "a resume while braking speeds up again without a stop" {
   expect job.is_at(10_000, 0) and lasts(job.sent, 8_365_907)
 }
 
-test "a pause brakes through as many moves as it takes" {
+test "a pause brakes through as many moves as it takes, and a cancel then drops the rest" {
   var job = Job(short_hops)
   _ = job.send(510)
   job.pause()
   braking = job.send()
   expect braking.size == 200 and lasts(braking, 100_000)
   expect job.planner.is_held() and job.is_at(710, 0) and job.planner.unfinished_moves() == 29
+
+  expect job.cancel() == 29 and job.planner.is_idle() and not job.planner.is_held()
+  expect job.planner.destination == Point { x: 710, y: 0 }
 }
 
 test "a pause brakes round a corner" {
@@ -123,6 +132,47 @@ test "a pause brakes round a corner" {
   job.pause()
   expect job.send().size == 11
   expect job.planner.is_held() and job.is_at(1000, 1) and job.planner.unfinished_moves() == 1
+}
+
+test "a cancel says at once where it will stop, and later moves go on from there" {
+  var job = Job([ice(3000, 1100), ice(3000, 0)])
+  _ = job.send(900)
+  expect job.is_at(900, 330)
+  expect job.cancel() == 2 and job.planner.destination == Point { x: 917, y: 336 }
+
+  job.push(travel(0, 0))
+  expect job.send(17).size == 17 and job.is_at(917, 336) and pump_steps(job.sent) == 244
+  going_home = job.send()
+  expect going_home.size == 917 and pump_steps(going_home) == 0 and job.is_at(0, 0)
+}
+
+test "a cancel stops even if the next move is straight ahead, and a resume doesn't undo it" {
+  var job = Job(long_line)
+  _ = job.send(1002)
+  expect job.cancel() == 1
+  job.push(ice(2020, 0))
+  if each(false, true) { job.resume() }
+  expect lasts(job.send(18), 30_000) and job.is_at(1020, 0)
+
+  later = job.send()
+  expect later.size == 1000 and lasts(later, 863_333) and pump_steps(later) == 250
+}
+
+test "a cancel can stop at a point that it has yet to leave and come back to" {
+  var job = Job([ice(1000, 0), ice(0, 0)])
+  _ = job.send(999)
+  expect job.cancel() == 1 and job.planner.destination == job.planner.point_reached()
+  expect job.send().size == 2 and job.is_at(999, 0)
+}
+
+test "the gantry can be told of a cancel while it's behind the planner" {
+  var job = Job(short_hops)
+  var behind = copy job.gantry
+  _ = job.send(510)
+  behind.cancel(Point { x: 710, y: 0 }, job.cancel())
+  _ = job.send()
+  behind.run(job.sent)
+  behind.rest()
 }
 
 test "a new planner that's paused fills its queue, and later runs as if it hadn't been" {
@@ -191,4 +241,18 @@ test "however a job is paused and resumed, only its waits differ" (
 
   _ = job.send()
   expect steps(job.sent) == steps(left_alone.send())
+}
+
+test "a cancel stops with the very pulses that a pause would" (
+  points: List<(Nearby, Nearby, Flow)>,
+  running: u8,
+) {
+  var job = Job(points.first_items(64).map(((x, y, flow)) => Move { to: Point { x, y }, flow }))
+  _ = job.send(running)
+  var paused = copy job
+  paused.pause()
+  braking = paused.send()
+  expect job.cancel() == paused.planner.unfinished_moves()
+  expect job.planner.destination == paused.planner.point_reached()
+  expect job.send() == braking
 }
