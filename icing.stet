@@ -329,22 +329,29 @@ pub simd fn Planner.fill(edit self, edit buffer: [Pulse]) -> Size {
   simd512.enable()
   if @is_idle() or @is_held() { return 0 }
   if not @queue.is_front_firm() and @inbox.size > 0 { @inbox.empty_into(edit @queue, @machine) }
+
+  // Each branch has a writer of its own, since sharing one slows the jobs that never pause.
   pace = @queue.leg(0).pace
-  (steps, run) = if @is_paused {
-    @queue.take_braking_run(buffer.size)
+  count = if @is_paused {
+    (steps, run) = @queue.take_braking_run(buffer.size)
+    prove run == fastest
+    proof plans.speed_is_bounded((old self).job(), @machine, 1)
+    @writer.write(steps, pace, run, edit buffer)
+    run.pulses
   } else {
     @queue.settle()
     proof @queue.exit_is_fastest(@plan)
-    whole = @queue.leg(0).line
-    (whole, @queue.take_run(buffer.size))
+    steps = @queue.leg(0).line
+    run = @queue.take_run(buffer.size)
+    prove run == fastest
+    proof plans.speed_is_bounded(@plan, @machine, 1)
+    @writer.write(steps, pace, run, edit buffer)
+    run.pulses
   }
 
-  prove run == fastest
-  proof plans.speed_is_bounded(@plan, @machine, 1)
-  spec stretch = @writer.stretch(steps, run)
-  @writer.write(steps, pace, run, edit buffer)
-  proof plain.waits_add_up(buffer[..run.pulses])
-  proof stretch.steps_add_up(buffer[..run.pulses])
-  @plan = proof_only(plans.after(@plan, run.pulses))
-  run.pulses
+  proof plain.waits_add_up(buffer[..count])
+  spec stretch = (old self).stretch()
+  proof stretch.steps_add_up(buffer[..count])
+  @plan = proof_only(plans.after(@plan, count))
+  count
 }
