@@ -81,6 +81,11 @@ pub type Planner {
   }
   claim identical(@inbox.course_before(@inbox.size), @latest.course())
   claim @ends_in_stop() or @plan[@plan.size - 1].ramp.cruise == @latest.cruise(@machine)
+  claim plans.is_on_bed(
+    @plan,
+    @destination.x - plans.offset(@plan).0,
+    @destination.y - plans.offset(@plan).1,
+  )
 
 // Where the pulses that have been handed out lead to, which is the destination less what's left of
 // each move. The claims below say that it moves with those pulses and nothing else, and so they
@@ -169,7 +174,8 @@ pub fn Planner.point_reached(self) -> Point {
   claim never allocates
   claim terminates
 
-  (queued, waiting) = (@queue.offset_left(), @inbox.offset())
+  queued = @queue.offset_left(@plan)
+  waiting = @inbox.offset(proof_only(@plan[@queue.size()..]))
   Point { x: @destination.x - queued.0 - waiting.0, y: @destination.y - queued.1 - waiting.1 }
 }
 
@@ -205,6 +211,7 @@ pub fn Planner.push(edit self, move: Move) fails QueueFull {
 
   claim @machine == old @machine and identical(@writer, old @writer)
   claim @is_paused == old @is_paused
+    and @ends_in_stop() == ((old self).ends_in_stop() and not is_queued)
   claim never panics
   claim never allocates
   claim terminates
@@ -216,9 +223,11 @@ pub fn Planner.push(edit self, move: Move) fails QueueFull {
 
   @inbox.push(@destination, move, starts_stroke: not @is_in_stroke)
   spec added = @inbox.segment(@inbox.size - 1)
-  spec cruise_before = if @ends_in_stop() { 0 } else { @latest.cruise(@machine) }
+  spec cruise_before = if (old self).ends_in_stop() { 0 } else { @latest.cruise(@machine) }
   proof added.leg_is_right(@latest, cruise_before, @machine)
-  @plan = proof_only(@plan + [added.leg(@latest.course(), cruise_before, @machine)])
+  spec leg = added.leg(@latest.course(), cruise_before, @machine)
+  proof plans.push_stays_on_bed(@plan, (old self).position().0, (old self).position().1, leg)
+  @plan = proof_only(@plan + [leg])
   @latest = proof_only(added)
   @destination = move.to
   @is_in_stroke = is_iced
@@ -251,6 +260,7 @@ pub fn Planner.resume(edit self) {
 // It ends any pause. Moves that are pushed afterward start from rest, in a new stroke.
 pub fn Planner.cancel(edit self) -> Size {
   claim identical(@plan, (old self).until_stop())
+  claim result == old @plan.size - plans.moves_finished(@plan, old @plan)
   claim @position() == (old self).position() and @speed() == (old self).speed()
   claim @ends_in_stop() and not @is_in_stroke and not @is_paused
   claim @machine == old @machine and identical(@writer, old @writer)
@@ -260,11 +270,12 @@ pub fn Planner.cancel(edit self) -> Size {
 
   // The queue can always stop by itself, so the moves in the inbox are all beyond the stop.
   here = @point_reached()
-  @plan = proof_only(@until_stop())
-  @latest = proof_only(segment.before_any())
-  dropped = @queue.cut_at_stop() + @inbox.size
+  proof plans.stop_is_on_bed(@plan, here.x, here.y, @speed())
+  dropped = @queue.cut_at_stop(@plan) + @inbox.size
   @inbox = Inbox()
-  (dx, dy) = @queue.offset_left()
+  @plan = proof_only((old self).until_stop())
+  @latest = proof_only(segment.before_any())
+  (dx, dy) = @queue.offset_left(@plan)
   @destination = Point { x: here.x + dx, y: here.y + dy }
   @is_in_stroke = false
   @is_paused = false
@@ -282,6 +293,7 @@ pub simd fn Planner.fill(edit self, edit buffer: [Pulse]) -> Size {
   claim @destination == old @destination and @machine == old @machine
   claim identical(@latest, old @latest) and @is_in_stroke == old @is_in_stroke
   claim @is_paused == old @is_paused
+    and @ends_in_stop() == ((old self).ends_in_stop() or @is_idle())
   claim @position().0 == (old self).position().0 + buffer[..result].sum(pulse => Int(pulse.x))
   claim @position().1 == (old self).position().1 + buffer[..result].sum(pulse => Int(pulse.y))
   claim every pulse in buffer[..result] { pulse.x.abs() <= 1 and pulse.y.abs() <= 1 }
@@ -332,10 +344,14 @@ pub simd fn Planner.fill(edit self, edit buffer: [Pulse]) -> Size {
 
   // Each branch has a writer of its own, since sharing one slows the jobs that never pause.
   pace = @queue.leg(0).pace
+  spec stretch = (old self).stretch()
   count = if @is_paused {
-    (steps, run) = @queue.take_braking_run(buffer.size)
+    (steps, run) = @queue.take_braking_run(buffer.size, @plan)
     prove run == fastest
-    proof plans.speed_is_bounded((old self).job(), @machine, 1)
+    proof plans.stop_is_in_range(@plan, @machine, (old self).speed())
+    proof plans.run_is_bounded((old self).job(), @machine, (old self).speed(), buffer.size)
+    spec cut = @writer.stretch(steps, run)
+    prove cut.done == stretch.done and cut.pump_phase == stretch.pump_phase
     @writer.write(steps, pace, run, edit buffer)
     run.pulses
   } else {
@@ -344,14 +360,18 @@ pub simd fn Planner.fill(edit self, edit buffer: [Pulse]) -> Size {
     steps = @queue.leg(0).line
     run = @queue.take_run(buffer.size)
     prove run == fastest
-    proof plans.speed_is_bounded(@plan, @machine, 1)
+    proof plans.run_is_bounded(@plan, @machine, (old self).speed(), buffer.size)
     @writer.write(steps, pace, run, edit buffer)
     run.pulses
   }
 
+  prove every at in 0..count { stretch.has_steps(at, buffer[at]) }
+  prove @writer.pump.phase == stretch.pump_phase_after(count)
   proof plain.waits_add_up(buffer[..count])
-  spec stretch = (old self).stretch()
   proof stretch.steps_add_up(buffer[..count])
+  prove buffer[..count].sum(pulse => Int(pulse.x)) == @plan[0].cut(count).x_left()
+  prove buffer[..count].sum(pulse => Int(pulse.y)) == @plan[0].cut(count).y_left()
+  proof plans.pulses_stay_on_bed(@plan, (old self).position().0, (old self).position().1, count)
   @plan = proof_only(plans.after(@plan, count))
   count
 }

@@ -4,10 +4,11 @@
 // Side by side, eight moves take little longer than two.
 
 import cpu/simd512
-import ../icing { Flow, Machine, Move, Point }
+import ../icing { Flow, Machine, Move, Point, max_coordinate }
 import ./corner { Course, Courses }
 import ./line { Line, Offset, Span }
 import ./lookahead { Leg, Lookahead, MoveCount, capacity }
+import ./plans
 import ./ramp { Ramp, gain_per_pulse }
 import ./rows { Row, lanes }
 import ./segment { Segment }
@@ -48,9 +49,20 @@ pub inline fn Inbox.push(edit self, from: Point, move: Move, starts_stroke: Bool
 }
 
 // How far the moves go in x and in y.
-pub fn Inbox.offset(self) -> (Int, Int) {
+pub fn Inbox.offset(self, legs: ProofOnly<List<Leg>>) -> (Int, Int) {
+  proved require legs.size == @size
+  proved require every at, leg in legs {
+    leg.x_left() == @segment(at).dx and leg.y_left() == @segment(at).dy
+  }
+
+  claim result == plans.offset(legs)
+  claim max(result.0.abs(), result.1.abs()) <= @size * 2 * max_coordinate
+
   var x = 0, y = 0
   for at in 0..@size {
+    invariant (x, y) == plans.offset(legs[..at])
+    invariant max(x.abs(), y.abs()) <= at * 2 * max_coordinate
+
     x += @dx[at]
     y += @dy[at]
   }
@@ -64,7 +76,7 @@ pub simd fn Inbox.empty_into(edit self, edit queue: Lookahead, machine: Machine)
   spec queued = (old queue).size()
   spec cruise_before = (old queue).last_cruise()
   claim @size == 0 and queue.size() == queued + old @size
-  claim queue.speed() == (old queue).speed()
+  claim queue.speed() == (old queue).speed() and not queue.is_cut
   claim every at in 0..queued { queue.leg(at).is_same_move((old queue).leg(at)) }
   claim every at in 0..old @size {
     queue.leg(queued + at).is_same_move((old self).leg(at, cruise_before, machine))
@@ -76,6 +88,7 @@ pub simd fn Inbox.empty_into(edit self, edit queue: Lookahead, machine: Machine)
   var first: Size = 0
   while first < @size {
     invariant first % lanes == 0 and queue.size() == queued + min(first, @size)
+    invariant queue.is_cut == (first == 0 and (old queue).is_cut)
     invariant identical(@last_course, (old self).course_before(min(first, @size)))
 
     // Each move so far is in the queue, just as Segment.leg describes it.
@@ -102,6 +115,7 @@ pub simd fn Inbox.empty_into(edit self, edit queue: Lookahead, machine: Machine)
 
     for k in 0..count {
       invariant queue.size() == queued + first + k
+      invariant queue.is_cut == (first + k == 0 and (old queue).is_cut)
       invariant every at in 0..queued { queue.leg(at).is_same_move((old queue).leg(at)) }
       invariant every at in 0..first + k {
         queue.leg(queued + at).is_same_move((old self).leg(at, cruise_before, machine))

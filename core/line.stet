@@ -83,6 +83,15 @@ pub proof fn line_keeps_close(dx: Offset, dy: Offset, pump: Share, starts_stroke
   }
 }
 
+// Neither axis ever turns back.
+pub proof fn Line.never_turns_back(self, from: Int, via: Int, to: Int) {
+  require from <= via <= to
+  claim is_between(@x_after(via), @x_after(from), @x_after(to))
+  claim is_between(@y_after(via), @y_after(from), @y_after(to))
+}
+
+spec fn is_between(value: Int, a: Int, b: Int) -> Bool { min(a, b) <= value <= max(a, b) }
+
 proof fn side_keeps_close(line: Line, side: Int, done: Int) {
   require 0 <= done <= line.pulses, 0 < line.pulses, 0 <= side <= line.pulses
   require line.side == side * whole_step / line.pulses

@@ -11,6 +11,7 @@
 
 part proofs/lookahead
 
+import ../icing { max_coordinate }
 import ./line { Line, PulseCount }
 import ./plans { fastest_entry }
 import ./ramp { Ramp, Run, SpeedSquared }
@@ -100,9 +101,16 @@ pub spec fn Lookahead.speed(self) -> SpeedSquared { @ring.entry(0) }
 pub spec fn Lookahead.exit(self) -> SpeedSquared { @ring.entry(1) }
 
 // How far the moves still have to go in x and in y.
-pub fn Lookahead.offset_left(self) -> (Int, Int) {
+pub fn Lookahead.offset_left(self, plan: ProofOnly<List<Leg>>) -> (Int, Int) {
+  proved require @starts(plan)
+  claim result == plans.offset(plan[..@size()])
+  claim max(result.0.abs(), result.1.abs()) <= @size() * 4 * max_coordinate
+
   var x = 0, y = 0
   for at in 0..@size() {
+    invariant (x, y) == plans.offset(plan[..at])
+    invariant max(x.abs(), y.abs()) <= at * 4 * max_coordinate
+
     leg = @leg(at)
     from = leg.line.offset_after(leg.line.pulses - leg.ramp.pulses)
     to = leg.line.offset_after(leg.line.pulses)
@@ -126,7 +134,7 @@ pub fn Lookahead.last_cruise(self) -> SpeedSquared {
 // Adds a move, which may be entered no faster than `corner`.
 pub inline fn Lookahead.push(edit self, line: Line, pace: Pace, ramp: Ramp, corner: SpeedSquared) {
   require @size() < capacity, 0 < ramp.pulses <= line.pulses, ramp.entry == 0
-  claim @size() == (old self).size() + 1 and @speed() == (old self).speed()
+  claim @size() == (old self).size() + 1 and @speed() == (old self).speed() and not @is_cut
   claim every at in 0..(old self).size() { @leg(at).is_same_move((old self).leg(at)) }
   claim @leg(@size() - 1).limit == min(corner, min((old self).last_cruise(), ramp.cruise))
   claim @leg(@size() - 1).is_same_move(Leg { line, pace, ramp, limit: @leg(@size() - 1).limit })
@@ -181,35 +189,85 @@ pub inline fn Lookahead.take_run(edit self, room: Size) -> Run {
 
 // Takes the run that would come next if the moves ended at the stop, but keeps the path beyond it.
 // The line is the one that the run is from, which ends at the stop if it gets that far.
-pub fn Lookahead.take_braking_run(edit self, room: Size) -> (Line, Run) {
+pub fn Lookahead.take_braking_run(
+  edit self,
+  room: Size,
+  plan: ProofOnly<List<Leg>>,
+) -> (Line, Run) {
   require not @is_at_rest(), room > 0
+  proved require @starts(plan)
+  spec job = plans.until_stop(plan, (old self).speed())
+  claim job.size > 0 and result.0 == job[0].line
+  claim result.1 == plans.fastest_run(job, (old self).speed(), room) and result.1.is_safe()
+  claim @speed() == result.1.speed_after(result.1.pulses) and @is_cut == old @is_cut
+  claim if result.1.pulses < plan[0].ramp.pulses {
+    @size() == (old self).size()
+      and @leg(0).is_same_move((old self).leg(0).after(result.1.pulses))
+      and every at in 1..@size() { @leg(at).is_same_move((old self).leg(at)) }
+  } else {
+    @size() == (old self).size() - 1
+      and (@size() == 0 or @speed() <= @leg(0).limit)
+      and every at in 0..@size() { @leg(at).is_same_move((old self).leg(at + 1)) }
+  }
 
   var braking = copy self
-  _ = braking.cut_at_stop()
+  _ = braking.cut_at_stop(plan)
   braking.settle()
+  prove braking.ring.is_start_of(@ring)
+  proof braking.exit_is_fastest(job)
   line = braking.leg(0).line
   run = braking.take_run(room)
 
-  @ring.legs[@ring.front].ramp.pulses -= u32(run.pulses)
-  if @ring.leg(0).ramp.pulses == 0 { @ring.drop_front() }
+  prove run.pulses <= @ring.leg(0).ramp.pulses
+  @ring.skip(run.pulses)
 
   // The old speeds may now be out of reach. These are safe, and the sweeps raise them on a resume.
-  for at in 0..@ring.size {
-    @ring.legs[@ring.slot(at)].ramp.entry = braking.ring.entry(at)
-  }
-
+  prove braking.ring.is_start_of(@ring)
+  prove every at in 0..@ring.size { @ring.has_caps_in_order(at) }
+  spec before = @ring
+  @ring.copy_entries(braking.ring)
+  proof @ring.copied_entries_are_safe(before, braking.ring)
   @firm = 0
   @is_swept = false
   (line, run)
 }
 
 // Drops all of the path beyond the stop, and returns how many moves were dropped or cut short.
-pub fn Lookahead.cut_at_stop(edit self) -> MoveCount {
+pub fn Lookahead.cut_at_stop(edit self, plan: ProofOnly<List<Leg>>) -> MoveCount {
+  proved require @starts(plan)
+  spec job = plans.until_stop(plan, (old self).speed())
+  claim @starts(job) and @size() == job.size <= (old self).size()
+  claim @speed() == (old self).speed() and @is_cut and not @is_front_firm()
+  claim result == (old self).size() - plans.moves_finished(job, plan)
+
   // The plan could slow down for every corner, so braking as hard as possible does too.
   var speed: Int = @ring.entry(0), kept: MoveCount = 0, dropped = @ring.size
   while speed > 0 {
+    invariant kept <= @ring.size and speed <= (old @ring).entry(kept)
+    invariant kept <= job.size and identical(job[kept..], plans.until_stop(plan[kept..], speed))
+    invariant every at in kept..@ring.size { identical(@ring.leg(at), (old @ring).leg(at)) }
+    invariant every at in 0..kept {
+      job[at].is_same_move(@ring.leg(at)) and @ring.is_drivable(at)
+    }
+
+    invariant every at in 1..kept { @ring.can_brake(at - 1) }
+    invariant if kept == 0 {
+      speed == (old self).speed()
+    } else {
+      @ring.entry(0) == (old self).speed()
+        and speed == @ring.entry(kept - 1) - @ring.leg(kept - 1).ramp.reach()
+    }
+
+    invariant dropped
+      == @ring.size
+        - kept
+        + Int(kept > 0 and job[kept - 1].ramp.pulses < plan[kept - 1].ramp.pulses)
+    invariant speed <= 0 or dropped == @ring.size - kept
+    decreases @ring.size - kept
+
     edit leg = @ring.legs[@ring.slot(kept)]
     needed = speed.ceil_div(leg.ramp.gain)
+    prove job[kept].ramp.pulses == min(needed, plan[kept].ramp.pulses)
     if needed < leg.ramp.pulses { leg = leg.cut(needed) } else { dropped -= 1 }
     leg.ramp.entry = speed
     speed -= leg.ramp.reach()
@@ -245,6 +303,37 @@ inline fn Ring.drop_front(edit self) {
 
   @front = @slot(1)
   @size -= 1
+}
+
+// Takes pulses off the front move, and drops that move if they're its last.
+fn Ring.skip(edit self, pulses: PulseCount) {
+  proved require @size > 0, pulses <= @leg(0).ramp.pulses
+  claim if pulses < (old self).leg(0).ramp.pulses {
+    @size == old @size
+      and @leg(0).is_same_move((old self).leg(0).after(pulses))
+      and every at in 1..@size { @leg(at).is_same_move((old self).leg(at)) }
+  } else {
+    @size == old @size - 1
+      and every at in 0..@size { @leg(at).is_same_move((old self).leg(at + 1)) }
+  }
+
+  @legs[@front].ramp.pulses -= u32(pulses)
+  if @leg(0).ramp.pulses == 0 { @drop_front() }
+}
+
+// Starts each move at the speed that it has in `other`, or at rest if that has ended by then.
+fn Ring.copy_entries(edit self, other: Ring) {
+  claim @size == old @size
+  claim every at in 0..@size {
+    @leg(at).is_same_move((old self).leg(at)) and @entry(at) == other.entry(at)
+  }
+
+  for at in 0..@size {
+    invariant every i in 0..@size { @leg(i).is_same_move((old self).leg(i)) }
+    invariant every i in 0..at { @entry(i) == other.entry(i) }
+
+    @legs[@slot(at)].ramp.entry = other.entry(at)
+  }
 }
 
 // The speed that a move starts at, and so the one that the move before it ends at.
@@ -317,6 +406,24 @@ spec fn Ring.is_drivable(self, at: MoveCount) -> Bool {
 
 spec fn Ring.can_brake(self, at: Slot) -> Bool {
   @entry(at) <= @entry(at + 1) + @leg(at).ramp.reach()
+}
+
+// Whether these are the first moves of `whole`, of which only the last may be cut short.
+spec fn Ring.is_start_of(self, whole: Ring) -> Bool {
+  @size <= whole.size and every at in 0..@size {
+    @leg(at).limit == whole.leg(at).limit
+      and @leg(at).ramp.cruise == whole.leg(at).ramp.cruise
+      and @leg(at).ramp.gain == whole.leg(at).ramp.gain
+      and @leg(at).ramp.pulses <= whole.leg(at).ramp.pulses
+      and (at == @size - 1 or @leg(at).ramp.pulses == whole.leg(at).ramp.pulses)
+  }
+}
+
+spec fn Ring.has_caps_in_order(self, at: MoveCount) -> Bool {
+  leg = @leg(at)
+  leg.ramp.pulses > 0
+    and leg.limit <= leg.ramp.cruise
+    and (at == 0 or leg.limit <= @leg(at - 1).ramp.cruise)
 }
 
 // A move's entry is held down by its limit, by what follows it, or by what comes before it.

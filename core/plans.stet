@@ -1,6 +1,8 @@
 // Describes a plan, which is what's left of each move that has been pushed, for the planner's
 // claims. None of this is built.
 
+part proofs/plans
+
 import ../icing { Machine, max_coordinate }
 import ./lookahead { Leg }
 import ./ramp { Ramp, Run, SpeedSquared }
@@ -17,14 +19,37 @@ pub spec fn after(plan: [Leg], pulses: Int) -> [Leg] {
   }
 }
 
+// How far a plan goes in x and in y.
+pub spec fn offset(plan: [Leg]) -> (Int, Int) {
+  (plan.sum(leg => leg.x_left()), plan.sum(leg => leg.y_left()))
+}
+
 // A plan as far as the first pulse where it can be at rest, from a squared speed of `speed`.
 pub spec fn until_stop(plan: [Leg], speed: Int) -> [Leg] {
   decreases plan.size
+  claim is_start_of(result, plan)
 
   if speed <= 0 or plan.size == 0 { return [] }
   ramp = plan[0].ramp
   if speed <= ramp.reach() { return [plan[0].cut(speed.ceil_div(ramp.gain))] }
   [plan[0]] + until_stop(plan[1..], speed - ramp.reach())
+}
+
+// Whether `job` is the plan's first moves, of which only the last may be cut short.
+pub spec fn is_start_of(job: [Leg], plan: [Leg]) -> Bool {
+  job.size <= plan.size and every at, leg in job {
+    leg.ramp.pulses <= plan[at].ramp.pulses
+      and identical(leg, plan[at].cut(leg.ramp.pulses))
+      and (at == job.size - 1 or leg.ramp.pulses == plan[at].ramp.pulses)
+  }
+}
+
+// How many of the plan's moves are whole in a job that's the start of it.
+pub spec fn moves_finished(job: [Leg], plan: [Leg]) -> Int {
+  require job.size <= plan.size
+
+  last = job.size - 1
+  if last >= 0 and job[last].ramp.pulses < plan[last].ramp.pulses { last } else { job.size }
 }
 
 // The fastest that a move can start, and still meet every later limit and stop at the plan's end.
@@ -68,10 +93,34 @@ pub spec fn is_in_range(leg: Leg, machine: Machine) -> Bool {
 }
 
 // The need to stop at the plan's end keeps speeds low enough for the timers.
-pub proof fn speed_is_bounded(plan: [Leg], machine: Machine, at: Int) {
+proof fn speed_is_bounded(plan: [Leg], machine: Machine, at: Int) {
   require 0 <= at <= plan.size, every leg in plan { is_in_range(leg, machine) }
   decreases plan.size - at
   claim fastest_entry(plan, at) <= (plan.size - at) * 6 * max_coordinate * machine.acceleration
 
   if at < plan.size { speed_is_bounded(plan, machine, at + 1) }
 }
+
+pub proof fn run_is_bounded(plan: [Leg], machine: Machine, speed: SpeedSquared, room: Size) {
+  require 0 < plan.size <= lookahead.capacity, every leg in plan { is_in_range(leg, machine) }
+
+  spec run = fastest_run(plan, speed, room)
+  claim run.exit + run.ramp.reach() <= timing.most_gains * run.ramp.gain
+
+  speed_is_bounded(plan, machine, 1)
+}
+
+pub proof fn stop_is_in_range(plan: [Leg], machine: Machine, speed: Int) {
+  require every leg in plan { is_in_range(leg, machine) }
+  claim every leg in until_stop(plan, speed) { is_in_range(leg, machine) }
+}
+
+// Whether a plan that starts at (x, y) keeps within the range of coordinates.
+pub spec fn is_on_bed(plan: [Leg], x: Int, y: Int) -> Bool {
+  decreases plan.size
+
+  is_point(x, y)
+    and (plan.size == 0 or is_on_bed(plan[1..], x + plan[0].x_left(), y + plan[0].y_left()))
+}
+
+pub spec fn is_point(x: Int, y: Int) -> Bool { max(x.abs(), y.abs()) <= max_coordinate }

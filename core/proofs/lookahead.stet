@@ -27,3 +27,16 @@ proof fn Lookahead.entry_is_safe(self, plan: [Leg], at: Int) {
 
   if at < @size() { @entry_is_safe(plan, at + 1) }
 }
+
+// Speeds that are safe for the start of a plan are safe for all of it, if the rest wait at rest.
+proof fn Ring.copied_entries_are_safe(self, before: Ring, start: Ring) {
+  require @size == before.size, start.is_start_of(before)
+  require every at in 0..start.size { start.is_drivable(at) and start.can_brake(at) }
+  require every at in 0..@size {
+    before.has_caps_in_order(at)
+      and @leg(at).is_same_move(before.leg(at))
+      and @entry(at) == start.entry(at)
+  }
+
+  claim every at in 0..@size { @is_drivable(at) and @can_brake(at) }
+}
