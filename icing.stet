@@ -14,6 +14,7 @@ import ./core/lookahead { Leg, Lookahead }
 import ./core/plans
 import ./core/ramp { SpeedSquared }
 import ./core/segment { Segment }
+import ./core/stops
 import ./core/timing { Timing }
 import ./core/writer { Writer }
 
@@ -111,7 +112,14 @@ spec fn Planner.speed(self) -> SpeedSquared {
 }
 
 // What's left of the moves as far as the first pulse where the nozzle can be at rest.
-spec fn Planner.until_stop(self) -> [Leg] { plans.until_stop(@plan, @speed()) }
+spec fn Planner.until_stop(self) -> [Leg] {
+  claim plans.is_start_of(result, @plan) and stops.is_just_enough(result, @speed())
+
+  proof @queue.can_stop(@plan)
+  proof stops.stop_is_first(@plan, @speed())
+
+  plans.until_stop(@plan, @speed())
+}
 
 // The job that the next pulses are timed for, which a pause ends at the stop.
 spec fn Planner.job(self) -> [Leg] {
@@ -204,6 +212,9 @@ pub fn Planner.push(edit self, move: Move) fails QueueFull {
     identical(@plan, old @plan) and identical(@latest, old @latest)
   }
 
+  // No move shifts the stop.
+  claim identical(@until_stop(), (old self).until_stop())
+
   // Any move with the pump off ends a stroke, even one that goes nowhere.
   claim if succeeds {
     @is_in_stroke == (move.flow > 0.0 and (is_queued or old @is_in_stroke))
@@ -227,6 +238,8 @@ pub fn Planner.push(edit self, move: Move) fails QueueFull {
   proof added.leg_is_right(@latest, cruise_before, @machine)
   spec leg = added.leg(@latest.course(), cruise_before, @machine)
   proof plans.push_stays_on_bed(@plan, (old self).position().0, (old self).position().1, leg)
+  proof @queue.can_stop(@plan)
+  proof stops.push_keeps_stop(@plan, @queue.speed(), leg)
   @plan = proof_only(@plan + [leg])
   @latest = proof_only(added)
   @destination = move.to
@@ -312,6 +325,11 @@ pub simd fn Planner.fill(edit self, edit buffer: [Pulse]) -> Size {
     fastest.is_safe() and @speed() == fastest.speed_after(result)
   }
 
+  // In a pause, they bring the stop nearer and never shift it.
+  claim if result > 0 and @is_paused {
+    identical(@until_stop(), plans.after((old self).until_stop(), result))
+  }
+
   // Each wait comes from those speeds. What's left of a tick is carried, so rounding never adds up.
   spec plain = Timing { run: fastest, pace: (old @plan)[0].pace, fraction: old @writer.fraction }
   claim if result > 0 { plain.has_waits(buffer[..result], @writer.fraction) }
@@ -346,10 +364,12 @@ pub simd fn Planner.fill(edit self, edit buffer: [Pulse]) -> Size {
   pace = @queue.leg(0).pace
   spec stretch = (old self).stretch()
   count = if @is_paused {
+    proof @queue.can_stop(@plan)
     (steps, run) = @queue.take_braking_run(buffer.size, @plan)
     prove run == fastest
     proof plans.stop_is_in_range(@plan, @machine, (old self).speed())
     proof plans.run_is_bounded((old self).job(), @machine, (old self).speed(), buffer.size)
+    proof stops.braking_keeps_stop(@plan, (old self).speed(), buffer.size)
     spec cut = @writer.stretch(steps, run)
     prove cut.done == stretch.done and cut.pump_phase == stretch.pump_phase
     @writer.write(steps, pace, run, edit buffer)

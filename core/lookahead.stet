@@ -15,6 +15,7 @@ import ../icing { max_coordinate }
 import ./line { Line, PulseCount }
 import ./plans { fastest_entry }
 import ./ramp { Ramp, Run, SpeedSquared }
+import ./stops
 import ./timer { Pace }
 
 pub const capacity = 64
@@ -34,6 +35,12 @@ pub data Leg {
 // caps.
 pub fn Leg.cut(self, pulses: PulseCount) -> Leg {
   require pulses <= @ramp.pulses
+  claim result.ramp == Ramp { ..@ramp, pulses: u32(pulses) }
+  claim result.line == Line { ..@line, pulses: result.line.pulses }
+  claim identical(result.pace, @pace) and result.limit == @limit
+
+  // It goes on from the same place in its line, so its steps are the ones that would have come.
+  claim result.line.pulses - pulses == @line.pulses - @ramp.pulses
 
   line = Line { ..@line, pulses: u32(@line.pulses - @ramp.pulses + pulses) }
   Leg { ..self, line, ramp: Ramp { ..@ramp, pulses: u32(pulses) } }

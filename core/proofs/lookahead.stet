@@ -28,6 +28,16 @@ proof fn Lookahead.entry_is_safe(self, plan: [Leg], at: Int) {
   if at < @size() { @entry_is_safe(plan, at + 1) }
 }
 
+pub proof fn Lookahead.can_stop(self, plan: [Leg]) {
+  require @starts(plan)
+  claim @speed() <= stops.reach(plan)
+
+  if @size() > 0 {
+    @entry_is_safe(plan, 1)
+    stops.entry_is_in_reach(plan, 1)
+  }
+}
+
 // Speeds that are safe for the start of a plan are safe for all of it, if the rest wait at rest.
 proof fn Ring.copied_entries_are_safe(self, before: Ring, start: Ring) {
   require @size == before.size, start.is_start_of(before)
