@@ -1,5 +1,5 @@
 # icing
-A motion planner for a cake-icing gantry with two stepper axes and a pump. You queue straight moves, and it hands back step pulses timed in whole ticks. It looks up to 64 moves ahead, so the nozzle flows through curves and slows only as much as each corner needs. Its plan always ends at rest, so it's safe to stop sending moves at any time.
+A motion planner for a cake-icing gantry with two stepper axes and a pump. You queue straight moves, and it hands back step pulses timed in whole ticks. It looks up to 64 moves ahead, so the nozzle flows through curves and slows only as much as each corner needs. Its plan always ends at rest, so it's safe to stop sending moves at any time. You can also pause, resume or cancel a job at any pulse, without losing a step.
 
 A `Planner` is about 6 KB, and never allocates. All planners share 17 KB of constant tables. Pulses are worked out eight at a time, with vector instructions. Cruising ones take only adds, compares, shifts and masks, and those on or beside a slope add a square root and a multiplication.
 
@@ -50,8 +50,8 @@ fn main() {
 }
 ```
 
-- **A pulse** says how many ticks to wait after the one before, and then which motors to step. Send pulses back to back, and ask for more before yours run out. You may only pause once the planner has gone idle and you've sent all that it gave you.
-- **`fill`** stops at the end of each move, so that you can top up the queue. It returns 0 only when the planner is idle, and leaves the rest of the buffer as it was. Give it room for 16 pulses or more if you can, since it takes as long to make one as eight. Now and then a call takes longer, to plan the moves that have come since the last such call.
+- **A pulse** says how many ticks to wait after the one before, and then which motors to step. Send pulses back to back, and ask for more before yours run out. You may only let them run out once the planner is idle or held and you've sent all that it gave you.
+- **`fill`** stops at the end of each move, so that you can top up the queue. It returns 0 only when the planner is idle or held, and leaves the rest of the buffer as it was. Give it room for 16 pulses or more if you can, since it takes as long to make one as eight. Now and then a call takes longer, to plan the moves that have come since the last such call.
 - **`flow`** is pump steps for each step of distance, up to 0.7. Leave it out to travel without icing.
 - **`speed`** is optional, and is held to `max_speed`, which can be up to half of `ticks_per_second`.
 - **Coordinates** go to ±1,000,000,000, and the machine's numbers from 1 to 1,000,000,000.
@@ -60,7 +60,61 @@ fn main() {
 
 There are two more modules, and demo/bakery.stet shows all three together.
 - **`lettering.write`** turns text into moves. Its font has A to Z, a to z, the digits and `!?.,'-&♥`.
-- **`gantry.Gantry`** is the simulated gantry. Give it your moves with `order` and your pulses with `run`, and call `rest` when they run out. It fails once the pulses show a lost step, wrong icing, or too much speed, acceleration or cornering. It doesn't notice a nozzle that's slower than it need be.
+- **`gantry.Gantry`** is the simulated gantry. Give it your moves with `order` and your pulses with `run`, and call `rest` when they run out. It fails once the pulses show a lost step, wrong icing, or too much speed, acceleration or cornering. It doesn't notice a nozzle that's slower than it need be, or that stops later than it could.
+
+## Pause, resume and cancel
+You can call each of these at any moment. Pulses that were already handed out never change, so the fewer you keep in hand, the sooner the nozzle stops.
+
+- **`pause`** brakes along the queued path, icing as it goes, to the first pulse where the nozzle can be at rest. That may be partway through a move. Keep calling `fill` for the braking pulses. The queue keeps its moves and takes more, which never shift the stop.
+- **`resume`** goes on from the present speed, even while still braking. The steps are the same as with no pause, and only the waits differ.
+- **`cancel`** stops in the same way, and drops all of the path beyond the stop, which becomes `destination` at once. It returns how many queued moves will now never be finished, counting one that's cut short. It ends any pause, and `resume` doesn't undo it. You can push moves straight away, which start from the stop, from rest, in a new stroke.
+- **`point_reached`** is where the pulses that were handed out lead, and **`unfinished_moves`** counts the moves that still have pulses to come. **`is_held`** means that the planner is paused and has handed out all its braking pulses, while `is_idle` means that no moves are left.
+
+A held planner gives no pulses and frees no room, so the loops above would spin forever on one. A controller that pauses has to wait for its operator instead:
+
+```stet
+import bakery/icing { Move, Planner, Pulse }
+
+type Button = pause | resume | cancel
+
+// `poll` returns at once, with any button that has been pressed. `wait` sleeps until one is.
+fn ice(
+  edit planner: Planner,
+  moves: [Move],
+  poll: fn() -> Button?,
+  wait: fn() -> Button,
+  send: fn([Pulse]),
+) {
+  var buffer = [Pulse {}; 16], pushed = 0
+  while pushed < moves.size or not planner.is_idle() {
+    // While it's held, nothing can change until the operator acts.
+    pressed: Button? = if planner.is_held() { wait() } else { poll() }
+    if pressed is some(button) {
+      match button {
+        :pause => planner.pause()
+        :resume => planner.resume()
+        :cancel => {
+          // The moves that haven't been pushed yet are yours to drop.
+          dropped = planner.cancel() + moves.size - pushed
+          pushed = moves.size
+          stop = planner.destination
+          Console.print("stopping at ({stop.x}, {stop.y}), with {dropped} moves left undone")
+        }
+      }
+    }
+
+    while pushed < moves.size and not planner.is_full() {
+      planner.push(moves[pushed])
+      pushed += 1
+    }
+
+    count = planner.fill(edit buffer)
+    send(buffer[..count])
+  }
+}
+```
+
+Tell a simulated gantry of each one with `gantry.pause()`, `gantry.resume()` and `gantry.cancel(planner.destination, dropped)`, where `dropped` is what the planner's `cancel` returned. Call `rest` when the pulses run out in a pause, before you resume. The gantry then accepts the stop, checks it and the restart like any other, and holds a cancel to the very point that the planner gave.
 
 ## The cornering rule
 A corner's *sharpness* is 2 sin(θ/2) for a turn of θ: 0 for straight on, 1.414 for a right angle and 2 for a reversal. If the flow changes there by more than that, the sharpness is the change in flow. The speed v at the corner has two limits:
