@@ -70,6 +70,8 @@ You can call each of these at any moment. Pulses that were already handed out ne
 - **`cancel`** stops in the same way, and drops all of the path beyond the stop, which becomes `destination` at once. It returns how many queued moves will now never be finished, counting one that's cut short. It ends any pause, and `resume` doesn't undo it. You can push moves straight away, which start from the stop, from rest, in a new stroke.
 - **`point_reached`** is where the pulses that were handed out lead, and **`unfinished_moves`** counts the moves that still have pulses to come. **`is_held`** means that the planner is paused and has handed out all its braking pulses, while `is_idle` means that no moves are left.
 
+While it brakes for a pause, each `fill` plans the stop afresh, on a copy of the queue that takes about 5 KB of stack. `point_reached` adds up the queued moves each time.
+
 A held planner gives no pulses and frees no room, so the loops above would spin forever on one. A controller that pauses has to wait for its operator instead:
 
 ```stet
@@ -125,16 +127,20 @@ A corner's *sharpness* is 2 sin(θ/2) for a turn of θ: 0 for straight on, 1.414
 The first limits the jolt. The second keeps a curve of many slight turns within the acceleration limit.
 
 ## What's proved
-These hold on every machine, however pushes and fills are mixed and whatever the buffer's size. They're the claims on `push` and `fill` in icing.stet.
+These hold on every machine, however the planner's calls are mixed and whatever the buffer's size. They're the claims on its methods in icing.stet.
 
-- **Both axes end exactly where they were sent.** On the way, they stay within 0.51 of a step of each move's line. A pulse's x and y are each -1, 0 or 1.
+- **Both axes end exactly where they were sent,** or at the destination that a cancel gave. On the way, they stay within 0.51 of a step of each move's line. A pulse's x and y are each -1, 0 or 1.
 - **The pump is never more than half a step from what its stroke has called for,** and it doesn't step during travel. What each pulse calls for is its flow times its length, to a part in 10¹² and 10⁻¹⁸ of a step.
 - **A move's caps are the ones you asked for.** Its top speed is exact. Its caps on acceleration and at its corner are the machine's limits and the cornering rule, rounded down to whole squared speeds, to a part in 10¹². Sharpness is taken as floats work it out.
-- **The planned speed is safe.** It never jumps, it keeps within those caps, and it's zero when the moves run out.
-- **The planned speed doesn't hold back.** After each pulse, it's the highest that those caps allow for all the moves that have been pushed.
+- **The planned speed is safe.** It never jumps, it keeps within those caps, and it's zero when the moves run out or the planner is held.
+- **The planned speed doesn't hold back.** After each pulse, it's the highest that those caps allow for all the queued moves, or in a pause for those up to the stop.
 - **Each wait comes from those speeds,** by the formula in core/timing.stet. Each time is cut to a billionth of a tick, and what's left of a tick is carried to the next pulse, so that rounding to ticks never adds up. Every wait is at least two ticks, so that a step pin gets one high and one low. Before it's rounded, no pulse's time is over 0.1% shorter than its move's top speed allows.
-- **A push is refused only when the queue is full,** and then changes nothing. `fill` gives pulses whenever any are left, and leaves the rest of the buffer as it was.
-- **`push` and `fill` always finish, and never panic or allocate.**
+- **A push is refused only when the queue is full,** and then changes nothing. `fill` gives pulses unless the planner is idle or held, and leaves the rest of the buffer as it was.
+- **Pausing and resuming never change a step,** of either axis or of the pump.
+- **A pause stops at the first pulse that it can.** With one pulse less, the moves' caps on acceleration couldn't shed the speed. Neither braking nor a push shifts that stop, and no pulse goes past it until a resume or a cancel.
+- **A cancel keeps just the path up to that same stop,** makes it the destination, and counts the moves that it drops or cuts short. The next move starts from rest, in a new stroke.
+- **`point_reached` is where the pulses that were handed out lead,** and `unfinished_moves` counts the moves with pulses still to come.
+- **`push`, `fill`, `pause`, `resume`, `cancel` and `point_reached` always finish, and never panic or allocate.**
 
 A caller's mistake still panics, and is checked at run time. That's an empty buffer, or a `Machine`, `Point` or `Move` that's built with a number out of range.
 
@@ -143,10 +149,11 @@ The proofs stop at two places in turning speeds into ticks:
 - **That the formula for a pulse's time is the right physics.** Each pulse is compared with the textbook trapezoid, for runs that start and end at rest or on the move.
 - **That `rows.whole_part` drops just the fraction** from that time. It works on a float's bits, and only the range of its result is proved. It's compared with `to_int`.
 
-So speed, acceleration, corners and stops are proved of the planned speeds, and tested of the ticks. The simulated gantry judges them from the pulses alone. It measures runs of 1, 4, 16 and so on up to 16 million pulses, and allows each run one tick and one part in a million, so a brief excess of a few ticks can pass. It runs generated moves on machines of every scale, and the benchmark's greetings.
+So speed, acceleration, corners and stops are proved of the planned speeds, and tested of the ticks. The simulated gantry judges them from the pulses alone. It measures runs of 1, 4, 16 and so on up to 16 million pulses, and allows each run one tick and one part in a million, so a brief excess of a few ticks can pass. It runs generated moves on machines of every scale, and the benchmark's greetings, both with and without pauses and cancels.
 
 These are also only tested:
-- That every pulse is the same as a plain planner's, which sweeps after each push and makes one pulse at a time. test/digest.sh also checks that the built vector code makes the same pulses as the planner did before it was tuned.
+- That every pulse is the same as a plain planner's, which sweeps after each push, and finds a stop and makes its pulses one at a time. test/digest.sh also checks that the built vector code makes the same pulses as the planner did before it was tuned.
+- The controller's loop above that pauses, which test/readme_loop.sh runs.
 - The lettering, which is compared with a plain version, and written right up to each edge of the bed. test/long_texts.stet tries the bottom and right edges with texts of millions of characters.
 - The gantry itself, which is given faulty pulses to catch.
 
