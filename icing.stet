@@ -389,8 +389,7 @@ pub simd fn Planner.fill(edit self, edit buffer: [Pulse]) -> Size {
   prove @writer.pump.phase == stretch.pump_phase_after(count)
   proof plain.waits_add_up(buffer[..count])
   proof stretch.steps_add_up(buffer[..count])
-  prove buffer[..count].sum(pulse => Int(pulse.x)) == @plan[0].cut(count).x_left()
-  prove buffer[..count].sum(pulse => Int(pulse.y)) == @plan[0].cut(count).y_left()
+  proof plans.pulses_add_up(@plan[0], stretch, buffer[..count])
   proof plans.pulses_stay_on_bed(@plan, (old self).position().0, (old self).position().1, count)
   @plan = proof_only(plans.after(@plan, count))
   count

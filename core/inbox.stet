@@ -88,7 +88,6 @@ pub simd fn Inbox.empty_into(edit self, edit queue: Lookahead, machine: Machine)
   var first: Size = 0
   while first < @size {
     invariant first % lanes == 0 and queue.size() == queued + min(first, @size)
-    invariant queue.is_cut == (first == 0 and (old queue).is_cut)
     invariant identical(@last_course, (old self).course_before(min(first, @size)))
 
     // Each move so far is in the queue, just as Segment.leg describes it.

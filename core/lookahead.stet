@@ -225,7 +225,6 @@ pub fn Lookahead.take_braking_run(
   line = braking.leg(0).line
   run = braking.take_run(room)
 
-  prove run.pulses <= @ring.leg(0).ramp.pulses
   @ring.skip(run.pulses)
 
   // The old speeds may now be out of reach. These are safe, and the sweeps raise them on a resume.
@@ -335,12 +334,7 @@ fn Ring.copy_entries(edit self, other: Ring) {
     @leg(at).is_same_move((old self).leg(at)) and @entry(at) == other.entry(at)
   }
 
-  for at in 0..@size {
-    invariant every i in 0..@size { @leg(i).is_same_move((old self).leg(i)) }
-    invariant every i in 0..at { @entry(i) == other.entry(i) }
-
-    @legs[@slot(at)].ramp.entry = other.entry(at)
-  }
+  for at in 0..@size { @legs[@slot(at)].ramp.entry = other.entry(at) }
 }
 
 // The speed that a move starts at, and so the one that the move before it ends at.

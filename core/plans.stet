@@ -3,7 +3,8 @@
 
 part proofs/plans
 
-import ../icing { Machine, max_coordinate }
+import ../icing { Machine, Pulse, max_coordinate }
+import ./line { Stretch }
 import ./lookahead { Leg }
 import ./ramp { Ramp, Run, SpeedSquared }
 import ./timing
@@ -113,6 +114,16 @@ pub proof fn run_is_bounded(plan: [Leg], machine: Machine, speed: SpeedSquared, 
 pub proof fn stop_is_in_range(plan: [Leg], machine: Machine, speed: Int) {
   require every leg in plan { is_in_range(leg, machine) }
   claim every leg in until_stop(plan, speed) { is_in_range(leg, machine) }
+}
+
+// A move's next pulses go as far as the move would if it were cut short after them.
+pub proof fn pulses_add_up(leg: Leg, stretch: Stretch, pulses: [Pulse]) {
+  require stretch.line == leg.line, stretch.done == leg.line.pulses - leg.ramp.pulses
+  require pulses.size <= leg.ramp.pulses, every at, pulse in pulses { stretch.has_steps(at, pulse) }
+  claim pulses.sum(pulse => Int(pulse.x)) == leg.cut(pulses.size).x_left()
+  claim pulses.sum(pulse => Int(pulse.y)) == leg.cut(pulses.size).y_left()
+
+  stretch.steps_add_up(pulses)
 }
 
 // Whether a plan that starts at (x, y) keeps within the range of coordinates.

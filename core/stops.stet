@@ -35,7 +35,6 @@ pub proof fn push_keeps_stop(plan: [Leg], speed: Int, leg: Leg) {
 
   if speed > 0 and speed > plan[0].ramp.reach() {
     push_keeps_stop(plan[1..], speed - plan[0].ramp.reach(), leg)
-    prove identical((plan + [leg])[1..], plan[1..] + [leg])
   }
 }
 
@@ -57,7 +56,6 @@ pub proof fn braking_keeps_stop(plan: [Leg], speed: SpeedSquared, room: Size) {
   spec rest = after(job, run.pulses)
   hardest_braking_keeps_stop(plan, speed, run.pulses)
   entry_is_in_reach(job, 1)
-  prove reach(rest) == reach(job[1..]) + (run.ramp.pulses - run.pulses) * run.ramp.gain
   prove slowest <= run.speed_after(run.pulses) <= reach(rest)
   spare_reach_keeps_stop(after(plan, run.pulses), slowest, run.speed_after(run.pulses))
 }
@@ -71,7 +69,6 @@ proof fn hardest_braking_keeps_stop(plan: [Leg], speed: Int, pulses: Int) {
   claim identical(until_stop(after(plan, pulses), speed - pulses * gain), after(job, pulses))
 
   prove (speed - pulses * gain).ceil_div(gain) == speed.ceil_div(gain) - pulses
-  if pulses < plan[0].ramp.pulses { prove identical(after(plan, pulses)[1..], plan[1..]) }
 }
 
 proof fn spare_reach_keeps_stop(plan: [Leg], speed: Int, faster: Int) {
@@ -81,14 +78,12 @@ proof fn spare_reach_keeps_stop(plan: [Leg], speed: Int, faster: Int) {
 
   if speed <= 0 or plan.size == 0 { return }
   spec ramp = plan[0].ramp
-  if speed <= ramp.reach() {
-    prove faster.ceil_div(ramp.gain) == speed.ceil_div(ramp.gain)
-  } else {
+  if speed > ramp.reach() {
     spare_reach_keeps_stop(plan[1..], speed - ramp.reach(), faster - ramp.reach())
   }
 }
 
-pub proof fn entry_is_in_reach(plan: [Leg], at: Int) {
+proof fn entry_is_in_reach(plan: [Leg], at: Int) {
   require 0 <= at <= plan.size
   decreases plan.size - at
   claim fastest_entry(plan, at) <= reach(plan[at..])

@@ -32,10 +32,7 @@ pub proof fn Lookahead.can_stop(self, plan: [Leg]) {
   require @starts(plan)
   claim @speed() <= stops.reach(plan)
 
-  if @size() > 0 {
-    @entry_is_safe(plan, 1)
-    stops.entry_is_in_reach(plan, 1)
-  }
+  if @size() > 0 { @entry_is_safe(plan, 1) }
 }
 
 // Speeds that are safe for the start of a plan are safe for all of it, if the rest wait at rest.

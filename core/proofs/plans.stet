@@ -10,7 +10,6 @@ pub proof fn push_stays_on_bed(plan: [Leg], x: Int, y: Int, leg: Leg) {
 
   if plan.size > 0 {
     push_stays_on_bed(plan[1..], x + plan[0].x_left(), y + plan[0].y_left(), leg)
-    prove identical((plan + [leg])[1..], plan[1..] + [leg])
   }
 }
 
