@@ -94,7 +94,7 @@ pub spec fn is_in_range(leg: Leg, machine: Machine) -> Bool {
 }
 
 // The need to stop at the plan's end keeps speeds low enough for the timers.
-proof fn speed_is_bounded(plan: [Leg], machine: Machine, at: Int) {
+pub proof fn speed_is_bounded(plan: [Leg], machine: Machine, at: Int) {
   require 0 <= at <= plan.size, every leg in plan { is_in_range(leg, machine) }
   decreases plan.size - at
   claim fastest_entry(plan, at) <= (plan.size - at) * 6 * max_coordinate * machine.acceleration
