@@ -140,7 +140,7 @@ pub fn Gantry.cancel(edit self, stop: Point, dropped: Size) fails Fault {
 
 // Ends the last order at the stop, or drops it if that leaves it no pulses to come.
 fn Gantry.cut_last_order(edit self, stop: Point) fails Fault {
-  order = @orders.pop_back() else panic("the caller counted the orders")
+  order = @orders.pop_back() else fail @fault(:wrong_stop)
   done = if @orders.is_empty() { @pulses_done } else { 0 }
   kept = max((stop.x - order.from.x).abs(), (stop.y - order.from.y).abs())
   if kept < done or kept >= order.pulses_kept() { fail @fault(:wrong_stop) }
