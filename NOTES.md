@@ -1,30 +1,32 @@
 # Notes
 
 ## Open questions
-- **Is a move that a cancel cuts short "unfinished" while the nozzle brakes along it?** Here it is, and it keeps its place in the queue until its last braking pulse, so that idle still means that none are unfinished. Only the cancel that cut it reports it, and a second one doesn't count it again.
-- **Does a cancel that drops nothing still end the stroke?** Here it does, even with nothing queued, and later moves start from rest as after any other cancel.
+- **Should a move that hasn't begun stay, if the nozzle needs it to brake?** Here it does. The ticket only says that begun moves stay, but taking this one back would stop the nozzle harder than rules 2 and 4 allow, and braking along part of it would break rule 13 or 14. So every move as far as the one where a pause would stop stays whole, and isn't counted as taken back. On the ticket's machine, 510 pulses into case 3's 64 moves, 38 haven't begun and 28 can be taken back. After exactly 1,000 pulses of the three sides, the nozzle is rounding the corner, so all of the second side stays.
 
 ## Rules that must always hold
-1. Every motor ends up exactly where I sent it, unless I cancel the move.
+1. Every motor ends up exactly where I sent it, unless I cancel the move or take it back.
 2. The nozzle never goes faster, or speeds up or slows down harder, than I allowed, give or take a tick.
 3. No corner is taken faster than its sharpness allows.
 4. If I stop sending moves, at any moment, the gantry comes gently to rest at the end of the last one.
-5. Each stroke gets the icing that its length calls for, to within one pump step. If a cancel cuts it short, that's the length that was travelled.
+5. Each stroke gets the icing that its length calls for, to within one pump step. If a cancel or taking moves back cuts it short, that's the length that was travelled.
 6. The nozzle never dawdles: it goes as fast as the rules above allow, for the moves that are queued, or as far as the stop if I pause or cancel.
 7. The planner's memory is fixed, however long the job.
-8. The planner never panics on a valid move or buffer, or on a pause, a resume or a cancel, since that would stop a moving gantry dead.
+8. The planner never panics on a valid move or buffer, or when I pause, resume, cancel or take moves back, since that would stop a moving gantry dead.
 9. Pulses are at least two ticks apart, since a step pin needs a tick high and a tick low.
 10. However I pause and resume, the motors and the pump make exactly the same steps, pulse for pulse, as if I hadn't. Only the waits differ.
 11. A pause or a cancel stops the nozzle as soon as my limits allow, and no stop or restart breaks them.
 12. After a cancel, the gantry rests exactly where the planner said it would, and later moves end exactly where I send them.
+13. A move that I'm told was taken back never makes a step or gets any icing.
+14. When moves are taken back, those that stay make exactly the steps that they would have made, pump included, pulse for pulse.
 
 ## Other rules
-- A stroke is a run of moves with the pump on. Any move with the pump off ends it, even one that goes nowhere. A cancel ends it too, and a pause doesn't.
+- A stroke is a run of moves with the pump on. Any move with the pump off ends it, even one that goes nowhere. A cancel ends it too, even one that drops nothing, and so does taking back at least one move. A pause doesn't.
 - Motors step together. The axis with further to go steps on every pulse, and the other axis and the pump step on the nearest ones, so their own gaps are uneven by up to a pulse.
 - A move that has begun to brake speeds up again if another arrives in time. Pulses that were handed out never change.
 - The size of the buffer doesn't change the pulses, as long as the moves arrive at the same points.
-- A move to where the nozzle already is makes no pulses and no icing. It's never counted as unfinished or dropped, but a full queue still refuses it.
+- A move to where the nozzle already is makes no pulses and no icing. It's never counted as unfinished, dropped or taken back, but a full queue still refuses it.
 - Each stroke's icing is rounded to the nearest pump step by itself, so a stroke that calls for under half a step gets none.
 - A stop partway through a move doesn't change the limit at the corner before it, which still goes by the move's whole length.
+- A move that a cancel cuts short is unfinished, and keeps its place in the queue, until its last braking pulse. Only the cancel that cut it reports it, and it can't be taken back.
 - A pause lasts until a resume or a cancel, even if the moves run out. So a planner can be both idle and held.
 - Text is checked before its first move, and refused whole if a character isn't in the font or the text might leave the range of coordinates.
