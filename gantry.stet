@@ -19,6 +19,7 @@ pub table Problem   | explanation: Str {
   not_at_rest       | "it started or stopped with a jolt"
   moved_while_held  | "it set off again without being resumed"
   wrong_stop        | "it couldn't stop where a cancel said it would"
+  wrong_take_back   | "more moves were taken back than had yet to begin"
 }
 
 // `pulse` is how many pulses the gantry had got, including the one that showed the problem.
@@ -39,7 +40,7 @@ data Order {
   length: F64,
   starts_stroke: Bool,
   pulses_dropped: Int = 0,  // From its end, by a cancel.
-  stop: Point? = none,      // Where a cancel said that it ends, at rest.
+  stop: Point? = none,      // Where it has to end at rest, since what followed it was dropped.
 }
 
 fn Order.pulses(self) -> Int { max(@dx.abs(), @dy.abs()) }
@@ -132,10 +133,24 @@ pub fn Gantry.cancel(edit self, stop: Point, dropped: Size) fails Fault {
   if dropped > @orders.size { fail @fault(:wrong_stop) }
   for _ in 1..dropped { @orders.pop_back() }
   if dropped > 0 { @cut_last_order(stop) }
+  @end_orders_at(stop)
+  @mode = :running
+}
 
+// Tells the gantry how many moves the planner said were taken back. Tell it before you order any
+// later move. It needn't have run all the pulses that were handed out.
+pub fn Gantry.take_back(edit self, taken: Size) fails Fault {
+  if taken == 0 { return }
+  if taken > @orders.size - Int(@pulses_done > 0) { fail @fault(:wrong_take_back) }
+  stop = @orders[@orders.size - taken].from
+  for _ in 0..taken { @orders.pop_back() }
+  @end_orders_at(stop)
+}
+
+// Expects the orders to end at rest at the stop, and any later one to start a stroke from there.
+fn Gantry.end_orders_at(edit self, stop: Point) fails Fault {
   if edit @orders.last() is some(last) { last.stop = stop } else { @check_stop(stop) }
   @last_ordered = Move { to: stop }
-  @mode = :running
 }
 
 // Ends the last order at the stop, or drops it if that leaves it no pulses to come.

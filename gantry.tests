@@ -249,3 +249,63 @@ test "a cancel ends a pause, so a later stop partway is noticed" {
   gantry.run(planned(half_way))
   expect gantry.rest() fails Fault { problem: :stopped_short, pulse: 600 }
 }
+
+// Orders the moves, and takes some back after `sent` of the pulses. Then it orders `later`.
+fn problem_with_take_back(
+  moves: [Move],
+  sent: Size,
+  taken: Size,
+  later: [Move],
+  pulses: [Pulse],
+) -> Problem? {
+  var gantry = Gantry(machine)
+  for move in moves { gantry.order(move) }
+  {
+    gantry.run(pulses[..sent])
+    gantry.take_back(taken)
+    for move in later { gantry.order(move) }
+    gantry.run(pulses[sent..])
+    gantry.rest()
+  } catch fault {
+    return fault.problem
+  }
+
+  none
+}
+
+test "the pulses have to be those of just the moves that weren't taken back" {
+  pulses = planned(hook[..1])
+  expect problem_with_take_back(hook, 200, 2, [], pulses) is none
+  expect problem_with_take_back(hook, 200, each(0, 1), [], pulses) == :stopped_short
+  expect problem_with_take_back(hook, 200, 2, [], pulses + planned([move_to(0, 400, 0.2)]))
+    == :unordered
+}
+
+test "taking back a move that has begun, or was never ordered, is noticed" {
+  expect problem_with_take_back(hook, 0, 3, [], []) is none
+
+  (sent, taken) = each((0, 4), (1, 3), (300, 3), (301, 2))
+  expect problem_with_take_back(hook, sent, taken, [], planned(hook)) == :wrong_take_back
+}
+
+test "taking back a move that was needed for braking is noticed" {
+  moves = [move_to(300, 0), move_to(600, 0)]
+  expect problem_with_take_back(moves, each(299, 300), 1, [], planned(moves)[..300]) == :not_at_rest
+}
+
+test "going straight through the new end is noticed, unless nothing was taken back" {
+  moves = [move_to(300, 0), move_to(0, 0)]
+  later = [move_to(600, 0)]
+  stopping = planned(half_way) + planned(half_way)
+  expect problem_with_take_back(moves, 200, 1, later, stopping) is none
+  expect problem_with_take_back(moves, 200, 1, later, planned(later)) == :not_at_rest
+  expect problem_with_take_back(half_way, 200, 0, later, planned(later)) is none
+}
+
+test "taking a move back doesn't end a pause" {
+  var gantry = paused_after(planned(half_way))
+  gantry.rest()
+  gantry.order(move_to(0, 0))
+  gantry.take_back(1)
+  expect gantry.run(planned(half_way)) fails Fault { problem: :moved_while_held, pulse: 301 }
+}
