@@ -1,83 +1,14 @@
 // Worked examples of pausing, resuming and cancelling, and the rules that tie them together.
 
-import ../gantry { Fault, Gantry }
-import ../icing { Coordinate, Flow, Machine, Move, Planner, Point, Pulse, QueueFull }
-
-const machine = Machine {
-  ticks_per_second: 1_000_000,
-  max_speed: 4000,
-  acceleration: 40_000,
-  corner_kick: 400,
-}
-
-fn travel(x: Coordinate, y: Coordinate) -> Move { Move { to: Point { x, y } } }
+import ../gantry { Fault }
+import ../icing { Coordinate, Flow, Move, Point, QueueFull }
+import ./jobs { Job, lasts, pump_steps, short_hops, steps, travel }
 
 fn ice(x: Coordinate, y: Coordinate) -> Move {
   Move { to: Point { x, y }, flow: 0.25, speed: 1200 }
 }
 
 const long_line = [ice(10_000, 0)]
-const short_hops: List<Move> = List.filled_by(64, at => travel(20 * (at + 1), 0))
-
-// A planner, and all the pulses that it has handed out. The gantry checks them as they come.
-type Job {
-  planner: Planner = Planner(machine),
-  gantry: Gantry = Gantry(machine),
-  sent: List<Pulse> = [],
-}
-
-fn Job.new(moves: [Move]) -> Job {
-  var job = Job {}
-  for move in moves { job.push(move) }
-  job
-}
-
-fn Job.push(edit self, move: Move) {
-  @planner.push(move)
-  @gantry.order(move)
-}
-
-fn Job.pause(edit self) {
-  @planner.pause()
-  @gantry.pause()
-}
-
-fn Job.resume(edit self) {
-  @planner.resume()
-  @gantry.resume()
-}
-
-fn Job.cancel(edit self) -> Size {
-  dropped = @planner.cancel()
-  @gantry.cancel(@planner.destination, dropped)
-  dropped
-}
-
-// Takes pulses until it has `most` or they run out, and returns them.
-fn Job.send(edit self, most: Size = 100_000) -> List<Pulse> {
-  var buffer = [Pulse {}; 256], pulses = List<Pulse>()
-  while pulses.size < most {
-    count = @planner.fill(edit buffer[..min(buffer.size, most - pulses.size)])
-    if count == 0 { break }
-    pulses.extend(buffer[..count])
-  }
-
-  @gantry.run(pulses)
-  if pulses.size < most { @gantry.rest() }
-  @sent.extend(pulses)
-  pulses
-}
-
-fn Job.is_at(self, x: Coordinate, y: Coordinate) -> Bool {
-  @planner.point_reached() == Point { x, y } and (@gantry.x, @gantry.y) == (x, y)
-}
-
-// Times are good to two ticks.
-fn lasts(pulses: [Pulse], ticks: Int) -> Bool {
-  (pulses.sum(pulse => Int(pulse.wait)) - ticks).abs() <= 2
-}
-
-fn pump_steps(pulses: [Pulse]) -> Int { pulses.count(pulse => pulse.pump) }
 
 test "left alone, the long line takes its usual time" {
   var job = Job(long_line)
@@ -223,8 +154,6 @@ test "the gantry fails a stop partway that it wasn't told of" {
 
 type Nearby = Int where -60 <= it <= 60
 type Few = Int where 0 <= it <= 40
-
-fn steps(pulses: [Pulse]) -> List<Pulse> { pulses.map(pulse => Pulse { ..pulse, wait: 0 }) }
 
 test "however a job is paused and resumed, only its waits differ" (
   points: List<(Nearby, Nearby, Flow)>,

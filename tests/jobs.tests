@@ -1,0 +1,77 @@
+// The machine and the helpers that the worked examples share.
+
+import ../gantry { Gantry }
+import ../icing { Coordinate, Machine, Move, Planner, Point, Pulse }
+
+pub const machine = Machine {
+  ticks_per_second: 1_000_000,
+  max_speed: 4000,
+  acceleration: 40_000,
+  corner_kick: 400,
+}
+
+pub fn travel(x: Coordinate, y: Coordinate) -> Move { Move { to: Point { x, y } } }
+
+pub const short_hops: List<Move> = List.filled_by(64, at => travel(20 * (at + 1), 0))
+
+// A planner, and all the pulses that it has handed out. The gantry checks them as they come.
+pub data Job {
+  planner: Planner = Planner(machine),
+  gantry: Gantry = Gantry(machine),
+  sent: List<Pulse> = [],
+}
+
+pub fn Job.new(moves: [Move]) -> Job {
+  var job = Job {}
+  for move in moves { job.push(move) }
+  job
+}
+
+pub fn Job.push(edit self, move: Move) {
+  @planner.push(move)
+  @gantry.order(move)
+}
+
+pub fn Job.pause(edit self) {
+  @planner.pause()
+  @gantry.pause()
+}
+
+pub fn Job.resume(edit self) {
+  @planner.resume()
+  @gantry.resume()
+}
+
+pub fn Job.cancel(edit self) -> Size {
+  dropped = @planner.cancel()
+  @gantry.cancel(@planner.destination, dropped)
+  dropped
+}
+
+// Takes pulses until it has `most` or they run out, and returns them.
+pub fn Job.send(edit self, most: Size = 100_000) -> List<Pulse> {
+  var buffer = [Pulse {}; 256], pulses = List<Pulse>()
+  while pulses.size < most {
+    count = @planner.fill(edit buffer[..min(buffer.size, most - pulses.size)])
+    if count == 0 { break }
+    pulses.extend(buffer[..count])
+  }
+
+  @gantry.run(pulses)
+  if pulses.size < most { @gantry.rest() }
+  @sent.extend(pulses)
+  pulses
+}
+
+pub fn Job.is_at(self, x: Coordinate, y: Coordinate) -> Bool {
+  @planner.point_reached() == Point { x, y } and (@gantry.x, @gantry.y) == (x, y)
+}
+
+// Times are good to two ticks.
+pub fn lasts(pulses: [Pulse], ticks: Int) -> Bool {
+  (pulses.sum(pulse => Int(pulse.wait)) - ticks).abs() <= 2
+}
+
+pub fn pump_steps(pulses: [Pulse]) -> Int { pulses.count(pulse => pulse.pump) }
+
+pub fn steps(pulses: [Pulse]) -> List<Pulse> { pulses.map(pulse => Pulse { ..pulse, wait: 0 }) }
