@@ -126,7 +126,7 @@ spec fn Planner.job(self) -> [Leg] {
   if @is_paused { @until_stop() } else { @plan }
 }
 
-// Whether the next move has to start from rest, as it comes after no other or after a cancel.
+// Whether the next move has to start from rest, as it follows no other, a cancel or a take-back.
 spec fn Planner.ends_in_stop(self) -> Bool {
   @plan.size == 0 or (@queue.is_cut and @inbox.size == 0)
 }
@@ -293,6 +293,27 @@ pub fn Planner.cancel(edit self) -> Size {
   @is_in_stroke = false
   @is_paused = false
   dropped
+}
+
+// Takes back as many as `count` of the latest moves, and returns how many. A move stays if it has
+// begun, or if the nozzle needs any of it to brake.
+//
+// If any are taken back, moves that are pushed afterward start from rest, in a new stroke.
+pub fn Planner.take_back(edit self, count: Int) -> Size {
+  require count >= 0
+
+  taken = min(count, @unfinished_moves() - @queue.committed_moves())
+  if taken == 0 { return 0 }
+
+  // Only the queue can mark a move as ending at rest, so the inbox's moves go there first.
+  here = @point_reached()
+  if @inbox.size > 0 { @inbox.empty_into(edit @queue, @machine) }
+  @queue.truncate(@queue.size() - taken)
+  @plan = proof_only(@plan[..@queue.size()])
+  (dx, dy) = @queue.offset_left(@plan)
+  @destination = Point { x: here.x + dx, y: here.y + dy }
+  @is_in_stroke = false
+  taken
 }
 
 // Writes the next pulses at the start of the buffer, and returns how many. That's 0 only if the

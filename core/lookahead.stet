@@ -46,6 +46,8 @@ pub fn Leg.cut(self, pulses: PulseCount) -> Leg {
   Leg { ..self, line, ramp: Ramp { ..@ramp, pulses: u32(pulses) } }
 }
 
+pub fn Leg.has_begun(self) -> Bool { @ramp.pulses < @line.pulses }
+
 // The steps that are still to be made.
 pub spec fn Leg.x_left(self) -> Int {
   @line.x_after(@line.pulses) - @line.x_after(@line.pulses - @ramp.pulses)
@@ -285,6 +287,34 @@ pub fn Lookahead.cut_at_stop(edit self, plan: ProofOnly<List<Leg>>) -> MoveCount
   @is_swept = false
   @is_cut = true
   dropped
+}
+
+// How many moves can't be taken back, since they've begun or the nozzle needs them to brake.
+pub fn Lookahead.committed_moves(self) -> MoveCount {
+  var speed: Int = @ring.entry(0), braking: MoveCount = 0
+  while speed > 0 {
+    speed -= @leg(braking).ramp.reach()
+    braking += 1
+  }
+
+  max(braking, Int(@size() > 0 and @leg(0).has_begun()))
+}
+
+// Drops all but the first `kept` moves, which have to leave room to brake.
+pub fn Lookahead.truncate(edit self, kept: MoveCount) {
+  // The old speeds may be too fast for the new end. The hardest braking is safe, and the sweeps
+  // raise the speeds from there.
+  var speed = @ring.entry(0)
+  for at in 0..kept {
+    edit ramp = @ring.legs[@ring.slot(at)].ramp
+    ramp.entry = speed
+    speed = max(speed - ramp.reach(), 0)
+  }
+
+  @ring.size = kept
+  @firm = 0
+  @is_swept = false
+  @is_cut = true
 }
 
 // Works out how fast each move starts.

@@ -48,6 +48,12 @@ pub fn Job.cancel(edit self) -> Size {
   dropped
 }
 
+pub fn Job.take_back(edit self, count: Int) -> Size {
+  taken = @planner.take_back(count)
+  @gantry.take_back(taken)
+  taken
+}
+
 // Takes pulses until it has `most` or they run out, and returns them.
 pub fn Job.send(edit self, most: Size = 100_000) -> List<Pulse> {
   var buffer = [Pulse {}; 256], pulses = List<Pulse>()
