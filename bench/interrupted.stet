@@ -4,11 +4,11 @@
 import random
 import ../demo/bakery { home, machine, style }
 import ../gantry { Gantry }
-import ../icing { Machine, Move, Planner, Point, Pulse, max_coordinate, max_rate }
+import ../icing { Machine, Move, Planner, Point, Pulse, max_coordinate, max_rate, queue_capacity }
 import ../lettering
 import ./greetings { made_up_greeting }
 
-const greeting_count = 300
+const greeting_count = 500
 
 type Rig { planner: Planner, gantry: Gantry, rng: random.Rng }
 
@@ -26,6 +26,10 @@ fn Rig.send_some(edit self) {
     16..=30 => {
       @planner.resume()
       @gantry.resume()
+    }
+    31 => {
+      taken = @planner.take_back(@rng.below(queue_capacity + 1))
+      @gantry.take_back(taken)
     }
     else => {}
   }

@@ -1,6 +1,6 @@
 #!/bin/sh
-# Pauses, resumes and cancels with the built planner, which brakes with vector code of its own. Each
-# width of vector that this machine has must pass the gantry, and take the same time.
+# Pauses, resumes, cancels and takes moves back with the built planner, which brakes with vector code
+# of its own. Each width of vector that this machine has must pass the gantry, in the same time.
 set -e
 folder=$(mktemp -d)
 trap 'rm -r "$folder"' EXIT

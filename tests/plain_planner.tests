@@ -20,6 +20,7 @@ fn Motor.step(edit self) -> i8 {
 
 // What's left of a move. Its speeds are squared.
 data Leg {
+  from: Point,
   pulses: Int,
   stride: F64,
   x: Motor,
@@ -30,6 +31,7 @@ data Leg {
   cruise: Int,
   limit: Int,
   entry: Int = 0,
+  has_begun: Bool = false,
 }
 
 pub type PlainPlanner {
@@ -78,6 +80,22 @@ pub fn PlainPlanner.cancel(edit self) -> Int {
   ahead.size()
 }
 
+// Takes back one move at a time, for as long as the others leave room to stop.
+pub fn PlainPlanner.take_back(edit self, count: Int) -> Int {
+  to_stop = @pulses_to_stop()
+  for taken in 0..count {
+    last = @legs.last() else return taken
+    if last.has_begun or @legs.sum(leg => leg.pulses) - last.pulses < to_stop { return taken }
+    @destination = last.from
+    @legs.pop()
+    @is_in_stroke = false
+    @must_stop = true
+    @sweep()
+  }
+
+  count
+}
+
 // Brakes as hard as it may, a pulse at a time.
 fn PlainPlanner.pulses_to_stop(self) -> Int {
   var speed = @entry(0), pulses = 0
@@ -115,6 +133,7 @@ pub fn PlainPlanner.push(edit self, move: Move) {
 
   cruise_before = if @must_stop { 0 } else { @legs.last()?.cruise else 0 }
   @legs.push(Leg {
+    from: @destination,
     pulses,
     stride,
     x: Motor { share: Int(i128(dx) * whole_step / pulses) },
@@ -174,6 +193,7 @@ fn PlainPlanner.next_pulse(edit self) -> Pulse {
   leg.starts_stroke = false
   @pump.share = leg.pump_share
 
+  leg.has_begun = true
   leg.pulses -= 1
   speed = min(leg.entry + leg.gain, min(leg.cruise, exit + pulses_after * leg.gain))
   due = @fraction + max(2 * whole_tick, whole(pulse_time(leg, speed, @machine.ticks_per_second)))

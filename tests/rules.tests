@@ -8,6 +8,7 @@ import ../icing {
 
 type Offset = Int where -80 <= it <= 80
 type Room = Int where 1 <= it <= 100
+type Few = Int where 0 <= it <= 5
 
 type Action =
   | travel(Offset, Offset)
@@ -17,6 +18,7 @@ type Action =
   | pause
   | resume
   | cancel
+  | take_back(Few)
 
 const bakery = Machine {
   ticks_per_second: 1_000_000,
@@ -67,6 +69,11 @@ fn Rig.cancel(edit self) {
   @gantry.cancel(@planner.destination, dropped)
 }
 
+fn Rig.take_back(edit self, count: Int) {
+  taken = @planner.take_back(count)
+  @gantry.take_back(taken)
+}
+
 // Runs as far as any pause allows, and then on to the end.
 fn Rig.run_dry(edit self) {
   while not @planner.is_idle() {
@@ -79,9 +86,10 @@ fn Rig.run_dry(edit self) {
 
 // Does what an operator might, and then takes a few pulses.
 fn Rig.interrupt(edit self, edit rng: random.Rng) {
-  match rng.below(5) {
+  match rng.below(7) {
     0 | 1 => @pause()
     2 | 3 => @resume()
+    4 | 5 => @take_back(rng.below(12))
     else => @cancel()
   }
 
@@ -98,6 +106,7 @@ fn Rig.play(edit self, actions: [Action]) {
       :pause => @pause()
       :resume => @resume()
       :cancel => @cancel()
+      :take_back(count) => @take_back(count)
     }
   }
 
@@ -169,6 +178,20 @@ test "the gantry stops gently for a pause or a cancel at any pulse, and goes on 
   }
 }
 
+test "the gantry stops gently if all that can be is taken back at any pulse, paused or not" {
+  is_paused = each(false, true)
+  var rig = Rig(bakery)
+  for n in 0..queue_capacity { rig.move_by(3, n / 20, 0.2) }
+  while not rig.planner.is_idle() {
+    var shortened = copy rig
+    if is_paused { shortened.pause() }
+    shortened.take_back(queue_capacity)
+    shortened.move_by(3, 0, 0.2)
+    shortened.run_dry()
+    rig.send(1)
+  }
+}
+
 test "the rules hold at the edge of the bed, at the ends of every range" {
   max_speed = each(1, max_rate / 2)
   machine = Machine {
@@ -182,7 +205,7 @@ test "the rules hold at the edge of the bed, at the ends of every range" {
   rig.play([:ice(-1, 1, 0.7, max_rate), :run_dry, :ice(-79, 78, 0.7, max_rate), :travel(80, -79)])
 }
 
-test "a queue full of the longest moves starts correctly, and can be cancelled" {
+test "a queue full of the longest moves starts correctly, and can be taken back or cancelled" {
   machine = Machine {
     ticks_per_second: max_rate,
     max_speed: max_rate / 2,
@@ -199,6 +222,11 @@ test "a queue full of the longest moves starts correctly, and can be cancelled" 
 
   for _ in 0..50 { rig.send(100) }
   expect rig.gantry.x == 5000 - max_coordinate
+
+  if each(false, true) {
+    rig.take_back(queue_capacity)
+    expect rig.planner.unfinished_moves() == 1 and rig.planner.destination.x == max_coordinate
+  }
 
   // It has done nothing but speed up, so it takes as long to stop.
   rig.cancel()

@@ -8,7 +8,16 @@ import ./plain_planner { PlainPlanner }
 
 type Offset = Int where -80 <= it <= 80
 type Room = Int where 1 <= it <= 256
-type Action = move(Offset, Offset, Flow, Rate) | send(Room) | run_dry | pause | resume | cancel
+type Few = Int where 0 <= it <= 5
+
+type Action =
+  | move(Offset, Offset, Flow, Rate)
+  | send(Room)
+  | run_dry
+  | pause
+  | resume
+  | cancel
+  | take_back(Few)
 
 // No planner makes this pulse.
 const unwritten = Pulse { wait: 0, x: 7, y: -7, pump: true }
@@ -60,6 +69,11 @@ fn Pair.cancel(edit self) {
   @compare_queues()
 }
 
+fn Pair.take_back(edit self, count: Int) {
+  expect @fast.take_back(count) == @plain.take_back(count)
+  @compare_queues()
+}
+
 fn Pair.compare_queues(self) {
   expect @fast.is_held() == @plain.is_held()
   expect @fast.is_idle() == (@plain.size() == 0)
@@ -106,6 +120,7 @@ test "any calls get the same pulses" (machine: Machine, actions: List<Action>) {
       :pause => pair.pause()
       :resume => pair.resume()
       :cancel => pair.cancel()
+      :take_back(count) => pair.take_back(count)
     }
   }
 
@@ -115,9 +130,10 @@ test "any calls get the same pulses" (machine: Machine, actions: List<Action>) {
 
 // Does what an operator might, and then takes a few pulses.
 fn Pair.interrupt(edit self, edit rng: random.Rng) {
-  match rng.below(5) {
+  match rng.below(7) {
     0 | 1 => @pause()
     2 | 3 => @resume()
+    4 | 5 => @take_back(any_size(edit rng, queue_capacity))
     else => @cancel()
   }
 
@@ -158,6 +174,11 @@ test "moves across the whole bed start with the same pulses" (
   pair.run_dry()
   pair.resume()
   pair.send(room)
+  if each(false, true) {
+    pair.take_back(moves.size / 2)
+    pair.send(room)
+  }
+
   pair.cancel()
   pair.run_dry()
 }

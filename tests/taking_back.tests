@@ -1,8 +1,8 @@
 // Worked examples of taking moves back, and the rules that tie them together.
 
 import ../gantry { Fault }
-import ../icing { Coordinate, Move, Point, QueueFull }
-import ./jobs { Job, lasts, pump_steps, short_hops, travel }
+import ../icing { Coordinate, Flow, Move, Point, QueueFull }
+import ./jobs { Job, lasts, pump_steps, short_hops, steps, travel }
 
 fn ice(x: Coordinate, y: Coordinate) -> Move { Move { to: Point { x, y }, flow: 0.3, speed: 1200 } }
 
@@ -140,4 +140,29 @@ test "the gantry can be told that moves were taken back while it's behind the pl
   _ = job.send()
   behind.run(job.sent)
   behind.rest()
+}
+
+type Nearby = Int where -60 <= it <= 60
+type Few = Int where 0 <= it <= 10
+
+test "the moves that stay make the steps that they would have, and the others make none" (
+  points: List<(Nearby, Nearby, Flow)>,
+  running: u8,
+  count: Few,
+) {
+  var job = Job([]), lengths = List<Int>()
+  for (x, y, flow) in points.first_items(64) {
+    from = job.planner.destination
+    pulses = max((x - from.x).abs(), (y - from.y).abs())
+    if pulses > 0 { lengths.push(pulses) }
+    job.push(Move { to: Point { x, y }, flow })
+  }
+
+  _ = job.send(running)
+  var left_alone = copy job
+  taken = job.take_back(count)
+  _ = job.send()
+  _ = left_alone.send()
+  expect steps(job.sent) == steps(left_alone.sent[..lengths[..lengths.size - taken].sum()])
+  expect taken > 0 or job.sent == left_alone.sent
 }
