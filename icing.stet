@@ -77,6 +77,7 @@ pub type Planner {
   claim @plan.size == @queue.size() + @inbox.size <= queue_capacity
   claim @queue.starts(@plan)
   claim every leg in @plan { plans.is_in_range(leg, @machine) }
+  claim every at in 1..@plan.size { @plan[at].is_untouched() }
   claim every at in 0..@inbox.size {
     @plan[@queue.size() + at].is_same_move(@inbox.leg(at, @queue.last_cruise(), @machine))
   }
@@ -301,15 +302,35 @@ pub fn Planner.cancel(edit self) -> Size {
 // If any are taken back, moves that are pushed afterward start from rest, in a new stroke.
 pub fn Planner.take_back(edit self, count: Int) -> Size {
   require count >= 0
+  spec has_begun = old @plan.size > 0 and not (old @plan)[0].is_untouched()
+  claim result == min(count, old @plan.size - max((old self).until_stop().size, Int(has_begun)))
 
-  taken = min(count, @unfinished_moves() - @queue.committed_moves())
+  // The moves that go have made no pulse, and the others are left just as they were.
+  claim @plan.size == old @plan.size - result and identical(@plan, (old @plan)[..@plan.size])
+  claim every at in @plan.size..old @plan.size { (old @plan)[at].is_untouched() }
+  claim @position() == (old self).position() and @speed() == (old self).speed()
+
+  // The nozzle can still stop, and a pause stops where it would have.
+  claim identical(@until_stop(), (old self).until_stop()) and @is_paused == old @is_paused
+
+  claim if result == 0 { identical(self, old self) } else { @ends_in_stop() and not @is_in_stroke }
+  claim @machine == old @machine and identical(@writer, old @writer)
+  claim never panics
+  claim never allocates
+  claim terminates
+
+  taken = min(count, @unfinished_moves() - @queue.committed_moves(@plan))
   if taken == 0 { return 0 }
 
   // Only the queue can mark a move as ending at rest, so the inbox's moves go there first.
   here = @point_reached()
   if @inbox.size > 0 { @inbox.empty_into(edit @queue, @machine) }
-  @queue.truncate(@queue.size() - taken)
-  @plan = proof_only(@plan[..@queue.size()])
+  kept = @queue.size() - taken
+  proof @queue.can_stop(@plan)
+  proof stops.take_back_keeps_stop(@plan, @queue.speed(), kept)
+  proof plans.start_is_on_bed(@plan, here.x, here.y, kept)
+  @queue.truncate(kept, @plan)
+  @plan = proof_only(@plan[..kept])
   (dx, dy) = @queue.offset_left(@plan)
   @destination = Point { x: here.x + dx, y: here.y + dy }
   @is_in_stroke = false

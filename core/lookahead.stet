@@ -46,7 +46,7 @@ pub fn Leg.cut(self, pulses: PulseCount) -> Leg {
   Leg { ..self, line, ramp: Ramp { ..@ramp, pulses: u32(pulses) } }
 }
 
-pub fn Leg.has_begun(self) -> Bool { @ramp.pulses < @line.pulses }
+fn Leg.has_begun(self) -> Bool { @ramp.pulses < @line.pulses }
 
 // The steps that are still to be made.
 pub spec fn Leg.x_left(self) -> Int {
@@ -56,6 +56,9 @@ pub spec fn Leg.x_left(self) -> Int {
 pub spec fn Leg.y_left(self) -> Int {
   @line.y_after(@line.pulses) - @line.y_after(@line.pulses - @ramp.pulses)
 }
+
+// Whether all of its pulses are still to come.
+pub spec fn Leg.is_untouched(self) -> Bool { @ramp.pulses == @line.pulses }
 
 pub spec fn Leg.is_new_stroke(self) -> Bool { @line.starts_stroke and @ramp.pulses == @line.pulses }
 
@@ -290,9 +293,17 @@ pub fn Lookahead.cut_at_stop(edit self, plan: ProofOnly<List<Leg>>) -> MoveCount
 }
 
 // How many moves can't be taken back, since they've begun or the nozzle needs them to brake.
-pub fn Lookahead.committed_moves(self) -> MoveCount {
+pub fn Lookahead.committed_moves(self, plan: ProofOnly<List<Leg>>) -> MoveCount {
+  proved require @starts(plan)
+  spec job = plans.until_stop(plan, @speed())
+  claim result == max(job.size, Int(@size() > 0 and not plan[0].is_untouched())) <= @size()
+
   var speed: Int = @ring.entry(0), braking: MoveCount = 0
   while speed > 0 {
+    invariant braking <= @size() and speed <= @ring.entry(braking)
+    invariant job.size == braking + plans.until_stop(plan[braking..], speed).size
+    decreases @size() - braking
+
     speed -= @leg(braking).ramp.reach()
     braking += 1
   }
@@ -301,11 +312,26 @@ pub fn Lookahead.committed_moves(self) -> MoveCount {
 }
 
 // Drops all but the first `kept` moves, which have to leave room to brake.
-pub fn Lookahead.truncate(edit self, kept: MoveCount) {
+pub fn Lookahead.truncate(edit self, kept: MoveCount, plan: ProofOnly<List<Leg>>) {
+  proved require kept <= @size(), @starts(plan), @speed() <= stops.reach(plan[..kept])
+  claim @size() == kept and @starts(plan[..kept])
+  claim @speed() == (old self).speed() and @is_cut
+
   // The old speeds may be too fast for the new end. The hardest braking is safe, and the sweeps
   // raise the speeds from there.
   var speed = @ring.entry(0)
   for at in 0..kept {
+    invariant speed <= (old @ring).entry(at) and speed <= stops.reach(plan[at..kept])
+    invariant every i in at..@ring.size { identical(@ring.leg(i), (old @ring).leg(i)) }
+    invariant every i in 0..at { plan[i].is_same_move(@ring.leg(i)) and @ring.is_drivable(i) }
+    invariant every i in 1..at { @ring.can_brake(i - 1) }
+    invariant @ring.entry(0) == (old self).speed()
+    invariant if at == 0 {
+      speed == (old self).speed()
+    } else {
+      speed >= @ring.entry(at - 1) - @ring.leg(at - 1).ramp.reach()
+    }
+
     edit ramp = @ring.legs[@ring.slot(at)].ramp
     ramp.entry = speed
     speed = max(speed - ramp.reach(), 0)

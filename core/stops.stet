@@ -38,6 +38,18 @@ pub proof fn push_keeps_stop(plan: [Leg], speed: Int, leg: Leg) {
   }
 }
 
+pub proof fn take_back_keeps_stop(plan: [Leg], speed: Int, kept: Int) {
+  require speed <= reach(plan), until_stop(plan, speed).size <= kept <= plan.size
+  decreases plan.size
+  claim speed <= reach(plan[..kept])
+  claim identical(until_stop(plan[..kept], speed), until_stop(plan, speed))
+
+  if speed > 0 and speed > plan[0].ramp.reach() {
+    take_back_keeps_stop(plan[1..], speed - plan[0].ramp.reach(), kept - 1)
+    prove identical(plan[..kept][1..], plan[1..][..kept - 1])
+  }
+}
+
 // A run may brake less hard than it could, but never so much less that the stop shifts.
 pub proof fn braking_keeps_stop(plan: [Leg], speed: SpeedSquared, room: Size) {
   require 0 < speed <= reach(plan), plan[0].ramp.pulses > 0, room > 0

@@ -28,6 +28,19 @@ pub proof fn pulses_stay_on_bed(plan: [Leg], x: Int, y: Int, pulses: Int) {
   if pulses < plan[0].ramp.pulses { prove identical(after(plan, pulses)[1..], plan[1..]) }
 }
 
+pub proof fn start_is_on_bed(plan: [Leg], x: Int, y: Int, kept: Int) {
+  require is_on_bed(plan, x, y), 0 <= kept <= plan.size
+  decreases plan.size
+
+  spec start = plan[..kept]
+  claim is_on_bed(start, x, y) and is_point(x + offset(start).0, y + offset(start).1)
+
+  if kept > 0 {
+    start_is_on_bed(plan[1..], x + plan[0].x_left(), y + plan[0].y_left(), kept - 1)
+    prove identical(start[1..], plan[1..][..kept - 1])
+  }
+}
+
 pub proof fn stop_is_on_bed(plan: [Leg], x: Int, y: Int, speed: Int) {
   require is_on_bed(plan, x, y)
   decreases plan.size
