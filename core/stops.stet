@@ -46,7 +46,6 @@ pub proof fn take_back_keeps_stop(plan: [Leg], speed: Int, kept: Int) {
 
   if speed > 0 and speed > plan[0].ramp.reach() {
     take_back_keeps_stop(plan[1..], speed - plan[0].ramp.reach(), kept - 1)
-    prove identical(plan[..kept][1..], plan[1..][..kept - 1])
   }
 }
 

@@ -37,7 +37,6 @@ pub proof fn start_is_on_bed(plan: [Leg], x: Int, y: Int, kept: Int) {
 
   if kept > 0 {
     start_is_on_bed(plan[1..], x + plan[0].x_left(), y + plan[0].y_left(), kept - 1)
-    prove identical(start[1..], plan[1..][..kept - 1])
   }
 }
 
