@@ -1,5 +1,5 @@
 # icing
-A motion planner for a cake-icing gantry with two stepper axes and a pump. You queue straight moves, and it hands back step pulses timed in whole ticks. It looks up to 64 moves ahead, so the nozzle flows through curves and slows only as much as each corner needs. Its plan always ends at rest, so it's safe to stop sending moves at any time. You can also pause, resume or cancel a job at any pulse, without losing a step.
+A motion planner for a cake-icing gantry with two stepper axes and a pump. You queue straight moves, and it hands back step pulses timed in whole ticks. It looks up to 64 moves ahead, so the nozzle flows through curves and slows only as much as each corner needs. Its plan always ends at rest, so it's safe to stop sending moves at any time. You can also pause, resume or cancel a job at any pulse, or take back its latest moves, without losing a step.
 
 A `Planner` is about 6 KB, and never allocates. All planners share 17 KB of constant tables. Pulses are worked out eight at a time, with vector instructions. Cruising ones take only adds, compares, shifts and masks, and those on or beside a slope add a square root and a multiplication.
 
@@ -118,6 +118,21 @@ fn ice(
 
 Tell a simulated gantry of each one with `gantry.pause()`, `gantry.resume()` and `gantry.cancel(planner.destination, dropped)`, where `dropped` is what the planner's `cancel` returned. Call `rest` when the pulses run out in a pause, before you resume. The gantry then accepts the stop, checks it and the restart like any other, and holds a cancel to the very point that the planner gave.
 
+## Take moves back
+A cancel stops the nozzle wherever it is. To lose only the moves that are still to come, and let the others finish, call **`take_back(count)`** at any moment, with any count from 0 up. It takes back that many queued moves, newest first, and returns how many it really did. Moves that went nowhere don't count.
+
+```stet
+taken = planner.take_back(mistaken)
+if taken < mistaken { Console.print("it's too late for {mistaken - taken} of those moves") }
+```
+
+- **Check the number that it returns,** since two kinds of move stay, and stay whole. One is a move that has begun, meaning that one of its pulses was handed out. The other is **a move that the nozzle needs for braking,** which is any as far as the one where a pause would stop. At speed, that can be many short moves, or a long one just after a corner. To lose as much as you can of those too, cancel.
+- **Their room is free at once,** and `destination` goes back to where the earliest of them would have started. The nozzle comes to rest there, and moves that you push afterward start a new stroke.
+- **A pause stays in force,** and stops where it would have.
+- **If it returns 0, nothing has changed.**
+
+Tell a simulated gantry with `gantry.take_back(taken)`, before you order any later move. It then expects none of those moves' pulses, and checks the new end like any other stop. It fails with `wrong_take_back` if fewer moves than that have yet to begin.
+
 ## The cornering rule
 A corner's *sharpness* is 2 sin(θ/2) for a turn of θ: 0 for straight on, 1.414 for a right angle and 2 for a reversal. If the flow changes there by more than that, the sharpness is the change in flow. The speed v at the corner has two limits:
 
@@ -129,7 +144,7 @@ The first limits the jolt. The second keeps a curve of many slight turns within 
 ## What's proved
 These hold on every machine, however the planner's calls are mixed and whatever the buffer's size. They're the claims on its methods in icing.stet.
 
-- **Both axes end exactly where they were sent,** or at the destination that a cancel gave. On the way, they stay within 0.51 of a step of each move's line. A pulse's x and y are each -1, 0 or 1.
+- **Both axes end exactly where they were sent,** or at the destination that `cancel` or `take_back` gave. On the way, they stay within 0.51 of a step of each move's line. A pulse's x and y are each -1, 0 or 1.
 - **The pump is never more than half a step from what its stroke has called for,** and it doesn't step during travel. What each pulse calls for is its flow times its length, to a part in 10¹² and 10⁻¹⁸ of a step.
 - **A move's caps are the ones you asked for.** Its top speed is exact. Its caps on acceleration and at its corner are the machine's limits and the cornering rule, rounded down to whole squared speeds, to a part in 10¹². Sharpness is taken as floats work it out.
 - **The planned speed is safe.** It never jumps, it keeps within those caps, and it's zero when the moves run out or the planner is held.
@@ -139,17 +154,18 @@ These hold on every machine, however the planner's calls are mixed and whatever 
 - **Pausing and resuming never change a step,** of either axis or of the pump.
 - **A pause stops at the first pulse that it can.** With one pulse less, the moves' caps on acceleration couldn't shed the speed. Neither braking nor a push shifts that stop, and no pulse goes past it until a resume or a cancel.
 - **A cancel keeps just the path up to that same stop,** makes it the destination, and counts the moves that it drops or cuts short. The next move starts from rest, in a new stroke.
+- **`take_back` drops just the newest moves, and as many as it says.** That's as many as you ask for, short of one that has begun or that the stop needs. None of them has made a pulse or ever will, and the moves that stay keep their steps, pump included. The stop doesn't shift, and a pause stays in force. The next move starts from rest, in a new stroke, unless none was taken back, and then nothing changes.
 - **`point_reached` is where the pulses that were handed out lead,** and `unfinished_moves` counts the moves with pulses still to come.
-- **`push`, `fill`, `pause`, `resume`, `cancel` and `point_reached` always finish, and never panic or allocate.**
+- **`push`, `fill`, `pause`, `resume`, `cancel`, `take_back` and `point_reached` always finish, and never panic or allocate.**
 
-A caller's mistake still panics, and is checked at run time. That's an empty buffer, or a `Machine`, `Point` or `Move` that's built with a number out of range.
+A caller's mistake still panics, and is checked at run time. That's an empty buffer, a negative count, or a `Machine`, `Point` or `Move` that's built with a number out of range.
 
 ## What's only tested
 The proofs stop at two places in turning speeds into ticks:
 - **That the formula for a pulse's time is the right physics.** Each pulse is compared with the textbook trapezoid, for runs that start and end at rest or on the move.
 - **That `rows.whole_part` drops just the fraction** from that time. It works on a float's bits, and only the range of its result is proved. It's compared with `to_int`.
 
-So speed, acceleration, corners and stops are proved of the planned speeds, and tested of the ticks. The simulated gantry judges them from the pulses alone. It measures runs of 1, 4, 16 and so on up to 16 million pulses, and allows each run one tick and one part in a million, so a brief excess of a few ticks can pass. It runs generated moves on machines of every scale, and the benchmark's greetings, both with and without pauses and cancels.
+So speed, acceleration, corners and stops are proved of the planned speeds, and tested of the ticks. The simulated gantry judges them from the pulses alone. It measures runs of 1, 4, 16 and so on up to 16 million pulses, and allows each run one tick and one part in a million, so a brief excess of a few ticks can pass. It runs generated moves on machines of every scale, and the benchmark's greetings, both with and without pauses, cancels and moves taken back.
 
 These are also only tested:
 - That every pulse is the same as a plain planner's, which sweeps after each push, and finds a stop and makes its pulses one at a time. test/digest.sh also checks that the built vector code makes the same pulses as the planner did before it was tuned.

@@ -5,7 +5,7 @@ mkdir -p tmp
 folder=$(mktemp -d tmp/readme.XXXXXX)
 trap 'rm -r "$folder"' EXIT
 
-sed -n '/^## Pause/,/^## The/p' README.md | sed -n '/^```stet/,/^```$/p' \
+sed -n '/^## Pause/,/^## Take/p' README.md | sed -n '/^```stet/,/^```$/p' \
   | sed '/^```/d; s|bakery/icing|icing|' > "$folder/loop.stet"
 
 # The queue is full at the first pause, which is resumed. The second comes at 960, takes 200 steps
