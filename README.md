@@ -56,7 +56,7 @@ fn main() {
 - **`speed`** is optional, and is held to `max_speed`, which can be up to half of `ticks_per_second`.
 - **Coordinates** go to ±1,000,000,000, and the machine's numbers from 1 to 1,000,000,000.
 - **The limits bind the nozzle,** along its path, and turning has a limit of its own. So a motor that brakes in a curve can feel up to 1.414 times `acceleration`. A step in x has to be as long as one in y, and nothing lifts the nozzle.
-- **Very low accelerations are slower than they need be,** since squared speeds are rounded down to whole numbers. In trials, a job took up to 48% longer with an `acceleration` under 10, 4% under 100, and 0.2% from 10,000 up.
+- **Very low accelerations are slower than they need be,** since squared speeds are rounded down to whole numbers. In the worst trials, with one-step moves and a `corner_kick` as low as 1, a job took 111% longer with an `acceleration` of 1, 24% at 10, and 0.7% at 10,000.
 
 There are two more modules, and demo/bakery.stet shows all three together.
 - **`lettering.write`** turns text into moves. Its font has A to Z, a to z, the digits and `!?.,'-&♥`.
@@ -142,30 +142,34 @@ A corner's *sharpness* is 2 sin(θ/2) for a turn of θ: 0 for straight on, 1.414
 The first limits the jolt. The second keeps a curve of many slight turns within the acceleration limit.
 
 ## What's proved
-These hold on every machine, however the planner's calls are mixed and whatever the buffer's size. They're the claims on its methods in icing.stet.
+These hold for any `Machine`, however the planner's calls are mixed and whatever the buffer's size. They're the claims on its methods in icing.stet.
+
+The planner chooses a speed for each pulse, and then turns those speeds into waits. **The rules on speed, acceleration, corners and stopping are proved of the planned speeds. That the waits really give those speeds is only tested.**
 
 - **Both axes end exactly where they were sent,** or at the destination that `cancel` or `take_back` gave. On the way, they stay within 0.51 of a step of each move's line. A pulse's x and y are each -1, 0 or 1.
-- **The pump is never more than half a step from what its stroke has called for,** and it doesn't step during travel. What each pulse calls for is its flow times its length, to a part in 10¹² and 10⁻¹⁸ of a step.
-- **A move's caps are the ones you asked for.** Its top speed is exact. Its caps on acceleration and at its corner are the machine's limits and the cornering rule, rounded down to whole squared speeds, to a part in 10¹². Sharpness is taken as floats work it out.
-- **The planned speed is safe.** It never jumps, it keeps within those caps, and it's zero when the moves run out or the planner is held.
-- **The planned speed doesn't hold back.** After each pulse, it's the highest that those caps allow for all the queued moves, or in a pause for those up to the stop.
-- **Each wait comes from those speeds,** by the formula in core/timing.stet. Each time is cut to a billionth of a tick, and what's left of a tick is carried to the next pulse, so that rounding to ticks never adds up. Every wait is at least two ticks, so that a step pin gets one high and one low. Before it's rounded, no pulse's time is over 0.1% shorter than its move's top speed allows.
-- **A push is refused only when the queue is full,** and then changes nothing. `fill` gives pulses unless the planner is idle or held, and leaves the rest of the buffer as it was.
+- **The pump is never more than half a step from what its stroke has called for,** and it doesn't step during travel. A pulse calls for its flow times its length, to a part in 10¹² and 10⁻¹⁸ of a step.
+- **The planned speed is safe.** It never jumps, and it keeps within each move's top speed, the machine's acceleration and the cornering rule. It's zero when the moves run out or the planner is held. The top speed is exact. The other two limits hold to a part in 10¹², taking a corner's sharpness as floats work it out.
+- **The planned speed doesn't hold back.** After each pulse, it's the highest that those limits allow for the queued moves, or in a pause for those up to the stop. Here and below, the limits are first rounded down to whole squared speeds, which matters at very low accelerations.
+- **Every wait is at least two ticks,** so that a step pin gets one high and one low.
+- **Rounding to whole ticks never adds up,** since what's left of a tick is carried to the next pulse.
+- **A push is refused only when the queue is full,** and then changes nothing.
+- **`fill` gives pulses unless the planner is idle or held,** and leaves the rest of the buffer as it was.
 - **Pausing and resuming never change a step,** of either axis or of the pump.
-- **A pause stops at the first pulse that it can.** With one pulse less, the moves' caps on acceleration couldn't shed the speed. Neither braking nor a push shifts that stop, and no pulse goes past it until a resume or a cancel.
+- **A pause stops at the first pulse that it can.** Stopping a pulse sooner would break the limit on acceleration. Neither braking nor a push shifts that stop, and no pulse goes past it until a resume or a cancel.
 - **A cancel keeps just the path up to that same stop,** makes it the destination, and counts the moves that it drops or cuts short. The next move starts from rest, in a new stroke.
-- **`take_back` drops just the newest moves, and as many as it says.** That's as many as you ask for, short of one that has begun or that the stop needs. None of them has made a pulse or ever will, and the moves that stay keep their steps, pump included. The stop doesn't shift, and a pause stays in force. The next move starts from rest, in a new stroke, unless none was taken back, and then nothing changes.
+- **`take_back` drops just the newest moves, and as many as it says.** That's as many as you ask for, unless it runs out of moves or comes to one that has begun or is needed for braking. The next move starts from rest, in a new stroke. If it returns 0, nothing changes.
+- **A move that's taken back never makes a pulse,** and the moves that stay keep their steps, pump included. A pause stays in force, and stops where it would have.
 - **`point_reached` is where the pulses that were handed out lead,** and `unfinished_moves` counts the moves with pulses still to come.
-- **`push`, `fill`, `pause`, `resume`, `cancel`, `take_back` and `point_reached` always finish, and never panic or allocate.**
+- **`push`, `fill`, `pause`, `resume`, `cancel`, `take_back` and `point_reached` always finish, never allocate, and never panic on valid arguments.**
 
-A caller's mistake still panics, and is checked at run time. That's an empty buffer, a negative count, or a `Machine`, `Point` or `Move` that's built with a number out of range.
+A caller's mistake is checked at run time, and panics. That's an empty buffer, a negative count, or a `Machine`, `Point` or `Move` that's built with a number out of range, such as a `max_speed` over half of `ticks_per_second`.
 
 ## What's only tested
-The proofs stop at two places in turning speeds into ticks:
-- **That the formula for a pulse's time is the right physics.** Each pulse is compared with the textbook trapezoid, for runs that start and end at rest or on the move.
-- **That `rows.whole_part` drops just the fraction** from that time. It works on a float's bits, and only the range of its result is proved. It's compared with `to_int`.
+It's proved that each pulse is timed from its planned speeds by the formula in core/timing.stet, and that the formula's time is never over 0.1% shorter than the move's top speed allows. Two parts of turning speeds into waits are only tested:
+- **That the formula is the right physics.** Each pulse is compared with the textbook trapezoid, for runs that start and end at rest or on the move.
+- **That each time loses under a billionth of a tick** as `rows.whole_part` turns it from a float into an integer. The claims use that same function, and only the range of its result is proved. It's compared with `to_int`.
 
-So speed, acceleration, corners and stops are proved of the planned speeds, and tested of the ticks. The simulated gantry judges them from the pulses alone. It measures runs of 1, 4, 16 and so on up to 16 million pulses, and allows each run one tick and one part in a million, so a brief excess of a few ticks can pass. It runs generated moves on machines of every scale, and the benchmark's greetings, both with and without pauses, cancels and moves taken back.
+The simulated gantry also judges speed, acceleration, corners and stops, from the pulses alone. It measures runs of 1, 4, 16 and so on up to 16 million pulses, and allows each run one tick and one part in a million, so a brief excess of a few ticks can pass. It runs generated moves on machines of every scale, and the benchmark's greetings, both with and without pauses, cancels and moves taken back.
 
 These are also only tested:
 - That every pulse is the same as a plain planner's, which sweeps after each push, and finds a stop and makes its pulses one at a time. test/digest.sh also checks that the built vector code makes the same pulses as the planner did before it was tuned.
