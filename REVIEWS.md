@@ -20,3 +20,34 @@ README.md or NOTES.md names each of these, so none is counted as a bug. The mach
 4. **The limits don't bind each motor's own steps.** While cruising to (3000, 2700), the gap between y steps jumps from 336 ticks to 673 and back. A motor that can't follow that could lose steps, and the gantry wouldn't say so.
 5. **Rounding can slow a job more than README.md's trials found** (48% with an acceleration under 10, 4% under 100, and 0.2% from 10,000 up). Take a staircase of 64 one-step moves, along x and y by turns. With an acceleration of 1, it takes 128 s where the cornering rule allows 61 s. With a corner kick of 1, it takes 24% too long at an acceleration of 10, and 0.7% at 10,000.
 6. **Small dots get no icing, with no warning.** At the demo's flow of 0.25, a full stop gets no pump step at a height of 30, and one at 40. That's within SPEC.md's one step.
+
+## 2027-01-06, at 905f0f6: two bugs in the simulated gantry
+
+In both, the gantry passes pulses that break the machine's limits. No bug was found in the planner or the lettering.
+
+### Bugs, worst first
+The machine is the ticket's: 1,000,000 ticks a second, a top speed of 4,000, an acceleration of 40,000 and a corner kick of 400, starting at (0, 0). Each job goes to a new gantry by `order`, `run` and then `rest`.
+
+1. **The gantry passes a dead stop from full speed, and an instant restart, if the stop lasts long enough.**
+   - **Input:** take the planner's 1,000 pulses for a travel move to (1000, 0), and change the 500th wait from 250 ticks to 200,000. That's a controller which stalls for 0.2 s, or whose pause button just freezes its output.
+   - **Right answer:** a fault, such as `too_abrupt`. The waits on both sides are 250, so the nozzle goes from 4,000 steps a second to rest and back within one step, where the limit needs 200 steps each way. A real motor would lose steps. README.md says that the gantry fails on too much acceleration, and gantry.stet offers it for checking pulses "that have been through your own controller". This isn't the known gap about dawdling, since no motion within the limits makes these pulses.
+   - **What it did:** `run` and `rest` both passed, at (1000, 0) after 549,749 ticks. A shorter stall, of 100,000 ticks, fails with "it changed speed too quickly". Stalls start to pass at 198,700 ticks, or at 58,259 for an iced move at speed 1,200.
+   - **In lettering:** in the demo's greeting, a stall of 0.25 s passed at every one of the 2,953 pulses where it was tried.
+   - **At a start and a stop:** the move to (1000, 0) passes with no ramps at all, if its first and last waits are 200,000 and the other 998 are 250.
+
+2. **The gantry passes twice the acceleration on a move of one step.**
+   - **Input:** a move to (1, 0), and the one pulse `Pulse { wait: 7071, x: 1 }`. That's what a planner makes if it's wrongly given an acceleration of 80,000.
+   - **Right answer:** a fault. One step from rest to rest takes at least 2 × √(1 / 40,000) s, or 10,000 ticks, which is what the planner gives on the right machine. README.md lets only "a brief excess of a few ticks" pass, and this is 2,929 ticks.
+   - **What it did:** `run` and `rest` both passed. It fails only from 7,070 down.
+   - **In a longer job:** a staircase of 1,000 one-step moves, along x and y by turns, passes when it's planned with an acceleration of 44,000. It takes 4,445,276 ticks, where the right machine's plan takes 4,662,226. With moves of two or three steps, even 40,400 is caught.
+
+### What else was tried
+The callers were built outside the project, and aren't committed. The six gaps above weren't tried again.
+
+- **Other damage to one pulse,** at those 2,953 places in the greeting: dropped, doubled, a wrong x or y, an x of -128, a wait of 0 and a wait 30% short. The gantry caught them all.
+- **Every sequence of seven calls** drawn from ten: four kinds of push, two sizes of `fill`, pause, resume, cancel and take back. That's 10 million on each of three machines. The gantry raised no fault, `point_reached` always agreed with it, and each job ended at its destination.
+- **Flows of -0.0, the smallest float and 10⁻¹⁹,** between two iced moves, and taking back the largest Int.
+- **A `send` that fails** at each of the greeting's 418 moves. `lettering.write` passed the failure on, and sent nothing more.
+- **Memory,** which didn't grow between 200 interrupted greetings and 40,000, with the gantry checking them.
+- **The demo,** with blank lines, an `&` and a line of 32,000 characters. It refuses a curly apostrophe, and the emoji form of ♥. For that one, the character that its message names is invisible (U+FE0F).
+- **Other builds.** A `--dev` build, which keeps every guard, gives the digest in test/digest.sh, and `stet release` passes. A caller builds for aarch64, RISC-V, Wasm and JavaScript, but none of those four was run.
