@@ -51,3 +51,30 @@ The callers were built outside the project, and aren't committed. The six gaps a
 - **Memory,** which didn't grow between 200 interrupted greetings and 40,000, with the gantry checking them.
 - **The demo,** with blank lines, an `&` and a line of 32,000 characters. It refuses a curly apostrophe, and the emoji form of ♥. For that one, the character that its message names is invisible (U+FE0F).
 - **Other builds.** A `--dev` build, which keeps every guard, gives the digest in test/digest.sh, and `stet release` passes. A caller builds for aarch64, RISC-V, Wasm and JavaScript, but none of those four was run.
+
+## 2027-01-07, at 7ef357b: one more bug in the simulated gantry
+
+No bug was found in the planner or the lettering. The code hasn't changed since the review above, so its two bugs are still open.
+
+### The bug
+The machine is the ticket's, and each job goes to a new gantry by `order`, `run` and then `rest`.
+
+1. **The gantry passes a nozzle that enters and leaves a slow move at nearly three times that move's `speed`.**
+   - **Input:** order three moves with flow 0.3: to (1000, 0), to (1100, 0) with `speed: 100`, and to (2100, 0). Plan them twice, once as ordered and once with 280 in place of 100. Give the gantry the middle move's 100 pulses from the first plan, and the other 2,000 from the second. That's a controller which brakes too little for a slow move. On the demo's gantry, a speed of 100 is 5 mm a second.
+   - **Right answer:** a fault, such as `too_fast`. To be down to 100 steps a second at (1000, 0), the step before takes at least (300 − 100) / 40,000 s, or 5,000 ticks, which is what the planner gives. Here it takes 2,949, and the step after the slow move takes 2,950. README.md says that the gantry fails on too much speed, and lets only "a brief excess of a few ticks" pass.
+   - **What it did:** `run` and `rest` both passed, after 1,686,489 ticks. The fastest that the limits allow is 1,695,062. It passes with up to 300 in place of 280, and fails at 301. A move with a `speed` of 400 can be entered at 450, and one of 1,200 at 1,216.
+   - **At a start and a stop:** a move to (100, 0) with `speed: 141` passes with no ramps at all, if every wait is 7,093. The first and the last need 8,854.
+   - **How it differs from the two above:** the limit that's broken is the move's `speed`, and not the acceleration. If the middle move allowed 280, a motion within every limit could make these pulses.
+
+### What else was tried
+The callers were built outside the project, and aren't committed. The six gaps and two bugs above weren't tried again.
+
+- **One thing changed in 5,000 random jobs,** on machines of every scale. With pauses, cancels and take-backs, the pulses were identical for buffers of one pulse or of random size and alignment, for a planner that was copied before each `fill`, and at a far corner of the bed. Nothing was written beyond the pulses returned. Without interruptions, all eight mirror images had the same waits and pump steps.
+- **Known answers.** Five straight lines, cut into 2, 64 and 640 moves, took the same ticks and icing as when whole. So did the demo's greeting when it was run backward.
+- **The builds that the last review didn't run.** Those jobs, and lettering checked by the gantry, gave the same digests as a native release, a Wasm release, with `--min` and with `--no-avx512`. The first 200 did as JavaScript, and under valgrind. Four threads calling a C library of the planner got the same answers as one. aarch64 and RISC-V still haven't been run.
+- **18 arguments at or past their limits,** such as a flow of NaN, a field that's changed after its `Machine` was built, and an empty buffer. Each bad one panicked in the caller, as README.md says.
+- **A controller's mistakes over the whole greeting:** waits a pulse early or late, a tick short, wrapped, capped or rounded to four ticks; swapped axes; and y or the pump a pulse late. The gantry caught them all. At top speeds of up to 400,000, it also caught 0.2% too much corner kick.
+- **The demo,** with a newline or a tab inside an argument, arguments that look like options, and an output that can't be written.
+
+### A fault in the toolchain
+`stet run demo/main.stet --wasm` doesn't build. Stet says that `Segment`'s `where` "has no code", and that this is a bug in Stet. README.md's first example fails the same way, and so does a caller built with `--lib wasm --dev`. That example runs with `--wasm --release`, and that caller builds without `--dev`. It isn't counted as a bug here, but a user who develops for Wasm would meet it.
