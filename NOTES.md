@@ -1,7 +1,7 @@
 # Notes
 
 ## Open questions
-- **Should a move that hasn't begun stay, if the nozzle needs it to brake?** Here it does. The ticket only says that begun moves stay, but taking this one back would stop the nozzle harder than rules 2 and 4 allow, and braking along part of it would break rule 13 or 14. So every move as far as the one where a pause would stop stays whole, and isn't counted as taken back. On the ticket's machine, 510 pulses into case 3's 64 moves, 38 haven't begun and 28 can be taken back. After exactly 1,000 pulses of the three sides, the nozzle is rounding the corner, so all of the second side stays.
+None.
 
 ## Rules that must always hold
 1. Every motor ends up exactly where I sent it, unless I cancel the move or take it back.
