@@ -1,6 +1,7 @@
 // A checker that passed everything would be no use, so these give it pulses that are wrong.
 
-import ./icing { Coordinate, Flow, Planner }
+import ./icing { Coordinate, Flow }
+import ./tests/jobs
 
 const machine = Machine {
   ticks_per_second: 1_000_000,
@@ -13,23 +14,10 @@ fn move_to(x: Coordinate, y: Coordinate, flow: Flow = 0.0) -> Move {
   Move { to: Point { x, y }, flow }
 }
 
-fn planned(moves: [Move], by: Machine = machine) -> List<Pulse> {
-  var planner = Planner(by), buffer = [Pulse {}; 256], pulses = List<Pulse>()
-  for move in moves { planner.push(move) }
-  while not planner.is_idle() {
-    count = planner.fill(edit buffer)
-    pulses.extend(buffer[..count])
-  }
-
-  pulses
-}
+fn planned(moves: [Move], by: Machine = machine) -> List<Pulse> { jobs.planned(moves, by) }
 
 fn problem(moves: [Move], pulses: [Pulse], on: Machine = machine) -> Problem? {
-  var gantry = Gantry(on)
-  for move in moves { gantry.order(move) }
-  gantry.run(pulses) catch fault { return fault.problem }
-  gantry.rest() catch fault { return fault.problem }
-  none
+  jobs.problem(moves, pulses, on)
 }
 
 const hook = [move_to(300, 0, 0.2), move_to(300, 400, 0.2), move_to(0, 0)]

@@ -1,6 +1,6 @@
 // The machine and the helpers that the worked examples share.
 
-import ../gantry { Gantry }
+import ../gantry { Gantry, Problem }
 import ../icing { Coordinate, Machine, Move, Planner, Point, Pulse }
 
 pub const machine = Machine {
@@ -13,6 +13,31 @@ pub const machine = Machine {
 pub fn travel(x: Coordinate, y: Coordinate) -> Move { Move { to: Point { x, y } } }
 
 pub const short_hops: List<Move> = List.filled_by(64, at => travel(20 * (at + 1), 0))
+
+// The planner's pulses for these moves, with its queue kept full.
+pub fn planned(moves: [Move], by: Machine = machine) -> List<Pulse> {
+  var planner = Planner(by), buffer = [Pulse {}; 256], pulses = List<Pulse>(), pushed = 0
+  while pushed < moves.size or not planner.is_idle() {
+    while pushed < moves.size and not planner.is_full() {
+      planner.push(moves[pushed])
+      pushed += 1
+    }
+
+    count = planner.fill(edit buffer)
+    pulses.extend(buffer[..count])
+  }
+
+  pulses
+}
+
+// What a new gantry finds wrong with these pulses, as the whole of a job.
+pub fn problem(moves: [Move], pulses: [Pulse], on: Machine = machine) -> Problem? {
+  var gantry = Gantry(on)
+  for move in moves { gantry.order(move) }
+  gantry.run(pulses) catch fault { return fault.problem }
+  gantry.rest() catch fault { return fault.problem }
+  none
+}
 
 // A planner, and all the pulses that it has handed out. The gantry checks them as they come.
 pub data Job {
