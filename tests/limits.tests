@@ -1,7 +1,8 @@
 // Pulses from other controllers, which the gantry has to fail just if they break the limits.
 
-import ../icing { Pulse }
-import ./jobs { planned, problem, travel }
+import random
+import ../icing { Machine, Move, Pulse }
+import ./jobs { machine, planned, problem, travel }
 
 const line = [travel(1000, 0)]
 
@@ -24,4 +25,72 @@ test "a gentle stop, a long wait and a gentle start pass" {
   var pulses = planned([travel(500, 0)]) + planned([travel(500, 0)])
   pulses[500].wait = 200_000
   expect problem(line, pulses) is none
+}
+
+type Ramp = Int where 2 <= it <= 300
+type Gap = Int where 10 <= it <= 100_000
+
+// A machine that takes `ramp` steps to reach its top speed, where pulses are `gap` ticks apart.
+fn machine_with(ramp: Int, gap: Int) -> Machine {
+  Machine {
+    ..machine,
+    ticks_per_second: gap * machine.max_speed,
+    acceleration: machine.max_speed.pow(2) / (2 * ramp),
+  }
+}
+
+test "a long wait passes just if the nozzle has room to stop and to start again" (
+  ramp: Ramp,
+  gap: Gap,
+  longer: u32,
+) {
+  on = machine_with(ramp, gap)
+  gentle = planned([travel(2 * ramp + 4, 0)], on)
+  wait = max(2 * gentle[0].wait, longer)
+
+  // These many steps of braking and of speeding up are left out. Leaving out the whole move puts
+  // the long wait at the job's start or end.
+  unbraked = each(0, 1, 2, ramp + 2, gentle.size)
+  unramped = each(0, 1, 2, ramp + 2, gentle.size)
+  pulses = gentle[..gentle.size - unbraked] + [Pulse { wait, x: 1 }] + gentle[unramped..]
+
+  // The long wait's own step is all the room that there is.
+  has_room = unbraked % gentle.size + unramped % gentle.size <= 1
+  expect (problem([travel(pulses.size, 0)], pulses, on) is none) == has_room
+}
+
+// Makes the pulses of a random motion along x, from rest to rest. Each step has two random halves,
+// at a steady acceleration within the limits, and the nozzle may linger wherever it comes to rest.
+fn any_gentle_motion(edit rng: random.Rng, steps: Int, top_speed: Int, on: Machine) -> List<Pulse> {
+  var pulses = List<Pulse>(), squared_speed = 0.0, ticks = rng.float(), push = 1.0
+  (acceleration, clock) = (F64(on.acceleration), F64(on.ticks_per_second))
+  for halves_left in reverse 0..2 * steps {
+    if rng.below(8) == 0 {
+      push = [-1.0, 1.0, 1.0, 2.0 * rng.float() - 1.0][rng.below(4)]
+    }
+
+    // It has to move in every half, so it can't be at rest at both ends of one.
+    if squared_speed == 0.0 { push = 1.0 }
+    lowest = if halves_left == 1 { acceleration / 2.0 } else { 0.0 }
+    highest = min(F64(top_speed.pow(2)), acceleration * F64(halves_left))
+    next = min(max(squared_speed + push * acceleration, lowest), highest)
+
+    if squared_speed == 0.0 { ticks += F64(rng.below(1 << rng.below(31))) }
+    ticks += clock / (squared_speed.sqrt() + next.sqrt())
+    squared_speed = if next < 1.0e-3 { 0.0 } else { next }
+    if halves_left % 2 == 0 {
+      pulses.push(Pulse { wait: u32(ticks.floor().to_int() else panic("it's finite")), x: 1 })
+      ticks -= ticks.floor()
+    }
+  }
+
+  pulses
+}
+
+test "any motion within the limits passes, however it dawdles" (seed: u32) {
+  var rng = random.new(u64(seed))
+  on = machine_with(1 + rng.below(1 << rng.below(10)), 2 + rng.below(1 << rng.below(15)))
+  (steps, speed) = (1 + rng.below(1 << rng.below(11)), on.max_speed >> rng.below(6))
+  pulses = any_gentle_motion(edit rng, steps, speed, on)
+  expect problem([Move { ..travel(steps, 0), speed }], pulses, on) is none
 }
