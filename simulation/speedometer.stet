@@ -6,6 +6,7 @@
 
 import ../gantry { Problem }
 import ../icing { Machine }
+import ./hop { Hop, slack }
 
 // Runs of this many pulses are measured. Short ones catch a jolt, and long ones a slight excess.
 const spans = [1, 4, 16, 64]
@@ -14,9 +15,6 @@ const history_size = 128
 // When pulses are only a few ticks apart, it takes longer runs than those for an excess to show
 // through the rounding. These are measured end to end, so that each needs only one mark.
 const long_spans = [1 << 8, 1 << 10, 1 << 12, 1 << 14, 1 << 16, 1 << 18, 1 << 20, 1 << 22, 1 << 24]
-
-// This allows for the rounding of floats, here and in the planner.
-const slack = 1.0e-6
 
 // Distances start again from 0 once they pass this, so that floats stay fine enough for one pulse.
 const longest_distance = 1.0e5
@@ -58,9 +56,9 @@ pub fn Speedometer.record(edit self, wait: u32, stride: F64, speed_limit: F64) -
   @lead = max(0.0, @lead + shortest_wait - F64(wait))
   if @lead > 1.0 { return :too_fast }
 
-  last = @marks[@count % history_size]
+  last = @count % history_size
   @count += 1
-  var now = Mark { tick: last.tick + wait, distance: last.distance + stride }
+  var now = Mark { tick: @marks[last].tick + wait, distance: @marks[last].distance + stride }
   for span in spans {
     if span > @count { break }
     edit then = @marks[(@count - span) % history_size]
@@ -76,9 +74,12 @@ pub fn Speedometer.record(edit self, wait: u32, stride: F64, speed_limit: F64) -
     then = now
   }
 
+  hop = Hop { length: stride, acceleration: @acceleration }
+  if now.reach_from(@marks[last], hop) is some(problem) { return problem }
+
   @marks[@count % history_size] = now
   if now.distance > longest_distance { @measure_from(now.distance) }
-  now.problem()
+  none
 }
 
 fn Speedometer.measure_from(edit self, distance: F64) {
@@ -103,6 +104,17 @@ inline fn measure_run(edit first: Mark, edit last: Mark, acceleration: F64) {
   first.narrow(at_least, at_most)
   last.narrow(at_least, at_most)
 }
+
+// Keeps just the speeds that one hop can lead to, from those that the pulse before could have.
+inline fn Mark.reach_from(edit self, last: Mark, hop: Hop) -> Problem? {
+  (ticks, ceiling) = (F64(@tick - last.tick), last.ceiling())
+  slowest = max(0.0, last.at_least * last.at_least - hop.gain()).sqrt()
+  @narrow(slowest, (ceiling * ceiling + hop.gain()).sqrt())
+  @narrow(0.0, hop.fastest_exit(last.at_least, ticks - 1.0))
+  @problem()
+}
+
+fn Mark.ceiling(self) -> F64 { min(@at_most, @allowed) }
 
 fn Mark.narrow(edit self, at_least: F64, at_most: F64) {
   if at_least > @at_least { @at_least = at_least }

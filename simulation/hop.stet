@@ -1,0 +1,33 @@
+// What a nozzle can do between one pulse and the next, if it keeps the limits and never goes back.
+// Everything here is in steps and ticks.
+
+// This allows for the rounding of floats, here and in the planner.
+pub const slack = 1.0e-6
+
+pub data Hop { length: F64, acceleration: F64 }
+
+// The most that the squared speed can change by, however long the hop takes.
+pub fn Hop.gain(self) -> F64 { 2.0 * @acceleration * @length * (1.0 + slack) }
+
+// The highest speed at the end, if it starts at `entry` or faster, and takes `ticks` or longer.
+// That's minus infinity if it can't take so long.
+pub inline fn Hop.fastest_exit(self, entry: F64, ticks: F64) -> F64 {
+  highest_end(entry, mean: @length / ticks * (1.0 + slack), change: @acceleration * ticks)
+}
+
+// To end as fast as it can for its mean speed, a nozzle brakes first and speeds up last. `change`
+// is how far its speed could change in the whole time.
+inline fn highest_end(least_start: F64, mean: F64, change: F64) -> F64 {
+  // From any slower start, it couldn't reach that mean at all.
+  start = max(least_start, mean - change / 2.0)
+  spare = mean - start + change / 2.0
+  if spare < 0.0 { return -F64.infinity() }
+
+  rise = (change * spare).sqrt()
+  trough = start - change + rise
+  if trough >= 0.0 { return trough + rise }
+
+  // It stops and waits, and speeds up over whatever distance its braking has left.
+  squared_rise = 2.0 * change * mean - start * start
+  if squared_rise < 0.0 { -F64.infinity() } else { squared_rise.sqrt() }
+}
