@@ -2,7 +2,7 @@
 
 import random
 import ../icing { Machine, Move, Pulse }
-import ./jobs { machine, planned, problem, travel }
+import ./jobs { lasts, machine, planned, problem, travel }
 
 const line = [travel(1000, 0)]
 
@@ -93,4 +93,22 @@ test "any motion within the limits passes, however it dawdles" (seed: u32) {
   (steps, speed) = (1 + rng.below(1 << rng.below(11)), on.max_speed >> rng.below(6))
   pulses = any_gentle_motion(edit rng, steps, speed, on)
   expect problem([Move { ..travel(steps, 0), speed }], pulses, on) is none
+}
+
+test "one step from rest to rest has to take 10,000 ticks, less one for rounding" {
+  step = [travel(1, 0)]
+  expect problem(step, [Pulse { wait: each(10_000, 9999), x: 1 }]) is none
+  expect problem(step, [Pulse { wait: each(9998, 9900, 7071), x: 1 }]) == :not_at_rest
+}
+
+// A thousand moves of this many steps, along x and y by turns.
+fn staircase(steps: Int) -> List<Move> {
+  List.filled_by(1000, at => travel(steps * (at / 2 + 1), steps * ((at + 1) / 2)))
+}
+
+test "a staircase of single steps fails with a tenth too much acceleration" {
+  stairs = staircase(1)
+  (good, hurried) = (planned(stairs), planned(stairs, Machine { ..machine, acceleration: 44_000 }))
+  expect lasts(good, 4_662_226) and problem(stairs, good) is none
+  expect lasts(hurried, 4_445_276) and problem(stairs, hurried) is not none
 }
