@@ -1,7 +1,7 @@
 // Pulses from other controllers, which the gantry has to fail just if they break the limits.
 
 import random
-import ../icing { Machine, Move, Pulse }
+import ../icing { Machine, Move, Pulse, queue_capacity }
 import ./jobs { lasts, machine, planned, problem, travel }
 
 const line = [travel(1000, 0)]
@@ -111,4 +111,45 @@ test "a staircase of single steps fails with a tenth too much acceleration" {
   (good, hurried) = (planned(stairs), planned(stairs, Machine { ..machine, acceleration: 44_000 }))
   expect lasts(good, 4_662_226) and problem(stairs, good) is none
   expect lasts(hurried, 4_445_276) and problem(stairs, hurried) is not none
+}
+
+type Nudge = Int where -2 <= it <= 2
+type Percent = Int where 1 <= it <= 100
+
+// As many of these as fit in the queue, so that the planner sees them all.
+fn moves_by(offsets: [(Nudge, Nudge)], scale: Int = 1) -> List<Move> {
+  var x = 0, y = 0, moves = List<Move>()
+  for (dx, dy) in offsets.first_items(queue_capacity) {
+    (x, y) = (x + scale * dx, y + scale * dy)
+    moves.push(travel(x, y))
+  }
+
+  moves
+}
+
+// The planner's pulses are the quickest that the limits allow, give or take a tick, and under a
+// thousandth for its whole squared speeds. So this returns how far a pulse is sure to be too soon.
+fn ticks_gained(pulse: Pulse, quickest: Pulse) -> F64 {
+  0.999 * F64(quickest.wait) - F64(pulse.wait)
+}
+
+// The gantry allows one tick, and the planner's rounding can hide another.
+const rounding = 2.0
+
+test "however short the moves, no pulse may come sooner than the acceleration allows" (
+  offsets: List<(Nudge, Nudge)>,
+  ramp: Ramp,
+  gap: Gap,
+  excess: Percent,
+) {
+  (moves, on) = (moves_by(offsets), machine_with(ramp, gap))
+  quickest = planned(moves, on)
+  hurried = planned(moves, Machine { ..on, acceleration: on.acceleration * (100 + excess) / 100 })
+  expect problem(moves, quickest, on) is none
+  for at, pulse in hurried {
+    if ticks_gained(pulse, quickest[at]) <= rounding { continue }
+    var pulses = copy quickest
+    pulses[at] = pulse
+    expect problem(moves, pulses, on) is not none
+  }
 }
