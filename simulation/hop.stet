@@ -12,12 +12,20 @@ pub fn Hop.gain(self) -> F64 { 2.0 * @acceleration * @length * (1.0 + slack) }
 // The highest speed at the end, if it starts at `entry` or faster, and takes `ticks` or longer.
 // That's minus infinity if it can't take so long.
 pub inline fn Hop.fastest_exit(self, entry: F64, ticks: F64) -> F64 {
-  highest_end(entry, mean: @length / ticks * (1.0 + slack), change: @acceleration * ticks)
+  mean = @length / ticks * (1.0 + slack)
+  highest_end(entry, mean, change: @acceleration * ticks, floor: 0.0)
+}
+
+// The lowest speed at the end, if it starts at `entry` or slower, and takes `ticks` or less. That's
+// infinity if it can't be so quick. It's the same question as above, with every speed negated.
+pub inline fn Hop.slowest_exit(self, entry: F64, ticks: F64) -> F64 {
+  mean = @length / ticks * (1.0 - slack)
+  -highest_end(-entry, -mean, change: @acceleration * ticks, floor: -F64.infinity())
 }
 
 // To end as fast as it can for its mean speed, a nozzle brakes first and speeds up last. `change`
-// is how far its speed could change in the whole time.
-inline fn highest_end(least_start: F64, mean: F64, change: F64) -> F64 {
+// is how far its speed could change in the whole time, and it never goes below `floor`.
+inline fn highest_end(least_start: F64, mean: F64, change: F64, floor: F64) -> F64 {
   // From any slower start, it couldn't reach that mean at all.
   start = max(least_start, mean - change / 2.0)
   spare = mean - start + change / 2.0
@@ -25,9 +33,9 @@ inline fn highest_end(least_start: F64, mean: F64, change: F64) -> F64 {
 
   rise = (change * spare).sqrt()
   trough = start - change + rise
-  if trough >= 0.0 { return trough + rise }
+  if trough >= floor { return trough + rise }
 
-  // It stops and waits, and speeds up over whatever distance its braking has left.
-  squared_rise = 2.0 * change * mean - start * start
-  if squared_rise < 0.0 { -F64.infinity() } else { squared_rise.sqrt() }
+  // It stays on the floor for a while, and speeds up over whatever distance is left.
+  squared_rise = 2.0 * change * (mean - floor) - (start - floor) * (start - floor)
+  if squared_rise < 0.0 { -F64.infinity() } else { floor + squared_rise.sqrt() }
 }

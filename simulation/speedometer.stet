@@ -110,7 +110,7 @@ inline fn Mark.reach_from(edit self, last: Mark, hop: Hop) -> Problem? {
   (ticks, ceiling) = (F64(@tick - last.tick), last.ceiling())
   slowest = max(0.0, last.at_least * last.at_least - hop.gain()).sqrt()
   @narrow(slowest, (ceiling * ceiling + hop.gain()).sqrt())
-  @narrow(0.0, hop.fastest_exit(last.at_least, ticks - 1.0))
+  @narrow(hop.slowest_exit(ceiling, ticks + 1.0), hop.fastest_exit(last.at_least, ticks - 1.0))
   @problem()
 }
 
