@@ -1,7 +1,7 @@
 // Pulses from other controllers, which the gantry has to fail just if they break the limits.
 
 import random
-import ../icing { Machine, Move, Pulse, queue_capacity }
+import ../icing { Machine, Move, Pulse, Rate, queue_capacity }
 import ./jobs { lasts, machine, planned, problem, travel }
 
 const line = [travel(1000, 0)]
@@ -152,4 +152,33 @@ test "however short the moves, no pulse may come sooner than the acceleration al
     pulses[at] = pulse
     expect problem(moves, pulses, on) is not none
   }
+}
+
+fn slow_middle(speed: Rate) -> List<Move> {
+  [travel(1000, 0), Move { ..travel(1100, 0), speed }, travel(2100, 0)].map(move => Move {
+    ..move,
+    flow: 0.3,
+  })
+}
+
+test "a slow move fails if it's entered or left too fast" {
+  moves = slow_middle(100)
+  good = planned(moves)
+  expect (good[999].wait, good[1100].wait) == (5000, 5000) and problem(moves, good) is none
+
+  (speed, waits) = each((280, (2949, 2950)), (110, (4837, 4837)))
+  hurried = planned(slow_middle(speed))
+  expect (hurried[999].wait, hurried[1100].wait) == waits
+  (before, after) = each((hurried, hurried), (hurried, good), (good, hurried))
+  expect problem(moves, before[..1000] + good[1000..1100] + after[1100..]) == :too_fast
+}
+
+test "a slow move fails if it has no ramps" {
+  slow = [Move { ..travel(100, 0), speed: 141 }]
+  good = planned(slow)
+  expect (good[0].wait, good[99].wait) == (8854, 8854) and problem(slow, good) is none
+
+  level = List.filled(100, Pulse { wait: 7093, x: 1 })
+  pulses = each(level, level[..50] + good[50..], good[..50] + level[50..])
+  expect problem(slow, pulses) == :not_at_rest
 }
