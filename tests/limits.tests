@@ -182,3 +182,32 @@ test "a slow move fails if it has no ramps" {
   pulses = each(level, level[..50] + good[50..], good[..50] + level[50..])
   expect problem(slow, pulses) == :not_at_rest
 }
+
+type Crawl = Int where 50 <= it <= 1000
+
+test "a move's speed binds from its very start to its very end" (
+  steps: List<(Nudge, Crawl?)>,
+  gap: Gap,
+  excess: Percent,
+) {
+  on = machine_with(ramp: 200, gap)
+  var moves = List<Move>(), looser = List<Move>(), at_cruise = List<Int>(), x = 0
+  for (nudge, crawl) in steps.first_items(12) {
+    (length, speed) = (1 + nudge * nudge, crawl else on.max_speed)
+    x += length
+    moves.push(Move { ..travel(x, 0), speed })
+    looser.push(Move { ..travel(x, 0), speed: speed * (100 + excess) / 100 })
+    at_cruise.grow_by(length, on.ticks_per_second.ceil_div(speed))
+  }
+
+  // Every step keeps to its move's speed on average, so only the ends can give it away.
+  var pulses = planned(looser, on)
+  for at, edit pulse in pulses { pulse.wait = max(pulse.wait, u32(at_cruise[at])) }
+
+  quickest = planned(moves, on)
+  expect problem(moves, quickest, on) is none
+  for at, pulse in pulses {
+    if ticks_gained(pulse, quickest[at]) <= rounding { continue }
+    expect problem(moves, pulses, on) is not none
+  }
+}
