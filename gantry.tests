@@ -166,6 +166,14 @@ test "a percent too much acceleration after a pause is noticed" {
   expect gantry.run(hurried) fails Fault { problem: :not_at_rest, pulse: 301 }
 }
 
+test "a restart that's much too quick is still reported as a jolt" {
+  var gantry = paused_after(planned(half_way))
+  gantry.rest()
+  gantry.resume()
+  hurried = planned(half_way, Machine { ..machine, acceleration: 100_000 })
+  expect gantry.run(hurried) fails Fault { problem: :not_at_rest, pulse: 301 }
+}
+
 test "a pulse that comes while it's held is noticed" {
   var gantry = paused_after(planned(half_way))
   gantry.rest()

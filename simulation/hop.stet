@@ -4,7 +4,7 @@
 // This allows for the rounding of floats, here and in the planner.
 pub const slack = 1.0e-6
 
-pub data Hop { length: F64, acceleration: F64 }
+pub data Hop { length: F64, acceleration: F64, top_speed: F64 }
 
 // The most that the squared speed can change by, however long the hop takes.
 pub fn Hop.gain(self) -> F64 { 2.0 * @acceleration * @length * (1.0 + slack) }
@@ -20,7 +20,7 @@ pub inline fn Hop.fastest_exit(self, entry: F64, ticks: F64) -> F64 {
 // infinity if it can't be so quick. It's the same question as above, with every speed negated.
 pub inline fn Hop.slowest_exit(self, entry: F64, ticks: F64) -> F64 {
   mean = @length / ticks * (1.0 - slack)
-  -highest_end(-entry, -mean, change: @acceleration * ticks, floor: -F64.infinity())
+  -highest_end(-entry, -mean, change: @acceleration * ticks, floor: -@top_speed)
 }
 
 // To end as fast as it can for its mean speed, a nozzle brakes first and speeds up last. `change`

@@ -25,7 +25,14 @@ data Mark {
   distance: F64 = 0.0,
   at_least: F64 = 0.0,
   at_most: F64 = F64.infinity(),
-  allowed: F64 = F64.infinity(),  // It's finite at a corner, and 0 at a stop.
+
+  // The lowest limit there, of a stop, a corner or the move on either side, and what to report.
+  allowed: F64 = F64.infinity(),
+  if_over: Problem = :not_at_rest,
+
+  // The most that the pulses before leave possible. It's kept apart from `at_most`, so that a speed
+  // that's also over a limit is reported as that.
+  reachable: F64 = F64.infinity(),
 }
 
 pub type Speedometer {
@@ -56,9 +63,18 @@ pub fn Speedometer.record(edit self, wait: u32, stride: F64, speed_limit: F64) -
   @lead = max(0.0, @lead + shortest_wait - F64(wait))
   if @lead > 1.0 { return :too_fast }
 
+  top_speed = speed_limit / @ticks_per_second
+  hop = Hop { length: stride, acceleration: @acceleration, top_speed }
   last = @count % history_size
+  @marks[last].limit(top_speed, :too_fast)
   @count += 1
-  var now = Mark { tick: @marks[last].tick + wait, distance: @marks[last].distance + stride }
+  var now = Mark {
+    tick: @marks[last].tick + wait,
+    distance: @marks[last].distance + stride,
+    allowed: top_speed,
+    if_over: :too_fast,
+  }
+
   for span in spans {
     if span > @count { break }
     edit then = @marks[(@count - span) % history_size]
@@ -74,7 +90,6 @@ pub fn Speedometer.record(edit self, wait: u32, stride: F64, speed_limit: F64) -
     then = now
   }
 
-  hop = Hop { length: stride, acceleration: @acceleration }
   if now.reach_from(@marks[last], hop) is some(problem) { return problem }
 
   @marks[@count % history_size] = now
@@ -90,7 +105,8 @@ fn Speedometer.measure_from(edit self, distance: F64) {
 // Says that the nozzle had to be down to this many steps per second at the latest pulse.
 pub fn Speedometer.limit_latest(edit self, speed: F64) -> Problem? {
   edit latest = @marks[@count % history_size]
-  latest.allowed = min(latest.allowed, speed / @ticks_per_second)
+  problem: Problem = if speed == 0.0 { :not_at_rest } else { :cornered_too_fast }
+  latest.limit(speed / @ticks_per_second, problem)
   latest.problem()
 }
 
@@ -108,13 +124,23 @@ inline fn measure_run(edit first: Mark, edit last: Mark, acceleration: F64) {
 // Keeps just the speeds that one hop can lead to, from those that the pulse before could have.
 inline fn Mark.reach_from(edit self, last: Mark, hop: Hop) -> Problem? {
   (ticks, ceiling) = (F64(@tick - last.tick), last.ceiling())
-  slowest = max(0.0, last.at_least * last.at_least - hop.gain()).sqrt()
-  @narrow(slowest, (ceiling * ceiling + hop.gain()).sqrt())
-  @narrow(hop.slowest_exit(ceiling, ticks + 1.0), hop.fastest_exit(last.at_least, ticks - 1.0))
+  on_time = hop.slowest_exit(ceiling, ticks + 1.0)
+
+  // If only a faster start would do, then the limit on that start is the one that was broken.
+  if on_time == F64.infinity() and ceiling == last.allowed { return last.if_over }
+
+  braked = max(0.0, last.at_least * last.at_least - hop.gain()).sqrt()
+  flat_out = (ceiling * ceiling + hop.gain()).sqrt()
+  @at_least = max(@at_least, max(on_time, braked))
+  @reachable = min(flat_out, hop.fastest_exit(last.at_least, ticks - 1.0))
   @problem()
 }
 
-fn Mark.ceiling(self) -> F64 { min(@at_most, @allowed) }
+fn Mark.ceiling(self) -> F64 { min(@reachable, min(@at_most, @allowed)) }
+
+fn Mark.limit(edit self, speed: F64, if_over: Problem) {
+  if speed < @allowed { (@allowed, @if_over) = (speed, if_over) }
+}
 
 fn Mark.narrow(edit self, at_least: F64, at_most: F64) {
   if at_least > @at_least { @at_least = at_least }
@@ -123,6 +149,6 @@ fn Mark.narrow(edit self, at_least: F64, at_most: F64) {
 
 fn Mark.problem(self) -> Problem? {
   if @at_least > @at_most { return :too_abrupt }
-  if @at_least <= @allowed { return none }
-  if @allowed == 0.0 { :not_at_rest } else { :cornered_too_fast }
+  if @at_least > @allowed { return @if_over }
+  if @at_least > @reachable { :too_abrupt } else { none }
 }
