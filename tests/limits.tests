@@ -211,3 +211,11 @@ test "a move's speed binds from its very start to its very end" (
     expect problem(moves, pulses, on) is not none
   }
 }
+
+test "a hurried staircase fails, though a slow clock hides the excess in each of its moves" {
+  stairs = staircase(each(1, 2, 3))
+  coarse = Machine { ..machine, ticks_per_second: 8000 }
+  hurried = planned(stairs, Machine { ..coarse, acceleration: 40_400 })
+  expect problem(stairs, planned(stairs, coarse), coarse) is none
+  expect problem(stairs, hurried, coarse) is not none
+}
