@@ -219,3 +219,29 @@ test "a hurried staircase fails, though a slow clock hides the excess in each of
   expect problem(stairs, planned(stairs, coarse), coarse) is none
   expect problem(stairs, hurried, coarse) is not none
 }
+
+type Coarse = Int where 2 <= it <= 50
+
+test "no stretch of a job may gain on the planner, however little each pulse does" (
+  offsets: List<(Nudge, Nudge)>,
+  ramp: Ramp,
+  gap: Coarse,
+  excess: Percent,
+) {
+  (moves, on) = (moves_by(offsets, scale: each(1, 3, 40)), machine_with(ramp, gap))
+  looser = each(
+    Machine { ..on, acceleration: on.acceleration * (1000 + excess) / 1000 },
+    Machine { ..on, corner_kick: on.corner_kick * (100 + excess) / 100 },
+  )
+
+  (quickest, hurried) = (planned(moves, on), planned(moves, looser))
+  expect problem(moves, quickest, on) is none
+
+  var gained = 0.0, most_gained = 0.0
+  for at, pulse in hurried {
+    gained = max(0.0, gained + ticks_gained(pulse, quickest[at]))
+    most_gained = max(most_gained, gained)
+  }
+
+  expect most_gained <= rounding or problem(moves, hurried, on) is not none
+}
