@@ -9,6 +9,14 @@ pub data Hop { length: F64, acceleration: F64, top_speed: F64 }
 // The most that the squared speed can change by, however long the hop takes.
 pub fn Hop.gain(self) -> F64 { 2.0 * @acceleration * @length * (1.0 + slack) }
 
+// The least time from one speed to another that's within its reach. That's the time at its peak
+// speed, and what it loses by starting and ending below that.
+pub inline fn Hop.least_ticks(self, entry: F64, exit: F64) -> F64 {
+  peak = min(@top_speed, ((entry * entry + exit * exit + @gain()) / 2.0).sqrt())
+  (rise, fall) = (peak - entry, peak - exit)
+  (@length + (rise * rise + fall * fall) / (2.0 * @acceleration)) / peak * (1.0 - slack)
+}
+
 // The highest speed at the end, if it starts at `entry` or faster, and takes `ticks` or longer.
 // That's minus infinity if it can't take so long.
 pub inline fn Hop.fastest_exit(self, entry: F64, ticks: F64) -> F64 {

@@ -6,6 +6,7 @@
 
 import ../gantry { Problem }
 import ../icing { Machine }
+import ./follower { Follower }
 import ./hop { Hop, slack }
 
 // Runs of this many pulses are measured. Short ones catch a jolt, and long ones a slight excess.
@@ -46,6 +47,7 @@ pub type Speedometer {
 
   // By how many ticks the pulses are ahead of a nozzle that follows them within the speed limit.
   lead: F64 = 0.0,
+  follower: Follower = Follower(),
 }
 
 pub fn Speedometer.new(machine: Machine) -> Speedometer {
@@ -91,6 +93,7 @@ pub fn Speedometer.record(edit self, wait: u32, stride: F64, speed_limit: F64) -
   }
 
   if now.reach_from(@marks[last], hop) is some(problem) { return problem }
+  if @follower.add(hop, wait, @marks[last].ceiling()) is some(problem) { return problem }
 
   @marks[@count % history_size] = now
   if now.distance > longest_distance { @measure_from(now.distance) }
@@ -105,9 +108,10 @@ fn Speedometer.measure_from(edit self, distance: F64) {
 // Says that the nozzle had to be down to this many steps per second at the latest pulse.
 pub fn Speedometer.limit_latest(edit self, speed: F64) -> Problem? {
   edit latest = @marks[@count % history_size]
-  problem: Problem = if speed == 0.0 { :not_at_rest } else { :cornered_too_fast }
-  latest.limit(speed / @ticks_per_second, problem)
-  latest.problem()
+  is_stop = speed == 0.0
+  latest.limit(speed / @ticks_per_second, if is_stop { :not_at_rest } else { :cornered_too_fast })
+  if latest.problem() is some(problem) { return problem }
+  if is_stop { @follower.stop() } else { none }
 }
 
 // The speed at either end of a run is within half the run's greatest change of its mean.
