@@ -29,4 +29,5 @@ None.
 - A stop partway through a move doesn't change the limit at the corner before it, which still goes by the move's whole length.
 - A move that a cancel cuts short is unfinished, and keeps its place in the queue, until its last braking pulse. Only the cancel that cut it reports it, and it can't be taken back.
 - A pause lasts until a resume or a cancel, even if the moves run out. So a planner can be both idle and held.
+- A pulse that comes after the simulated gantry has rested in a pause fails with `moved_while_held`, even if it's also beyond the pause's limit.
 - Text is checked before its first move, and refused whole if a character isn't in the font or the text might leave the range of coordinates.

@@ -118,6 +118,8 @@ fn ice(
 
 Tell a simulated gantry of each one with `gantry.pause()`, `gantry.resume()` and `gantry.cancel(planner.destination, dropped)`, where `dropped` is what the planner's `cancel` returned. Call `rest` when the pulses run out in a pause, before you resume. The gantry then accepts the stop, checks it and the restart like any other, and holds a cancel to the very point that the planner gave.
 
+The gantry can't know the best place to stop for a pause, so it has one simple rule. If pulses were handed out that it hasn't yet been given, say how many, as in `gantry.pause(500)`. After those, it accepts `max_speed`² / (2 × `acceleration`) more, rounded up, which is 200 on the machine above. A pulse beyond that fails with `ignored_pause`. A resume or a cancel lifts the limit, while another pause or taking moves back leaves it as it is.
+
 ## Take moves back
 A cancel stops the nozzle wherever it is. To lose only the moves that are still to come, and let the others finish, call **`take_back(count)`** at any moment, with any count from 0 up. It takes back that many queued moves, newest first, and returns how many it really did. Moves that went nowhere don't count.
 

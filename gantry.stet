@@ -20,6 +20,7 @@ pub table Problem   | explanation: Str {
   moved_while_held  | "it set off again without being resumed"
   wrong_stop        | "it couldn't stop where a cancel said it would"
   wrong_take_back   | "more moves were taken back than had yet to begin"
+  ignored_pause     | "it didn't stop for a pause"
 }
 
 // `pulse` is how many pulses the gantry had got, including the one that showed the problem.
@@ -47,8 +48,9 @@ fn Order.pulses(self) -> Int { max(@dx.abs(), @dy.abs()) }
 
 fn Order.pulses_kept(self) -> Int { @pulses() - @pulses_dropped }
 
-// A gantry is held once it has come to rest in a pause.
-type Mode = running | paused | held
+// A pause has the number of the last pulse that it allows. A gantry is held once it has come to
+// rest in one.
+type Mode = running | paused(Int) | held
 
 // After a Fault, a gantry has lost its place, and you need a new one.
 pub type Gantry {
@@ -94,6 +96,7 @@ pub fn Gantry.run(edit self, pulses: [Pulse]) fails Fault {
     @pulses += 1
     @ticks += pulse.wait
     if @mode is :held { fail @fault(:moved_while_held) }
+    if @mode is :paused(last) and @pulses > last { fail @fault(:ignored_pause) }
     order = @orders.first() else fail @fault(:unordered)
     if @pulses_done == 0 { @begin(order) }
     @pulses_done += 1
@@ -115,12 +118,16 @@ pub fn Gantry.run(edit self, pulses: [Pulse]) fails Fault {
 pub fn Gantry.rest(edit self) fails Fault {
   if @mode is :running and not @orders.is_empty() { fail @fault(:stopped_short) }
   @check(@speedometer.limit_latest(0.0))
-  if @mode is :paused { @mode = :held }
+  if @mode is :paused(_) { @mode = :held }
 }
 
 // Tells the gantry of a pause, in which the pulses may run out before its moves do.
-pub fn Gantry.pause(edit self) {
-  if @mode is :running { @mode = :paused }
+//
+// `in_hand` is how many pulses were handed out that it hasn't yet been given. After those, it
+// accepts as many as a stop from the machine's top speed takes. A second pause changes nothing.
+pub fn Gantry.pause(edit self, in_hand: Size = 0) {
+  braking = @machine.max_speed.pow(2).ceil_div(2 * @machine.acceleration)
+  if @mode is :running { @mode = :paused(@pulses + in_hand + braking) }
 }
 
 // Tells the gantry that a pause is over.

@@ -134,11 +134,11 @@ test "starting or stopping at speed is noticed" {
   expect problem([move_to(599, 0)], pulses[1..]) == :not_at_rest
 }
 
-// Returns a gantry that's been given these pulses of a longer move, and told of a pause.
+// Returns a gantry that's been told of a pause, and given these pulses of a longer move.
 fn paused_after(pulses: [Pulse]) -> Gantry {
   var gantry = Gantry(machine)
   gantry.order(move_to(600, 0))
-  gantry.pause()
+  gantry.pause(in_hand: pulses.size)
   gantry.run(pulses)
   gantry
 }

@@ -22,7 +22,7 @@ test "a controller that ignores a pause fails, even if it's paused again" {
   job.gantry.pause()
   _ = job.send(100)
   if each(false, true) { job.gantry.pause() }
-  expect job.send() fails Fault { pulse: 1201, .. }
+  expect job.send() fails Fault { problem: :ignored_pause, pulse: 1201 }
 }
 
 test "a resume lifts the limit" {
@@ -34,10 +34,31 @@ test "a resume lifts the limit" {
   expect job.is_at(100_000, 0)
 }
 
+test "the pulses that were in hand at a pause come before the braking ones" {
+  var job = Job([travel(100_000, 0)])
+  _ = job.send(500)
+  var told = copy job.gantry, told_too_few = copy job.gantry
+  _ = job.send(500)
+  job.pause()
+  _ = job.send()
+
+  told.pause(500)
+  told.run(job.sent[500..])
+  told.rest()
+
+  told_too_few.pause(499)
+  expect told_too_few.run(job.sent[500..]) fails Fault { problem: :ignored_pause, pulse: 1200 }
+}
+
+test "the fault says that the nozzle didn't stop" {
+  fault = Fault { problem: :ignored_pause, pulse: 1201 }
+  expect "{fault}" == "the gantry failed at pulse 1201: it didn't stop for a pause"
+}
+
 type Speed = Int where 1 <= it <= 4000
 type Acceleration = Int where 10_000 <= it <= 1_000_000
 type Few = Int where 0 <= it <= 300
-type Event = send(Few) | pause | resume | cancel | take_back
+type Event = send(Few) | pause(Few) | resume | cancel | take_back
 
 test "a controller that never pauses fails at the first pulse beyond a stop from top speed" (
   max_speed: Speed,
@@ -50,7 +71,7 @@ test "a controller that never pauses fails at the first pulse beyond a stop from
 
   // How many more pulses the gantry should accept, if it's paused.
   var job = Job { planner: Planner(on), gantry: Gantry(on) }, left: Int? = none
-  for event in events.first_items(40) + [:pause, :send(300), :send(300), :send(300)] {
+  for event in events.first_items(40) + [:pause(0), :send(300), :send(300), :send(300)] {
     while job.planner.unfinished_moves() < 3 {
       job.push(travel(job.planner.destination.x + 1000, 0))
     }
@@ -59,16 +80,16 @@ test "a controller that never pauses fails at the first pulse beyond a stop from
       :send(count) => {
         if left is some(most) and count > most {
           pulse = job.sent.size + most + 1
-          expect job.send(count) fails Fault { pulse: (pulse), .. }
+          expect job.send(count) fails Fault { problem: :ignored_pause, pulse: (pulse) }
           return
         }
 
         _ = job.send(count)
         left = left.map(most => most - count)
       }
-      :pause => {
-        job.gantry.pause()
-        left = left else braking
+      :pause(in_hand) => {
+        job.gantry.pause(in_hand)
+        left = left else (in_hand + braking)
       }
       :resume => {
         job.gantry.resume()

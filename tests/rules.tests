@@ -13,6 +13,7 @@ type Few = Int where 0 <= it <= 5
 type Action =
   | travel(Offset, Offset)
   | ice(Offset, Offset, Flow, Rate)
+  | take_in_hand(Room)
   | send(Room)
   | run_dry
   | pause
@@ -27,8 +28,8 @@ const bakery = Machine {
   corner_kick: 400,
 }
 
-// A planner that's wired to a gantry.
-type Rig { planner: Planner, gantry: Gantry }
+// A planner that's wired to a gantry, and the pulses that are on their way between the two.
+type Rig { planner: Planner, gantry: Gantry, in_hand: List<Pulse> = [] }
 
 fn Rig.new(machine: Machine, start: Point = Point { x: 0, y: 0 }) -> Rig {
   Rig { planner: Planner(machine, start), gantry: Gantry(machine, start) }
@@ -46,17 +47,23 @@ fn Rig.move_by(edit self, dx: Int, dy: Int, flow: Flow = 0.0, speed: Rate = max_
   @gantry.order(move)
 }
 
-fn Rig.send(edit self, room: Room) {
+fn Rig.take_in_hand(edit self, room: Room) {
   var buffer = [Pulse {}; 100]
   count = @planner.fill(edit buffer[..room])
-  @gantry.run(buffer[..count])
+  @in_hand.extend(buffer[..count])
+}
+
+fn Rig.send(edit self, room: Room) {
+  @take_in_hand(room)
+  @gantry.run(@in_hand)
+  @in_hand.clear()
   expect Point { x: @gantry.x, y: @gantry.y } == @planner.point_reached()
   if @planner.is_idle() or @planner.is_held() { @gantry.rest() }
 }
 
 fn Rig.pause(edit self) {
   @planner.pause()
-  @gantry.pause()
+  @gantry.pause(@in_hand.size)
 }
 
 fn Rig.resume(edit self) {
@@ -76,7 +83,7 @@ fn Rig.take_back(edit self, count: Int) {
 
 // Runs as far as any pause allows, and then on to the end.
 fn Rig.run_dry(edit self) {
-  while not @planner.is_idle() {
+  while not @planner.is_idle() or not @in_hand.is_empty() {
     if @planner.is_held() { @resume() }
     @send(100)
   }
@@ -84,8 +91,9 @@ fn Rig.run_dry(edit self) {
   expect Point { x: @gantry.x, y: @gantry.y } == @planner.destination
 }
 
-// Does what an operator might, and then takes a few pulses.
+// Does what an operator might, perhaps with pulses in hand, and then sends a few.
 fn Rig.interrupt(edit self, edit rng: random.Rng) {
+  for _ in 0..rng.below(3) { @take_in_hand(1 + rng.below(20)) }
   match rng.below(7) {
     0 | 1 => @pause()
     2 | 3 => @resume()
@@ -101,6 +109,7 @@ fn Rig.play(edit self, actions: [Action]) {
     match action {
       :travel(dx, dy) => @move_by(dx, dy)
       :ice(dx, dy, flow, speed) => @move_by(dx, dy, flow, speed)
+      :take_in_hand(room) => @take_in_hand(room)
       :send(room) => @send(room)
       :run_dry => @run_dry()
       :pause => @pause()
