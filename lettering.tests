@@ -36,6 +36,23 @@ test "text that can't be written is refused before its first move" {
   expect sent == 0
 }
 
+// The message that a text is refused with, before any move is made.
+fn refusal(text: Str) -> Text? {
+  var sent = 0
+  write(text, origin, style, _ => { sent += 1 }) catch problem {
+    expect sent == 0
+    return "{problem}"
+  }
+
+  none
+}
+
+test "a refusal gives the character's code, since it may be invisible" {
+  expect refusal("Zoë") == `the font has no "ë" (U+00EB)`
+  expect refusal("Mum ♥\u{FE0F}") == "the font has no \"\u{FE0F}\" (U+FE0F)"
+  expect refusal("🎂") == `the font has no "🎂" (U+1F382)`
+}
+
 test "text at any place and size is either written or refused" (anchor: Point, any_style: Style) {
   write("T♥\njy", anchor, any_style, _ => {}) catch problem { expect problem == :out_of_range }
 }
