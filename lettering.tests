@@ -53,6 +53,16 @@ test "a refusal gives the character's code, since it may be invisible" {
   expect refusal("🎂") == `the font has no "🎂" (U+1F382)`
 }
 
+test "any character that's refused can be told from the end of the message" (character: Char) {
+  found = refusal("a{character}")
+  expect (found is none) == (glyphs.has(character) or character == '\n')
+
+  message = found else return
+  code = message.cut_last('+').1?.strip_suffix(")") else ""
+  expect code.parse_digits(16) == Int(character)
+  expect code.size >= 4 and code == code.upper_ascii() and message.ends_with(" (U+{code})")
+}
+
 test "text at any place and size is either written or refused" (anchor: Point, any_style: Style) {
   write("T♥\njy", anchor, any_style, _ => {}) catch problem { expect problem == :out_of_range }
 }
