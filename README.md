@@ -59,7 +59,7 @@ fn main() {
 - **Very low accelerations are slower than they need be,** since squared speeds are rounded down to whole numbers. In the worst trials, with one-step moves and a `corner_kick` as low as 1, a job took 111% longer with an `acceleration` of 1, 24% at 10, and 0.7% at 10,000.
 
 There are two more modules, and demo/bakery.stet shows all three together.
-- **`lettering.write`** turns text into moves. Its font has A to Z, a to z, the digits and `!?.,'-&♥`.
+- **`lettering.write`** turns text into moves. Its font has A to Z, a to z, the digits and `!?.,'-&♥`. Any other character is refused, with a message that ends in its code, such as `the font has no "ë" (U+00EB)`.
 - **`gantry.Gantry`** is the simulated gantry. Give it your moves with `order` and your pulses with `run`, and call `rest` when they run out. It fails once the pulses show a lost step, wrong icing, or too much speed, acceleration or cornering. It doesn't notice a nozzle that's slower than it need be, or that stops later than it could.
 
 ## Pause, resume and cancel

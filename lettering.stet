@@ -16,7 +16,10 @@ pub type Unwritable = no_glyph(Char) | out_of_range
 Unwritable is Shown {
   fn text(self) -> Text {
     match self {
-      :no_glyph(character) => "the font has no \"{character}\""
+      // The character may be invisible, or look like one that the font has.
+      :no_glyph(character) => {
+        "the font has no \"{character}\" (U+{Int(character).hex(4).upper_ascii()})"
+      }
       :out_of_range => "the text would reach more than {max_coordinate} steps from the origin"
     }
   }
