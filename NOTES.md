@@ -18,6 +18,8 @@ None.
 12. After a cancel, the gantry rests exactly where the planner said it would, and later moves end exactly where I send them.
 13. A move that I'm told was taken back never makes a step or gets any icing.
 14. When moves are taken back, those that stay make exactly the steps that they would have made, pump included, pulse for pulse.
+15. Rounding aside, the simulated gantry fails a nozzle that starts, stops, or enters or leaves a move faster than my limits allow, however long its waits, and however short or slow its moves.
+16. The simulated gantry never fails the planner's own pulses, on any machine, if I tell it of all that happens.
 
 ## Other rules
 - A stroke is a run of moves with the pump on. Any move with the pump off ends it, even one that goes nowhere. A cancel ends it too, even one that drops nothing, and so does taking back at least one move. A pause doesn't.

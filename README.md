@@ -14,7 +14,7 @@ A `Planner` is about 6 KB, and never allocates. All planners share 17 KB of cons
     stet build bench/busy_run.stet -o tmp/busy_run
     time tmp/busy_run
 
-The demo draws a bead for each pump step, fatter where the nozzle was slow. The first benchmark turns 3,000 greetings into 67 million steps. That takes about 0.1 s on one core, or about 2 s with the simulated gantry checking every pulse. The second is a controller's run of 30,000 greetings and a billion steps. It takes 2.2 to 3.7 s on a shared machine with AVX-512, or about 14% longer with AVX2, and over a third of that is the controller's own reading of the pulses.
+The demo draws a bead for each pump step, fatter where the nozzle was slow. The first benchmark turns 3,000 greetings into 67 million steps. That takes about 0.1 s on one core, or 3 to 4 s with the simulated gantry checking every pulse. The second is a controller's run of 30,000 greetings and a billion steps. It takes 2.2 to 3.7 s on a shared machine with AVX-512, or about 14% longer with AVX2, and over a third of that is the controller's own reading of the pulses.
 
 ## Use it
 Add the package with `stet add DIR bakery/icing`, where DIR is this folder.
@@ -60,7 +60,7 @@ fn main() {
 
 There are two more modules, and demo/bakery.stet shows all three together.
 - **`lettering.write`** turns text into moves. Its font has A to Z, a to z, the digits and `!?.,'-&♥`. Any other character is refused, with a message that ends in its code, such as `the font has no "ë" (U+00EB)`.
-- **`gantry.Gantry`** is the simulated gantry. Give it your moves with `order` and your pulses with `run`, and call `rest` when they run out. It fails once the pulses show a lost step, wrong icing, or too much speed, acceleration or cornering. It doesn't notice a nozzle that's slower than it need be, or that stops later than it could.
+- **`gantry.Gantry`** is the simulated gantry. Give it your moves with `order` and your pulses with `run`, and call `rest` when they run out. It fails once the pulses show a lost step, wrong icing, an ignored pause, or too much speed, acceleration or cornering. [What it allows and misses](#what-the-gantry-allows-and-misses) is below.
 
 ## Pause, resume and cancel
 You can call each of these at any moment. Pulses that were already handed out never change, so the fewer you keep in hand, the sooner the nozzle stops.
@@ -143,6 +143,24 @@ A corner's *sharpness* is 2 sin(θ/2) for a turn of θ: 0 for straight on, 1.414
 
 The first limits the jolt. The second keeps a curve of many slight turns within the acceleration limit.
 
+## What the gantry allows and misses
+The gantry asks whether any motion within your limits could have made the pulses, and fails them only if none could. A move's speed binds from its very start to its very end. A long wait passes only if its one step is room enough to stop and to start again.
+
+It allows this much for rounding:
+- **One tick for a wait, and the same one tick for a whole stretch of waits,** however many moves are in it. So a step that needs 10,000 ticks passes with 9,999, and fails with 9,998. A stretch ends at a `rest`, or at the stop of a cancel or a take-back, and the next one may gain a tick of its own.
+- **A few parts in a million** of each time, for floats.
+- **Under one step** off the line on each axis, but none at a move's end, and **one pump step** in a stroke.
+- **Nothing on the shortest wait,** which is two ticks.
+
+It still can't notice:
+- **A nozzle that's merely slow,** or that stops gently and waits, even though that leaves a blob.
+- **A stop that's later than it could be.** A pause is allowed the steps that top speed needs, however slowly the nozzle was going, and a cancel is allowed the stop that you tell it.
+- **An excess so slight or so brief that it moves the pulses by only a tick or two.** It doesn't try every stretch against every limit. It measures changes of speed over runs of 1, 4, 16 and so on up to 16 million pulses, and times each stretch with the braking for at least the next 256. A slow clock hides more, since its ticks are longer.
+- **One motor's uneven steps,** since the limits bind the nozzle along its path.
+- **A delay that isn't in the waits.** If your controller freezes, add that time to the next pulse's wait.
+
+An excess that only shows over a stretch is reported as `too_abrupt`, even if it was at the corners, and up to 512 pulses late. So a job hasn't passed until `rest` has.
+
 ## What's proved
 These hold for any `Machine`, however the planner's calls are mixed and whatever the buffer's size. They're the claims on its methods in icing.stet.
 
@@ -171,13 +189,13 @@ It's proved that each pulse is timed from its planned speeds by the formula in c
 - **That the formula is the right physics.** Each pulse is compared with the textbook trapezoid, for runs that start and end at rest or on the move.
 - **That each time loses under a billionth of a tick** as `rows.whole_part` turns it from a float into an integer. The claims use that same function, and only the range of its result is proved. It's compared with `to_int`.
 
-The simulated gantry also judges speed, acceleration, corners and stops, from the pulses alone. It measures runs of 1, 4, 16 and so on up to 16 million pulses, and allows each run one tick and one part in a million, so a brief excess of a few ticks can pass. It runs generated moves on machines of every scale, and the benchmark's greetings, both with and without pauses, cancels and moves taken back.
+The simulated gantry also judges speed, acceleration, corners and stops, from the pulses alone. It runs generated moves on machines of every scale, and the benchmark's greetings, both with and without pauses, cancels and moves taken back.
 
 These are also only tested:
 - That every pulse is the same as a plain planner's, which sweeps after each push, and finds a stop and makes its pulses one at a time. test/digest.sh also checks that the built vector code makes the same pulses as the planner did before it was tuned.
 - The controller's loop above that pauses, which test/readme_loop.sh runs.
 - The lettering, which is compared with a plain version, and written right up to each edge of the bed. test/long_texts.stet tries the bottom and right edges with texts of millions of characters.
-- The gantry itself, which is given faulty pulses to catch.
+- The gantry itself. It has to fail generated jobs with stalls, ignored pauses, or pulses that are quicker than the planner's, and to pass the planner's own and random motions within the limits.
 
 Those two modules aren't proved free of panics. Their ranges and overflows are checked at run time, and a gantry's count of ticks overflows after 292 simulated years of the fastest clock. `stet add` counts their checks along with some of the planner's, which its claims rule out. Of the five calls of `panic` that it reports, four are in the font's parser, which only runs during the build.
 

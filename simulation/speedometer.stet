@@ -2,7 +2,8 @@
 //
 // A pulse is up to a tick from its exact time, so no one gap gives the speed. Each check asks
 // whether any motion within the limits could have made these pulses, and fails only if none could.
-// Speeds here are in steps per tick.
+// Runs of pulses bound the speed through the rounding, each hop carries those bounds to the next
+// pulse, and a follower adds up what's too slight for either. Speeds here are in steps per tick.
 
 import ../gantry { Problem }
 import ../icing { Machine }
