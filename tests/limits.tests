@@ -1,6 +1,7 @@
 // Pulses from other controllers, which the gantry has to fail just if they break the limits.
 
 import random
+import ../gantry { Gantry }
 import ../icing { Machine, Move, Pulse, Rate, queue_capacity }
 import ./jobs { lasts, machine, planned, problem, travel }
 
@@ -244,4 +245,27 @@ test "no stretch of a job may gain on the planner, however little each pulse doe
   }
 
   expect most_gained <= rounding or problem(moves, hurried, on) is not none
+}
+
+test "a nozzle that's merely slow passes" {
+  factor: u32 = each(2, 100, 100_000)
+  slow = planned(line).map(pulse => Pulse { ..pulse, wait: pulse.wait * factor })
+  expect problem(line, slow) is none
+}
+
+test "moves that are each planned and rounded afresh pass, with or without a rest between" (
+  ramp: Ramp,
+  gap: Coarse,
+  steps: Ramp,
+) {
+  (on, rests) = (machine_with(ramp, gap), each(true, false))
+  pulses = planned([travel(steps - 1, 0)], on)
+  var gantry = Gantry(on)
+  for lot in 1..=20 {
+    gantry.order(travel(lot * pulses.size, 0))
+    gantry.run(pulses)
+    if rests { gantry.rest() }
+  }
+
+  expect gantry.rest() succeeds
 }
