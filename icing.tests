@@ -1,3 +1,5 @@
+import ./tests/jobs { Job }
+
 const machine = Machine {
   ticks_per_second: 1_000_000,
   max_speed: 2000,
@@ -85,6 +87,17 @@ test "a full queue refuses a move, and has room again once a move is done" {
   expect planner.destination == Point { x: 3 * queue_capacity, y: 0 }
   expect planner.fill(edit buffer) == 3
   planner.push(move_to(0, 5))
+}
+
+test "a full queue refuses even a travel to nowhere, which then doesn't end the stroke" {
+  var job = Job(List.filled_by(64, at => move_to(at + 1, 0, 0.1)))
+  expect job.push(move_to(64, 0)) fails QueueFull {}
+  expect "{QueueFull {}}" == "the planner already holds 64 moves"
+
+  _ = job.send(1)
+  job.push(move_to(68, 0, 0.1))
+  _ = job.send()
+  expect job.sent.size == 68 and jobs.pump_steps(job.sent) == 7
 }
 
 test "a move that goes nowhere makes no pulses" {

@@ -1,3 +1,5 @@
+import ./tests/jobs { planned, pump_steps }
+
 const style = Style { height: 140, flow: 0.25, speed: 900 }
 const origin = Point { x: 0, y: 0 }
 
@@ -25,6 +27,12 @@ test "a round letter closes, and a larger one is cut into more moves" {
   expect moves_of("O", in_style: Style { ..style, height: 1400 }).size > 2 * moves.size
 }
 
+test "a full stop gets no icing if it's small enough" {
+  (height, pumped) = each((30, 0), (40, 1), (240, 3))
+  moves = moves_of(".", origin, Style { height, flow: 0.25, speed: 1200 })
+  expect pump_steps(planned(moves)) == pumped
+}
+
 test "blank text makes no moves" { expect moves_of(each("", " ", "\n")).is_empty() }
 
 test "text that can't be written is refused before its first move" {
@@ -37,14 +45,19 @@ test "text that can't be written is refused before its first move" {
 }
 
 // The message that a text is refused with, before any move is made.
-fn refusal(text: Str) -> Text? {
+fn refusal(text: Str, anchor: Point = origin, in_style: Style = style) -> Text? {
   var sent = 0
-  write(text, origin, style, _ => { sent += 1 }) catch problem {
+  write(text, anchor, in_style, _ => { sent += 1 }) catch problem {
     expect sent == 0
     return "{problem}"
   }
 
   none
+}
+
+test "a refusal says when the text would leave the bed" {
+  expect refusal("Hello", Point { x: 999_999_900, y: 0 }, Style { ..style, height: 240 })
+    == "the text would reach more than 1000000000 steps from the origin"
 }
 
 test "a refusal gives the character's code, since it may be invisible" {

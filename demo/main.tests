@@ -13,6 +13,12 @@ test "the picture has a bead and a shadow for each pump step" {
   expect svg.count("<circle") == 2 * 22
 }
 
+test "with no arguments, it ices its own greeting and reports the totals" {
+  var log = FakeLog.new()
+  code = with Console = FakeStdout.new(), Log = edit log, Env = FakeEnv {} { main() }
+  expect code == 0 and log.lines == ["28456 axis steps and 3046 pump steps, in 16.8 s"]
+}
+
 test "a greeting that can't be written prints nothing" { expect run_demo(["Zoë"]) == (1, "") }
 
 test "the gantry ices the whole font without a fault" {

@@ -1,7 +1,7 @@
 // The gantry's limit on how far a nozzle may go on after a pause.
 
 import ../gantry { Fault, Gantry }
-import ../icing { Machine, Planner }
+import ../icing { Machine, Planner, Pulse }
 import ./jobs { Job, machine, travel }
 
 // A job that's at top speed, 1,000 pulses into a long move.
@@ -23,6 +23,17 @@ test "a controller that ignores a pause fails, even if it's paused again" {
   _ = job.send(100)
   if each(false, true) { job.gantry.pause() }
   expect job.send() fails Fault { problem: :ignored_pause, pulse: 1201 }
+}
+
+test "a step beyond a pause's limit is reported as a restart, if the gantry had rested" {
+  var job = under_way(), unrested = copy job.gantry
+  job.pause()
+  unrested.pause()
+  unrested.run(job.send())
+
+  one_more = [Pulse { wait: 7071, x: 1 }]
+  expect job.gantry.run(one_more) fails Fault { problem: :moved_while_held, pulse: 1201 }
+  expect unrested.run(one_more) fails Fault { problem: :ignored_pause, pulse: 1201 }
 }
 
 test "a resume lifts the limit" {

@@ -98,10 +98,10 @@ pub fn Job.is_at(self, x: Coordinate, y: Coordinate) -> Bool {
   @planner.point_reached() == Point { x, y } and (@gantry.x, @gantry.y) == (x, y)
 }
 
+pub fn ticks(pulses: [Pulse]) -> Int { pulses.sum(pulse => Int(pulse.wait)) }
+
 // Times are good to two ticks.
-pub fn lasts(pulses: [Pulse], ticks: Int) -> Bool {
-  (pulses.sum(pulse => Int(pulse.wait)) - ticks).abs() <= 2
-}
+pub fn lasts(pulses: [Pulse], expected: Int) -> Bool { (ticks(pulses) - expected).abs() <= 2 }
 
 pub fn pump_steps(pulses: [Pulse]) -> Int { pulses.count(pulse => pulse.pump) }
 

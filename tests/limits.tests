@@ -1,9 +1,9 @@
 // Pulses from other controllers, which the gantry has to fail just if they break the limits.
 
 import random
-import ../gantry { Gantry }
+import ../gantry { Fault, Gantry }
 import ../icing { Machine, Move, Pulse, Rate, queue_capacity }
-import ./jobs { lasts, machine, planned, problem, travel }
+import ./jobs { lasts, machine, planned, problem, ticks, travel }
 
 const line = [travel(1000, 0)]
 
@@ -63,7 +63,7 @@ test "a long wait passes just if the nozzle has room to stop and to start again"
 // Makes the pulses of a random motion along x, from rest to rest. Each step has two random halves,
 // at a steady acceleration within the limits, and the nozzle may linger wherever it comes to rest.
 fn any_gentle_motion(edit rng: random.Rng, steps: Int, top_speed: Int, on: Machine) -> List<Pulse> {
-  var pulses = List<Pulse>(), squared_speed = 0.0, ticks = rng.float(), push = 1.0
+  var pulses = List<Pulse>(), squared_speed = 0.0, due = rng.float(), push = 1.0
   (acceleration, clock) = (F64(on.acceleration), F64(on.ticks_per_second))
   for halves_left in reverse 0..2 * steps {
     if rng.below(8) == 0 {
@@ -76,12 +76,12 @@ fn any_gentle_motion(edit rng: random.Rng, steps: Int, top_speed: Int, on: Machi
     highest = min(F64(top_speed.pow(2)), acceleration * F64(halves_left))
     next = min(max(squared_speed + push * acceleration, lowest), highest)
 
-    if squared_speed == 0.0 { ticks += F64(rng.below(1 << rng.below(31))) }
-    ticks += clock / (squared_speed.sqrt() + next.sqrt())
+    if squared_speed == 0.0 { due += F64(rng.below(1 << rng.below(31))) }
+    due += clock / (squared_speed.sqrt() + next.sqrt())
     squared_speed = if next < 1.0e-3 { 0.0 } else { next }
     if halves_left % 2 == 0 {
-      pulses.push(Pulse { wait: u32(ticks.floor().to_int() else panic("it's finite")), x: 1 })
-      ticks -= ticks.floor()
+      pulses.push(Pulse { wait: u32(due.floor().to_int() else panic("it's finite")), x: 1 })
+      due -= due.floor()
     }
   }
 
@@ -100,6 +100,20 @@ test "one step from rest to rest has to take 10,000 ticks, less one for rounding
   step = [travel(1, 0)]
   expect problem(step, [Pulse { wait: each(10_000, 9999), x: 1 }]) is none
   expect problem(step, [Pulse { wait: each(9998, 9900, 7071), x: 1 }]) == :not_at_rest
+}
+
+test "each stretch between rests may gain a tick of its own, and no more" {
+  var gantry = Gantry(machine)
+  gantry.order(travel(1, 0))
+  gantry.run([Pulse { wait: 9999, x: 1 }])
+  gantry.rest()
+  gantry.order(travel(2, 0))
+
+  var hurried = copy gantry
+  gantry.run([Pulse { wait: 9999, x: 1 }])
+  expect gantry.rest() succeeds
+  hurried.run([Pulse { wait: 9998, x: 1 }])
+  expect hurried.rest() fails Fault { problem: :not_at_rest, pulse: 2 }
 }
 
 // A thousand moves of this many steps, along x and y by turns.
@@ -219,6 +233,21 @@ test "a hurried staircase fails, though a slow clock hides the excess in each of
   hurried = planned(stairs, Machine { ..coarse, acceleration: 40_400 })
   expect problem(stairs, planned(stairs, coarse), coarse) is none
   expect problem(stairs, hurried, coarse) is not none
+}
+
+test "an excess that only shows over a stretch is reported at pulse 512, or else at the rest" {
+  coarse = Machine { ..machine, ticks_per_second: 8000 }
+  looser = Machine { ..coarse, acceleration: 40_400 }
+  stairs = staircase(1)
+  var long = Gantry(coarse), short = Gantry(coarse)
+  for move in stairs { long.order(move) }
+  for move in stairs[..100] { short.order(move) }
+
+  (all, first) = (planned(stairs, looser), planned(stairs[..100], looser))
+  expect ticks(all) == 37_112 and ticks(first) == 3750
+  expect long.run(all) fails Fault { problem: :too_abrupt, pulse: 512 }
+  short.run(first)
+  expect short.rest() fails Fault { problem: :too_abrupt, pulse: 100 }
 }
 
 type Coarse = Int where 2 <= it <= 50

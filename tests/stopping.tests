@@ -2,7 +2,7 @@
 
 import ../gantry { Fault }
 import ../icing { Coordinate, Flow, Move, Point, QueueFull }
-import ./jobs { Job, lasts, pump_steps, short_hops, steps, travel }
+import ./jobs { Job, lasts, planned, pump_steps, short_hops, steps, ticks, travel }
 
 fn ice(x: Coordinate, y: Coordinate) -> Move {
   Move { to: Point { x, y }, flow: 0.25, speed: 1200 }
@@ -115,6 +115,29 @@ test "a new planner that's paused fills its queue, and later runs as if it hadn'
 
   job.resume()
   expect job.send() == unpaused.send()
+}
+
+test "a pause outlasts the moves, and holds those that come later" {
+  var job = Job([travel(1000, 0)])
+  _ = job.send(900)
+  job.pause()
+  expect job.send().size == 100 and job.planner.is_idle() and job.planner.is_held()
+
+  job.push(travel(2000, 0))
+  expect job.planner.is_held() and not job.planner.is_idle() and job.send().is_empty()
+
+  job.resume()
+  later = job.send()
+  expect later.size == 1000 and ticks(later) == 350_000
+}
+
+test "a stop just after a corner doesn't lower that corner's limit" {
+  moves = [travel(1000, 0), travel(1000, 1000)]
+  var job = Job(moves)
+  _ = job.send(900)
+  job.pause()
+  expect job.send().size == 101 and job.planner.is_held() and job.is_at(1000, 1)
+  expect ticks(job.sent) == 350_250 and job.sent[..1000] == planned(moves)[..1000]
 }
 
 test "a second pause, and moves that come while braking, don't shift the stop" {
