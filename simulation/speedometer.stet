@@ -112,7 +112,7 @@ pub fn Speedometer.limit_latest(edit self, speed: F64) -> Problem? {
   is_stop = speed == 0.0
   latest.limit(speed / @ticks_per_second, if is_stop { :not_at_rest } else { :cornered_too_fast })
   if latest.problem() is some(problem) { return problem }
-  if is_stop { @follower.stop() } else { none }
+  if is_stop { @follower.end_stretch() } else { none }
 }
 
 // The speed at either end of a run is within half the run's greatest change of its mean.
