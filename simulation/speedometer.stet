@@ -46,8 +46,12 @@ pub type Speedometer {
   long_marks: List<Mark> = List.filled(long_spans.size, Mark {}),
   count: Size = 0,
 
-  // By how many ticks the pulses are ahead of a nozzle that follows them within the speed limit.
-  lead: F64 = 0.0,
+  // By how many ticks the pulses are ahead of a nozzle whose only limit is its top speed. So this
+  // shows at the very pulse that the speed was at fault, and no stop resets it.
+  lead_on_top_speed: F64 = 0.0,
+
+  // The follower counts the pulses' lead on a nozzle that keeps every limit. That catches far more,
+  // but can't replace the count above, as it's hundreds of pulses late and can't name the limit.
   follower: Follower = Follower(),
 }
 
@@ -58,52 +62,30 @@ pub fn Speedometer.new(machine: Machine) -> Speedometer {
 }
 
 // Records a pulse that covered `stride` steps, with `speed_limit` in steps per second.
+//
+// One bad pulse often fails several checks, and the first of them names the problem. So their order
+// matters. Those that need only the wait come first, and always say :too_fast. The runs then bound
+// the speeds that the hop is judged by, and the hop bounds the speed that the follower is given.
+// The follower comes last, since it can't tell which limit was broken.
 pub fn Speedometer.record(edit self, wait: u32, stride: F64, speed_limit: F64) -> Problem? {
-  // A step pin needs a tick high and a tick low, so this limit has no allowance for rounding.
-  if wait < 2 { return :too_fast }
-
-  shortest_wait = stride * @ticks_per_second / speed_limit * (1.0 - slack)
-  @lead = max(0.0, @lead + shortest_wait - F64(wait))
-  if @lead > 1.0 { return :too_fast }
+  if check_step_pin(wait) is some(problem) { return problem }
+  if @check_top_speed(wait, stride, speed_limit) is some(problem) { return problem }
 
   top_speed = speed_limit / @ticks_per_second
   hop = Hop { length: stride, acceleration: @acceleration, top_speed }
   last = @count % history_size
   @marks[last].limit(top_speed, :too_fast)
   @count += 1
-  var now = Mark {
-    tick: @marks[last].tick + wait,
-    distance: @marks[last].distance + stride,
-    allowed: top_speed,
-    if_over: :too_fast,
-  }
+  var now = @marks[last].after(hop, wait)
 
-  for span in spans {
-    if span > @count { break }
-    edit then = @marks[(@count - span) % history_size]
-    measure_run(edit then, edit now, @acceleration)
-    if then.problem() is some(problem) { return problem }
-  }
-
-  for at, span in long_spans {
-    if @count % span != 0 { break }
-    edit then = @long_marks[at]
-    measure_run(edit then, edit now, @acceleration)
-    if then.problem() is some(problem) { return problem }
-    then = now
-  }
-
+  if @check_short_runs(edit now) is some(problem) { return problem }
+  if @check_long_runs(edit now) is some(problem) { return problem }
   if now.reach_from(@marks[last], hop) is some(problem) { return problem }
   if @follower.add(hop, wait, @marks[last].ceiling()) is some(problem) { return problem }
 
   @marks[@count % history_size] = now
   if now.distance > longest_distance { @measure_from(now.distance) }
   none
-}
-
-fn Speedometer.measure_from(edit self, distance: F64) {
-  for edit mark in @marks { mark.distance -= distance }
-  for edit mark in @long_marks { mark.distance -= distance }
 }
 
 // Says that the nozzle had to be down to this many steps per second at the latest pulse.
@@ -115,6 +97,52 @@ pub fn Speedometer.limit_latest(edit self, speed: F64) -> Problem? {
   if is_stop { @follower.end_stretch() } else { none }
 }
 
+// A step pin needs a tick high and a tick low, so this limit has no allowance for rounding.
+fn check_step_pin(wait: u32) -> Problem? {
+  if wait < 2 { :too_fast } else { none }
+}
+
+inline fn Speedometer.check_top_speed(
+  edit self,
+  wait: u32,
+  stride: F64,
+  speed_limit: F64,
+) -> Problem? {
+  shortest_wait = stride * @ticks_per_second / speed_limit * (1.0 - slack)
+  @lead_on_top_speed = max(0.0, @lead_on_top_speed + shortest_wait - F64(wait))
+  if @lead_on_top_speed > 1.0 { :too_fast } else { none }
+}
+
+// Measures the runs that end at `now`, and judges the speed at the start of each.
+inline fn Speedometer.check_short_runs(edit self, edit now: Mark) -> Problem? {
+  for span in spans {
+    if span > @count { break }
+    edit then = @marks[(@count - span) % history_size]
+    measure_run(edit then, edit now, @acceleration)
+    if then.problem() is some(problem) { return problem }
+  }
+
+  none
+}
+
+// Does the same for each long run that ends at `now`, and starts the next one there.
+inline fn Speedometer.check_long_runs(edit self, edit now: Mark) -> Problem? {
+  for at, span in long_spans {
+    if @count % span != 0 { break }
+    edit then = @long_marks[at]
+    measure_run(edit then, edit now, @acceleration)
+    if then.problem() is some(problem) { return problem }
+    then = now
+  }
+
+  none
+}
+
+fn Speedometer.measure_from(edit self, distance: F64) {
+  for edit mark in @marks { mark.distance -= distance }
+  for edit mark in @long_marks { mark.distance -= distance }
+}
+
 // The speed at either end of a run is within half the run's greatest change of its mean.
 inline fn measure_run(edit first: Mark, edit last: Mark, acceleration: F64) {
   ticks = F64(last.tick - first.tick)
@@ -124,6 +152,16 @@ inline fn measure_run(edit first: Mark, edit last: Mark, acceleration: F64) {
   at_most = distance / (ticks - 1.0) * (1.0 + slack) + half_change
   first.narrow(at_least, at_most)
   last.narrow(at_least, at_most)
+}
+
+// The mark at the end of the next hop, where nothing is known yet but the move's limit.
+inline fn Mark.after(self, hop: Hop, wait: u32) -> Mark {
+  Mark {
+    tick: @tick + wait,
+    distance: @distance + hop.length,
+    allowed: hop.top_speed,
+    if_over: :too_fast,
+  }
 }
 
 // Keeps just the speeds that one hop can lead to, from those that the pulse before could have.
