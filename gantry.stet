@@ -117,7 +117,7 @@ pub fn Gantry.run(edit self, pulses: [Pulse]) fails Fault {
 // Tells the gantry that the pulses have run out. More moves may follow.
 pub fn Gantry.rest(edit self) fails Fault {
   if @mode is :running and not @orders.is_empty() { fail @fault(:stopped_short) }
-  @check(@speedometer.limit_latest(0.0))
+  @check(@speedometer.end_stretch_at_rest())
   if @mode is :paused(_) { @mode = :held }
 }
 
@@ -176,13 +176,13 @@ fn Gantry.cut_last_order(edit self, stop: Point) fails Fault {
 
 fn Gantry.check_stop(edit self, stop: Point) fails Fault {
   if (@x, @y) != (stop.x, stop.y) { fail @fault(:wrong_stop) }
-  @check(@speedometer.limit_latest(0.0))
+  @check(@speedometer.end_stretch_at_rest())
 }
 
 fn Gantry.begin(edit self, order: Order) fails Fault {
   if order.starts_stroke { @icing_owed = 0.0 }
   before = @last_finished else return
-  @check(@speedometer.limit_latest(corner_speed(before, order, @machine)))
+  @check(@speedometer.check_corner(corner_speed(before, order, @machine)))
 }
 
 // The cornering rule as README.md gives it, worked out from the angle.

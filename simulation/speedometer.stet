@@ -88,13 +88,21 @@ pub fn Speedometer.record(edit self, wait: u32, stride: F64, speed_limit: F64) -
   none
 }
 
-// Says that the nozzle had to be down to this many steps per second at the latest pulse.
-pub fn Speedometer.limit_latest(edit self, speed: F64) -> Problem? {
+// Checks that the nozzle could be down to `speed` steps per second at the latest pulse.
+pub fn Speedometer.check_corner(edit self, speed: F64) -> Problem? {
+  @limit_latest(speed / @ticks_per_second, :cornered_too_fast)
+}
+
+// Checks that the nozzle could be at rest at the latest pulse, and ends the stretch there. The
+// follower judges all the pulses that it had yet to, and the next stretch may gain a tick afresh.
+pub fn Speedometer.end_stretch_at_rest(edit self) -> Problem? {
+  @limit_latest(0.0, :not_at_rest) else @follower.end_stretch()
+}
+
+inline fn Speedometer.limit_latest(edit self, speed: F64, if_over: Problem) -> Problem? {
   edit latest = @marks[@count % history_size]
-  is_stop = speed == 0.0
-  latest.limit(speed / @ticks_per_second, if is_stop { :not_at_rest } else { :cornered_too_fast })
-  if latest.problem() is some(problem) { return problem }
-  if is_stop { @follower.end_stretch() } else { none }
+  latest.limit(speed, if_over)
+  latest.problem()
 }
 
 // A step pin needs a tick high and a tick low, so this limit has no allowance for rounding.

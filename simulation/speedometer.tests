@@ -10,7 +10,7 @@ const machine = Machine {
 fn after_job(billions: Int) -> Speedometer {
   var meter = Speedometer(machine)
   for _ in 0..billions { expect meter.record(1_000_000_000, 1.0e9, 2.0e6) is none }
-  expect meter.limit_latest(0.0) is none
+  expect meter.end_stretch_at_rest() is none
   meter
 }
 
