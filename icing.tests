@@ -1,4 +1,4 @@
-import ./tests/jobs { Job }
+import ./tests/jobs { queued }
 
 const machine = Machine {
   ticks_per_second: 1_000_000,
@@ -90,7 +90,7 @@ test "a full queue refuses a move, and has room again once a move is done" {
 }
 
 test "a full queue refuses even a travel to nowhere, which then doesn't end the stroke" {
-  var job = Job(List.filled_by(64, at => move_to(at + 1, 0, 0.1)))
+  var job = queued(List.filled_by(64, at => move_to(at + 1, 0, 0.1)))
   expect job.push(move_to(64, 0)) fails QueueFull {}
   expect "{QueueFull {}}" == "the planner already holds 64 moves"
 

@@ -3,50 +3,24 @@
 
 import random
 import ../demo/bakery { home, machine, style }
-import ../gantry { Gantry }
 import ../icing { Machine, Move, Planner, Point, Pulse, max_coordinate, max_rate, queue_capacity }
 import ../lettering
+import ../tests/rig { Rig }
 import ./greetings { made_up_greeting }
 
 const greeting_count = 500
 
-type Rig { planner: Planner, gantry: Gantry, rng: random.Rng }
-
 // Lets the operator act, and then sends a few pulses.
-fn Rig.send_some(edit self) {
-  match @rng.below(100) {
-    0 => {
-      dropped = @planner.cancel()
-      @gantry.cancel(@planner.destination, dropped)
-    }
-    1..=15 => {
-      @planner.pause()
-      @gantry.pause()
-    }
-    16..=30 => {
-      @planner.resume()
-      @gantry.resume()
-    }
-    31 => {
-      taken = @planner.take_back(@rng.below(queue_capacity + 1))
-      @gantry.take_back(taken)
-    }
+fn send_some(edit rig: Rig, edit operator: random.Rng) {
+  match operator.below(100) {
+    0 => { _ = rig.cancel() }
+    1..=15 => rig.pause()
+    16..=30 => rig.resume()
+    31 => { _ = rig.take_back(operator.below(queue_capacity + 1)) }
     else => {}
   }
 
-  var buffer = [Pulse {}; 40]
-  count = @planner.fill(edit buffer[..1 + @rng.below(buffer.size)])
-  @gantry.run(buffer[..count])
-  if @planner.is_idle() or @planner.is_held() { @gantry.rest() }
-  if @planner.point_reached() != (Point { x: @gantry.x, y: @gantry.y }) {
-    panic("the gantry isn't where the planner says")
-  }
-}
-
-fn Rig.make(edit self, move: Move) {
-  while @planner.is_full() { @send_some() }
-  @planner.push(move)
-  @gantry.order(move)
+  rig.send_once(1 + operator.below(40))
 }
 
 // Speeds up for half of the bed's diagonal, less a pulse, and then pauses. It cancels halfway to
@@ -79,18 +53,15 @@ fn longest_stop() -> Point {
 }
 
 fn main() {
-  var rng = random.new(2027)
-  var rig = Rig {
-    planner: Planner(machine, home),
-    gantry: Gantry(machine, home),
-    rng: random.new(1),
-  }
-
+  var rng = random.new(2027), operator = random.new(1), rig = Rig(machine, home)
   for _ in 0..greeting_count {
-    lettering.write(made_up_greeting(edit rng), home, style, move => rig.make(move))
+    lettering.write(made_up_greeting(edit rng), home, style, move => {
+      while rig.planner.is_full() { send_some(edit rig, edit operator) }
+      rig.push(move)
+    })
   }
 
-  while not rig.planner.is_idle() { rig.send_some() }
+  while not rig.planner.is_idle() { send_some(edit rig, edit operator) }
   Console.print("{rig.gantry.pulses} pulses in {rig.gantry.ticks} ticks, with no faults")
 
   stop = longest_stop()

@@ -2,11 +2,12 @@
 
 import ../gantry { Fault, Gantry }
 import ../icing { Machine, Planner, Pulse }
-import ./jobs { Job, machine, travel }
+import ./jobs { machine, queued, travel }
+import ./rig { Rig }
 
 // A job that's at top speed, 1,000 pulses into a long move.
-fn under_way() -> Job {
-  var job = Job([travel(100_000, 0)])
+fn under_way() -> Rig {
+  var job = queued([travel(100_000, 0)])
   _ = job.send(1000)
   job
 }
@@ -46,7 +47,7 @@ test "a resume lifts the limit" {
 }
 
 test "the pulses that were in hand at a pause come before the braking ones" {
-  var job = Job([travel(100_000, 0)])
+  var job = queued([travel(100_000, 0)])
   _ = job.send(500)
   var told = copy job.gantry, told_too_few = copy job.gantry
   _ = job.send(500)
@@ -81,7 +82,7 @@ test "a controller that never pauses fails at the first pulse beyond a stop from
   while 2 * acceleration * braking < max_speed * max_speed { braking += 1 }
 
   // How many more pulses the gantry should accept, if it's paused.
-  var job = Job { planner: Planner(on), gantry: Gantry(on) }, left: Int? = none
+  var job = Rig(on), left: Int? = none
   for event in events.first_items(40) + [:pause(0), :send(300), :send(300), :send(300)] {
     while job.planner.unfinished_moves() < 3 {
       job.push(travel(job.planner.destination.x + 1000, 0))

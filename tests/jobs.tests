@@ -2,6 +2,7 @@
 
 import ../gantry { Gantry, Problem }
 import ../icing { Coordinate, Machine, Move, Planner, Point, Pulse }
+import ./rig { Rig }
 
 pub const machine = Machine {
   ticks_per_second: 1_000_000,
@@ -39,63 +40,11 @@ pub fn problem(moves: [Move], pulses: [Pulse], on: Machine = machine) -> Problem
   none
 }
 
-// A planner, and all the pulses that it has handed out. The gantry checks them as they come.
-pub data Job {
-  planner: Planner = Planner(machine),
-  gantry: Gantry = Gantry(machine),
-  sent: List<Pulse> = [],
-}
-
-pub fn Job.new(moves: [Move]) -> Job {
-  var job = Job {}
-  for move in moves { job.push(move) }
-  job
-}
-
-pub fn Job.push(edit self, move: Move) {
-  @planner.push(move)
-  @gantry.order(move)
-}
-
-pub fn Job.pause(edit self) {
-  @planner.pause()
-  @gantry.pause()
-}
-
-pub fn Job.resume(edit self) {
-  @planner.resume()
-  @gantry.resume()
-}
-
-pub fn Job.cancel(edit self) -> Size {
-  dropped = @planner.cancel()
-  @gantry.cancel(@planner.destination, dropped)
-  dropped
-}
-
-pub fn Job.take_back(edit self, count: Int) -> Size {
-  taken = @planner.take_back(count)
-  @gantry.take_back(taken)
-  taken
-}
-
-// Takes pulses until it has `most` or they run out, and returns them.
-pub fn Job.send(edit self, most: Size = 100_000) -> List<Pulse> {
-  var buffer = [Pulse {}; 256], pulses = List<Pulse>()
-  while pulses.size < most {
-    count = @planner.fill(edit buffer[..min(buffer.size, most - pulses.size)])
-    if count == 0 { break }
-    pulses.extend(buffer[..count])
-  }
-
-  @gantry.run(pulses)
-  if pulses.size < most { @gantry.rest() }
-  @sent.extend(pulses)
-  pulses
-}
-
-pub fn Job.is_at(self, x: Coordinate, y: Coordinate) -> Bool {
-  @planner.point_reached() == Point { x, y } and (@gantry.x, @gantry.y) == (x, y)
+// A rig that has been given these moves, and has yet to send a pulse.
+pub fn queued(moves: [Move]) -> Rig {
+  var rig = Rig(machine)
+  for move in moves { rig.push(move) }
+  rig
 }
 
 pub fn ticks(pulses: [Pulse]) -> Int { pulses.sum(pulse => Int(pulse.wait)) }

@@ -1,10 +1,10 @@
 // Runs the planner on the simulated gantry, which fails at the first pulse that breaks a rule.
 
 import random
-import ../gantry { Gantry }
 import ../icing {
   Flow, Machine, Move, Planner, Point, Pulse, Rate, max_coordinate, max_rate, queue_capacity,
 }
+import ./rig { Rig }
 
 type Offset = Int where -80 <= it <= 80
 type Room = Int where 1 <= it <= 100
@@ -28,64 +28,21 @@ const bakery = Machine {
   corner_kick: 400,
 }
 
-// A planner that's wired to a gantry, and the pulses that are on their way between the two.
-type Rig { planner: Planner, gantry: Gantry, in_hand: List<Pulse> = [] }
-
-fn Rig.new(machine: Machine, start: Point = Point { x: 0, y: 0 }) -> Rig {
-  Rig { planner: Planner(machine, start), gantry: Gantry(machine, start) }
-}
-
 fn Rig.move_by(edit self, dx: Int, dy: Int, flow: Flow = 0.0, speed: Rate = max_rate) {
   while @planner.is_full() {
     if @planner.is_held() { @resume() }
-    @send(100)
+    @send_once(100)
   }
 
   from = @planner.destination
-  move = Move { to: Point { x: from.x + dx, y: from.y + dy }, flow, speed }
-  @planner.push(move)
-  @gantry.order(move)
-}
-
-fn Rig.take_in_hand(edit self, room: Room) {
-  var buffer = [Pulse {}; 100]
-  count = @planner.fill(edit buffer[..room])
-  @in_hand.extend(buffer[..count])
-}
-
-fn Rig.send(edit self, room: Room) {
-  @take_in_hand(room)
-  @gantry.run(@in_hand)
-  @in_hand.clear()
-  expect Point { x: @gantry.x, y: @gantry.y } == @planner.point_reached()
-  if @planner.is_idle() or @planner.is_held() { @gantry.rest() }
-}
-
-fn Rig.pause(edit self) {
-  @planner.pause()
-  @gantry.pause(@in_hand.size)
-}
-
-fn Rig.resume(edit self) {
-  @planner.resume()
-  @gantry.resume()
-}
-
-fn Rig.cancel(edit self) {
-  dropped = @planner.cancel()
-  @gantry.cancel(@planner.destination, dropped)
-}
-
-fn Rig.take_back(edit self, count: Int) {
-  taken = @planner.take_back(count)
-  @gantry.take_back(taken)
+  @push(Move { to: Point { x: from.x + dx, y: from.y + dy }, flow, speed })
 }
 
 // Runs as far as any pause allows, and then on to the end.
 fn Rig.run_dry(edit self) {
   while not @planner.is_idle() or not @in_hand.is_empty() {
     if @planner.is_held() { @resume() }
-    @send(100)
+    @send_once(100)
   }
 
   expect Point { x: @gantry.x, y: @gantry.y } == @planner.destination
@@ -97,11 +54,11 @@ fn Rig.interrupt(edit self, edit rng: random.Rng) {
   match rng.below(7) {
     0 | 1 => @pause()
     2 | 3 => @resume()
-    4 | 5 => @take_back(rng.below(12))
-    else => @cancel()
+    4 | 5 => { _ = @take_back(rng.below(12)) }
+    else => { _ = @cancel() }
   }
 
-  for _ in 0..rng.below(6) { @send(1 + rng.below(20)) }
+  for _ in 0..rng.below(6) { @send_once(1 + rng.below(20)) }
 }
 
 fn Rig.play(edit self, actions: [Action]) {
@@ -110,12 +67,12 @@ fn Rig.play(edit self, actions: [Action]) {
       :travel(dx, dy) => @move_by(dx, dy)
       :ice(dx, dy, flow, speed) => @move_by(dx, dy, flow, speed)
       :take_in_hand(room) => @take_in_hand(room)
-      :send(room) => @send(room)
+      :send(room) => @send_once(room)
       :run_dry => @run_dry()
       :pause => @pause()
       :resume => @resume()
-      :cancel => @cancel()
-      :take_back(count) => @take_back(count)
+      :cancel => { _ = @cancel() }
+      :take_back(count) => { _ = @take_back(count) }
     }
   }
 
@@ -155,7 +112,7 @@ test "the rules hold along a winding stroke, on machines of every scale" (seed: 
     dx = (length * heading.cos()).to_int() else panic("it's finite")
     dy = (length * heading.sin()).to_int() else panic("it's finite")
     rig.move_by(dx, dy, 0.3)
-    if rng.below(3) == 0 { rig.send(1 + rng.below(20)) }
+    if rng.below(3) == 0 { rig.send_once(1 + rng.below(20)) }
     if is_interrupted and rng.below(8) == 0 { rig.interrupt(edit rng) }
   }
 
@@ -167,7 +124,7 @@ test "the gantry stops gently if the moves run out at any pulse" {
   for n in 0..150 {
     rig.move_by(3, n / 50, 0.2)
     for _ in 0..2 {
-      rig.send(1)
+      rig.send_once(1)
       var abandoned = copy rig
       abandoned.run_dry()
     }
@@ -180,10 +137,10 @@ test "the gantry stops gently for a pause or a cancel at any pulse, and goes on 
   for n in 0..queue_capacity { rig.move_by(3, n / 20, 0.2) }
   while not rig.planner.is_idle() {
     var stopped = copy rig
-    if is_cancelled { stopped.cancel() } else { stopped.pause() }
+    if is_cancelled { _ = stopped.cancel() } else { stopped.pause() }
     stopped.move_by(3, 0, 0.2)
     stopped.run_dry()
-    rig.send(1)
+    rig.send_once(1)
   }
 }
 
@@ -194,10 +151,10 @@ test "the gantry stops gently if all that can be is taken back at any pulse, pau
   while not rig.planner.is_idle() {
     var shortened = copy rig
     if is_paused { shortened.pause() }
-    shortened.take_back(queue_capacity)
+    _ = shortened.take_back(queue_capacity)
     shortened.move_by(3, 0, 0.2)
     shortened.run_dry()
-    rig.send(1)
+    rig.send_once(1)
   }
 }
 
@@ -229,16 +186,16 @@ test "a queue full of the longest moves starts correctly, and can be taken back 
     across = -across
   }
 
-  for _ in 0..50 { rig.send(100) }
+  for _ in 0..50 { rig.send_once(100) }
   expect rig.gantry.x == 5000 - max_coordinate
 
   if each(false, true) {
-    rig.take_back(queue_capacity)
+    _ = rig.take_back(queue_capacity)
     expect rig.planner.unfinished_moves() == 1 and rig.planner.destination.x == max_coordinate
   }
 
   // It has done nothing but speed up, so it takes as long to stop.
-  rig.cancel()
+  _ = rig.cancel()
   rig.run_dry()
   expect rig.gantry.x == 10_000 - max_coordinate
 }

@@ -2,7 +2,7 @@
 
 import ../gantry { Fault }
 import ../icing { Coordinate, Flow, Move, Point, QueueFull }
-import ./jobs { Job, lasts, planned, pump_steps, short_hops, steps, ticks, travel }
+import ./jobs { lasts, planned, pump_steps, queued, short_hops, steps, ticks, travel }
 
 fn ice(x: Coordinate, y: Coordinate) -> Move {
   Move { to: Point { x, y }, flow: 0.25, speed: 1200 }
@@ -11,12 +11,12 @@ fn ice(x: Coordinate, y: Coordinate) -> Move {
 const long_line = [ice(10_000, 0)]
 
 test "left alone, the long line takes its usual time" {
-  var job = Job(long_line)
+  var job = queued(long_line)
   expect job.send().size == 10_000 and lasts(job.sent, 8_363_333) and pump_steps(job.sent) == 2500
 }
 
 test "a pause stops partway through a move, and a resume finishes it" {
-  var job = Job(long_line)
+  var job = queued(long_line)
   _ = job.send(1002)
   job.pause()
   expect not job.planner.is_held()
@@ -32,7 +32,7 @@ test "a pause stops partway through a move, and a resume finishes it" {
 }
 
 test "a resume while braking speeds up again without a stop" {
-  var job = Job(long_line)
+  var job = queued(long_line)
   _ = job.send(1002)
   job.pause()
   for _ in 0..9 { expect job.send(1).size == 1 and not job.planner.is_held() }
@@ -46,7 +46,7 @@ test "a resume while braking speeds up again without a stop" {
 }
 
 test "a pause brakes through as many moves as it takes, and a cancel then drops the rest" {
-  var job = Job(short_hops)
+  var job = queued(short_hops)
   _ = job.send(510)
   job.pause()
   braking = job.send()
@@ -58,7 +58,7 @@ test "a pause brakes through as many moves as it takes, and a cancel then drops 
 }
 
 test "a pause brakes round a corner" {
-  var job = Job([ice(1000, 0), ice(1000, 1000)])
+  var job = queued([ice(1000, 0), ice(1000, 1000)])
   _ = job.send(990)
   job.pause()
   expect job.send().size == 11
@@ -66,7 +66,7 @@ test "a pause brakes round a corner" {
 }
 
 test "a cancel says at once where it will stop, and later moves go on from there" {
-  var job = Job([ice(3000, 1100), ice(3000, 0)])
+  var job = queued([ice(3000, 1100), ice(3000, 0)])
   _ = job.send(900)
   expect job.is_at(900, 330)
   expect job.cancel() == 2 and job.planner.destination == Point { x: 917, y: 336 }
@@ -78,7 +78,7 @@ test "a cancel says at once where it will stop, and later moves go on from there
 }
 
 test "a cancel stops even if the next move is straight ahead, and a resume doesn't undo it" {
-  var job = Job(long_line)
+  var job = queued(long_line)
   _ = job.send(1002)
   expect job.cancel() == 1
   job.push(ice(2020, 0))
@@ -90,14 +90,14 @@ test "a cancel stops even if the next move is straight ahead, and a resume doesn
 }
 
 test "a cancel can stop at a point that it has yet to leave and come back to" {
-  var job = Job([ice(1000, 0), ice(0, 0)])
+  var job = queued([ice(1000, 0), ice(0, 0)])
   _ = job.send(999)
   expect job.cancel() == 1 and job.planner.destination == job.planner.point_reached()
   expect job.send().size == 2 and job.is_at(999, 0)
 }
 
 test "the gantry can be told of a cancel while it's behind the planner" {
-  var job = Job(short_hops)
+  var job = queued(short_hops)
   var behind = copy job.gantry
   _ = job.send(510)
   behind.cancel(Point { x: 710, y: 0 }, job.cancel())
@@ -107,7 +107,7 @@ test "the gantry can be told of a cancel while it's behind the planner" {
 }
 
 test "a new planner that's paused fills its queue, and later runs as if it hadn't been" {
-  var job = Job([]), unpaused = Job(short_hops)
+  var job = queued([]), unpaused = queued(short_hops)
   job.pause()
   for move in short_hops { job.push(move) }
   expect job.push(travel(0, 0)) fails QueueFull {}
@@ -118,7 +118,7 @@ test "a new planner that's paused fills its queue, and later runs as if it hadn'
 }
 
 test "a pause outlasts the moves, and holds those that come later" {
-  var job = Job([travel(1000, 0)])
+  var job = queued([travel(1000, 0)])
   _ = job.send(900)
   job.pause()
   expect job.send().size == 100 and job.planner.is_idle() and job.planner.is_held()
@@ -133,7 +133,7 @@ test "a pause outlasts the moves, and holds those that come later" {
 
 test "a stop just after a corner doesn't lower that corner's limit" {
   moves = [travel(1000, 0), travel(1000, 1000)]
-  var job = Job(moves)
+  var job = queued(moves)
   _ = job.send(900)
   job.pause()
   expect job.send().size == 101 and job.planner.is_held() and job.is_at(1000, 1)
@@ -141,7 +141,7 @@ test "a stop just after a corner doesn't lower that corner's limit" {
 }
 
 test "a second pause, and moves that come while braking, don't shift the stop" {
-  var job = Job([ice(1020, 0)])
+  var job = queued([ice(1020, 0)])
   _ = job.send(1002)
   var left_alone = copy job
   job.pause()
@@ -154,7 +154,7 @@ test "a second pause, and moves that come while braking, don't shift the stop" {
 }
 
 test "a resume with no pause changes nothing" {
-  var job = Job(short_hops), left_alone = Job(short_hops)
+  var job = queued(short_hops), left_alone = queued(short_hops)
   _ = job.send(510)
   job.resume()
   _ = job.send()
@@ -162,14 +162,14 @@ test "a resume with no pause changes nothing" {
 }
 
 test "the gantry fails a pause with no braking" {
-  var job = Job(long_line)
+  var job = queued(long_line)
   _ = job.send(1002)
   job.pause()
   expect job.gantry.rest() fails Fault { problem: :not_at_rest, pulse: 1002 }
 }
 
 test "the gantry fails a stop partway that it wasn't told of" {
-  var job = Job(long_line)
+  var job = queued(long_line)
   _ = job.send(1002)
   job.planner.pause()
   expect job.send() fails Fault { problem: :stopped_short, pulse: 1020 }
@@ -183,7 +183,7 @@ test "however a job is paused and resumed, only its waits differ" (
   turns: List<(Few, Few)>,
 ) {
   moves = points.first_items(64).map(((x, y, flow)) => Move { to: Point { x, y }, flow })
-  var job = Job(moves), left_alone = Job(moves)
+  var job = queued(moves), left_alone = queued(moves)
   for (running, paused) in turns {
     _ = job.send(running)
     job.pause()
@@ -199,7 +199,7 @@ test "a cancel stops with the very pulses that a pause would" (
   points: List<(Nearby, Nearby, Flow)>,
   running: u8,
 ) {
-  var job = Job(points.first_items(64).map(((x, y, flow)) => Move { to: Point { x, y }, flow }))
+  var job = queued(points.first_items(64).map(((x, y, flow)) => Move { to: Point { x, y }, flow }))
   _ = job.send(running)
   var paused = copy job
   paused.pause()

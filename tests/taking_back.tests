@@ -2,24 +2,25 @@
 
 import ../gantry { Fault }
 import ../icing { Coordinate, Flow, Move, Point, QueueFull }
-import ./jobs { Job, lasts, pump_steps, short_hops, steps, travel }
+import ./jobs { lasts, pump_steps, queued, short_hops, steps, travel }
+import ./rig { Rig }
 
 fn ice(x: Coordinate, y: Coordinate) -> Move { Move { to: Point { x, y }, flow: 0.3, speed: 1200 } }
 
 const three_sides = [ice(1000, 0), ice(1000, 1000), ice(0, 1000)]
 
-fn is_bound_for(job: Job, x: Coordinate, y: Coordinate) -> Bool {
+fn is_bound_for(job: Rig, x: Coordinate, y: Coordinate) -> Bool {
   job.planner.destination == Point { x, y }
 }
 
 // Takes the rest of the pulses, and checks the whole job's totals.
-fn finish(edit job: Job, pulses: Size, ticks: Int, pumped: Size) {
+fn finish(edit job: Rig, pulses: Size, ticks: Int, pumped: Size) {
   _ = job.send()
   expect job.sent.size == pulses and lasts(job.sent, ticks) and pump_steps(job.sent) == pumped
 }
 
 test "the latest move is taken back, and the others finish" {
-  var job = Job(three_sides)
+  var job = queued(three_sides)
   _ = job.send(100)
   expect job.take_back(1) == 1
   expect job.planner.unfinished_moves() == 2 and is_bound_for(job, 1000, 1000)
@@ -28,7 +29,7 @@ test "the latest move is taken back, and the others finish" {
 }
 
 test "a move that has begun stays, however many are asked for" {
-  var job = Job(three_sides)
+  var job = queued(three_sides)
   _ = job.send(100)
   expect job.take_back(each(1000, Int.max_value())) == 2
   expect job.planner.unfinished_moves() == 1 and is_bound_for(job, 1000, 0)
@@ -36,7 +37,7 @@ test "a move that has begun stays, however many are asked for" {
 }
 
 test "the room of moves that are taken back is free at once" {
-  var job = Job(short_hops)
+  var job = queued(short_hops)
   expect job.take_back(10) == 10 and is_bound_for(job, 1080, 0)
   for n in 1..=10 { job.push(travel(1080, 20 * n)) }
   expect job.push(travel(1080, 220)) fails QueueFull {}
@@ -46,7 +47,7 @@ test "the room of moves that are taken back is free at once" {
 }
 
 test "a later move starts from rest in a new stroke, even if it's straight ahead" {
-  var job = Job([ice(1001, 0), ice(1001, 500)])
+  var job = queued([ice(1001, 0), ice(1001, 500)])
   _ = job.send(100)
   expect job.take_back(1) == 1
   job.push(ice(2002, 0))
@@ -55,7 +56,7 @@ test "a later move starts from rest in a new stroke, even if it's straight ahead
 }
 
 test "taking back no move changes nothing" {
-  var job = Job([ice(1001, 0)])
+  var job = queued([ice(1001, 0)])
   expect job.take_back(0) == 0
   _ = job.send(100)
   expect job.take_back(1) == 0
@@ -64,7 +65,7 @@ test "taking back no move changes nothing" {
 }
 
 test "a pause stays in force" {
-  var job = Job(three_sides)
+  var job = queued(three_sides)
   _ = job.send(100)
   job.pause()
   expect job.send().size == 18 and job.take_back(3) == 2
@@ -74,21 +75,21 @@ test "a pause stays in force" {
 }
 
 test "a move that went nowhere doesn't count" {
-  var job = Job(three_sides)
+  var job = queued(three_sides)
   job.push(travel(0, 1000))
   expect job.take_back(1) == 1 and is_bound_for(job, 1000, 1000)
   finish(edit job, pulses: 2000, ticks: 1_714_191, pumped: 600)
 }
 
 test "the gantry fails if it isn't told that moves were taken back" {
-  var job = Job(three_sides)
+  var job = queued(three_sides)
   _ = job.send(100)
   expect job.planner.take_back(1000) == 2
   expect job.send() fails Fault { problem: :stopped_short, pulse: 1000 }
 }
 
 test "the gantry fails the pulses of moves that it was told were taken back" {
-  var job = Job(three_sides)
+  var job = queued(three_sides)
   job.gantry.take_back(2)
   expect job.send() fails Fault { problem: :not_at_rest, pulse: 1000 }
 }
@@ -96,7 +97,7 @@ test "the gantry fails the pulses of moves that it was told were taken back" {
 test "the moves that the nozzle needs for braking stay, and stay whole" {
   // From top speed, it takes 200 pulses to stop.
   (sent, taken, end) = each((510, 28, 720), (520, 28, 720), (521, 27, 740), (1061, 0, 1280))
-  var job = Job(short_hops)
+  var job = queued(short_hops)
   _ = job.send(sent)
   expect job.take_back(64) == taken and is_bound_for(job, end, 0)
   _ = job.send()
@@ -105,7 +106,7 @@ test "the moves that the nozzle needs for braking stay, and stay whole" {
 
 test "the move after a corner stays once it's too late to stop at the corner" {
   (sent, taken, y) = each((982, 2, 0), (983, 1, 1000), (1000, 1, 1000))
-  var job = Job(three_sides)
+  var job = queued(three_sides)
   _ = job.send(sent)
   expect job.take_back(2) == taken
   _ = job.send()
@@ -113,7 +114,7 @@ test "the move after a corner stays once it's too late to stop at the corner" {
 }
 
 test "a planner that's held between two moves can take back the next one" {
-  var job = Job(short_hops)
+  var job = queued(short_hops)
   _ = job.send(520)
   job.pause()
   _ = job.send()
@@ -122,7 +123,7 @@ test "a planner that's held between two moves can take back the next one" {
 }
 
 test "a move that a cancel cut short isn't taken back, though later ones are" {
-  var job = Job(short_hops)
+  var job = queued(short_hops)
   _ = job.send(510)
   expect job.cancel() == 29
   job.push(travel(2000, 0))
@@ -133,7 +134,7 @@ test "a move that a cancel cut short isn't taken back, though later ones are" {
 }
 
 test "the gantry can be told that moves were taken back while it's behind the planner" {
-  var job = Job(short_hops)
+  var job = queued(short_hops)
   var behind = copy job.gantry
   _ = job.send(510)
   behind.take_back(job.take_back(64))
@@ -150,7 +151,7 @@ test "the moves that stay make the steps that they would have, and the others ma
   running: u8,
   count: Few,
 ) {
-  var job = Job([]), lengths = List<Int>()
+  var job = queued([]), lengths = List<Int>()
   for (x, y, flow) in points.first_items(64) {
     from = job.planner.destination
     pulses = max((x - from.x).abs(), (y - from.y).abs())
