@@ -1,76 +1,61 @@
 // A checker that passed everything would be no use, so these give it pulses that are wrong.
 
-import ./icing { Coordinate, Flow }
-import ./tests/jobs
-
-const machine = Machine {
-  ticks_per_second: 1_000_000,
-  max_speed: 2000,
-  acceleration: 50_000,
-  corner_kick: 200,
-}
-
-fn move_to(x: Coordinate, y: Coordinate, flow: Flow = 0.0) -> Move {
-  Move { to: Point { x, y }, flow }
-}
-
-fn planned(moves: [Move], by: Machine = machine) -> List<Pulse> { jobs.planned(moves, by) }
-
-fn problem(moves: [Move], pulses: [Pulse], on: Machine = machine) -> Problem? {
-  jobs.problem(moves, pulses, on)
-}
+import ./tests/jobs { move_to, nimble, planned, problem }
 
 const hook = [move_to(300, 0, 0.2), move_to(300, 400, 0.2), move_to(0, 0)]
 
 test "good pulses pass, and are counted" {
-  var gantry = Gantry(machine)
+  var gantry = Gantry(nimble)
   for move in hook { gantry.order(move) }
-  gantry.run(planned(hook))
+  gantry.run(planned(hook, nimble))
   gantry.rest()
   expect (gantry.x, gantry.y) == (0, 0)
   expect (gantry.pulses, gantry.axis_steps, gantry.pump_steps) == (1100, 1400, 140)
 }
 
 test "a lost step is noticed" {
-  var pulses = planned(hook)
+  var pulses = planned(hook, nimble)
   pulses[each(0, 299, 500, 1099)] = Pulse { wait: 9000 }
-  expect problem(hook, pulses) == :off_line
+  expect problem(hook, pulses, nimble) == :off_line
 }
 
 test "a move that ends one step to the side is noticed" {
   // Only the steps are changed, since another line's timing would be a second problem.
-  var pulses = planned([move_to(300, 7)])
+  var pulses = planned([move_to(300, 7)], nimble)
   pulses[299].y = each(-1, 1)
-  expect problem([move_to(300, 7)], pulses) == :off_line
+  expect problem([move_to(300, 7)], pulses, nimble) == :off_line
 }
 
 test "a motor that dithers is noticed, though it stays near the line" {
-  var pulses = planned([move_to(300, 1)])
+  var pulses = planned([move_to(300, 1)], nimble)
   pulses[100].y = 1
   pulses[101].y = -1
-  expect problem([move_to(300, 1)], pulses) == :off_line
+  expect problem([move_to(300, 1)], pulses, nimble) == :off_line
 }
 
 test "too many pulses or too few are noticed" {
-  expect problem(hook[..2], planned(hook)) == :unordered
-  expect problem(hook, planned(hook[..2])) == :stopped_short
+  expect problem(hook[..2], planned(hook, nimble), nimble) == :unordered
+  expect problem(hook, planned(hook[..2], nimble), nimble) == :stopped_short
 }
 
 test "too much icing, too little and a drip are noticed" {
-  expect problem([move_to(300, 0, 0.2)], planned([move_to(300, 0, 0.207)])) == :wrong_icing
-  expect problem([move_to(300, 0, 0.2)], planned([move_to(300, 0, 0.193)])) == :wrong_icing
-  expect problem([move_to(300, 0)], planned([move_to(300, 0, 0.002)])) == :wrong_icing
+  expect problem([move_to(300, 0, 0.2)], planned([move_to(300, 0, 0.207)], nimble), nimble)
+    == :wrong_icing
+  expect problem([move_to(300, 0, 0.2)], planned([move_to(300, 0, 0.193)], nimble), nimble)
+    == :wrong_icing
+  expect problem([move_to(300, 0)], planned([move_to(300, 0, 0.002)], nimble), nimble)
+    == :wrong_icing
 }
 
 test "half a percent too much speed is noticed" {
-  expect problem(hook, planned(hook, Machine { ..machine, max_speed: 2010 })) == :too_fast
+  expect problem(hook, planned(hook, Machine { ..nimble, max_speed: 2010 }), nimble) == :too_fast
 
-  gentle = [Move { ..move_to(300, 0), speed: 1000 }]
-  expect problem(gentle, planned([Move { ..move_to(300, 0), speed: 1005 }])) == :too_fast
+  gentle = [move_to(300, 0, speed: 1000)]
+  expect problem(gentle, planned([move_to(300, 0, speed: 1005)], nimble), nimble) == :too_fast
 }
 
 test "a pulse that leaves a step pin only one tick is noticed" {
-  flat_out = Machine { ..machine, ticks_per_second: 2 * machine.max_speed }
+  flat_out = Machine { ..nimble, ticks_per_second: 2 * nimble.max_speed }
   var pulses = planned([move_to(300, 0)], flat_out)
   expect problem([move_to(300, 0)], pulses, flat_out) is none
 
@@ -80,15 +65,15 @@ test "a pulse that leaves a step pin only one tick is noticed" {
 }
 
 test "a percent too much acceleration is noticed" {
-  hurried = planned(hook, Machine { ..machine, acceleration: 50_500 })
-  expect problem(hook, hurried) == :not_at_rest
+  hurried = planned(hook, Machine { ..nimble, acceleration: 50_500 })
+  expect problem(hook, hurried, nimble) == :not_at_rest
 
   // With the start as it should be, it's the slope that gives it away.
-  expect problem(hook, planned(hook)[..150] + hurried[150..]) == :too_abrupt
+  expect problem(hook, planned(hook, nimble)[..150] + hurried[150..], nimble) == :too_abrupt
 }
 
 test "twice the acceleration is noticed, even when pulses are only a few ticks apart" {
-  fast = Machine { ..machine, max_speed: 200_000, acceleration: 400_000 }
+  fast = Machine { ..nimble, max_speed: 200_000, acceleration: 400_000 }
   long = [move_to(100_000, 0)]
   hurried = planned([move_to(68_000, 0)], Machine { ..fast, acceleration: 800_000 })
 
@@ -101,42 +86,42 @@ test "twice the acceleration is noticed, even when pulses are only a few ticks a
 }
 
 test "a stumble at full speed is noticed" {
-  var pulses = planned(hook)
+  var pulses = planned(hook, nimble)
   pulses[150].wait += 20
-  expect problem(hook, pulses) == :too_abrupt
+  expect problem(hook, pulses, nimble) == :too_abrupt
 }
 
 test "a percent too much speed at a corner is noticed" {
-  hurried = planned(hook, Machine { ..machine, corner_kick: 202 })
-  expect problem(hook, hurried) == :cornered_too_fast
+  hurried = planned(hook, Machine { ..nimble, corner_kick: 202 })
+  expect problem(hook, hurried, nimble) == :cornered_too_fast
 }
 
 test "jolting the pump is noticed" {
   straight_on = [move_to(300, 0), move_to(600, 0, 0.5)]
-  hurried = planned(straight_on, Machine { ..machine, corner_kick: 210 })
-  expect problem(straight_on, hurried) == :cornered_too_fast
+  hurried = planned(straight_on, Machine { ..nimble, corner_kick: 210 })
+  expect problem(straight_on, hurried, nimble) == :cornered_too_fast
 }
 
 test "a tight curve that's taken as if it were straight is noticed" {
   curve = [move_to(200, 0), move_to(203, 0), move_to(403, 15)]
-  var pulses = planned(curve)
-  for at, straight in planned([move_to(403, 0)], Machine { ..machine, max_speed: 1900 }) {
+  var pulses = planned(curve, nimble)
+  for at, straight in planned([move_to(403, 0)], Machine { ..nimble, max_speed: 1900 }) {
     pulses[at].wait = straight.wait
   }
 
-  expect problem(curve, pulses) == :cornered_too_fast
+  expect problem(curve, pulses, nimble) == :cornered_too_fast
 }
 
 test "starting or stopping at speed is noticed" {
-  pulses = planned([move_to(600, 0)])
-  expect problem([move_to(300, 0)], pulses[..300]) == :not_at_rest
-  expect problem([move_to(599, 0)], pulses[..599]) == :not_at_rest
-  expect problem([move_to(599, 0)], pulses[1..]) == :not_at_rest
+  pulses = planned([move_to(600, 0)], nimble)
+  expect problem([move_to(300, 0)], pulses[..300], nimble) == :not_at_rest
+  expect problem([move_to(599, 0)], pulses[..599], nimble) == :not_at_rest
+  expect problem([move_to(599, 0)], pulses[1..], nimble) == :not_at_rest
 }
 
 // Returns a gantry that's been told of a pause, and given these pulses of a longer move.
 fn paused_after(pulses: [Pulse]) -> Gantry {
-  var gantry = Gantry(machine)
+  var gantry = Gantry(nimble)
   gantry.order(move_to(600, 0))
   gantry.pause(in_hand: pulses.size)
   gantry.run(pulses)
@@ -146,39 +131,42 @@ fn paused_after(pulses: [Pulse]) -> Gantry {
 const half_way = [move_to(300, 0)]
 
 test "a pause allows a stop partway, until it's over" {
-  var gantry = paused_after(planned(half_way))
+  var gantry = paused_after(planned(half_way, nimble))
   gantry.rest()
   gantry.resume()
-  gantry.run(planned([move_to(100, 0)]))
+  gantry.run(planned([move_to(100, 0)], nimble))
   expect gantry.rest() fails Fault { problem: :stopped_short, pulse: 400 }
 }
 
 test "a jolt in stopping for a pause is noticed" {
-  var gantry = paused_after(planned(half_way)[..299])
+  var gantry = paused_after(planned(half_way, nimble)[..299])
   expect gantry.rest() fails Fault { problem: :not_at_rest, pulse: 299 }
 }
 
 test "a percent too much acceleration after a pause is noticed" {
-  var gantry = paused_after(planned(half_way))
+  var gantry = paused_after(planned(half_way, nimble))
   gantry.rest()
   gantry.resume()
-  hurried = planned(half_way, Machine { ..machine, acceleration: 50_500 })
+  hurried = planned(half_way, Machine { ..nimble, acceleration: 50_500 })
   expect gantry.run(hurried) fails Fault { problem: :not_at_rest, pulse: 301 }
 }
 
 test "a restart that's much too quick is still reported as a jolt" {
-  var gantry = paused_after(planned(half_way))
+  var gantry = paused_after(planned(half_way, nimble))
   gantry.rest()
   gantry.resume()
-  hurried = planned(half_way, Machine { ..machine, acceleration: 100_000 })
+  hurried = planned(half_way, Machine { ..nimble, acceleration: 100_000 })
   expect gantry.run(hurried) fails Fault { problem: :not_at_rest, pulse: 301 }
 }
 
 test "a pulse that comes while it's held is noticed" {
-  var gantry = paused_after(planned(half_way))
+  var gantry = paused_after(planned(half_way, nimble))
   gantry.rest()
   if each(false, true) { gantry.pause() }
-  expect gantry.run(planned(half_way)) fails Fault { problem: :moved_while_held, pulse: 301 }
+  expect gantry.run(planned(half_way, nimble)) fails Fault {
+    problem: :moved_while_held,
+    pulse: 301,
+  }
 }
 
 // Orders the moves, and cancels after the first 200 of the pulses. Then it orders `later`.
@@ -189,7 +177,7 @@ fn problem_with_cancel(
   later: [Move],
   pulses: [Pulse],
 ) -> Problem? {
-  var gantry = Gantry(machine)
+  var gantry = Gantry(nimble)
   for move in moves { gantry.order(move) }
   {
     gantry.run(pulses[..200])
@@ -207,7 +195,7 @@ fn problem_with_cancel(
 const there_and_back = [move_to(600, 0), move_to(0, 0)]
 
 test "a cancel's stop has to be just where it was said to be" {
-  pulses = planned(half_way)
+  pulses = planned(half_way, nimble)
   expect problem_with_cancel(there_and_back, Point { x: 300, y: 0 }, 2, [], pulses) is none
   expect problem_with_cancel(there_and_back, Point { x: 301, y: 0 }, 2, [], pulses)
     == :stopped_short
@@ -218,31 +206,32 @@ test "a cancel's stop has to be just where it was said to be" {
 }
 
 test "a cancel's count of moves has to be right" {
-  (stop, pulses) = (Point { x: 300, y: 0 }, planned(half_way))
+  (stop, pulses) = (Point { x: 300, y: 0 }, planned(half_way, nimble))
   expect problem_with_cancel(there_and_back, stop, each(0, 1), [], pulses) == :stopped_short
   expect problem_with_cancel(there_and_back, stop, 3, [], pulses) == :wrong_stop
 }
 
 test "going straight through a cancel's stop is noticed" {
   later = [move_to(600, 0)]
-  stopping = planned(half_way) + planned(half_way)
+  stopping = planned(half_way, nimble) + planned(half_way, nimble)
   stop = Point { x: 300, y: 0 }
   (moves, dropped) = each((there_and_back[..], 2), (half_way[..], 0))
   expect problem_with_cancel(moves, stop, dropped, later, stopping) is none
-  expect problem_with_cancel(moves, stop, dropped, later, planned(later)) == :not_at_rest
+  expect problem_with_cancel(moves, stop, dropped, later, planned(later, nimble)) == :not_at_rest
 }
 
 test "a cancel with no braking is noticed" {
   stop = Point { x: 200, y: 0 }
-  expect problem_with_cancel(there_and_back, stop, 2, [], planned(half_way)[..200]) == :not_at_rest
+  expect problem_with_cancel(there_and_back, stop, 2, [], planned(half_way, nimble)[..200])
+    == :not_at_rest
 }
 
 test "a cancel ends a pause, so a later stop partway is noticed" {
-  var gantry = paused_after(planned(half_way))
+  var gantry = paused_after(planned(half_way, nimble))
   gantry.rest()
   gantry.cancel(Point { x: 300, y: 0 }, 1)
   gantry.order(move_to(900, 0))
-  gantry.run(planned(half_way))
+  gantry.run(planned(half_way, nimble))
   expect gantry.rest() fails Fault { problem: :stopped_short, pulse: 600 }
 }
 
@@ -254,7 +243,7 @@ fn problem_with_take_back(
   later: [Move],
   pulses: [Pulse],
 ) -> Problem? {
-  var gantry = Gantry(machine)
+  var gantry = Gantry(nimble)
   for move in moves { gantry.order(move) }
   {
     gantry.run(pulses[..sent])
@@ -270,10 +259,10 @@ fn problem_with_take_back(
 }
 
 test "the pulses have to be those of just the moves that weren't taken back" {
-  pulses = planned(hook[..1])
+  pulses = planned(hook[..1], nimble)
   expect problem_with_take_back(hook, 200, 2, [], pulses) is none
   expect problem_with_take_back(hook, 200, each(0, 1), [], pulses) == :stopped_short
-  expect problem_with_take_back(hook, 200, 2, [], pulses + planned([move_to(0, 400, 0.2)]))
+  expect problem_with_take_back(hook, 200, 2, [], pulses + planned([move_to(0, 400, 0.2)], nimble))
     == :unordered
 }
 
@@ -281,27 +270,31 @@ test "taking back a move that has begun, or was never ordered, is noticed" {
   expect problem_with_take_back(hook, 0, 3, [], []) is none
 
   (sent, taken) = each((0, 4), (1, 3), (300, 3), (301, 2))
-  expect problem_with_take_back(hook, sent, taken, [], planned(hook)) == :wrong_take_back
+  expect problem_with_take_back(hook, sent, taken, [], planned(hook, nimble)) == :wrong_take_back
 }
 
 test "taking back a move that was needed for braking is noticed" {
   moves = [move_to(300, 0), move_to(600, 0)]
-  expect problem_with_take_back(moves, each(299, 300), 1, [], planned(moves)[..300]) == :not_at_rest
+  expect problem_with_take_back(moves, each(299, 300), 1, [], planned(moves, nimble)[..300])
+    == :not_at_rest
 }
 
 test "going straight through the new end is noticed, unless nothing was taken back" {
   moves = [move_to(300, 0), move_to(0, 0)]
   later = [move_to(600, 0)]
-  stopping = planned(half_way) + planned(half_way)
+  stopping = planned(half_way, nimble) + planned(half_way, nimble)
   expect problem_with_take_back(moves, 200, 1, later, stopping) is none
-  expect problem_with_take_back(moves, 200, 1, later, planned(later)) == :not_at_rest
-  expect problem_with_take_back(half_way, 200, 0, later, planned(later)) is none
+  expect problem_with_take_back(moves, 200, 1, later, planned(later, nimble)) == :not_at_rest
+  expect problem_with_take_back(half_way, 200, 0, later, planned(later, nimble)) is none
 }
 
 test "taking a move back doesn't end a pause" {
-  var gantry = paused_after(planned(half_way))
+  var gantry = paused_after(planned(half_way, nimble))
   gantry.rest()
   gantry.order(move_to(0, 0))
   gantry.take_back(1)
-  expect gantry.run(planned(half_way)) fails Fault { problem: :moved_while_held, pulse: 301 }
+  expect gantry.run(planned(half_way, nimble)) fails Fault {
+    problem: :moved_while_held,
+    pulse: 301,
+  }
 }

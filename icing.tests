@@ -1,64 +1,34 @@
-import ./tests/jobs { queued }
-
-const machine = Machine {
-  ticks_per_second: 1_000_000,
-  max_speed: 2000,
-  acceleration: 50_000,
-  corner_kick: 200,
-}
+import ./tests/jobs { move_to, nimble, planned, pump_steps, queued, ticks }
 
 type Nearby = Int where -60 <= it <= 60
 type Room = Int where 1 <= it <= 20
 
-fn move_to(x: Coordinate, y: Coordinate, flow: Flow = 0.0) -> Move {
-  Move { to: Point { x, y }, flow }
-}
-
-// Runs the moves with the queue kept full.
-fn pulses_of(moves: [Move], room: Size = 256) -> List<Pulse> {
-  var planner = Planner(machine), buffer = List.filled(room, Pulse {}), sent = List<Pulse>()
-  var pushed = 0
-  while pushed < moves.size or not planner.is_idle() {
-    if pushed < moves.size and not planner.is_full() {
-      planner.push(moves[pushed])
-      pushed += 1
-    } else {
-      count = planner.fill(edit buffer)
-      sent.extend(buffer[..count])
-    }
-  }
-
-  sent
-}
-
-fn ticks(moves: [Move]) -> Int { pulses_of(moves).sum(pulse => Int(pulse.wait)) }
-
-fn pump_steps(moves: [Move]) -> Int { pulses_of(moves).count(pulse => pulse.pump) }
-
 test "a move takes its length at its speed, plus the time to get up to that speed" {
-  expect ticks([move_to(1000, 0)]) is 539_999..=540_000
-  expect ticks([Move { ..move_to(1000, 0), speed: 500 }]) is 2_009_999..=2_010_000
+  expect ticks(planned([move_to(1000, 0)], nimble)) is 539_999..=540_000
+  expect ticks(planned([move_to(1000, 0, speed: 500)], nimble)) is 2_009_999..=2_010_000
 }
 
 test "a line that's cut into many moves is no slower" {
-  expect ticks(List.filled_by(500, at => move_to(2 * (at + 1), 0))) is 539_999..=540_000
+  expect ticks(planned(List.filled_by(500, at => move_to(2 * (at + 1), 0)), nimble))
+    is 539_999..=540_000
 }
 
 test "the motors add up to the last move's end" (points: List<(Nearby, Nearby)>) {
-  pulses = pulses_of(points.map(((x, y)) => move_to(x, y)) + [move_to(7, -9)])
+  pulses = planned(points.map(((x, y)) => move_to(x, y)) + [move_to(7, -9)], nimble)
   expect pulses.sum(pulse => Int(pulse.x)) == 7 and pulses.sum(pulse => Int(pulse.y)) == -9
 }
 
 test "the buffer's size changes nothing" (points: List<(Nearby, Nearby, Flow)>, room: Room) {
   moves = points.map(((x, y, flow)) => move_to(x, y, flow))
-  expect pulses_of(moves, room) == pulses_of(moves)
+  expect planned(moves, nimble, room) == planned(moves, nimble)
 }
 
 test "each stroke's icing is rounded by itself" {
-  expect pump_steps([move_to(4, 0, 0.1), move_to(8, 0, 0.1)]) == 1
-  expect pump_steps([move_to(4, 0, 0.1), move_to(4, 0, 0.1), move_to(8, 0, 0.1)]) == 1
-  expect pump_steps([move_to(4, 0, 0.1), move_to(4, 0), move_to(8, 0, 0.1)]) == 0
-  expect pump_steps([move_to(4, 0, 0.1), move_to(4, 9), move_to(8, 9, 0.1)]) == 0
+  expect pump_steps(planned([move_to(4, 0, 0.1), move_to(8, 0, 0.1)], nimble)) == 1
+  expect pump_steps(planned([move_to(4, 0, 0.1), move_to(4, 0, 0.1), move_to(8, 0, 0.1)], nimble))
+    == 1
+  expect pump_steps(planned([move_to(4, 0, 0.1), move_to(4, 0), move_to(8, 0, 0.1)], nimble)) == 0
+  expect pump_steps(planned([move_to(4, 0, 0.1), move_to(4, 9), move_to(8, 9, 0.1)], nimble)) == 0
 }
 
 test "a step pin gets two ticks, even when a pulse's time rounds to just under that" {
@@ -72,7 +42,7 @@ test "a step pin gets two ticks, even when a pulse's time rounds to just under t
 
   var planner = Planner(flat_out), buffer = [Pulse {}; 8], waits = List<Int>()
   for (x, speed) in [(1, 8848), (2, 12_398), (7, 20_021)] {
-    planner.push(Move { ..move_to(x, 0), speed })
+    planner.push(move_to(x, 0, speed: speed))
     count = planner.fill(edit buffer)
     for pulse in buffer[..count] { waits.push(pulse.wait) }
   }
@@ -81,7 +51,7 @@ test "a step pin gets two ticks, even when a pulse's time rounds to just under t
 }
 
 test "a full queue refuses a move, and has room again once a move is done" {
-  var planner = Planner(machine), buffer = [Pulse {}; 100]
+  var planner = Planner(nimble), buffer = [Pulse {}; 100]
   for n in 1..=queue_capacity { planner.push(move_to(3 * n, 0)) }
   expect planner.push(move_to(0, 5)) fails QueueFull {}
   expect planner.destination == Point { x: 3 * queue_capacity, y: 0 }
@@ -97,17 +67,17 @@ test "a full queue refuses even a travel to nowhere, which then doesn't end the 
   _ = job.send(1)
   job.push(move_to(68, 0, 0.1))
   _ = job.send()
-  expect job.sent.size == 68 and jobs.pump_steps(job.sent) == 7
+  expect job.sent.size == 68 and pump_steps(job.sent) == 7
 }
 
 test "a move that goes nowhere makes no pulses" {
-  var planner = Planner(machine, Point { x: 5, y: 5 }), buffer = [Pulse {}; 4]
+  var planner = Planner(nimble, Point { x: 5, y: 5 }), buffer = [Pulse {}; 4]
   planner.push(move_to(5, 5, 0.5))
   expect planner.is_idle() and planner.fill(edit buffer) == 0
 }
 
 test "the planner says where its pulses have led, and how many moves are unfinished" {
-  var planner = Planner(machine, Point { x: 5, y: 5 }), buffer = [Pulse {}; 6]
+  var planner = Planner(nimble, Point { x: 5, y: 5 }), buffer = [Pulse {}; 6]
   planner.push(move_to(-4, 8))
   planner.push(move_to(-4, 8))
   expect planner.point_reached() == Point { x: 5, y: 5 } and planner.unfinished_moves() == 1
@@ -124,7 +94,7 @@ test "the planner says where its pulses have led, and how many moves are unfinis
 }
 
 test "a cancel frees the queue, and reports each move that it drops only once" {
-  var planner = Planner(machine), buffer = [Pulse {}; 100]
+  var planner = Planner(nimble), buffer = [Pulse {}; 100]
   expect planner.cancel() == 0
   for n in 1..=queue_capacity { planner.push(move_to(1000 * n, 0)) }
   expect planner.fill(edit buffer) == 100
@@ -138,7 +108,7 @@ test "a cancel frees the queue, and reports each move that it drops only once" {
 }
 
 test "a cancel doesn't count a move that ends right at the stop" {
-  var planner = Planner(machine), buffer = [Pulse {}; 100]
+  var planner = Planner(nimble), buffer = [Pulse {}; 100]
   planner.push(move_to(140, 0))
   planner.push(move_to(200, 0))
   expect planner.fill(edit buffer) == 100 and planner.cancel() == 1
@@ -147,14 +117,14 @@ test "a cancel doesn't count a move that ends right at the stop" {
 
 // Does `between` between two moves that each call for 0.4 of a pump step.
 fn pump_steps_around(between: fn(edit Planner)) -> Int {
-  var planner = Planner(machine), buffer = [Pulse {}; 8]
+  var planner = Planner(nimble), buffer = [Pulse {}; 8]
   planner.push(move_to(4, 0, 0.1))
   expect planner.fill(edit buffer[..4]) == 4
   between(edit planner)
   planner.resume()
   planner.push(move_to(8, 0, 0.1))
   expect planner.fill(edit buffer[4..]) == 4
-  buffer.count(pulse => pulse.pump)
+  pump_steps(buffer)
 }
 
 test "a cancel ends a stroke, and a pause doesn't" {

@@ -2,12 +2,12 @@
 
 import ../gantry { Fault, Gantry }
 import ../icing { Machine, Planner, Pulse }
-import ./jobs { machine, queued, travel }
+import ./jobs { machine, move_to, queued }
 import ./rig { Rig }
 
 // A job that's at top speed, 1,000 pulses into a long move.
 fn under_way() -> Rig {
-  var job = queued([travel(100_000, 0)])
+  var job = queued([move_to(100_000, 0)])
   _ = job.send(1000)
   job
 }
@@ -47,7 +47,7 @@ test "a resume lifts the limit" {
 }
 
 test "the pulses that were in hand at a pause come before the braking ones" {
-  var job = queued([travel(100_000, 0)])
+  var job = queued([move_to(100_000, 0)])
   _ = job.send(500)
   var told = copy job.gantry, told_too_few = copy job.gantry
   _ = job.send(500)
@@ -85,7 +85,7 @@ test "a controller that never pauses fails at the first pulse beyond a stop from
   var job = Rig(on), left: Int? = none
   for event in events.first_items(40) + [:pause(0), :send(300), :send(300), :send(300)] {
     while job.planner.unfinished_moves() < 3 {
-      job.push(travel(job.planner.destination.x + 1000, 0))
+      job.push(move_to(job.planner.destination.x + 1000, 0))
     }
 
     match event {

@@ -1,7 +1,7 @@
-// The machine and the helpers that the worked examples share.
+// The machines and the helpers that the worked examples share.
 
 import ../gantry { Gantry, Problem }
-import ../icing { Coordinate, Machine, Move, Planner, Point, Pulse }
+import ../icing { Coordinate, Flow, Machine, Move, Planner, Point, Pulse, Rate, max_rate }
 import ./rig { Rig }
 
 pub const machine = Machine {
@@ -11,13 +11,24 @@ pub const machine = Machine {
   corner_kick: 400,
 }
 
-pub fn travel(x: Coordinate, y: Coordinate) -> Move { Move { to: Point { x, y } } }
+// This one is at top speed after 40 steps, and not 200, so even short moves get to cruise.
+pub const nimble = Machine {
+  ticks_per_second: 1_000_000,
+  max_speed: 2000,
+  acceleration: 50_000,
+  corner_kick: 200,
+}
 
-pub const short_hops: List<Move> = List.filled_by(64, at => travel(20 * (at + 1), 0))
+pub fn move_to(x: Coordinate, y: Coordinate, flow: Flow = 0.0, speed: Rate = max_rate) -> Move {
+  Move { to: Point { x, y }, flow, speed }
+}
 
-// The planner's pulses for these moves, with its queue kept full.
-pub fn planned(moves: [Move], by: Machine = machine) -> List<Pulse> {
-  var planner = Planner(by), buffer = [Pulse {}; 256], pulses = List<Pulse>(), pushed = 0
+pub const short_hops: List<Move> = List.filled_by(64, at => move_to(20 * (at + 1), 0))
+
+// The planner's pulses for these moves, with its queue kept full and a buffer of `room`.
+pub fn planned(moves: [Move], by: Machine = machine, room: Size = 256) -> List<Pulse> {
+  var planner = Planner(by), buffer = List.filled(room, Pulse {})
+  var pulses = List<Pulse>(), pushed = 0
   while pushed < moves.size or not planner.is_idle() {
     while pushed < moves.size and not planner.is_full() {
       planner.push(moves[pushed])

@@ -3,9 +3,9 @@
 import random
 import ../gantry { Fault, Gantry }
 import ../icing { Machine, Move, Pulse, Rate, queue_capacity }
-import ./jobs { lasts, machine, planned, problem, ticks, travel }
+import ./jobs { lasts, machine, move_to, planned, problem, ticks }
 
-const line = [travel(1000, 0)]
+const line = [move_to(1000, 0)]
 
 test "a dead stop from full speed fails, however long it lasts" {
   var pulses = planned(line)
@@ -23,7 +23,7 @@ test "a long wait doesn't make up for a start or a stop with no ramp" {
 }
 
 test "a gentle stop, a long wait and a gentle start pass" {
-  var pulses = planned([travel(500, 0)]) + planned([travel(500, 0)])
+  var pulses = planned([move_to(500, 0)]) + planned([move_to(500, 0)])
   pulses[500].wait = 200_000
   expect problem(line, pulses) is none
 }
@@ -46,7 +46,7 @@ test "a long wait passes just if the nozzle has room to stop and to start again"
   longer: u32,
 ) {
   on = machine_with(ramp, gap)
-  gentle = planned([travel(2 * ramp + 4, 0)], on)
+  gentle = planned([move_to(2 * ramp + 4, 0)], on)
   wait = max(2 * gentle[0].wait, longer)
 
   // These many steps of braking and of speeding up are left out. Leaving out the whole move puts
@@ -57,7 +57,7 @@ test "a long wait passes just if the nozzle has room to stop and to start again"
 
   // The long wait's own step is all the room that there is.
   has_room = unbraked % gentle.size + unramped % gentle.size <= 1
-  expect (problem([travel(pulses.size, 0)], pulses, on) is none) == has_room
+  expect (problem([move_to(pulses.size, 0)], pulses, on) is none) == has_room
 }
 
 // Makes the pulses of a random motion along x, from rest to rest. Each step has two random halves,
@@ -93,21 +93,21 @@ test "any motion within the limits passes, however it dawdles" (seed: u32) {
   on = machine_with(1 + rng.below(1 << rng.below(10)), 2 + rng.below(1 << rng.below(15)))
   (steps, speed) = (1 + rng.below(1 << rng.below(11)), on.max_speed >> rng.below(6))
   pulses = any_gentle_motion(edit rng, steps, speed, on)
-  expect problem([Move { ..travel(steps, 0), speed }], pulses, on) is none
+  expect problem([move_to(steps, 0, speed: speed)], pulses, on) is none
 }
 
 test "one step from rest to rest has to take 10,000 ticks, less one for rounding" {
-  step = [travel(1, 0)]
+  step = [move_to(1, 0)]
   expect problem(step, [Pulse { wait: each(10_000, 9999), x: 1 }]) is none
   expect problem(step, [Pulse { wait: each(9998, 9900, 7071), x: 1 }]) == :not_at_rest
 }
 
 test "each stretch between rests may gain a tick of its own, and no more" {
   var gantry = Gantry(machine)
-  gantry.order(travel(1, 0))
+  gantry.order(move_to(1, 0))
   gantry.run([Pulse { wait: 9999, x: 1 }])
   gantry.rest()
-  gantry.order(travel(2, 0))
+  gantry.order(move_to(2, 0))
 
   var hurried = copy gantry
   gantry.run([Pulse { wait: 9999, x: 1 }])
@@ -118,7 +118,7 @@ test "each stretch between rests may gain a tick of its own, and no more" {
 
 // A thousand moves of this many steps, along x and y by turns.
 fn staircase(steps: Int) -> List<Move> {
-  List.filled_by(1000, at => travel(steps * (at / 2 + 1), steps * ((at + 1) / 2)))
+  List.filled_by(1000, at => move_to(steps * (at / 2 + 1), steps * ((at + 1) / 2)))
 }
 
 test "a staircase of single steps fails with a tenth too much acceleration" {
@@ -136,7 +136,7 @@ fn moves_by(offsets: [(Nudge, Nudge)], scale: Int = 1) -> List<Move> {
   var x = 0, y = 0, moves = List<Move>()
   for (dx, dy) in offsets.first_items(queue_capacity) {
     (x, y) = (x + scale * dx, y + scale * dy)
-    moves.push(travel(x, y))
+    moves.push(move_to(x, y))
   }
 
   moves
@@ -170,10 +170,7 @@ test "however short the moves, no pulse may come sooner than the acceleration al
 }
 
 fn slow_middle(speed: Rate) -> List<Move> {
-  [travel(1000, 0), Move { ..travel(1100, 0), speed }, travel(2100, 0)].map(move => Move {
-    ..move,
-    flow: 0.3,
-  })
+  [move_to(1000, 0, 0.3), move_to(1100, 0, 0.3, speed), move_to(2100, 0, 0.3)]
 }
 
 test "a slow move fails if it's entered or left too fast" {
@@ -189,7 +186,7 @@ test "a slow move fails if it's entered or left too fast" {
 }
 
 test "a slow move fails if it has no ramps" {
-  slow = [Move { ..travel(100, 0), speed: 141 }]
+  slow = [move_to(100, 0, speed: 141)]
   good = planned(slow)
   expect (good[0].wait, good[99].wait) == (8854, 8854) and problem(slow, good) is none
 
@@ -210,8 +207,8 @@ test "a move's speed binds from its very start to its very end" (
   for (nudge, crawl) in steps.first_items(12) {
     (length, speed) = (1 + nudge * nudge, crawl else on.max_speed)
     x += length
-    moves.push(Move { ..travel(x, 0), speed })
-    looser.push(Move { ..travel(x, 0), speed: speed * (100 + excess) / 100 })
+    moves.push(move_to(x, 0, speed: speed))
+    looser.push(move_to(x, 0, speed: speed * (100 + excess) / 100))
     at_cruise.grow_by(length, on.ticks_per_second.ceil_div(speed))
   }
 
@@ -288,10 +285,10 @@ test "moves that are each planned and rounded afresh pass, with or without a res
   steps: Ramp,
 ) {
   (on, rests) = (machine_with(ramp, gap), each(true, false))
-  pulses = planned([travel(steps - 1, 0)], on)
+  pulses = planned([move_to(steps - 1, 0)], on)
   var gantry = Gantry(on)
   for lot in 1..=20 {
-    gantry.order(travel(lot * pulses.size, 0))
+    gantry.order(move_to(lot * pulses.size, 0))
     gantry.run(pulses)
     if rests { gantry.rest() }
   }

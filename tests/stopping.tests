@@ -2,13 +2,9 @@
 
 import ../gantry { Fault }
 import ../icing { Coordinate, Flow, Move, Point, QueueFull }
-import ./jobs { lasts, planned, pump_steps, queued, short_hops, steps, ticks, travel }
+import ./jobs { lasts, move_to, planned, pump_steps, queued, short_hops, steps, ticks }
 
-fn ice(x: Coordinate, y: Coordinate) -> Move {
-  Move { to: Point { x, y }, flow: 0.25, speed: 1200 }
-}
-
-const long_line = [ice(10_000, 0)]
+const long_line = [move_to(10_000, 0, 0.25, speed: 1200)]
 
 test "left alone, the long line takes its usual time" {
   var job = queued(long_line)
@@ -58,7 +54,7 @@ test "a pause brakes through as many moves as it takes, and a cancel then drops 
 }
 
 test "a pause brakes round a corner" {
-  var job = queued([ice(1000, 0), ice(1000, 1000)])
+  var job = queued([move_to(1000, 0, 0.25, speed: 1200), move_to(1000, 1000, 0.25, speed: 1200)])
   _ = job.send(990)
   job.pause()
   expect job.send().size == 11
@@ -66,12 +62,12 @@ test "a pause brakes round a corner" {
 }
 
 test "a cancel says at once where it will stop, and later moves go on from there" {
-  var job = queued([ice(3000, 1100), ice(3000, 0)])
+  var job = queued([move_to(3000, 1100, 0.25, speed: 1200), move_to(3000, 0, 0.25, speed: 1200)])
   _ = job.send(900)
   expect job.is_at(900, 330)
   expect job.cancel() == 2 and job.planner.destination == Point { x: 917, y: 336 }
 
-  job.push(travel(0, 0))
+  job.push(move_to(0, 0))
   expect job.send(17).size == 17 and job.is_at(917, 336) and pump_steps(job.sent) == 244
   going_home = job.send()
   expect going_home.size == 917 and pump_steps(going_home) == 0 and job.is_at(0, 0)
@@ -81,7 +77,7 @@ test "a cancel stops even if the next move is straight ahead, and a resume doesn
   var job = queued(long_line)
   _ = job.send(1002)
   expect job.cancel() == 1
-  job.push(ice(2020, 0))
+  job.push(move_to(2020, 0, 0.25, speed: 1200))
   if each(false, true) { job.resume() }
   expect lasts(job.send(18), 30_000) and job.is_at(1020, 0)
 
@@ -90,7 +86,7 @@ test "a cancel stops even if the next move is straight ahead, and a resume doesn
 }
 
 test "a cancel can stop at a point that it has yet to leave and come back to" {
-  var job = queued([ice(1000, 0), ice(0, 0)])
+  var job = queued([move_to(1000, 0, 0.25, speed: 1200), move_to(0, 0, 0.25, speed: 1200)])
   _ = job.send(999)
   expect job.cancel() == 1 and job.planner.destination == job.planner.point_reached()
   expect job.send().size == 2 and job.is_at(999, 0)
@@ -110,7 +106,7 @@ test "a new planner that's paused fills its queue, and later runs as if it hadn'
   var job = queued([]), unpaused = queued(short_hops)
   job.pause()
   for move in short_hops { job.push(move) }
-  expect job.push(travel(0, 0)) fails QueueFull {}
+  expect job.push(move_to(0, 0)) fails QueueFull {}
   expect job.send().is_empty() and job.planner.is_held() and job.is_at(0, 0)
 
   job.resume()
@@ -118,12 +114,12 @@ test "a new planner that's paused fills its queue, and later runs as if it hadn'
 }
 
 test "a pause outlasts the moves, and holds those that come later" {
-  var job = queued([travel(1000, 0)])
+  var job = queued([move_to(1000, 0)])
   _ = job.send(900)
   job.pause()
   expect job.send().size == 100 and job.planner.is_idle() and job.planner.is_held()
 
-  job.push(travel(2000, 0))
+  job.push(move_to(2000, 0))
   expect job.planner.is_held() and not job.planner.is_idle() and job.send().is_empty()
 
   job.resume()
@@ -132,7 +128,7 @@ test "a pause outlasts the moves, and holds those that come later" {
 }
 
 test "a stop just after a corner doesn't lower that corner's limit" {
-  moves = [travel(1000, 0), travel(1000, 1000)]
+  moves = [move_to(1000, 0), move_to(1000, 1000)]
   var job = queued(moves)
   _ = job.send(900)
   job.pause()
@@ -141,13 +137,13 @@ test "a stop just after a corner doesn't lower that corner's limit" {
 }
 
 test "a second pause, and moves that come while braking, don't shift the stop" {
-  var job = queued([ice(1020, 0)])
+  var job = queued([move_to(1020, 0, 0.25, speed: 1200)])
   _ = job.send(1002)
   var left_alone = copy job
   job.pause()
   _ = job.send(each(0..=18))
   job.pause()
-  job.push(ice(2000, 0))
+  job.push(move_to(2000, 0, 0.25, speed: 1200))
   _ = job.send()
   _ = left_alone.send()
   expect job.sent == left_alone.sent and job.planner.is_held()
@@ -182,7 +178,7 @@ test "however a job is paused and resumed, only its waits differ" (
   points: List<(Nearby, Nearby, Flow)>,
   turns: List<(Few, Few)>,
 ) {
-  moves = points.first_items(64).map(((x, y, flow)) => Move { to: Point { x, y }, flow })
+  moves = points.first_items(64).map(((x, y, flow)) => move_to(x, y, flow))
   var job = queued(moves), left_alone = queued(moves)
   for (running, paused) in turns {
     _ = job.send(running)
@@ -199,7 +195,7 @@ test "a cancel stops with the very pulses that a pause would" (
   points: List<(Nearby, Nearby, Flow)>,
   running: u8,
 ) {
-  var job = queued(points.first_items(64).map(((x, y, flow)) => Move { to: Point { x, y }, flow }))
+  var job = queued(points.first_items(64).map(((x, y, flow)) => move_to(x, y, flow)))
   _ = job.send(running)
   var paused = copy job
   paused.pause()

@@ -2,12 +2,14 @@
 
 import ../gantry { Fault }
 import ../icing { Coordinate, Flow, Move, Point, QueueFull }
-import ./jobs { lasts, pump_steps, queued, short_hops, steps, travel }
+import ./jobs { lasts, move_to, pump_steps, queued, short_hops, steps }
 import ./rig { Rig }
 
-fn ice(x: Coordinate, y: Coordinate) -> Move { Move { to: Point { x, y }, flow: 0.3, speed: 1200 } }
-
-const three_sides = [ice(1000, 0), ice(1000, 1000), ice(0, 1000)]
+const three_sides = [
+  move_to(1000, 0, 0.3, speed: 1200),
+  move_to(1000, 1000, 0.3, speed: 1200),
+  move_to(0, 1000, 0.3, speed: 1200),
+]
 
 fn is_bound_for(job: Rig, x: Coordinate, y: Coordinate) -> Bool {
   job.planner.destination == Point { x, y }
@@ -39,28 +41,28 @@ test "a move that has begun stays, however many are asked for" {
 test "the room of moves that are taken back is free at once" {
   var job = queued(short_hops)
   expect job.take_back(10) == 10 and is_bound_for(job, 1080, 0)
-  for n in 1..=10 { job.push(travel(1080, 20 * n)) }
-  expect job.push(travel(1080, 220)) fails QueueFull {}
+  for n in 1..=10 { job.push(move_to(1080, 20 * n)) }
+  expect job.push(move_to(1080, 220)) fails QueueFull {}
 
   expect job.take_back(100) == 64 and job.planner.is_idle() and is_bound_for(job, 0, 0)
   expect job.send().is_empty()
 }
 
 test "a later move starts from rest in a new stroke, even if it's straight ahead" {
-  var job = queued([ice(1001, 0), ice(1001, 500)])
+  var job = queued([move_to(1001, 0, 0.3, speed: 1200), move_to(1001, 500, 0.3, speed: 1200)])
   _ = job.send(100)
   expect job.take_back(1) == 1
-  job.push(ice(2002, 0))
+  job.push(move_to(2002, 0, 0.3, speed: 1200))
   finish(edit job, pulses: 2002, ticks: 1_728_333, pumped: 600)
   expect pump_steps(job.sent[..1001]) == 300
 }
 
 test "taking back no move changes nothing" {
-  var job = queued([ice(1001, 0)])
+  var job = queued([move_to(1001, 0, 0.3, speed: 1200)])
   expect job.take_back(0) == 0
   _ = job.send(100)
   expect job.take_back(1) == 0
-  job.push(ice(2002, 0))
+  job.push(move_to(2002, 0, 0.3, speed: 1200))
   finish(edit job, pulses: 2002, ticks: 1_698_333, pumped: 601)
 }
 
@@ -76,7 +78,7 @@ test "a pause stays in force" {
 
 test "a move that went nowhere doesn't count" {
   var job = queued(three_sides)
-  job.push(travel(0, 1000))
+  job.push(move_to(0, 1000))
   expect job.take_back(1) == 1 and is_bound_for(job, 1000, 1000)
   finish(edit job, pulses: 2000, ticks: 1_714_191, pumped: 600)
 }
@@ -126,7 +128,7 @@ test "a move that a cancel cut short isn't taken back, though later ones are" {
   var job = queued(short_hops)
   _ = job.send(510)
   expect job.cancel() == 29
-  job.push(travel(2000, 0))
+  job.push(move_to(2000, 0))
   _ = job.send(each(0, 1, 190, 199, 200))
   expect job.take_back(64) == 1 and is_bound_for(job, 710, 0)
   _ = job.send()
@@ -156,7 +158,7 @@ test "the moves that stay make the steps that they would have, and the others ma
     from = job.planner.destination
     pulses = max((x - from.x).abs(), (y - from.y).abs())
     if pulses > 0 { lengths.push(pulses) }
-    job.push(Move { to: Point { x, y }, flow })
+    job.push(move_to(x, y, flow))
   }
 
   _ = job.send(running)
