@@ -60,14 +60,14 @@ test "a full queue refuses a move, and has room again once a move is done" {
 }
 
 test "a full queue refuses even a travel to nowhere, which then doesn't end the stroke" {
-  var job = queued(List.filled_by(64, at => move_to(at + 1, 0, 0.1)))
-  expect job.push(move_to(64, 0)) fails QueueFull {}
+  var rig = queued(List.filled_by(64, at => move_to(at + 1, 0, 0.1)))
+  expect rig.push(move_to(64, 0)) fails QueueFull {}
   expect "{QueueFull {}}" == "the planner already holds 64 moves"
 
-  _ = job.send(1)
-  job.push(move_to(68, 0, 0.1))
-  _ = job.send()
-  expect job.sent.size == 68 and pump_steps(job.sent) == 7
+  _ = rig.send(1)
+  rig.push(move_to(68, 0, 0.1))
+  _ = rig.send()
+  expect rig.sent.size == 68 and pump_steps(rig.sent) == 7
 }
 
 test "a move that goes nowhere makes no pulses" {
