@@ -1,8 +1,7 @@
 // A checker that passed everything would be no use, so these give it pulses that are wrong.
 
 import ./tests/jobs { move_to, nimble, planned, problem }
-
-const hook = [move_to(300, 0, 0.2), move_to(300, 400, 0.2), move_to(0, 0)]
+import ./tests/gantry/samples { half_way, hook }
 
 test "good pulses pass, and are counted" {
   var gantry = Gantry(nimble)
@@ -47,78 +46,6 @@ test "too much icing, too little and a drip are noticed" {
     == :wrong_icing
 }
 
-test "half a percent too much speed is noticed" {
-  expect problem(hook, planned(hook, Machine { ..nimble, max_speed: 2010 }), nimble) == :too_fast
-
-  gentle = [move_to(300, 0, speed: 1000)]
-  expect problem(gentle, planned([move_to(300, 0, speed: 1005)], nimble), nimble) == :too_fast
-}
-
-test "a pulse that leaves a step pin only one tick is noticed" {
-  flat_out = Machine { ..nimble, ticks_per_second: 2 * nimble.max_speed }
-  var pulses = planned([move_to(300, 0)], flat_out)
-  expect problem([move_to(300, 0)], pulses, flat_out) is none
-
-  pulses[150].wait -= 1
-  pulses[151].wait += 1
-  expect problem([move_to(300, 0)], pulses, flat_out) == :too_fast
-}
-
-test "a percent too much acceleration is noticed" {
-  hurried = planned(hook, Machine { ..nimble, acceleration: 50_500 })
-  expect problem(hook, hurried, nimble) == :not_at_rest
-
-  // With the start as it should be, it's the slope that gives it away.
-  expect problem(hook, planned(hook, nimble)[..150] + hurried[150..], nimble) == :too_abrupt
-}
-
-test "twice the acceleration is noticed, even when pulses are only a few ticks apart" {
-  fast = Machine { ..nimble, max_speed: 200_000, acceleration: 400_000 }
-  long = [move_to(100_000, 0)]
-  hurried = planned([move_to(68_000, 0)], Machine { ..fast, acceleration: 800_000 })
-
-  // They reach 160,000 steps a second after 32,000 pulses and 16,000. Only the rest of the way up
-  // to top speed, and back down, is hurried.
-  good = planned(long, fast)
-  expect problem(long, good, fast) is none
-  expect problem(long, good[..32_000] + hurried[16_000..52_000] + good[68_000..], fast)
-    == :too_abrupt
-}
-
-test "a stumble at full speed is noticed" {
-  var pulses = planned(hook, nimble)
-  pulses[150].wait += 20
-  expect problem(hook, pulses, nimble) == :too_abrupt
-}
-
-test "a percent too much speed at a corner is noticed" {
-  hurried = planned(hook, Machine { ..nimble, corner_kick: 202 })
-  expect problem(hook, hurried, nimble) == :cornered_too_fast
-}
-
-test "jolting the pump is noticed" {
-  straight_on = [move_to(300, 0), move_to(600, 0, 0.5)]
-  hurried = planned(straight_on, Machine { ..nimble, corner_kick: 210 })
-  expect problem(straight_on, hurried, nimble) == :cornered_too_fast
-}
-
-test "a tight curve that's taken as if it were straight is noticed" {
-  curve = [move_to(200, 0), move_to(203, 0), move_to(403, 15)]
-  var pulses = planned(curve, nimble)
-  for at, straight in planned([move_to(403, 0)], Machine { ..nimble, max_speed: 1900 }) {
-    pulses[at].wait = straight.wait
-  }
-
-  expect problem(curve, pulses, nimble) == :cornered_too_fast
-}
-
-test "starting or stopping at speed is noticed" {
-  pulses = planned([move_to(600, 0)], nimble)
-  expect problem([move_to(300, 0)], pulses[..300], nimble) == :not_at_rest
-  expect problem([move_to(599, 0)], pulses[..599], nimble) == :not_at_rest
-  expect problem([move_to(599, 0)], pulses[1..], nimble) == :not_at_rest
-}
-
 // Returns a gantry that's been told of a pause, and given these pulses of a longer move.
 fn paused_after(pulses: [Pulse]) -> Gantry {
   var gantry = Gantry(nimble)
@@ -127,8 +54,6 @@ fn paused_after(pulses: [Pulse]) -> Gantry {
   gantry.run(pulses)
   gantry
 }
-
-const half_way = [move_to(300, 0)]
 
 test "a pause allows a stop partway, until it's over" {
   var gantry = paused_after(planned(half_way, nimble))
