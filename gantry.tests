@@ -46,54 +46,6 @@ test "too much icing, too little and a drip are noticed" {
     == :wrong_icing
 }
 
-// Returns a gantry that's been told of a pause, and given these pulses of a longer move.
-fn paused_after(pulses: [Pulse]) -> Gantry {
-  var gantry = Gantry(nimble)
-  gantry.order(move_to(600, 0))
-  gantry.pause(in_hand: pulses.size)
-  gantry.run(pulses)
-  gantry
-}
-
-test "a pause allows a stop partway, until it's over" {
-  var gantry = paused_after(planned(half_way, nimble))
-  gantry.rest()
-  gantry.resume()
-  gantry.run(planned([move_to(100, 0)], nimble))
-  expect gantry.rest() fails Fault { problem: :stopped_short, pulse: 400 }
-}
-
-test "a jolt in stopping for a pause is noticed" {
-  var gantry = paused_after(planned(half_way, nimble)[..299])
-  expect gantry.rest() fails Fault { problem: :not_at_rest, pulse: 299 }
-}
-
-test "a percent too much acceleration after a pause is noticed" {
-  var gantry = paused_after(planned(half_way, nimble))
-  gantry.rest()
-  gantry.resume()
-  hurried = planned(half_way, Machine { ..nimble, acceleration: 50_500 })
-  expect gantry.run(hurried) fails Fault { problem: :not_at_rest, pulse: 301 }
-}
-
-test "a restart that's much too quick is still reported as a jolt" {
-  var gantry = paused_after(planned(half_way, nimble))
-  gantry.rest()
-  gantry.resume()
-  hurried = planned(half_way, Machine { ..nimble, acceleration: 100_000 })
-  expect gantry.run(hurried) fails Fault { problem: :not_at_rest, pulse: 301 }
-}
-
-test "a pulse that comes while it's held is noticed" {
-  var gantry = paused_after(planned(half_way, nimble))
-  gantry.rest()
-  if each(false, true) { gantry.pause() }
-  expect gantry.run(planned(half_way, nimble)) fails Fault {
-    problem: :moved_while_held,
-    pulse: 301,
-  }
-}
-
 // Orders the moves, and cancels after the first 200 of the pulses. Then it orders `later`.
 fn problem_with_cancel(
   moves: [Move],
@@ -151,15 +103,6 @@ test "a cancel with no braking is noticed" {
     == :not_at_rest
 }
 
-test "a cancel ends a pause, so a later stop partway is noticed" {
-  var gantry = paused_after(planned(half_way, nimble))
-  gantry.rest()
-  gantry.cancel(Point { x: 300, y: 0 }, 1)
-  gantry.order(move_to(900, 0))
-  gantry.run(planned(half_way, nimble))
-  expect gantry.rest() fails Fault { problem: :stopped_short, pulse: 600 }
-}
-
 // Orders the moves, and takes some back after `sent` of the pulses. Then it orders `later`.
 fn problem_with_take_back(
   moves: [Move],
@@ -211,15 +154,4 @@ test "going straight through the new end is noticed, unless nothing was taken ba
   expect problem_with_take_back(moves, 200, 1, later, stopping) is none
   expect problem_with_take_back(moves, 200, 1, later, planned(later, nimble)) == :not_at_rest
   expect problem_with_take_back(half_way, 200, 0, later, planned(later, nimble)) is none
-}
-
-test "taking a move back doesn't end a pause" {
-  var gantry = paused_after(planned(half_way, nimble))
-  gantry.rest()
-  gantry.order(move_to(0, 0))
-  gantry.take_back(1)
-  expect gantry.run(planned(half_way, nimble)) fails Fault {
-    problem: :moved_while_held,
-    pulse: 301,
-  }
 }

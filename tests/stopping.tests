@@ -157,20 +157,6 @@ test "a resume with no pause changes nothing" {
   expect rig.sent == left_alone.send()
 }
 
-test "the gantry fails a pause with no braking" {
-  var rig = queued(long_line)
-  _ = rig.send(1002)
-  rig.pause()
-  expect rig.gantry.rest() fails Fault { problem: :not_at_rest, pulse: 1002 }
-}
-
-test "the gantry fails a stop partway that it wasn't told of" {
-  var rig = queued(long_line)
-  _ = rig.send(1002)
-  rig.planner.pause()
-  expect rig.send() fails Fault { problem: :stopped_short, pulse: 1020 }
-}
-
 type Nearby = Int where -60 <= it <= 60
 type Few = Int where 0 <= it <= 40
 

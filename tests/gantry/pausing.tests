@@ -1,9 +1,92 @@
-// The gantry's limit on how far a nozzle may go on after a pause.
+// What the gantry expects of a pause: a gentle stop, soon enough, and no pulse until it's over.
 
-import ../gantry { Fault, Gantry }
-import ../icing { Machine, Planner, Pulse }
-import ./jobs { machine, move_to, queued }
-import ./rig { Rig }
+import ../../gantry { Fault, Gantry }
+import ../../icing { Machine, Point, Pulse }
+import ../jobs { machine, move_to, nimble, planned, queued }
+import ../rig { Rig }
+import ./samples { half_way }
+
+// Returns a gantry that's been told of a pause, and given these pulses of a longer move.
+fn paused_after(pulses: [Pulse]) -> Gantry {
+  var gantry = Gantry(nimble)
+  gantry.order(move_to(600, 0))
+  gantry.pause(in_hand: pulses.size)
+  gantry.run(pulses)
+  gantry
+}
+
+test "a pause allows a stop partway, until it's over" {
+  var gantry = paused_after(planned(half_way, nimble))
+  gantry.rest()
+  gantry.resume()
+  gantry.run(planned([move_to(100, 0)], nimble))
+  expect gantry.rest() fails Fault { problem: :stopped_short, pulse: 400 }
+}
+
+test "a jolt in stopping for a pause is noticed" {
+  var gantry = paused_after(planned(half_way, nimble)[..299])
+  expect gantry.rest() fails Fault { problem: :not_at_rest, pulse: 299 }
+}
+
+test "a percent too much acceleration after a pause is noticed" {
+  var gantry = paused_after(planned(half_way, nimble))
+  gantry.rest()
+  gantry.resume()
+  hurried = planned(half_way, Machine { ..nimble, acceleration: 50_500 })
+  expect gantry.run(hurried) fails Fault { problem: :not_at_rest, pulse: 301 }
+}
+
+test "a restart that's much too quick is still reported as a jolt" {
+  var gantry = paused_after(planned(half_way, nimble))
+  gantry.rest()
+  gantry.resume()
+  hurried = planned(half_way, Machine { ..nimble, acceleration: 100_000 })
+  expect gantry.run(hurried) fails Fault { problem: :not_at_rest, pulse: 301 }
+}
+
+test "a pulse that comes while it's held is noticed" {
+  var gantry = paused_after(planned(half_way, nimble))
+  gantry.rest()
+  if each(false, true) { gantry.pause() }
+  expect gantry.run(planned(half_way, nimble)) fails Fault {
+    problem: :moved_while_held,
+    pulse: 301,
+  }
+}
+
+test "a cancel ends a pause, so a later stop partway is noticed" {
+  var gantry = paused_after(planned(half_way, nimble))
+  gantry.rest()
+  gantry.cancel(Point { x: 300, y: 0 }, 1)
+  gantry.order(move_to(900, 0))
+  gantry.run(planned(half_way, nimble))
+  expect gantry.rest() fails Fault { problem: :stopped_short, pulse: 600 }
+}
+
+test "taking a move back doesn't end a pause" {
+  var gantry = paused_after(planned(half_way, nimble))
+  gantry.rest()
+  gantry.order(move_to(0, 0))
+  gantry.take_back(1)
+  expect gantry.run(planned(half_way, nimble)) fails Fault {
+    problem: :moved_while_held,
+    pulse: 301,
+  }
+}
+
+test "the gantry fails a pause with no braking" {
+  var rig = queued([move_to(10_000, 0, 0.25, speed: 1200)])
+  _ = rig.send(1002)
+  rig.pause()
+  expect rig.gantry.rest() fails Fault { problem: :not_at_rest, pulse: 1002 }
+}
+
+test "the gantry fails a stop partway that it wasn't told of" {
+  var rig = queued([move_to(10_000, 0, 0.25, speed: 1200)])
+  _ = rig.send(1002)
+  rig.planner.pause()
+  expect rig.send() fails Fault { problem: :stopped_short, pulse: 1020 }
+}
 
 // A rig that's at top speed, 1,000 pulses into a long move.
 fn under_way() -> Rig {
