@@ -1,4 +1,4 @@
-// The machines and the helpers that the worked examples share.
+// The machines and the helpers that the planner's tests and the gantry's share.
 
 import ../gantry { Gantry, Problem }
 import ../icing { Coordinate, Flow, Machine, Move, Planner, Point, Pulse, Rate, max_rate }
@@ -24,6 +24,12 @@ pub fn move_to(x: Coordinate, y: Coordinate, flow: Flow = 0.0, speed: Rate = max
 }
 
 pub const short_hops: List<Move> = List.filled_by(64, at => move_to(20 * (at + 1), 0))
+
+pub const three_sides = [
+  move_to(1000, 0, 0.3, speed: 1200),
+  move_to(1000, 1000, 0.3, speed: 1200),
+  move_to(0, 1000, 0.3, speed: 1200),
+]
 
 // The planner's pulses for these moves, with its queue kept full and a buffer of `room`.
 pub fn planned(moves: [Move], by: Machine = machine, room: Size = 256) -> List<Pulse> {

@@ -1,9 +1,7 @@
 // Runs the planner on the simulated gantry, which fails at the first pulse that breaks a rule.
 
 import random
-import ../icing {
-  Flow, Machine, Move, Planner, Point, Pulse, Rate, max_coordinate, max_rate, queue_capacity,
-}
+import ../icing { Flow, Machine, Move, Point, Rate, max_coordinate, max_rate, queue_capacity }
 import ./rig { Rig }
 
 type Offset = Int where -80 <= it <= 80

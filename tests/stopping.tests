@@ -1,7 +1,6 @@
 // Worked examples of pausing, resuming and cancelling, and the rules that tie them together.
 
-import ../gantry { Fault }
-import ../icing { Coordinate, Flow, Move, Point, QueueFull }
+import ../icing { Flow, Point, QueueFull }
 import ./jobs { lasts, move_to, planned, pump_steps, queued, short_hops, steps, ticks }
 
 const long_line = [move_to(10_000, 0, 0.25, speed: 1200)]
@@ -90,16 +89,6 @@ test "a cancel can stop at a point that it has yet to leave and come back to" {
   _ = rig.send(999)
   expect rig.cancel() == 1 and rig.planner.destination == rig.planner.point_reached()
   expect rig.send().size == 2 and rig.is_at(999, 0)
-}
-
-test "the gantry can be told of a cancel while it's behind the planner" {
-  var rig = queued(short_hops)
-  var behind = copy rig.gantry
-  _ = rig.send(510)
-  behind.cancel(Point { x: 710, y: 0 }, rig.cancel())
-  _ = rig.send()
-  behind.run(rig.sent)
-  behind.rest()
 }
 
 test "a new planner that's paused fills its queue, and later runs as if it hadn't been" {

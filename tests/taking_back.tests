@@ -1,15 +1,8 @@
 // Worked examples of taking moves back, and the rules that tie them together.
 
-import ../gantry { Fault }
-import ../icing { Coordinate, Flow, Move, Point, QueueFull }
-import ./jobs { lasts, move_to, pump_steps, queued, short_hops, steps }
+import ../icing { Coordinate, Flow, Point, QueueFull }
+import ./jobs { lasts, move_to, pump_steps, queued, short_hops, steps, three_sides }
 import ./rig { Rig }
-
-const three_sides = [
-  move_to(1000, 0, 0.3, speed: 1200),
-  move_to(1000, 1000, 0.3, speed: 1200),
-  move_to(0, 1000, 0.3, speed: 1200),
-]
 
 fn is_bound_for(rig: Rig, x: Coordinate, y: Coordinate) -> Bool {
   rig.planner.destination == Point { x, y }
@@ -83,19 +76,6 @@ test "a move that went nowhere doesn't count" {
   finish(edit rig, pulses: 2000, ticks: 1_714_191, pumped: 600)
 }
 
-test "the gantry fails if it isn't told that moves were taken back" {
-  var rig = queued(three_sides)
-  _ = rig.send(100)
-  expect rig.planner.take_back(1000) == 2
-  expect rig.send() fails Fault { problem: :stopped_short, pulse: 1000 }
-}
-
-test "the gantry fails the pulses of moves that it was told were taken back" {
-  var rig = queued(three_sides)
-  rig.gantry.take_back(2)
-  expect rig.send() fails Fault { problem: :not_at_rest, pulse: 1000 }
-}
-
 test "the moves that the nozzle needs for braking stay, and stay whole" {
   // From top speed, it takes 200 pulses to stop.
   (sent, taken, end) = each((510, 28, 720), (520, 28, 720), (521, 27, 740), (1061, 0, 1280))
@@ -133,16 +113,6 @@ test "a move that a cancel cut short isn't taken back, though later ones are" {
   expect rig.take_back(64) == 1 and is_bound_for(rig, 710, 0)
   _ = rig.send()
   expect rig.is_at(710, 0)
-}
-
-test "the gantry can be told that moves were taken back while it's behind the planner" {
-  var rig = queued(short_hops)
-  var behind = copy rig.gantry
-  _ = rig.send(510)
-  behind.take_back(rig.take_back(64))
-  _ = rig.send()
-  behind.run(rig.sent)
-  behind.rest()
 }
 
 type Nearby = Int where -60 <= it <= 60
