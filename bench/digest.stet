@@ -2,8 +2,9 @@
 // pulse does, so it shows whether two builds agree.
 
 import random
-import ../icing { Machine, Move, Planner, Point, Pulse, Rate, max_rate }
+import ../icing { Machine, Move, Planner, Point, Pulse, max_rate }
 import ../lettering { Style }
+import ../tests/scales { any_machine, any_size }
 import ./greetings { made_up_greeting }
 
 const job_count = 4000
@@ -16,21 +17,6 @@ fn Digest.send_some(edit self, edit planner: Planner, edit buffer: [Pulse]) {
   for pulse in buffer[..count] {
     steps = 6 * (Int(pulse.x) + 1) + 2 * (Int(pulse.y) + 1) + Int(pulse.pump)
     @hash = (@hash.rotate_left(5) ^ u64(18 * Int(pulse.wait) + steps)) *% 0x9e37_79b9_7f4a_7c15
-  }
-}
-
-// Picks a number that's as likely to have any count of bits as any other.
-fn any_size(edit rng: random.Rng, most: Rate) -> Rate {
-  1 + rng.below(min(most, 1 << rng.below(most.bit_width() + 1)))
-}
-
-fn any_machine(edit rng: random.Rng) -> Machine {
-  max_speed = any_size(edit rng, max_rate / 2)
-  Machine {
-    ticks_per_second: 2 * max_speed * any_size(edit rng, max_rate / (2 * max_speed)),
-    max_speed,
-    acceleration: any_size(edit rng, max_rate),
-    corner_kick: any_size(edit rng, max_rate),
   }
 }
 

@@ -4,20 +4,11 @@ import random
 import ../demo/bakery { home, style }
 import ../icing { Flow, Machine, Move, Planner, Point, Pulse, Rate, max_rate, queue_capacity }
 import ../lettering { Style }
+import ./drawn { Action, winding_stroke }
 import ./plain_planner { PlainPlanner }
+import ./scales { any_machine }
 
-type Offset = Int where -80 <= it <= 80
-type Room = Int where 1 <= it <= 256
-type Few = Int where 0 <= it <= 5
-
-type Action =
-  | move(Offset, Offset, Flow, Rate)
-  | send(Room)
-  | run_dry
-  | pause
-  | resume
-  | cancel
-  | take_back(Few)
+type BufferSize = Int where 1 <= it <= 256
 
 // No planner makes this pulse.
 const unwritten = Pulse { wait: 0, x: 7, y: -7, pump: true }
@@ -31,7 +22,7 @@ fn Pair.new(machine: Machine, start: Point = home) -> Pair {
 fn Pair.push(edit self, move: Move) {
   while @fast.is_full() {
     if @fast.is_held() { @resume() }
-    @send(256)
+    @send_once(256)
   }
 
   @fast.push(move)
@@ -39,12 +30,12 @@ fn Pair.push(edit self, move: Move) {
   @compare_queues()
 }
 
-fn Pair.move_by(edit self, dx: Int, dy: Int, flow: Flow, speed: Rate) {
+fn Pair.move_by(edit self, dx: Int, dy: Int, flow: Flow = 0.0, speed: Rate = max_rate) {
   from = @fast.destination
   @push(Move { to: Point { x: from.x + dx, y: from.y + dy }, flow, speed })
 }
 
-fn Pair.send(edit self, room: Room) {
+fn Pair.send_once(edit self, room: BufferSize) {
   var buffer = [unwritten; 256]
   count = @fast.fill(edit buffer[..room])
   expect buffer[..count] == @plain.fill(room)
@@ -84,22 +75,30 @@ fn Pair.compare_queues(self) {
 }
 
 fn Pair.run_dry(edit self) {
-  while not @fast.is_idle() and not @fast.is_held() { @send(256) }
+  while not @fast.is_idle() and not @fast.is_held() { @send_once(256) }
 }
 
-// Picks a number that's as likely to have any count of bits as any other.
-fn any_size(edit rng: random.Rng, most: Rate) -> Rate {
-  1 + rng.below(min(most, 1 << rng.below(most.bit_width() + 1)))
-}
-
-fn any_machine(edit rng: random.Rng) -> Machine {
-  max_speed = any_size(edit rng, max_rate / 2)
-  Machine {
-    ticks_per_second: 2 * max_speed * any_size(edit rng, max_rate / (2 * max_speed)),
-    max_speed,
-    acceleration: any_size(edit rng, max_rate),
-    corner_kick: any_size(edit rng, max_rate),
+// With no gantry, pulses that are in hand are as good as sent.
+fn Pair.play(edit self, actions: [Action]) {
+  for action in actions {
+    match action {
+      :travel(dx, dy) => @move_by(dx, dy)
+      :ice(dx, dy, flow, speed) => @move_by(dx, dy, flow, speed)
+      :take_in_hand(room) | :send_once(room) => @send_once(room)
+      :finish => {
+        @run_dry()
+        if not @fast.is_idle() { @resume() }
+        @run_dry()
+      }
+      :pause => @pause()
+      :resume => @resume()
+      :cancel => @cancel()
+      :take_back(count) => @take_back(count)
+    }
   }
+
+  @resume()
+  @run_dry()
 }
 
 test "a greeting gets the same pulses" {
@@ -112,71 +111,31 @@ test "a greeting gets the same pulses" {
 
 test "any calls get the same pulses" (machine: Machine, actions: List<Action>) {
   var pair = Pair(each(machine, bakery.machine))
-  for action in actions {
-    match action {
-      :move(dx, dy, flow, speed) => pair.move_by(dx, dy, flow, speed)
-      :send(room) => pair.send(room)
-      :run_dry => pair.run_dry()
-      :pause => pair.pause()
-      :resume => pair.resume()
-      :cancel => pair.cancel()
-      :take_back(count) => pair.take_back(count)
-    }
-  }
-
-  pair.resume()
-  pair.run_dry()
-}
-
-// Does what an operator might, and then takes a few pulses.
-fn Pair.interrupt(edit self, edit rng: random.Rng) {
-  match rng.below(7) {
-    0 | 1 => @pause()
-    2 | 3 => @resume()
-    4 | 5 => @take_back(any_size(edit rng, queue_capacity))
-    else => @cancel()
-  }
-
-  for _ in 0..rng.below(6) { @send(any_size(edit rng, 256)) }
+  pair.play(actions)
 }
 
 test "a winding stroke gets the same pulses, on machines of every scale" (seed: u32) {
-  is_interrupted = each(false, true)
   var rng = random.new(u64(seed))
-  var pair = Pair(any_machine(edit rng)), heading = 0.0, speed: Rate = max_rate
-  longest = F64(any_size(edit rng, 60) + 2)
-  sends_one_in = any_size(edit rng, 200)
-  for _ in 0..150 {
-    heading += (rng.float() - 0.5).powi(3) * 4.0
-    length = longest * rng.float()
-    dx = (length * heading.cos()).to_int() else panic("it's finite")
-    dy = (length * heading.sin()).to_int() else panic("it's finite")
-    if rng.below(20) == 0 { speed = any_size(edit rng, max_rate) }
-    pair.move_by(dx, dy, if rng.below(20) == 0 { 0.0 } else { 0.3 }, speed)
-    if rng.below(sends_one_in) == 0 { pair.send(any_size(edit rng, 256)) }
-    if is_interrupted and rng.below(8) == 0 { pair.interrupt(edit rng) }
-  }
-
-  pair.resume()
-  pair.run_dry()
+  var pair = Pair(any_machine(edit rng))
+  pair.play(winding_stroke(edit rng))
 }
 
 test "moves across the whole bed start with the same pulses" (
   machine: Machine,
   start: Point,
   moves: List<Move>,
-  room: Room,
+  room: BufferSize,
 ) {
   var pair = Pair(machine, start)
   for move in moves.first_items(queue_capacity) { pair.push(move) }
-  for _ in 0..4 { pair.send(room) }
+  for _ in 0..4 { pair.send_once(room) }
   pair.pause()
   pair.run_dry()
   pair.resume()
-  pair.send(room)
+  pair.send_once(room)
   if each(false, true) {
     pair.take_back(moves.size / 2)
-    pair.send(room)
+    pair.send_once(room)
   }
 
   pair.cancel()
