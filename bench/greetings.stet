@@ -1,4 +1,4 @@
-// Makes up greetings of two lines, for the benchmarks.
+// Makes up greetings of two lines, for the benchmarks and the checks.
 
 import random
 

@@ -6,7 +6,7 @@ folder=$(mktemp -d)
 trap 'rm -r "$folder"' EXIT
 
 for flag in "" --no-avx512; do
-  stet build bench/digest.stet $flag -o "$folder/digest"
+  stet build checks/digest.stet $flag -o "$folder/digest"
   "$folder/digest" > "$folder/report"
   cat "$folder/report"
   grep -qx '107718051 pulses, with the digest d710c64128e6a3a4' "$folder/report"

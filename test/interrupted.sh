@@ -6,7 +6,7 @@ folder=$(mktemp -d)
 trap 'rm -r "$folder"' EXIT
 
 for flag in "" --no-avx512; do
-  stet build bench/interrupted.stet $flag -o "$folder/interrupted"
+  stet build checks/interrupted.stet $flag -o "$folder/interrupted"
   "$folder/interrupted" > "$folder/report$flag"
   cat "$folder/report$flag"
 done

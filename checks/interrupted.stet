@@ -1,12 +1,14 @@
 // Ices greetings on the simulated gantry while an operator keeps interrupting, and then makes the
 // longest stop that there can be.
+//
+// test/interrupted.sh builds and runs it.
 
 import random
+import ../bench/greetings { made_up_greeting }
 import ../demo/bakery { home, machine, style }
 import ../icing { Machine, Move, Planner, Point, Pulse, max_coordinate, max_rate, queue_capacity }
 import ../lettering
 import ../tests/rig { Rig }
-import ./greetings { made_up_greeting }
 
 const greeting_count = 500
 

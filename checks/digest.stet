@@ -1,11 +1,13 @@
 // Prints a digest of the pulses for made-up jobs on machines of every scale. It changes if any
 // pulse does, so it shows whether two builds agree.
+//
+// test/digest.sh builds and runs it.
 
 import random
+import ../bench/greetings { made_up_greeting }
 import ../icing { Machine, Move, Planner, Point, Pulse, max_rate }
 import ../lettering { Style }
 import ../tests/scales { any_machine, any_size }
-import ./greetings { made_up_greeting }
 
 const job_count = 4000
 
