@@ -9,8 +9,9 @@ must not panic
 
 import cpu/simd512
 import ./core/inbox { Inbox }
+import ./core/leg { Leg }
 import ./core/line { whole_step }
-import ./core/lookahead { Leg, Lookahead }
+import ./core/lookahead { Lookahead }
 import ./core/plans
 import ./core/ramp { SpeedSquared }
 import ./core/segment { Segment }

@@ -6,8 +6,9 @@
 import cpu/simd512
 import ../icing { Flow, Machine, Move, Point, max_coordinate }
 import ./corner { Course, Courses }
+import ./leg { Leg }
 import ./line { Line, Offset, Span }
-import ./lookahead { Leg, Lookahead, MoveCount, capacity }
+import ./lookahead { Lookahead, MoveCount, capacity }
 import ./plans
 import ./ramp { Ramp, gain_per_pulse }
 import ./rows { Row, lanes }

@@ -12,6 +12,7 @@
 part proofs/lookahead
 
 import ../icing { max_coordinate }
+import ./leg { Leg }
 import ./line { Line, PulseCount }
 import ./plans { fastest_entry }
 import ./ramp { Ramp, Run, SpeedSquared }
@@ -22,52 +23,6 @@ pub const capacity = 64
 
 type Slot = Int where 0 <= it < capacity
 pub type MoveCount = Int where 0 <= it <= capacity
-
-// `limit` is the fastest that the move may start, for its corner and the speeds on either side.
-pub data Leg {
-  line: Line = Line {},
-  pace: Pace = Pace {},
-  ramp: Ramp = Ramp {},
-  limit: SpeedSquared = 0,
-} where ramp.pulses <= line.pulses
-
-// The same move, if it ended after this many more pulses. It keeps its slope, its flow and its
-// caps.
-pub fn Leg.cut(self, pulses: PulseCount) -> Leg {
-  require pulses <= @ramp.pulses
-  claim result.ramp == Ramp { ..@ramp, pulses: u32(pulses) }
-  claim result.line == Line { ..@line, pulses: result.line.pulses }
-  claim identical(result.pace, @pace) and result.limit == @limit
-
-  // It goes on from the same place in its line, so its steps are the ones that would have come.
-  claim result.line.pulses - pulses == @line.pulses - @ramp.pulses
-
-  line = Line { ..@line, pulses: u32(@line.pulses - @ramp.pulses + pulses) }
-  Leg { ..self, line, ramp: Ramp { ..@ramp, pulses: u32(pulses) } }
-}
-
-fn Leg.has_begun(self) -> Bool { @ramp.pulses < @line.pulses }
-
-// The steps that are still to be made.
-pub spec fn Leg.x_left(self) -> Int {
-  @line.x_after(@line.pulses) - @line.x_after(@line.pulses - @ramp.pulses)
-}
-
-pub spec fn Leg.y_left(self) -> Int {
-  @line.y_after(@line.pulses) - @line.y_after(@line.pulses - @ramp.pulses)
-}
-
-// Whether all of its pulses are still to come.
-pub spec fn Leg.is_untouched(self) -> Bool { @ramp.pulses == @line.pulses }
-
-pub spec fn Leg.is_new_stroke(self) -> Bool { @line.starts_stroke and @ramp.pulses == @line.pulses }
-
-// What's left after some more pulses.
-pub spec fn Leg.after(self, pulses: Int) -> Leg {
-  require 0 <= pulses <= @ramp.pulses
-
-  Leg { ..self, ramp: Ramp { ..@ramp, pulses: u32(@ramp.pulses - pulses) } }
-}
 
 pub type Lookahead {
   ring: Ring = Ring {},
@@ -495,14 +450,4 @@ spec fn Ring.ceiling(self, at: Slot) -> Int {
 
 spec fn Ring.attainable(self, at: Slot) -> Int {
   if at == 0 { 0 } else { @entry(at - 1) + @leg(at - 1).ramp.reach() }
-}
-
-// Whether two legs differ only in the speed that they start at.
-pub spec fn Leg.is_same_move(self, other: Leg) -> Bool {
-  identical(@line, other.line)
-    and identical(@pace, other.pace)
-    and @limit == other.limit
-    and @ramp.pulses == other.ramp.pulses
-    and @ramp.gain == other.ramp.gain
-    and @ramp.cruise == other.ramp.cruise
 }

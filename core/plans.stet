@@ -4,8 +4,9 @@
 part proofs/plans
 
 import ../icing { Machine, Pulse, max_coordinate }
+import ./leg { Leg }
 import ./line { Stretch }
-import ./lookahead { Leg }
+import ./lookahead
 import ./ramp { Ramp, Run, SpeedSquared }
 import ./timing
 

@@ -5,8 +5,8 @@ part proofs/segment
 
 import ../icing { Flow, Machine, Move, Point, Rate, max_rate }
 import ./corner { Course }
+import ./leg { Leg }
 import ./line { Line, Offset, Span, whole_step }
-import ./lookahead { Leg }
 import ./plans
 import ./ramp { Ramp, SpeedSquared, gain_per_pulse }
 import ./timer { Pace, whole_tick }

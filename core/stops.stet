@@ -1,7 +1,7 @@
 // Shows that the stop is the first pulse where the nozzle can be at rest, and that nothing shifts
 // it while the nozzle brakes. None of this is built.
 
-import ./lookahead { Leg }
+import ./leg { Leg }
 import ./plans { after, fastest_entry, fastest_run, until_stop }
 import ./ramp { SpeedSquared }
 
