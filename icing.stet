@@ -15,7 +15,6 @@ import ./core/lookahead { Lookahead }
 import ./core/plans
 import ./core/ramp { SpeedSquared }
 import ./core/segment { Segment }
-import ./core/stops
 import ./core/timing { Timing }
 import ./core/writer { Writer }
 
@@ -115,10 +114,10 @@ spec fn Planner.speed(self) -> SpeedSquared {
 
 // What's left of the moves as far as the first pulse where the nozzle can be at rest.
 spec fn Planner.until_stop(self) -> [Leg] {
-  claim plans.is_start_of(result, @plan) and stops.is_just_enough(result, @speed())
+  claim plans.is_start_of(result, @plan) and plans.is_just_enough(result, @speed())
 
   proof @queue.can_stop(@plan)
-  proof stops.stop_is_first(@plan, @speed())
+  proof plans.stop_is_first(@plan, @speed())
 
   plans.until_stop(@plan, @speed())
 }
@@ -241,7 +240,7 @@ pub fn Planner.push(edit self, move: Move) fails QueueFull {
   spec leg = added.leg(@latest.course(), cruise_before, @machine)
   proof plans.push_stays_on_bed(@plan, (old self).position().0, (old self).position().1, leg)
   proof @queue.can_stop(@plan)
-  proof stops.push_keeps_stop(@plan, @queue.speed(), leg)
+  proof plans.push_keeps_stop(@plan, @queue.speed(), leg)
   @plan = proof_only(@plan + [leg])
   @latest = proof_only(added)
   @destination = move.to
@@ -328,7 +327,7 @@ pub fn Planner.take_back(edit self, count: Int) -> Size {
   if @inbox.size > 0 { @inbox.empty_into(edit @queue, @machine) }
   kept = @queue.size() - taken
   proof @queue.can_stop(@plan)
-  proof stops.take_back_keeps_stop(@plan, @queue.speed(), kept)
+  proof plans.take_back_keeps_stop(@plan, @queue.speed(), kept)
   proof plans.start_is_on_bed(@plan, here.x, here.y, kept)
   @queue.truncate(kept, @plan)
   @plan = proof_only(@plan[..kept])
@@ -412,7 +411,7 @@ pub simd fn Planner.fill(edit self, edit buffer: [Pulse]) -> Size {
     prove run == fastest
     proof plans.stop_is_in_range(@plan, @machine, (old self).speed())
     proof plans.run_is_bounded((old self).job(), @machine, (old self).speed(), buffer.size)
-    proof stops.braking_keeps_stop(@plan, (old self).speed(), buffer.size)
+    proof plans.braking_keeps_stop(@plan, (old self).speed(), buffer.size)
     spec cut = @writer.stretch(steps, run)
     prove cut.done == stretch.done and cut.pump_phase == stretch.pump_phase
     @writer.write(steps, pace, run, edit buffer)

@@ -10,7 +10,6 @@ import ./leg { Leg }
 import ./line { Line, PulseCount }
 import ./plans { fastest_entry }
 import ./ramp { Ramp, Run, SpeedSquared }
-import ./stops
 import ./timer { Pace }
 
 pub const capacity = 64

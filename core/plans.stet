@@ -1,7 +1,7 @@
 // Describes a plan, which is what's left of each move that has been pushed, for the planner's
 // claims. None of this is built.
 
-part proofs/plans
+part proofs/plans, proofs/stops
 
 import ../icing { Machine, Pulse, max_coordinate }
 import ./leg { Leg }
@@ -35,6 +35,19 @@ pub spec fn until_stop(plan: [Leg], speed: Int) -> [Leg] {
   ramp = plan[0].ramp
   if speed <= ramp.reach() { return [plan[0].cut(speed.ceil_div(ramp.gain))] }
   [plan[0]] + until_stop(plan[1..], speed - ramp.reach())
+}
+
+// How much squared speed can be shed along a plan.
+pub spec fn reach(plan: [Leg]) -> Int {
+  claim result >= 0
+
+  plan.sum(leg => leg.ramp.reach())
+}
+
+// Whether the job is long enough to brake from this squared speed, and a pulse less wouldn't be.
+pub spec fn is_just_enough(job: [Leg], speed: Int) -> Bool {
+  if job.size == 0 { return speed == 0 }
+  0 <= reach(job) - job[job.size - 1].ramp.gain < speed <= reach(job)
 }
 
 // Whether `job` is the plan's first moves, of which only the last may be cut short.

@@ -119,7 +119,7 @@ pub fn Lookahead.committed_moves(self, plan: ProofOnly<List<Leg>>) -> MoveCount 
 
 // Drops all but the first `kept` moves, which have to leave room to brake.
 pub fn Lookahead.truncate(edit self, kept: MoveCount, plan: ProofOnly<List<Leg>>) {
-  proved require kept <= @size(), @starts(plan), @speed() <= stops.reach(plan[..kept])
+  proved require kept <= @size(), @starts(plan), @speed() <= plans.reach(plan[..kept])
   claim @size() == kept and @starts(plan[..kept])
   claim @speed() == (old self).speed() and @is_cut
 
@@ -127,7 +127,7 @@ pub fn Lookahead.truncate(edit self, kept: MoveCount, plan: ProofOnly<List<Leg>>
   // raise the speeds from there.
   var speed = @ring.entry(0)
   for at in 0..kept {
-    invariant speed <= (old @ring).entry(at) and speed <= stops.reach(plan[at..kept])
+    invariant speed <= (old @ring).entry(at) and speed <= plans.reach(plan[at..kept])
     invariant every i in at..@ring.size { identical(@ring.leg(i), (old @ring).leg(i)) }
     invariant every i in 0..at { plan[i].is_same_move(@ring.leg(i)) and @ring.is_drivable(i) }
     invariant every i in 1..at { @ring.can_brake(i - 1) }

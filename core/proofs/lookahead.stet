@@ -30,7 +30,7 @@ proof fn Lookahead.entry_is_safe(self, plan: [Leg], at: Int) {
 
 pub proof fn Lookahead.can_stop(self, plan: [Leg]) {
   require @starts(plan)
-  claim @speed() <= stops.reach(plan)
+  claim @speed() <= plans.reach(plan)
 
   if @size() > 0 { @entry_is_safe(plan, 1) }
 }

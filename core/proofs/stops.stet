@@ -1,22 +1,7 @@
 // Shows that the stop is the first pulse where the nozzle can be at rest, and that nothing shifts
-// it while the nozzle brakes. None of this is built.
+// it while the nozzle brakes.
 
-import ./leg { Leg }
-import ./plans { after, fastest_entry, fastest_run, until_stop }
-import ./ramp { SpeedSquared }
-
-// How much squared speed can be shed along a plan.
-pub spec fn reach(plan: [Leg]) -> Int {
-  claim result >= 0
-
-  plan.sum(leg => leg.ramp.reach())
-}
-
-// Whether the job is long enough to brake from this squared speed, and a pulse less wouldn't be.
-pub spec fn is_just_enough(job: [Leg], speed: Int) -> Bool {
-  if job.size == 0 { return speed == 0 }
-  0 <= reach(job) - job[job.size - 1].ramp.gain < speed <= reach(job)
-}
+part of plans
 
 pub proof fn stop_is_first(plan: [Leg], speed: Int) {
   require 0 <= speed <= reach(plan)
