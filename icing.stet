@@ -289,9 +289,7 @@ pub fn Planner.cancel(edit self) -> Size {
   @inbox = Inbox()
   @plan = proof_only((old self).until_stop())
   @latest = proof_only(segment.before_any())
-  (dx, dy) = @queue.offset_left(@plan)
-  @destination = Point { x: here.x + dx, y: here.y + dy }
-  @is_in_stroke = false
+  end_path(edit @destination, edit @is_in_stroke, here, @queue.offset_left(@plan))
   @is_paused = false
   dropped
 }
@@ -331,10 +329,20 @@ pub fn Planner.take_back(edit self, count: Int) -> Size {
   proof plans.start_is_on_bed(@plan, here.x, here.y, kept)
   @queue.truncate(kept, @plan)
   @plan = proof_only(@plan[..kept])
-  (dx, dy) = @queue.offset_left(@plan)
-  @destination = Point { x: here.x + dx, y: here.y + dy }
-  @is_in_stroke = false
+  end_path(edit @destination, edit @is_in_stroke, here, @queue.offset_left(@plan))
   taken
+}
+
+// Once moves have been dropped, the path ends at the offset that's `left` from `here`, and so does
+// the stroke. This can't be a method, since the planner's claims don't hold again until it's done.
+inline fn end_path(
+  edit destination: Point,
+  edit is_in_stroke: Bool,
+  here: Point,
+  left: (Int, Int),
+) {
+  destination = Point { x: here.x + left.0, y: here.y + left.1 }
+  is_in_stroke = false
 }
 
 // Writes the next pulses at the start of the buffer, and returns how many. That's 0 only if the

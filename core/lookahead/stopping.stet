@@ -57,6 +57,8 @@ pub fn Lookahead.cut_at_stop(edit self, plan: ProofOnly<List<Leg>>) -> MoveCount
   claim @speed() == (old self).speed() and @is_cut and not @is_front_firm()
   claim result == (old self).size() - plans.moves_finished(job, plan)
 
+  @mark_cut()
+
   // The plan could slow down for every corner, so braking as hard as possible does too.
   var speed: Int = @ring.entry(0), kept: MoveCount = 0, dropped = @ring.size
   while speed > 0 {
@@ -92,9 +94,6 @@ pub fn Lookahead.cut_at_stop(edit self, plan: ProofOnly<List<Leg>>) -> MoveCount
   }
 
   @ring.size = kept
-  @firm = 0
-  @is_swept = false
-  @is_cut = true
   dropped
 }
 
@@ -123,6 +122,8 @@ pub fn Lookahead.truncate(edit self, kept: MoveCount, plan: ProofOnly<List<Leg>>
   claim @size() == kept and @starts(plan[..kept])
   claim @speed() == (old self).speed() and @is_cut
 
+  @mark_cut()
+
   // The old speeds may be too fast for the new end. The hardest braking is safe, and the sweeps
   // raise the speeds from there.
   var speed = @ring.entry(0)
@@ -144,6 +145,12 @@ pub fn Lookahead.truncate(edit self, kept: MoveCount, plan: ProofOnly<List<Leg>>
   }
 
   @ring.size = kept
+}
+
+// Readies the queue to lose its last moves. The next one will start from rest, and no speed is
+// settled until the sweeps have seen the new end. This has to come before the moves are changed,
+// since a method can only be called while the queue's claims hold.
+inline fn Lookahead.mark_cut(edit self) {
   @firm = 0
   @is_swept = false
   @is_cut = true
