@@ -1,12 +1,26 @@
 #!/bin/sh
-# Runs README.md's loop that pauses, resumes and cancels, with an operator who follows a script.
+# Runs README.md's two examples.
 set -e
 mkdir -p tmp
 folder=$(mktemp -d tmp/readme.XXXXXX)
-trap 'rm -r "$folder"' EXIT
+elsewhere=$(mktemp -d)
+trap 'rm -r "$folder" "$elsewhere"' EXIT
 
-sed -n '/^## Pause/,/^## Take/p' README.md | sed -n '/^```stet/,/^```$/p' \
-  | sed '/^```/d; s|bakery/icing|icing|' > "$folder/loop.stet"
+# Prints the code block of this language from the section whose heading starts with this word.
+block() {
+  sed -n "/^## $1/,/^## /p" README.md | sed -n "/^\`\`\`$2/,/^\`\`\`\$/p" | sed '/^```/d'
+}
+
+# The greeting goes in a new project, as a user's would, and has to print just what the page shows.
+package=$(pwd)
+stet new "$elsewhere/greeting" tool empty
+block Ice stet > "$elsewhere/greeting/src/main.stet"
+(cd "$elsewhere/greeting" && stet add "$package" bakery/icing && stet run > "$elsewhere/printed")
+test -s "$elsewhere/printed"
+block Ice text | diff - "$elsewhere/printed"
+
+# The loop that pauses, resumes and cancels gets an operator who follows a script.
+block Pause stet | sed 's|bakery/icing|icing|' > "$folder/loop.stet"
 
 # The queue is full at the first pause, which is resumed. The second comes at 960, takes 200 steps
 # to stop, and is cancelled.
