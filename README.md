@@ -7,7 +7,7 @@ It's for someone who is writing such a gantry's controller, and it has three par
 - **The simulated gantry** checks pulses, so that you can try a controller without spoiling a cake.
 
 ## Ice a greeting
-Start a project and add the package to it. Here, DIR is the full path of the folder that holds this file.
+Start a project and add the package to it. Here, DIR is the full path of the folder that holds this file. The last command checks the package, which can take a minute or two.
 
     stet new greeting tool empty
     cd greeting

@@ -1,23 +1,20 @@
 #!/bin/sh
-# Runs README.md's two examples.
+# Runs README.md's two examples. They import the package in place, as `stet add` takes over a minute.
 set -e
 mkdir -p tmp
 folder=$(mktemp -d tmp/readme.XXXXXX)
-elsewhere=$(mktemp -d)
-trap 'rm -r "$folder" "$elsewhere"' EXIT
+trap 'rm -r "$folder"' EXIT
 
 # Prints the code block of this language from the section whose heading starts with this word.
 block() {
   sed -n "/^## $1/,/^## /p" README.md | sed -n "/^\`\`\`$2/,/^\`\`\`\$/p" | sed '/^```/d'
 }
 
-# The greeting goes in a new project, as a user's would, and has to print just what the page shows.
-package=$(pwd)
-stet new "$elsewhere/greeting" tool empty
-block Ice stet > "$elsewhere/greeting/src/main.stet"
-(cd "$elsewhere/greeting" && stet add "$package" bakery/icing && stet run > "$elsewhere/printed")
-test -s "$elsewhere/printed"
-block Ice text | diff - "$elsewhere/printed"
+# The greeting has to print just what the page shows.
+block Ice stet | sed 's|bakery/icing|icing|' > "$folder/greeting.stet"
+stet run "$folder/greeting.stet" > "$folder/printed"
+test -s "$folder/printed"
+block Ice text | diff - "$folder/printed"
 
 # The loop that pauses, resumes and cancels gets an operator who follows a script.
 block Pause stet | sed 's|bakery/icing|icing|' > "$folder/loop.stet"
